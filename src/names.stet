@@ -1,0 +1,118 @@
+// Reads what an export's path says about its video and its alternative.
+import ./words { is_number }
+
+// The title of exports whose names don't give one, such as final2.png.
+pub const untitled = "untitled"
+
+pub data Name {
+  title: List<Text>,
+  // A last number that may count revisions or belong to the title, as in "iphone 15".
+  doubtful_number: Text? = none,
+  variant: List<Text> = [],
+  is_from_folder: Bool = false,
+}
+
+// Two names have the same key if they differ only as revisions do.
+pub fn Name.key(self) -> Text { words.key(@full_title() + @variant) }
+
+pub fn Name.full_title(self) -> List<Text> {
+  if @doubtful_number is some(number) { @title + [number] } else { @title }
+}
+
+pub fn Name.has_title(self) -> Bool { @title != [untitled] }
+
+pub fn file_name(path: Str) -> Str { path.cut_last('/').1 else path }
+
+// Returns the file's name without its extension.
+pub fn stem(path: Str) -> Str { file_name(path).cut_last('.').0 }
+
+// `path` is relative to the exports folder.
+pub fn parse(path: Str) -> Name {
+  var title = List<Text>(), variant = List<Text>()
+  steps = path.split('/').list()
+  for folder in steps[..steps.size - 1] {
+    parts = split(folder)
+    title += parts.title + parts.counter
+    variant += parts.variant
+  }
+
+  file = split(stem(path))
+  variant += file.variant.filter(word => not variant.has(word))
+
+  // A folder such as 2027-01 only names a video if the file doesn't.
+  if not title.is_empty() and (file.title.is_empty() or not title.all(word => is_number(word))) {
+    extra = file.title.filter(word => not title.has(word))
+    return Name { title, variant: extra + variant, is_from_folder: true }
+  }
+
+  if file.title.is_empty() { return Name { title: [untitled], variant } }
+  Name { title: file.title, doubtful_number: doubtful_number(file.counter), variant }
+}
+
+// One digit counts revisions, and so does a date, with or without its dashes.
+fn doubtful_number(counter: [Text]) -> Text? {
+  if counter is [number] and 2 <= number.size <= 4 { number } else { none }
+}
+
+// "volcano 2 blue copy" has the title volcano, the counter 2 and the variant blue.
+data Parts { title: List<Text>, counter: List<Text>, variant: List<Text> }
+
+fn split(name: Str) -> Parts {
+  all = words.split(name)
+  rest = all[title_start(all)..]
+  end = title_end(rest)
+  tail = rest[end..]
+
+  // In "rocky 2 final" another word marks the revision, so the number is part of the title.
+  is_marked = tail.any(word => words.kind(word) == :marker and word != "copy")
+  counter_at = if is_marked { end } else { counter_start(rest[..end]) }
+  Parts { title: rest[..counter_at], counter: rest[counter_at..end], variant: variant_in(tail) }
+}
+
+// Skips an opening such as "copy of" or "real final 2", but not the "new" of "new york".
+fn title_start(all: [Text]) -> Int {
+  var start = 0
+  for at, word in all {
+    kind = words.kind(word)
+    follows_marker = at > 0 and at == start
+    if kind == :marker or (follows_marker and (kind == :number or word == "of")) {
+      start = at + 1
+    } else if kind != :filler {
+      break
+    }
+  }
+
+  start
+}
+
+fn title_end(all: [Text]) -> Int {
+  var end = all.find_where(word => words.kind(word) is :marker | :option) else all.size
+  while all[..end].find_last_where(word => not is_number(word)) is some(last) {
+    if words.kind(all[last]) is not :filler | :look or follows(all, last, :series) { break }
+    end = last
+  }
+
+  end
+}
+
+fn counter_start(title: [Text]) -> Int {
+  last = title.find_last_where(word => not is_number(word)) else return title.size
+  if words.kind(title[last]) == :series { title.size } else { last + 1 }
+}
+
+fn variant_in(tail: [Text]) -> List<Text> {
+  var variant = List<Text>()
+  for at, word in tail {
+    match words.kind(word) {
+      :marker | :filler => {}
+      :number => if follows(tail, at, :option) or follows(tail, at, :series) { variant.push(word) }
+      :option | :look | :series | :plain => variant.push(word)
+    }
+  }
+
+  variant
+}
+
+fn follows(all: [Text], at: Int, kind: words.Kind) -> Bool {
+  at > 0 and words.kind(all[at - 1]) == kind
+}
