@@ -1,0 +1,93 @@
+// Tells whole pictures from partly written ones. An exporter that crashes closes its file as one
+// that finishes does, so only the contents can tell.
+import codec
+import crc
+import sha256
+
+// Names a picture by its contents: their SHA-256 in hex, and then their format's extension.
+pub type Id = Text
+
+// The only way to get one is `Whole.of`.
+pub type Whole { pub readonly id: Id, pub readonly contents: List<u8> }
+
+// Returns none unless the contents reach the end that their own format calls for.
+pub fn Whole.of(take contents: List<u8>) -> Whole? {
+  format = try whole_format(contents)
+  Whole { id: "{codec.hex(sha256.sha256(contents))}.{format.name}", contents }
+}
+
+pub fn extension(id: Str) -> Str { id.cut_last('.').1 else panic("an id ends in an extension") }
+
+type Format = png | jpg | gif | webp | bmp
+
+const png_signature: [u8; 8] = [0x89, 'P', 'N', 'G', '\r', '\n', 0x1a, '\n']
+
+fn whole_format(bytes: [u8]) -> Format? {
+  if bytes.starts_with(png_signature) and is_whole_png(bytes) { return :png }
+  if bytes.be16(0) == 0xffd8 and is_whole_jpeg(bytes) { return :jpg }
+  if bytes.starts_with("GIF8") and is_whole_gif(bytes) { return :gif }
+  if bytes.starts_with("RIFF") and is_whole_webp(bytes) { return :webp }
+  if bytes.starts_with("BM") and is_whole_bmp(bytes) { return :bmp }
+  none
+}
+
+// The checksums also catch a file that has its full size, but still has gaps.
+fn is_whole_png(bytes: [u8]) -> Bool {
+  var at = png_signature.size
+  while bytes.be32(at) is some(size) {
+    checksum_at = at + 8 + Int(size)
+    chunk = bytes.slice(at + 4, checksum_at) else return false
+    if bytes.be32(checksum_at) != crc.crc32(0, chunk) { return false }
+    if chunk.starts_with("IEND") { return true }
+    at = checksum_at + 4
+  }
+
+  false
+}
+
+// Segments are skipped by their sizes, since one may hold a preview with an end marker of its own.
+fn is_whole_jpeg(bytes: [u8]) -> Bool {
+  var at = 2, has_scan = false
+  while bytes.be16(at) is some(marker) {
+    match marker {
+      0xffd9 => return has_scan
+      0..=0xff01 | 0xffd0..=0xffd8 | 0xffff => at += 1  // Pixels, restarts and padding.
+      else => {
+        size = bytes.be16(at + 2) else return false
+        has_scan = has_scan or marker == 0xffda
+        at += 2 + Int(size)
+      }
+    }
+  }
+
+  false
+}
+
+fn is_whole_gif(bytes: [u8]) -> Bool {
+  var at = 13 + gif_palette_size(bytes.get(10) else return false)
+  while bytes.get(at) is some(block) {
+    match block {
+      ';' => return true
+      '!' => at += 2
+      ',' => at += 11 + gif_palette_size(bytes.get(at + 9) else return false)
+      else => return false
+    }
+
+    while bytes.get(at) is some(size) and size > 0 { at += 1 + Int(size) }
+    at += 1
+  }
+
+  false
+}
+
+fn gif_palette_size(flags: u8) -> Int {
+  if flags < 0x80 { 0 } else { 6 << Int(flags & 7) }
+}
+
+// Here and in a BMP the size has to be exact, since some exporters leave it at 0 until the end.
+fn is_whole_webp(bytes: [u8]) -> Bool {
+  size = bytes.le32(4) else return false
+  Int(size) + 8 == bytes.size and bytes[8..].starts_with("WEBPVP8")
+}
+
+fn is_whole_bmp(bytes: [u8]) -> Bool { bytes.le32(2) is some(size) and Int(size) == bytes.size }
