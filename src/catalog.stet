@@ -1,0 +1,131 @@
+// Every picture that was ever exported, which files hold them now, and which one each link gets.
+import json { Json }
+import ./pictures { Id }
+
+pub data Place { video: Text, alternative: Text }
+
+// One picture, however many files hold it.
+pub data Revision {
+  picture: Id,
+  place: Place,
+  made: Moment,
+  arrival: Size,  // how many revisions were seen before it, which settles a tie in `made`
+}
+
+pub fn Revision.is_newer_than(self, other: Revision) -> Bool {
+  @made > other.made or (@made == other.made and @arrival > other.arrival)
+}
+
+pub type Catalog {
+  // A revision outlives its files, so that it's still an old one if it comes back from the trash.
+  pub readonly revisions: Map<Id, Revision> = Map(),
+  pub readonly files: Map<Text, Id> = Map(),  // the last whole picture at each export's path
+  pub readonly pins: Map<Text, Id> = Map(),   // by video
+}
+
+pub Catalog is Json
+
+// Notes that the file at `path` holds this picture. `place` and `made` only count if it's new.
+pub fn Catalog.record(edit self, path: Str, picture: Id, place: Place, made: Moment) {
+  // A copied or touched export changes no revision's age or place.
+  claim if (old @revisions).has(picture) { identical(@revisions, old @revisions) }
+  claim if not (old @revisions).has(picture) {
+    @revisions.get(picture) is some(added)
+      and added.picture == picture
+      and added.place == place
+      and added.made == made
+  }
+
+  claim every other: Id {
+    other == picture or @revisions.get(other) == (old @revisions).get(other)
+  }
+
+  claim @files.get(path) == picture
+  claim identical(@pins, old @pins)
+
+  if not @revisions.has(picture) {
+    @revisions[picture] = Revision { picture, place, made, arrival: @revisions.size }
+  }
+
+  @files[path] = picture
+}
+
+pub fn Catalog.forget_files(edit self, paths: Set<Text>) {
+  claim every path: Text {
+    @files.get(path) == if paths.has(path) { none } else { (old @files).get(path) }
+  }
+
+  claim identical(@revisions, old @revisions) and identical(@pins, old @pins)
+
+  @files.retain((path, _) => not paths.has(path))
+}
+
+pub fn Catalog.revision(self, picture: Str) -> read Revision {
+  @revisions.get(picture) else panic("only a recorded picture is looked up")
+}
+
+pub fn Catalog.regroup(edit self, picture: Id, place: Place) {
+  claim every id: Id { @revisions.get(id)?.made == (old @revisions).get(id)?.made }
+  claim identical(@pins, old @pins)
+
+  edit revision = @revisions.get(picture) else panic("only a recorded picture is regrouped")
+  revision.place = place
+}
+
+pub fn Catalog.pin(edit self, video: Str, picture: Id) {
+  claim @pins.get(video) == picture
+  claim every other: Text { other == video or @pins.get(other) == (old @pins).get(other) }
+
+  @pins[video] = picture
+}
+
+pub fn Catalog.release(edit self, video: Str) {
+  claim not @pins.has(video)
+  claim every other: Text { other == video or @pins.get(other) == (old @pins).get(other) }
+
+  @pins.swap_remove(video)
+}
+
+// Returns the revisions that some file still holds.
+pub fn Catalog.survivors(self) -> List<Revision> {
+  claim every revision in result {
+    @revisions.values().has(revision) and @files.values().has(revision.picture)
+  }
+
+  claim every revision in @revisions.values() {
+    if @files.values().has(revision.picture) { result.has(revision) }
+  }
+
+  held = Set.of(@files.values())
+  @revisions.values().filter(revision => held.has(revision.picture))
+}
+
+pub fn newest(revisions: [Revision]) -> Revision? {
+  claim (result is none) == revisions.is_empty()
+  claim if result is some(chosen) {
+    revisions.has(chosen) and every other in revisions { other.made <= chosen.made }
+  }
+
+  var best = try revisions.first()
+  for revision in revisions {
+    if revision.is_newer_than(best) { best = revision }
+  }
+
+  best
+}
+
+// Returns the picture for a video's current link, given that video's survivors.
+pub fn Catalog.choice(self, video: Str, survivors: [Revision]) -> Id? {
+  claim if @pins.has(video) {
+    result == @pins.get(video)
+  } else if survivors.is_empty() {
+    result is none
+  } else {
+    any chosen in survivors {
+      result == chosen.picture and every other in survivors { other.made <= chosen.made }
+    }
+  }
+
+  if @pins.get(video) is some(pinned) { return pinned }
+  newest(survivors)?.picture
+}
