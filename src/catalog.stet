@@ -25,6 +25,8 @@ pub type Catalog {
 
 pub Catalog is Json
 
+pub fn Catalog.new() -> Catalog { Catalog {} }
+
 // Notes that the file at `path` holds this picture. `place` and `made` only count if it's new.
 pub fn Catalog.record(edit self, path: Str, picture: Id, place: Place, made: Moment) {
   // A copied or touched export changes no revision's age or place.

@@ -1,0 +1,119 @@
+// Decides which video and alternative a picture belongs to, and remembers what it has learned.
+import json { Json }
+import ./catalog { Catalog, Place }
+import ./names { Name }
+import ./pictures { Id }
+import ./words
+
+// The alternative of an export whose name doesn't give one.
+const main_alternative = "main"
+
+// Linux allows 255 bytes in a name, and a link's name needs room for a number and an extension.
+const max_label_bytes = 200
+
+pub type Families {
+  pub catalog: Catalog,
+  routes: Map<Text, Place> = Map(),  // where new pictures go, by the keys of their names
+}
+
+pub Families is Json
+
+pub fn Families.new() -> Families { Families { catalog: Catalog() } }
+
+// Notes that the file at `path` holds a whole picture.
+pub fn Families.add(edit self, path: Str, picture: Id, made: Moment) {
+  // Copying or touching an export makes no picture newer or older, and no export changes a pin.
+  claim every id: Id {
+    if (old @catalog.revisions).has(id) {
+      @catalog.revisions.get(id)?.made == (old @catalog.revisions).get(id)?.made
+    }
+  }
+
+  claim identical(@catalog.pins, old @catalog.pins)
+
+  name = names.parse(path)
+  known = @catalog.revisions.get(picture)?.place
+
+  // A copy teaches nothing about its name, since it may be the template for another video.
+  place = known else @route(name, label(name.full_title()))
+  @catalog.record(path, picture, place, made)
+  if known?.video == names.untitled and @named_place(name) is some(named) {
+    @catalog.regroup(picture, named)
+  }
+}
+
+// Notes that the export at `from` is now at `to`. The caller adds the one and removes the other.
+pub fn Families.note_rename(edit self, picture: Id, from: Str, to: Str) {
+  claim every id: Id {
+    @catalog.revisions.get(id)?.made == (old @catalog.revisions).get(id)?.made
+  }
+
+  claim identical(@catalog.pins, old @catalog.pins)
+
+  name = names.parse(to)
+  if name.key() == names.parse(from).key() { return }
+  place = @place_after_rename(copy @catalog.revision(picture).place, name)
+  @catalog.regroup(picture, place)
+}
+
+pub fn Families.remove(edit self, paths: Set<Text>) { @catalog.forget_files(paths) }
+
+fn Families.place_after_rename(edit self, before: Place, name: Name) -> Place {
+  if before.video == names.untitled { return @route(name, label(name.full_title())) }
+  if @find(name) is some(found) {
+    return if found.video == before.video { found } else { @named_place(name) else before }
+  }
+
+  if not name.has_title() { return before }
+
+  // A name that nobody has used becomes another name for this family.
+  if name.variant.is_empty() or name.is_from_folder { @routes[name.key()] = before }
+  if name.is_from_folder { before } else { @route(name, before.video) }
+}
+
+// Finds a place only if the name spells out its video. A learned name such as "upload" mustn't take
+// a picture out of its family, since any video's export may be given that name.
+fn Families.named_place(self, name: Name) -> Place? {
+  place = try @find(name)
+  spells_it = name.key().starts_with(words.key(words.split(place.video)))
+  if name.has_title() and spells_it { place } else { none }
+}
+
+// Returns where a name leads from now on, which is into `video` unless its title is known.
+fn Families.route(edit self, name: Name, video: Str) -> Place {
+  claim identical(@catalog, old @catalog)
+
+  bare = Name { ..name, variant: [] }
+  base = @find(bare) else Place { video, alternative: main_alternative }
+  place = @find(name) else varied(base, name.variant)
+  @routes[bare.key()] = base
+  @routes[name.key()] = place
+  place
+}
+
+// Looks for the name itself, and then for the longest known title that it starts with. So "volcano
+// face" is an alternative of "volcano", but "volcano part 2" is another video.
+fn Families.find(self, name: Name) -> Place? {
+  if @routes.get(name.key()) is some(place) { return place }
+  if @routes.get(words.key(name.full_title())) is some(base) { return varied(base, name.variant) }
+  if name.is_from_folder { return none }
+  for size in reverse 1..=name.title.size {
+    extra = name.title[size..]
+    if extra.any(word => words.is_number(word)) { break }
+    base = @routes.get(words.key(name.title[..size])) else continue
+    if extra.is_empty() or name.doubtful_number is none {
+      return varied(base, extra + name.variant)
+    }
+  }
+
+  none
+}
+
+fn varied(base: Place, variant: [Text]) -> Place {
+  if variant.is_empty() { return base }
+  var parts = copy variant
+  if base.alternative != main_alternative { parts.insert(0, base.alternative) }
+  Place { video: base.video, alternative: label(parts) }
+}
+
+fn label(parts: [Text]) -> Text { parts.join("-").first_bytes(max_label_bytes) }

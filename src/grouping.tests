@@ -1,0 +1,81 @@
+// Adds a new picture, whose id is its first path, and returns where it went.
+fn Families.export(edit self, path: Str) -> Text {
+  @add(path, path, Moment.epoch())
+  @place_of(path)
+}
+
+fn Families.rename(edit self, from: Str, to: Str) -> Text {
+  picture = copy (@catalog.files.get(from) else panic("the test exported it"))
+  @note_rename(picture, from, to)
+  @add(to, picture, Moment.epoch())
+  @remove(Set.of([copy from]))
+  @place_of(picture)
+}
+
+fn Families.place_of(self, picture: Str) -> Text {
+  place = @catalog.revision(picture).place
+  "{place.video}/{place.alternative}"
+}
+
+test "names group revisions and separate alternatives" {
+  var families = Families()
+  expect families.export("volcano final.png") == "volcano/main"
+  expect families.export("Volcano-final2.jpg") == "volcano/main"
+  expect families.export("volcano 10.png") == "volcano/main"
+  expect families.export("volcano-final-blue-copy.png") == "volcano/blue"
+  expect families.export("volcano big face.png") == "volcano/big-face"
+  expect families.export("volcano/BigFace v2.png") == "volcano/big-face"
+  expect families.export("final-blue.png") == "untitled/blue"
+  expect families.export("blue whale.png") == "blue-whale/main"
+}
+
+test "a number or a folder of its own makes another video" {
+  var families = Families()
+  _ = families.export("volcano.png")
+  expect families.export("volcano part 2.png") == "volcano-part-2/main"
+  expect families.export("volcano tour/final.png") == "volcano-tour/main"
+  expect families.export("iphone 15.png") == "iphone-15/main"
+  expect families.export("iphone 16.png") == "iphone-16/main"
+  expect families.export("iPhone 15 final.png") == "iphone-15/main"
+}
+
+test "a copy stays with its original, and leaves its name free" {
+  var families = Families()
+  _ = families.export("volcano.png")
+  families.add("glacier.png", "volcano.png", Moment.epoch())
+  expect families.place_of("volcano.png") == "volcano/main"
+  expect families.export("glacier.png") == "glacier/main"
+}
+
+test "an untitled picture joins the video that it's renamed or copied into" {
+  var families = Families()
+  _ = families.export("Untitled-1.png")
+  expect families.rename("Untitled-1.png", "glacier.png") == "glacier/main"
+  expect families.export("Untitled-2.png") == "untitled/main"
+  families.add("glacier2.png", "Untitled-2.png", Moment.epoch())
+  expect families.place_of("Untitled-2.png") == "glacier/main"
+}
+
+test "a rename teaches a family another name" {
+  var families = Families()
+  _ = families.export("volcano.png")
+  expect families.rename("volcano.png", "lava.png") == "volcano/main"
+  expect families.export("lava final2.png") == "volcano/main"
+  expect families.export("lava red.png") == "volcano/red"
+}
+
+test "a rename can make an alternative, or move a picture to a known video" {
+  var families = Families()
+  for path in ["volcano.png", "volcano2.png", "glacier.png"] { _ = families.export(path) }
+  expect families.rename("volcano2.png", "volcano blue.png") == "volcano/blue"
+  expect families.rename("volcano blue.png", "glacier2.png") == "glacier/main"
+}
+
+test "a name or a folder that every video passes through doesn't mix them" {
+  var families = Families()
+  for video in ["volcano", "glacier"] {
+    for path in ["{video}.png", "{video}2.png"] { _ = families.export(path) }
+    expect families.rename("{video}.png", "upload.png") == "{video}/main"
+    expect families.rename("{video}2.png", "delivered/{video}2.png") == "{video}/main"
+  }
+}
