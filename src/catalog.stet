@@ -88,6 +88,16 @@ pub fn Catalog.release(edit self, video: Str) {
   @pins.swap_remove(video)
 }
 
+// Returns the first file that was seen with each surviving picture.
+pub fn Catalog.export_paths(self) -> Map<Id, Text> {
+  var paths = Map<Id, Text>()
+  for path, picture in @files {
+    if not paths.has(picture) { paths[picture] = path }
+  }
+
+  paths
+}
+
 // Returns the revisions that some file still holds.
 pub fn Catalog.survivors(self) -> List<Revision> {
   claim every revision in result {
@@ -102,13 +112,11 @@ pub fn Catalog.survivors(self) -> List<Revision> {
   @revisions.values().filter(revision => held.has(revision.picture))
 }
 
-pub fn newest(revisions: [Revision]) -> Revision? {
-  claim (result is none) == revisions.is_empty()
-  claim if result is some(chosen) {
-    revisions.has(chosen) and every other in revisions { other.made <= chosen.made }
-  }
+pub fn newest(revisions: [Revision]) -> Revision {
+  require not revisions.is_empty()
+  claim revisions.has(result) and every other in revisions { other.made <= result.made }
 
-  var best = try revisions.first()
+  var best = revisions[0]
   for revision in revisions {
     if revision.is_newer_than(best) { best = revision }
   }
@@ -116,18 +124,30 @@ pub fn newest(revisions: [Revision]) -> Revision? {
   best
 }
 
-// Returns the picture for a video's current link, given that video's survivors.
-pub fn Catalog.choice(self, video: Str, survivors: [Revision]) -> Id? {
-  claim if @pins.has(video) {
-    result == @pins.get(video)
-  } else if survivors.is_empty() {
-    result is none
-  } else {
-    any chosen in survivors {
-      result == chosen.picture and every other in survivors { other.made <= chosen.made }
-    }
+// Returns the picture for each video's current link.
+pub fn Catalog.choices(self) -> Map<Text, Id> {
+  claim every video, pinned in @pins { result.get(video) == pinned }
+  claim every revision in @survivors() { result.has(revision.place.video) }
+
+  // Without a pin, nobody gets a deleted picture, an outdated one or another video's.
+  claim every video, picture in result {
+    @pins.has(video) or is_latest(@survivors(), video, picture)
   }
 
-  if @pins.get(video) is some(pinned) { return pinned }
-  newest(survivors)?.picture
+  var choices = @pins
+  survivors = @survivors()
+  for video, revisions in survivors.group_by(revision => revision.place.video) {
+    if choices.has(video) { continue }
+    choices[video] = newest(revisions).picture
+  }
+
+  choices
+}
+
+pub spec fn is_latest(revisions: [Revision], video: Str, picture: Str) -> Bool {
+  any chosen in revisions {
+    chosen.picture == picture
+      and chosen.place.video == video
+      and every other in revisions { other.place.video != video or other.made <= chosen.made }
+  }
 }

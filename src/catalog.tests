@@ -3,7 +3,7 @@ fn Catalog.export(edit self, path: Str, picture: Str, second: u8) {
 }
 
 fn Catalog.delete(edit self, path: Str) { @forget_files(Set.of([copy path])) }
-fn Catalog.current(self) -> Id? { @choice("v", @survivors()) }
+fn Catalog.current(self) -> Id? { @choices().get("v") }
 
 fn with_three() -> Catalog {
   var catalog = Catalog {}

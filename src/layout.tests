@@ -1,0 +1,36 @@
+import ./grouping { Families }
+
+test "a video has a current link, one for each alternative, and its revisions" {
+  var families = Families()
+  families.add("volcano final.png", "a.png", Moment.from_seconds(1))
+  families.add("volcano final2.jpeg", "b.jpg", Moment.from_seconds(2))
+  families.add("volcano blue.png", "c.png", Moment.from_seconds(3))
+  families.add("volcano final copy.png", "a.png", Moment.from_seconds(4))
+  expect links(families.catalog) == Map.of_pairs([
+    ("volcano/CURRENT.png", "c.png"),
+    ("volcano/main.jpg", "b.jpg"),
+    ("volcano/blue.png", "c.png"),
+    ("volcano/revisions/main 1 - volcano final.png", "a.png"),
+    ("volcano/revisions/main 2 - volcano final2.jpg", "b.jpg"),
+    ("volcano/revisions/blue 1 - volcano blue.png", "c.png"),
+  ])
+
+  families.catalog.pin("volcano", "a.png")
+  families.remove(Set.of(families.catalog.files.keys()))
+  expect links(families.catalog)
+    == Map.of_pairs([("volcano/CURRENT.png", "a.png"), ("volcano/pinned/main.png", "a.png")])
+}
+
+test "the longest file names give links that Linux accepts" {
+  var families = Families()
+  families.add("{"é".repeat(127)}/{"ü".repeat(125)}.webp", "a.webp", Moment.epoch())
+  for path, _ in links(families.catalog) { expect path.split('/').all(name => name.size <= 255) }
+}
+
+test "a link's position gives its role" {
+  expect Spot.of("v/blue.png") == Spot { video: "v", role: :alternative, name: "blue" }
+  expect Spot.of("v/CURRENT.jpg")?.role == :current
+  expect Spot.of("v/pinned/CURRENT.png")?.role == :pin
+  expect Spot.of("v/revisions/blue.png")?.role == :revision
+  expect Spot.of("blue.png") is none and Spot.of("archive/v/blue.png") is none
+}
