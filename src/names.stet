@@ -23,6 +23,8 @@ pub fn Name.has_title(self) -> Bool { @title != [untitled] }
 
 pub fn file_name(path: Str) -> Str { path.cut_last('/').1 else path }
 
+pub fn is_hidden(path: Str) -> Bool { file_name(path).starts_with(".") }
+
 // Returns the file's name without its extension.
 pub fn stem(path: Str) -> Str { file_name(path).cut_last('.').0 }
 

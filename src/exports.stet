@@ -1,0 +1,151 @@
+// Finds out what has changed in the exports folder. It goes by what's there and not by events, so
+// it works the same after the watcher was off.
+import file_details
+import io
+import json { Json }
+import system { FileTime }
+import tasks
+import unix
+import ./catalog { Catalog }
+import ./names
+import ./pictures { Id, Whole }
+import ./words
+
+// Tells whether a file has to be read again. A program can put `modified` back, but not `changed`.
+pub data Stamp {
+  inode: Int,
+  size: Int,
+  modified: FileTime,
+  changed: FileTime,
+  is_provisional: Bool = false,  // it was read before it had settled
+}
+
+pub Stamp is Json
+pub type Stamps = Map<Text, Stamp>
+
+fn Stamp.of(file: unix.Metadata) -> Stamp {
+  Stamp { inode: file.inode, size: file.size, modified: file.modified, changed: file.changed }
+}
+
+pub data Export { path: Text, picture: Id, made: Moment, renamed_from: Text? = none }
+
+pub data Survey {
+  stamps: Stamps,            // to pass to the next survey
+  found: List<Export> = [],  // the whole pictures in new or changed files, oldest first
+  gone: Set<Text> = Set(),
+  problems: List<Text> = [],
+  is_unsettled: Bool = false,  // something was still changing, so look again soon
+}
+
+// `settle` is how long a file has to stay unchanged before a new picture is taken from it.
+pub data Source { folder: io.Folder, settle: Duration }
+
+// The last few can't be checked, and are listed so that the artist is told why they're left out.
+const extensions = ["png", "jpg", "jpeg", "gif", "webp", "bmp", "tif", "tiff", "avif", "heic"]
+
+pub fn is_export(path: Str) -> Bool {
+  (_, some(extension)) = path.cut_last('.') else return false
+  not names.is_hidden(path) and extensions.has(extension.lower_ascii())
+}
+
+// Reads the files that differ from their `earlier` stamps, and passes each picture to `keep`.
+pub fn Source.survey<E>(self, earlier: Stamps, known: Catalog, keep: fn(Whole) fails E) -> Survey {
+  first = @list(earlier)
+  if first.stamps == earlier { return first }
+  if tasks.sleep(@settle) is not :woke { fail @folder.error("", :canceled) }
+  second = @list(earlier)
+
+  var survey = Survey { stamps: earlier, problems: second.problems }, is_moving = false
+  earlier_paths = Map.of_pairs(earlier.map((path, stamp) => (stamp.inode, path)))
+  for path, stamp in second.stamps {
+    if earlier.get(path) == stamp { continue }
+    is_settled = first.stamps.get(path) == stamp
+    if not is_settled { survey.is_unsettled = true }
+    (contents, born) = @read(path, stamp) catch e {
+      match e.reason {
+        :missing => (is_moving, survey.is_unsettled) = (true, true)
+        :changed => survey.is_unsettled = true
+        :busy => survey.problems.push("{path} is still open for writing")
+        else => survey.problems.push(e.unquoted())
+      }
+
+      continue
+    }
+
+    // A known picture needn't settle, or a rename would look like a deletion for a while.
+    whole = Whole.of(contents)
+    if not is_settled and not (whole is some(seen) and known.revisions.has(seen.id)) { continue }
+    survey.stamps[path] = Stamp { ..stamp, is_provisional: not is_settled }
+    picture = whole else {
+      survey.problems.push("{path} isn't a whole PNG, JPEG, GIF, WebP or BMP picture")
+      continue
+    }
+
+    keep(picture)
+    earlier_path = earlier_paths.get(stamp.inode)
+    made = time_made(stamp, born, is_overwritten: earlier_path is not none)
+    var export = Export { path, picture: picture.id, made }
+    if earlier_path is some(from)
+        and known.files.get(from) == picture.id
+        and second.stamps.get(from)?.inode != stamp.inode {
+      export.renamed_from = from
+    }
+
+    survey.found.push(export)
+  }
+
+  // A file that moved again before it was read may be one of those that seem to be gone.
+  if not is_moving {
+    survey.gone = Set.of(earlier.keys().filter(path => not second.stamps.has(path)))
+    survey.stamps.retain((path, _) => second.stamps.has(path))
+  }
+
+  survey.found.sort_by(export => (export.made, numbers_in(export.path), export.path.size))
+  survey
+}
+
+// `touch` can't change a file's birth time, and `cp -p` keeps an old export's modification time, so
+// the earliest time is the true one. But an overwritten file was born with another picture.
+fn time_made(stamp: Stamp, born: Moment?, is_overwritten: Bool) -> Moment {
+  written = min(stamp.modified.moment(), stamp.changed.moment())
+  if born is some(birth) and not is_overwritten { min(birth, written) } else { written }
+}
+
+fn numbers_in(path: Str) -> List<u64> {
+  words.split(names.stem(path)).filter_map(word => word.to_u64())
+}
+
+// Files in a subfolder that can't be read keep their earlier stamps, since they may still be there.
+fn Source.list(self, earlier: Stamps) -> Survey {
+  var listing = Survey { stamps: Stamps() }
+  entries = @folder.walk(enter: below => not names.is_hidden(below), on_failure: (below, e) => {
+    listing.problems.push(e.unquoted())
+    for path, stamp in earlier {
+      if path.starts_with("{below}/") { listing.stamps[path] = stamp }
+    }
+  })
+
+  for entry in entries {
+    if entry.stat.kind != :file or not is_export(entry.name) { continue }
+    file = file_details.metadata_in(@folder, entry.name) else continue
+    listing.stamps[entry.name] = Stamp.of(file)
+  }
+
+  listing
+}
+
+// Returns a file's contents, and its birth time if the disk records that. Fails with :busy if some
+// program has it open for writing, and with :changed if it no longer has this stamp.
+fn Source.read(self, path: Str, stamp: Stamp) -> (List<u8>, Moment?) {
+  if @folder.is_open_for_writing(path) == true { fail @folder.error(path, :busy) }
+  file = @folder.open(path)
+  contents = file.read_all()
+  if Stamp.of(file_details.metadata_of(file)) != stamp { fail file.error(:changed) }
+  born = match FileInfo.id_of(file.handle) {
+    :ok(identity) => identity.created.map(nanos => FileTime.from_nanos(nanos).moment())
+    :unsupported => none
+    :failed(reason) => fail file.error(reason)
+  }
+
+  (contents, born)
+}

@@ -1,0 +1,68 @@
+import system { FakeDisk }
+import ./samples { half_a_picture, picture }
+
+with Fs, Disk, FileInfo, FileControl = FakeDisk.new()
+
+fn look(earlier: Stamps = Stamps()) -> Survey {
+  Source { folder: io.Folder.open_to_read("in"), settle: 1s }.survey(earlier, Catalog(), _ => {})
+}
+
+fn Survey.paths(self) -> List<Text> { @found.map(export => export.path) }
+
+test "only whole pictures in visible files are found, and only once" {
+  for path in ["a/final.PNG", ".final.png", ".trash/final.png", "final.png.part", "final.psd"] {
+    Fs.write_file("in/{path}", picture(path))
+  }
+
+  Fs.write_file("in/crashed.png", half_a_picture())
+  first = look()
+  expect first.paths() == ["a/final.PNG"]
+  expect first.problems == ["crashed.png isn't a whole PNG, JPEG, GIF, WebP or BMP picture"]
+  expect look(first.stamps) == Survey { stamps: first.stamps }
+  io.remove("in/a/final.PNG")
+  expect look(first.stamps).gone.keys() == ["a/final.PNG"]
+}
+
+test "a file waits until its writer has closed it" {
+  Fs.write_file("in/final.png", picture("a"))
+  writer = io.open_to_write("in/final.png")
+  first = look()
+  expect first.found.is_empty() and first.problems == ["final.png is still open for writing"]
+  writer.close()
+  expect look(first.stamps).paths() == ["final.png"]
+}
+
+test "a file waits until it has stopped changing" {
+  Fs.write_file("in/final.png", picture("raw"))
+  (first, _) = tasks.all(
+    () => look(),
+    () => {
+      _ = tasks.sleep(500ms)
+      io.save("in/final.png", picture("optimized"))
+    },
+  )
+
+  expect first.found.is_empty() and first.is_unsettled
+  expect look(first.stamps).paths() == ["final.png"]
+}
+
+test "files in a folder that can't be read don't count as deleted" {
+  Fs.write_file("in/a/final.png", picture("a"))
+  first = look()
+  file_details.chmod("in/a", 0)
+  second = look(first.stamps)
+  expect second.gone.is_empty() and second.stamps == first.stamps and second.problems.size == 1
+}
+
+test "a touch, a copy or a date in the future doesn't make a picture younger" {
+  (modified, born, is_overwritten, made) =
+    each((50, 10, false, 10), (10, 50, false, 10), (50, 10, true, 50), (9999, 10, true, 50))
+  stamp = Stamp {
+    inode: 1,
+    size: 1,
+    modified: FileTime.from_seconds(modified),
+    changed: FileTime.from_seconds(50),
+  }
+
+  expect time_made(stamp, Moment.from_seconds(born), is_overwritten) == Moment.from_seconds(made)
+}

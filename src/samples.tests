@@ -1,0 +1,10 @@
+const png: [u8] = embed "../test/samples/small.png"
+
+// A whole PNG, with a label after its end that tells it from the others.
+pub fn picture(label: Str) -> List<u8> { concat([png, label]) }
+
+pub fn half_a_picture() -> List<u8> { png[..png.size / 2] }
+
+pub fn label_of(contents: [u8]) -> Text {
+  (contents.strip_prefix(png) else return "half-written").utf8_lossy()
+}
