@@ -54,3 +54,12 @@ pub fn links(known: Catalog) -> Links {
 fn add(edit all: Links, folder: Str, name: Str, picture: Id) {
   all["{folder}/{name.first_bytes(max_stem_bytes)}.{pictures.extension(picture)}"] = picture
 }
+
+// Returns the links that `others` lacks, or has with another picture.
+pub fn difference(all: Links, others: Links) -> Links {
+  var rest = copy all
+  rest.retain((path, picture) => others.get(path) != picture)
+  rest
+}
+
+pub fn videos(all: Links) -> Set<Text> { Set.of(all.filter_map((path, _) => Spot.of(path)?.video)) }

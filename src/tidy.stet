@@ -1,0 +1,159 @@
+// The tidy folder on disk. Its links lead to read-only copies, so that an export which is being
+// overwritten never shows through one.
+import file_details
+import io
+import system
+import ./layout { Links }
+import ./names
+import ./pictures { Id, Whole }
+
+pub const private_folder = ".realfinal"
+const copies = ".realfinal/copies"
+pub const state_file = ".realfinal/state.json"
+const spare_link = ".realfinal-link"
+
+pub type Tidy { folder: io.Folder, _lock: io.Lock }
+
+// Fails with :busy if another run has the folder.
+pub fn Tidy.open(path: Path) -> Tidy {
+  folder = io.Folder.open_or_create(path)
+  lock = folder.lock(0s)
+  Tidy { folder, _lock: lock }
+}
+
+pub fn Tidy.read_state(self) -> List<u8>? {
+  @folder.read(state_file) catch io.Error { reason: :missing, .. } { return none }
+}
+
+pub fn Tidy.save_state(self, contents: [u8]) {
+  @folder.sync(copies)  // A run that was killed may have left a copy's name unsynced.
+  @folder.save(state_file, contents)
+}
+
+// Lists the pictures that there are copies of, and makes their folder if it's missing.
+pub fn Tidy.kept(self) -> Set<Id> {
+  @folder.make_folders(copies)
+  Set.of(@folder.list_names(copies))
+}
+
+pub fn Tidy.keep(self, picture: Whole) {
+  path = "{copies}/{picture.id}"
+  if not @folder.exists(path) { @folder.save(path, picture.contents, mode: 0o444) }
+}
+
+pub fn Tidy.discard_copies_except(self, needed: Set<Id>) {
+  for name in @folder.list_names(copies) {
+    if not needed.has(name) { @folder.remove("{copies}/{name}", durable: false) }
+  }
+}
+
+pub data Contents {
+  links: Links = Links(),
+  folders: Set<Text> = Set(),
+  others: Set<Text> = Set(),  // the artist's own files and links
+}
+
+pub fn Tidy.contents(self) -> Contents {
+  var contents = Contents {}
+  for entry in @folder.walk(enter: below => not names.is_hidden(below)) {
+    if names.is_hidden(entry.name) { continue }
+    if entry.stat.kind == :folder {
+      contents.folders.add(entry.name)
+    } else if entry.stat.kind == :link and @linked_picture(entry.name) is some(picture) {
+      contents.links[entry.name] = picture
+    } else {
+      contents.others.add(entry.name)
+    }
+  }
+
+  contents
+}
+
+// Returns true if something of the artist's is where this link, or a folder above it, would go.
+pub fn Contents.blocks(self, link: Str) -> Bool {
+  @folders.has(link) or @others.has(link) or folders_above(link).any(above => @others.has(above))
+}
+
+// Turns the links that were `found` into the `wanted` ones. New ones are durable before old ones
+// go, so that a crash leaves no video without its link or its pin.
+pub fn Tidy.arrange(self, found: Contents, wanted: Links) {
+  added = layout.difference(wanted, found.links)
+  for path, picture in added {
+    if found.links.get(path) is some(shown) {
+      @replace_link(path, shown, picture)
+    } else {
+      @make_link(path, picture)
+    }
+  }
+
+  @sync_links(added)
+  for video in layout.videos(wanted) {
+    pins = "{video}/{layout.pin_folder}"
+    if not found.blocks(pins) { @folder.make_folders(pins, durable: false) }
+  }
+
+  var stale = copy found.links
+  stale.retain((path, _) => not wanted.has(path))
+  for path, shown in stale {
+    @check_unchanged(path, shown)
+    @folder.remove(path, durable: false)
+  }
+
+  @sync_links(stale)
+}
+
+// Makes it durable that these links are there, or that they're gone.
+pub fn Tidy.sync_links(self, links: Links) {
+  folders = Set.of(links.keys().flat_map(path => folders_above(path)))
+  @folder.sync_all(folders.keys().filter(path => @folder.stat(path)?.kind == :folder))
+}
+
+pub fn Tidy.remove_video_if_empty(self, video: Str) {
+  for path in ["{video}/{layout.pin_folder}", "{video}/{layout.revision_folder}", "{video}"] {
+    if @folder.stat(path)?.kind == :folder {
+      _ = @folder.remove_folder_if_empty(path, durable: false)
+    }
+  }
+}
+
+// Returns none unless `path` is one of this program's links, which may have been moved there.
+fn Tidy.linked_picture(self, path: Str) -> Id? {
+  bytes = file_details.link_target_in(@folder, path) catch io.Error {
+    reason: :missing | :invalid,
+    ..,
+  } {
+    return none
+  }
+
+  target = system.decode_file_name(bytes)
+  (climb, some(picture)) = target.cut_text("/{copies}/") else return none
+  if climb.split('/').all(step => step == "..") { picture } else { none }
+}
+
+// The target is relative, so the tidy folder can be moved or shared by itself.
+fn Tidy.make_link(self, path: Str, picture: Str) {
+  @folder.make_folders(path.cut_last('/').0, durable: false)
+  target = "{"../".repeat(path.count("/"))}{copies}/{picture}"
+  file_details.make_symlink_below(@folder, path, target)
+}
+
+// A rename replaces the link in one step, so that a reader never finds it missing.
+fn Tidy.replace_link(self, path: Str, shown: Str, picture: Str) {
+  @check_unchanged(path, shown)
+  spare = "{path.cut_last('/').0}/{spare_link}"
+  @folder.remove(spare, durable: false)
+  @make_link(spare, picture)
+  @check_unchanged(path, shown)
+  @folder.rename(spare, path, durable: false)
+}
+
+// The artist may have moved a link, or saved over it, since the folder was read.
+fn Tidy.check_unchanged(self, path: Str, shown: Str) {
+  if @linked_picture(path) != shown { fail @folder.error(path, :changed) }
+}
+
+// For a/b/c that's the tidy folder itself, a and a/b.
+fn folders_above(path: Str) -> List<Text> {
+  steps = path.split('/').list()
+  List.filled_by(steps.size, count => steps[..count].join("/"))
+}
