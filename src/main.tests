@@ -111,3 +111,57 @@ test "missing and nested folders are refused" with scenarios {
     expect run_command(each("in in", "in in/tidy", "tidy/volcano tidy")).exit_code == 2
   })
 }
+
+fn pin_blue() {
+  move("tidy/volcano/blue.png", "tidy/volcano/pinned/blue.png")
+  expect tidy_up() == "volcano: volcano-final-blue-copy.png (pinned)\n"
+}
+
+test "a pin outlasts new exports, an overwrite and a deletion" with scenarios {
+  with_volcano(() => {
+    pin_blue()
+    expect shown("volcano/blue.png") == "blue"
+    export("volcano-final-blue-copy.png", "bluer")
+    _ = tidy_up()
+    expect shown("volcano/CURRENT.png") == "blue" and shown("volcano/blue.png") == "bluer"
+    for name in names_in("in") { delete("in/{name}") }
+    delete("tidy/volcano")
+    expect tidy_up() == "volcano: a picture whose export is gone (pinned)\n"
+    expect shown("volcano/CURRENT.png") == "blue" and shown("volcano/pinned/blue.png") == "blue"
+  })
+}
+
+test "taking the link out of pinned releases it" with scenarios {
+  with_volcano(() => {
+    pin_blue()
+    match each(0..3) {
+      0 => delete("tidy/volcano/pinned/blue.png")
+      1 => delete("tidy/volcano/pinned")
+      else => move(
+        "tidy/volcano/pinned/blue.png",
+        each("tidy/volcano/blue.png", "tidy/volcano/blue (2).png", "tidy/blue.png"),
+      )
+    }
+
+    expect tidy_up() == "volcano: volcano-final2.png\n"
+    expect shown("volcano/blue.png") == "blue" and names_in("tidy/volcano/pinned").is_empty()
+  })
+}
+
+test "a new pin replaces the old one, and may be an old revision" with scenarios {
+  with_volcano(() => {
+    pin_blue()
+    move("tidy/volcano/revisions/main 1 - volcano-final.png", "tidy/volcano/pinned/a.png")
+    expect tidy_up() == "volcano: volcano-final.png (pinned)\n"
+    expect names_in("tidy/volcano/pinned") == ["main.png"]
+  })
+}
+
+test "saving a file over the pin's link doesn't release it" with scenarios {
+  with_volcano(() => {
+    pin_blue()
+    delete("tidy/volcano/pinned/blue.png")
+    write("tidy/volcano/pinned/blue.png", "mine")
+    for _ in 0..2 { expect run_command("in tidy").stdout.contains("(pinned)") }
+  })
+}

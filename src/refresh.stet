@@ -2,12 +2,19 @@
 // fails or is killed only has to be run again.
 import json { Json }
 import ./catalog { Catalog }
+import ./decisions
 import ./exports { Source, Stamps, Survey }
 import ./grouping { Families }
 import ./layout { Links }
+import ./moves { Ledger }
+import ./pictures { Id }
 import ./tidy { Contents, Tidy }
 
-data State { families: Families = Families(), stamps: Stamps = Stamps() }
+data State {
+  families: Families = Families(),
+  stamps: Stamps = Stamps(),
+  ledger: Ledger = Ledger {},
+}
 
 State is Json { is_saved = true }
 
@@ -22,26 +29,25 @@ pub data Report {
 pub fn run(source: Source, folder: Tidy) -> Report {
   saved = load(folder)
   var state = copy saved
-
-  // A file is read again if someone has removed its copy.
-  kept = folder.kept()
-  for path, picture in state.families.catalog.files {
-    if not kept.has(picture) and edit state.stamps.get(path) is some(stamp) {
-      stamp.is_provisional = true
-    }
-  }
-
+  state.doubt_files_without_copies(folder.kept())
   survey = source.survey(state.stamps, state.families.catalog, picture => folder.keep(picture))
-  found = folder.contents()
+
+  // The artist's decisions come first, so that new exports follow them.
+  found = folder.settled_contents(state.ledger.placed)
+  state.follow_moves(found, folder.kept())
   state.apply(survey, Clock.now())
 
-  known = state.families.catalog
+  known = copy state.families.catalog
   var wanted = layout.links(known)
   blocked = wanted.keys().filter(path => found.blocks(path))
-  wanted.retain((path, _) => not found.blocks(path))
-  if state != saved { folder.save_state(json.encode(state)) }
-  folder.arrange(found, wanted)
-  for video in layout.videos(found.links).difference(layout.videos(wanted)) {
+  for path in blocked { wanted.swap_remove(path) }
+  if state != saved or found.links != wanted or state.ledger != (Ledger { placed: wanted }) {
+    publish(folder, state, found, wanted)
+  }
+
+  folder.make_pin_folders(found, wanted)
+  earlier_videos = layout.videos(saved.ledger.placed).union(layout.videos(found.links))
+  for video in earlier_videos.difference(layout.videos(wanted)) {
     folder.remove_video_if_empty(video)
   }
 
@@ -53,12 +59,54 @@ pub fn run(source: Source, folder: Tidy) -> Report {
   }
 }
 
+fn publish(folder: Tidy, take state: State, found: Contents, wanted: Links) {
+  // No link is changed until the decisions that were read from the links have been saved.
+  claim before Tidy.arrange(_, _, _) { Tidy.save_state returned _ }
+
+  // Otherwise a power cut could undo a change that the ledger has, and that would look like a move.
+  folder.sync_links(layout.difference(found.links, state.ledger.placed))
+  folder.sync_links(layout.difference(state.ledger.placed, found.links))
+  state.ledger = Ledger { placed: found.links, planned: layout.difference(wanted, found.links) }
+  folder.save_state(json.encode(state))
+  if found.links == wanted { return }
+
+  folder.arrange(found, wanted)
+  state.ledger = Ledger { placed: wanted }
+  folder.save_state(json.encode(state))
+}
+
 fn load(folder: Tidy) -> State {
   contents = folder.read_state() else return State {}
   json.decode_saved<State>(contents) catch cause { fail DamagedState { cause } }
 }
 
+// A file is read again if someone has removed its copy.
+fn State.doubt_files_without_copies(edit self, kept: Set<Id>) {
+  for path, picture in @families.catalog.files {
+    if not kept.has(picture) and edit @stamps.get(path) is some(stamp) {
+      stamp.is_provisional = true
+    }
+  }
+}
+
+fn State.follow_moves(edit self, found: Contents, kept: Set<Id>) {
+  // A link that was put aside and brought back may lead nowhere by now.
+  moved = @ledger.moves(found.links).filter(move => {
+    kept.has(move.picture) and @families.catalog.revisions.has(move.picture)
+  })
+
+  decisions.update_pins(edit @families.catalog, moved, @ledger.placed, found)
+}
+
 fn State.apply(edit self, survey: Survey, now: Moment) {
+  // Nothing that happens among the exports changes a pin, or the age of a known picture.
+  claim identical(@families.catalog.pins, old @families.catalog.pins)
+  claim every id: Id {
+    if (old @families.catalog.revisions).has(id) {
+      @families.catalog.revisions.get(id)?.made == (old @families.catalog.revisions).get(id)?.made
+    }
+  }
+
   for export in survey.found {
     if export.renamed_from is some(from) {
       @families.note_rename(export.picture, from, export.path)

@@ -3,6 +3,7 @@
 import file_details
 import io
 import system
+import tasks
 import ./layout { Links }
 import ./names
 import ./pictures { Id, Whole }
@@ -53,7 +54,19 @@ pub data Contents {
   others: Set<Text> = Set(),  // the artist's own files and links
 }
 
-pub fn Tidy.contents(self) -> Contents {
+// If the links aren't the `expected` ones, waits until they hold still. A listing that's made
+// during a move or an `rm -r` could lack a pin's link that the artist didn't mean to release.
+pub fn Tidy.settled_contents(self, expected: Links) -> Contents {
+  var earlier = copy expected
+  loop {
+    contents = @contents()
+    if contents.links == earlier { return contents }
+    earlier = contents.links
+    if tasks.sleep(200ms) is not :woke { fail @folder.error("", :canceled) }
+  }
+}
+
+fn Tidy.contents(self) -> Contents {
   var contents = Contents {}
   for entry in @folder.walk(enter: below => not names.is_hidden(below)) {
     if names.is_hidden(entry.name) { continue }
@@ -87,10 +100,6 @@ pub fn Tidy.arrange(self, found: Contents, wanted: Links) {
   }
 
   @sync_links(added)
-  for video in layout.videos(wanted) {
-    pins = "{video}/{layout.pin_folder}"
-    if not found.blocks(pins) { @folder.make_folders(pins, durable: false) }
-  }
 
   var stale = copy found.links
   stale.retain((path, _) => not wanted.has(path))
@@ -108,9 +117,17 @@ pub fn Tidy.sync_links(self, links: Links) {
   @folder.sync_all(folders.keys().filter(path => @folder.stat(path)?.kind == :folder))
 }
 
+pub fn Tidy.make_pin_folders(self, found: Contents, wanted: Links) {
+  for video in layout.videos(wanted) {
+    pins = "{video}/{layout.pin_folder}"
+    if not found.blocks(pins) { @folder.make_folders(pins, durable: false) }
+  }
+}
+
 pub fn Tidy.remove_video_if_empty(self, video: Str) {
   for path in ["{video}/{layout.pin_folder}", "{video}/{layout.revision_folder}", "{video}"] {
     if @folder.stat(path)?.kind == :folder {
+      @folder.remove("{path}/{spare_link}", durable: false)
       _ = @folder.remove_folder_if_empty(path, durable: false)
     }
   }
