@@ -6,14 +6,15 @@ import ./pictures { Id }
 import ./words
 
 // The alternative of an export whose name doesn't give one.
-const main_alternative = "main"
+pub const main_alternative = "main"
 
 // Linux allows 255 bytes in a name, and a link's name needs room for a number and an extension.
-const max_label_bytes = 200
+pub const max_label_bytes = 200
 
 pub type Families {
   pub catalog: Catalog,
-  routes: Map<Text, Place> = Map(),  // where new pictures go, by the keys of their names
+  routes: Map<Text, Place> = Map(),     // where new pictures go, by the keys of their names
+  corrected: Map<Text, Place> = Map(),  // the files that the artist has placed one by one
 }
 
 pub Families is Json
@@ -35,7 +36,7 @@ pub fn Families.add(edit self, path: Str, picture: Id, made: Moment) {
   known = @catalog.revisions.get(picture)?.place
 
   // A copy teaches nothing about its name, since it may be the template for another video.
-  place = known else @route(name, label(name.full_title()))
+  place = known else @corrected.get(path) else @route(name, label(name.full_title()))
   @catalog.record(path, picture, place, made)
   if known?.video == names.untitled and @named_place(name) is some(named) {
     @catalog.regroup(picture, named)
@@ -50,13 +51,61 @@ pub fn Families.note_rename(edit self, picture: Id, from: Str, to: Str) {
 
   claim identical(@catalog.pins, old @catalog.pins)
 
+  if @corrected.swap_remove(from) is some(chosen) {
+    @corrected[to] = chosen
+    return
+  }
+
   name = names.parse(to)
   if name.key() == names.parse(from).key() { return }
   place = @place_after_rename(copy @catalog.revision(picture).place, name)
   @catalog.regroup(picture, place)
 }
 
-pub fn Families.remove(edit self, paths: Set<Text>) { @catalog.forget_files(paths) }
+pub fn Families.remove(edit self, paths: Set<Text>) {
+  @catalog.forget_files(paths)
+  @corrected.retain((path, _) => not paths.has(path))
+}
+
+// Moves whole alternatives, with their deleted revisions and their future ones. They all move at
+// once, so two of them can swap names.
+pub fn Families.move_alternatives(edit self, destination: fn(Place) -> Place) {
+  for revision in @catalog.revisions.values() {
+    @catalog.regroup(revision.picture, destination(revision.place))
+  }
+
+  for _, edit place in @routes { place = destination(place) }
+  for _, edit place in @corrected { place = destination(place) }
+}
+
+// Moves one picture. Later exports over its file follow it. So do those with names like its file's,
+// unless it leaves such a file behind.
+pub fn Families.move_revision(edit self, picture: Id, to: Place) {
+  from = copy @catalog.revision(picture).place
+  if from == to { return }
+  @catalog.regroup(picture, to)
+  left_behind = @names_in(from.video)
+  for path, held in @catalog.files {
+    if held != picture { continue }
+    name = names.parse(path)
+
+    // A copy whose name leads elsewhere keeps that route.
+    if (@corrected.get(path) else @routes.get(name.key())) != from { continue }
+    @corrected[path] = to
+    if left_behind.any(other => other.key() == name.key()) { continue }
+    if @routes.get(name.key()) == from { @routes[name.key()] = to }
+    if left_behind.any(other => other.title_key() == name.title_key()) { continue }
+    if edit @routes.get(name.title_key()) is some(base) and base.video == from.video {
+      base.video = to.video
+    }
+  }
+}
+
+fn Families.names_in(self, video: Str) -> List<Name> {
+  @catalog.files.filter_map((path, picture) => {
+    if @catalog.revision(picture).place.video == video { names.parse(path) } else { none }
+  })
+}
 
 fn Families.place_after_rename(edit self, before: Place, name: Name) -> Place {
   if before.video == names.untitled { return @route(name, label(name.full_title())) }
@@ -95,7 +144,7 @@ fn Families.route(edit self, name: Name, video: Str) -> Place {
 // face" is an alternative of "volcano", but "volcano part 2" is another video.
 fn Families.find(self, name: Name) -> Place? {
   if @routes.get(name.key()) is some(place) { return place }
-  if @routes.get(words.key(name.full_title())) is some(base) { return varied(base, name.variant) }
+  if @routes.get(name.title_key()) is some(base) { return varied(base, name.variant) }
   if name.is_from_folder { return none }
   for size in reverse 1..=name.title.size {
     extra = name.title[size..]

@@ -115,6 +115,7 @@ test "missing and nested folders are refused" with scenarios {
 fn pin_blue() {
   move("tidy/volcano/blue.png", "tidy/volcano/pinned/blue.png")
   expect tidy_up() == "volcano: volcano-final-blue-copy.png (pinned)\n"
+  expect shown("volcano/pinned/blue.png") == "blue"
 }
 
 test "a pin outlasts new exports, an overwrite and a deletion" with scenarios {
@@ -163,5 +164,82 @@ test "saving a file over the pin's link doesn't release it" with scenarios {
     delete("tidy/volcano/pinned/blue.png")
     write("tidy/volcano/pinned/blue.png", "mine")
     for _ in 0..2 { expect run_command("in tidy").stdout.contains("(pinned)") }
+  })
+}
+
+test "an alternative that's moved to another video takes its later exports along" with scenarios {
+  with_volcano(() => {
+    move("tidy/volcano/blue.png", "tidy/glacier/icy.png")
+    export("volcano-blue2.png", "bluer")
+    expect tidy_up() == "volcano: volcano-final2.png\nglacier: volcano-blue2.png\n"
+    expect shown("glacier/icy.png") == "bluer" and shown("volcano/blue.png") is none
+  })
+}
+
+test "an alternative can be merged into the main one" with scenarios {
+  with_volcano(() => {
+    move("tidy/volcano/blue.png", each("tidy/volcano/main.png", "tidy/volcano/revisions/blue.png"))
+    _ = tidy_up()
+    expect shown("volcano/main.png") == "two" and shown("volcano/blue.png") is none
+    export("volcano-blue2.png", "bluer")
+    _ = tidy_up()
+    expect shown("volcano/main.png") == "bluer"
+  })
+}
+
+test "two alternatives can swap names" with scenarios {
+  with_volcano(() => {
+    move("tidy/volcano/blue.png", "tidy/volcano/x.png")
+    move("tidy/volcano/main.png", "tidy/volcano/blue.png")
+    move("tidy/volcano/x.png", "tidy/volcano/main.png")
+    _ = tidy_up()
+    expect shown("volcano/main.png") == "blue" and shown("volcano/blue.png") == "two"
+  })
+}
+
+test "a corrected file keeps its place when it's renamed and overwritten" with scenarios {
+  with_volcano(() => {
+    move("tidy/volcano/revisions/main 2 - volcano-final2.png", "tidy/volcano/dark.png")
+    _ = tidy_up()
+    expect shown("volcano/main.png") == "one" and shown("volcano/dark.png") == "two"
+    move("in/volcano-final2.png", "in/volcano-red.png")
+    _ = tidy_up()
+    export("volcano-red.png", "darker")
+    export("volcano-final3.png", "three")
+    _ = tidy_up()
+    expect shown("volcano/main.png") == "three" and shown("volcano/dark.png") == "darker"
+  })
+}
+
+test "a name that a rename taught wrongly can be taken back" with scenarios {
+  with_volcano(() => {
+    move("in/volcano-final2.png", "in/glacier-red.png")
+    _ = tidy_up()
+    move("tidy/volcano/CURRENT.png", "tidy/glacier/CURRENT.png")
+    export("glacier.png", "ice")
+    _ = tidy_up()
+    expect shown("glacier/red.png") == "two" and shown("glacier/main.png") == "ice"
+    expect shown("volcano/main.png") == "one"
+  })
+}
+
+test "a renamed folder keeps its pin, and gets the video's new alternatives" with scenarios {
+  with_volcano(() => {
+    pin_blue()
+    move("tidy/volcano", "tidy/Etna Erupts")
+    _ = tidy_up()
+    export("volcano-red.png", "red")
+    expect tidy_up() == "Etna Erupts: volcano-final-blue-copy.png (pinned)\n"
+    expect names_in("tidy") == [".realfinal", "Etna Erupts"]
+    expect shown("Etna Erupts/red.png") == "red"
+  })
+}
+
+test "links that are moved where they mean nothing are put back" with scenarios {
+  with_volcano(() => {
+    pin_blue()
+    move("tidy/volcano", "tidy/archive/volcano")
+    expect tidy_up() == "volcano: volcano-final-blue-copy.png (pinned)\n"
+    expect shown("volcano/main.png") == "two"
   })
 }

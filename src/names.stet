@@ -15,6 +15,8 @@ pub data Name {
 // Two names have the same key if they differ only as revisions do.
 pub fn Name.key(self) -> Text { words.key(@full_title() + @variant) }
 
+pub fn Name.title_key(self) -> Text { words.key(@full_title()) }
+
 pub fn Name.full_title(self) -> List<Text> {
   if @doubtful_number is some(number) { @title + [number] } else { @title }
 }

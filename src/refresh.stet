@@ -34,6 +34,7 @@ pub fn run(source: Source, folder: Tidy) -> Report {
 
   // The artist's decisions come first, so that new exports follow them.
   found = folder.settled_contents(state.ledger.placed)
+  folder.mend_links(found)
   state.follow_moves(found, folder.kept())
   state.apply(survey, Clock.now())
 
@@ -95,6 +96,7 @@ fn State.follow_moves(edit self, found: Contents, kept: Set<Id>) {
     kept.has(move.picture) and @families.catalog.revisions.has(move.picture)
   })
 
+  decisions.regroup(edit @families, moved)
   decisions.update_pins(edit @families.catalog, moved, @ledger.placed, found)
 }
 

@@ -50,6 +50,7 @@ pub fn Tidy.discard_copies_except(self, needed: Set<Id>) {
 
 pub data Contents {
   links: Links = Links(),
+  dangling: Set<Text> = Set(),  // those of the links that were moved to another depth
   folders: Set<Text> = Set(),
   others: Set<Text> = Set(),  // the artist's own files and links
 }
@@ -72,8 +73,11 @@ fn Tidy.contents(self) -> Contents {
     if names.is_hidden(entry.name) { continue }
     if entry.stat.kind == :folder {
       contents.folders.add(entry.name)
-    } else if entry.stat.kind == :link and @linked_picture(entry.name) is some(picture) {
+    } else if entry.stat.kind == :link
+        and @target_of(entry.name) is some(target)
+        and picture_in(target) is some(picture) {
       contents.links[entry.name] = picture
+      if target != target_for(entry.name, picture) { contents.dangling.add(entry.name) }
     } else {
       contents.others.add(entry.name)
     }
@@ -117,6 +121,14 @@ pub fn Tidy.sync_links(self, links: Links) {
   @folder.sync_all(folders.keys().filter(path => @folder.stat(path)?.kind == :folder))
 }
 
+// Makes each moved link lead to its picture again, unless it's where no link can stay.
+pub fn Tidy.mend_links(self, found: Contents) {
+  for path in found.dangling {
+    picture = found.links[path]
+    if layout.Spot.of(path) is not none { @replace_link(path, picture, picture) }
+  }
+}
+
 pub fn Tidy.make_pin_folders(self, found: Contents, wanted: Links) {
   for video in layout.videos(wanted) {
     pins = "{video}/{layout.pin_folder}"
@@ -133,25 +145,30 @@ pub fn Tidy.remove_video_if_empty(self, video: Str) {
   }
 }
 
-// Returns none unless `path` is one of this program's links, which may have been moved there.
-fn Tidy.linked_picture(self, path: Str) -> Id? {
-  bytes = file_details.link_target_in(@folder, path) catch io.Error {
-    reason: :missing | :invalid,
-    ..,
-  } {
-    return none
+// Returns none if there's no link at `path`.
+fn Tidy.target_of(self, path: Str) -> Text? {
+  bytes = file_details.link_target_in(@folder, path) catch e {
+    if e.reason is :missing | :invalid { return none }
+    fail e
   }
 
-  target = system.decode_file_name(bytes)
+  system.decode_file_name(bytes)
+}
+
+// The target is relative, so the tidy folder can be moved or shared by itself.
+fn target_for(path: Str, picture: Str) -> Text {
+  "{"../".repeat(path.count("/"))}{copies}/{picture}"
+}
+
+// Returns none unless `target` is that of one of this program's links.
+fn picture_in(target: Str) -> Id? {
   (climb, some(picture)) = target.cut_text("/{copies}/") else return none
   if climb.split('/').all(step => step == "..") { picture } else { none }
 }
 
-// The target is relative, so the tidy folder can be moved or shared by itself.
 fn Tidy.make_link(self, path: Str, picture: Str) {
   @folder.make_folders(path.cut_last('/').0, durable: false)
-  target = "{"../".repeat(path.count("/"))}{copies}/{picture}"
-  file_details.make_symlink_below(@folder, path, target)
+  file_details.make_symlink_below(@folder, path, target_for(path, picture))
 }
 
 // A rename replaces the link in one step, so that a reader never finds it missing.
@@ -166,7 +183,9 @@ fn Tidy.replace_link(self, path: Str, shown: Str, picture: Str) {
 
 // The artist may have moved a link, or saved over it, since the folder was read.
 fn Tidy.check_unchanged(self, path: Str, shown: Str) {
-  if @linked_picture(path) != shown { fail @folder.error(path, :changed) }
+  if not (@target_of(path) is some(target) and picture_in(target) == shown) {
+    fail @folder.error(path, :changed)
+  }
 }
 
 // For a/b/c that's the tidy folder itself, a and a/b.
