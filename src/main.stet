@@ -1,15 +1,17 @@
-// realfinal EXPORTS TIDY [--settle DURATION]
+// realfinal EXPORTS TIDY [--once] [--settle DURATION]
 import cli
 import io
 import ./exports { Source }
 import ./news
 import ./refresh { Report }
 import ./tidy { Tidy }
+import ./watcher
 
 // Keeps a link in TIDY to the current choice for each video that has pictures in EXPORTS.
 data Options {
   exports: cli.File,
   tidy: cli.File,
+  once: Bool,           // bring TIDY up to date and exit
   settle: Settle = 1s,  // how long an export has to stay unchanged
 }
 
@@ -35,7 +37,14 @@ fn run(options: Options) -> u8 {
     return stop(1, "another realfinal is using {options.tidy.text()}")
   }
 
-  news.tell(Report {}, refresh.run(source, folder))
+  if options.once {
+    report = refresh.run(source, folder)
+    news.tell(Report {}, report)
+    if report.is_unsettled { news.warn("some exports were still changing") }
+  } else {
+    watcher.run(source, folder, exports_path, tidy_path)
+  }
+
   0
 }
 
@@ -44,6 +53,7 @@ fn main() -> u8 {
   run(options) catch failure {
     match failure {
       io.Error(e) => stop(1, e.unquoted())
+      watcher.CannotWatch(e) => stop(1, "can't go on watching: {e.reason}")
       refresh.DamagedState(e) =>
         stop(1, "can't use {options.tidy.text()}/{tidy.state_file}: {e.cause}")
     }

@@ -1,11 +1,14 @@
 // These tests run the real main on a simulated machine.
-import server/scenarios { CommandResult, read_file, run_command }
+import server/scenarios {
+  CommandResult, becomes_true, consistently, read_file, run_command, set_disk_fault, start_command,
+  wait,
+}
 import ./samples { half_a_picture }
 import ./studio { delete, export, move, names_in, shown, write }
 
 // Brings the tidy folder up to date, and returns what was printed.
 fn tidy_up() -> Text {
-  result = run_command("in tidy")
+  result = run_command("in tidy --once")
   expect result.exit_code == 0 and result.stderr == ""
   result.stdout
 }
@@ -34,7 +37,7 @@ test "each alternative gets a link, and so does the current choice" with scenari
 test "a link keeps the last whole picture of a file that's half overwritten" with scenarios {
   with_volcano(() => {
     write("in/volcano-final2.png", half_a_picture())
-    expect run_command("in tidy").stderr.contains("volcano-final2.png isn't a whole")
+    expect run_command("in tidy --once").stderr.contains("volcano-final2.png isn't a whole")
     expect shown("volcano/CURRENT.png") == "two"
     export("volcano-final2.png", "three")
     _ = tidy_up()
@@ -78,7 +81,7 @@ test "a file that's saved over a link is left alone" with scenarios {
     delete("tidy/volcano/main.png")
     write("tidy/volcano/main.png", "mine")
     export("volcano-final3.png", "three")
-    expect run_command("in tidy").stderr
+    expect run_command("in tidy --once").stderr
       == "realfinal: something is in the way of the link volcano/main.png\n"
     expect shown("volcano/CURRENT.png") == "three"
     for name in names_in("in") { delete("in/{name}") }
@@ -98,7 +101,7 @@ test "lost links and copies are made again" with scenarios {
 test "a damaged state file stops the program, and nothing is changed" with scenarios {
   with_volcano(() => {
     write("tidy/.realfinal/state.json", "oops")
-    result = run_command("in tidy")
+    result = run_command("in tidy --once")
     expect result.exit_code == 1 and result.stderr.contains("can't use tidy/.realfinal/state.json")
     expect read_file("tidy/.realfinal/state.json") == "oops" and shown("volcano/main.png") == "two"
   })
@@ -163,7 +166,9 @@ test "saving a file over the pin's link doesn't release it" with scenarios {
     pin_blue()
     delete("tidy/volcano/pinned/blue.png")
     write("tidy/volcano/pinned/blue.png", "mine")
-    for _ in 0..2 { expect run_command("in tidy").stdout.contains("(pinned)") }
+    for _ in 0..2 {
+      expect run_command("in tidy --once").stdout.contains("(pinned)")
+    }
   })
 }
 
@@ -241,5 +246,72 @@ test "links that are moved where they mean nothing are put back" with scenarios 
     move("tidy/volcano", "tidy/archive/volcano")
     expect tidy_up() == "volcano: volcano-final-blue-copy.png (pinned)\n"
     expect shown("volcano/main.png") == "two"
+  })
+}
+
+fn soon_shows(label: Str) -> Bool {
+  becomes_true(5s, () => shown("volcano/CURRENT.png") == label)
+}
+
+test "the watcher follows exports and links as they change" with scenarios {
+  with_volcano(() => {
+    process = start_command("in tidy")
+    wait(1s)
+    export("volcano/final3.png", "three")
+    expect soon_shows("three")
+    move("tidy/volcano/blue.png", "tidy/volcano/pinned/blue.png")
+    expect soon_shows("blue")
+    delete("tidy/volcano/pinned/blue.png")
+    expect soon_shows("three")
+    delete("in/volcano")
+    expect soon_shows("two")
+    wait(2m)
+    expect process.stderr() == ""
+    expect process.stdout().lines() == [
+      "volcano: volcano-final2.png",
+      "volcano: volcano/final3.png",
+      "volcano: volcano-final-blue-copy.png (pinned)",
+      "volcano: volcano/final3.png",
+      "volcano: volcano-final2.png",
+    ]
+  })
+}
+
+test "a link holds still while its export is renamed again and again" with scenarios {
+  with_volcano(() => {
+    _ = start_command("in tidy")
+    for number in 2..8 {
+      move("in/volcano-final{number}.png", "in/volcano-final{number + 1}.png")
+      expect consistently(700ms, () => shown("volcano/CURRENT.png") == "two")
+    }
+  })
+}
+
+test "a second run on the same tidy folder is refused" with scenarios {
+  with_volcano(() => {
+    _ = start_command("in tidy")
+    wait(1s)
+    expect run_command("in tidy --once")
+      == CommandResult { exit_code: 1, stderr: "realfinal: another realfinal is using tidy\n" }
+  })
+}
+
+test "the watcher keeps its links through a full disk, and then catches up" with scenarios {
+  with_volcano(() => {
+    process = start_command("in tidy")
+    export("volcano-final3.png", "three")
+    set_disk_fault(:full)
+    expect consistently(10s, () => shown("volcano/CURRENT.png") == "two")
+    set_disk_fault(:ok)
+    expect soon_shows("three") and process.stderr().count("trying again") == 1
+  })
+}
+
+test "the watcher stops if its exports folder is moved, and the links stay" with scenarios {
+  with_volcano(() => {
+    process = start_command("in tidy")
+    wait(1s)
+    move("in", "elsewhere/in")
+    expect process.wait_for_exit(5s) == 1 and shown("volcano/CURRENT.png") == "two"
   })
 }

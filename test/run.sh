@@ -9,7 +9,7 @@ export_picture() {
 }
 
 expect_current() {
-  "$PROGRAM" in tidy --settle 10ms
+  "$PROGRAM" in tidy --once --settle 10ms
   cmp tidy/untitled/CURRENT.png "$1"
 }
 
