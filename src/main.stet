@@ -48,7 +48,7 @@ fn run(options: Options) -> u8 {
   0
 }
 
-fn main() -> u8 {
+pub fn main() -> u8 {
   options = cli.read<Options>("realfinal") catch e { return cli.report(e) }
   run(options) catch failure {
     match failure {

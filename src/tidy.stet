@@ -43,8 +43,13 @@ pub fn Tidy.keep(self, picture: Whole) {
 }
 
 pub fn Tidy.discard_copies_except(self, needed: Set<Id>) {
-  for name in @folder.list_names(copies) {
-    if not needed.has(name) { @folder.remove("{copies}/{name}", durable: false) }
+  unneeded = @kept().difference(needed)
+  if unneeded.is_empty() { return }
+
+  // The artist may have pinned one of them a moment ago.
+  linked = Set.of(@contents().links.values())
+  for name in unneeded {
+    if not linked.has(name) { @folder.remove("{copies}/{name}", durable: false) }
   }
 }
 
@@ -171,14 +176,23 @@ fn Tidy.make_link(self, path: Str, picture: Str) {
   file_details.make_symlink_below(@folder, path, target_for(path, picture))
 }
 
-// A rename replaces the link in one step, so that a reader never finds it missing.
+// The link is replaced in one step, so that a reader never finds it missing. Unlike a rename, a
+// swap fails if the artist has just moved the link, and can be undone if they've just replaced it.
 fn Tidy.replace_link(self, path: Str, shown: Str, picture: Str) {
   @check_unchanged(path, shown)
   spare = "{path.cut_last('/').0}/{spare_link}"
   @folder.remove(spare, durable: false)
   @make_link(spare, picture)
-  @check_unchanged(path, shown)
-  @folder.rename(spare, path, durable: false)
+  if not @folder.swap(spare, path, durable: false) {
+    return @folder.rename(spare, path, durable: false)  // This disk can't swap.
+  }
+
+  @check_unchanged(spare, shown) catch e {
+    @folder.rename(spare, path, durable: false)
+    fail @folder.error(path, e.reason)
+  }
+
+  @folder.remove(spare, durable: false)
 }
 
 // The artist may have moved a link, or saved over it, since the folder was read.

@@ -1,0 +1,122 @@
+// These try the rules on generated histories, through crashes, and against the artist's races.
+import sim
+import server/scenarios { check_all_or_nothing, run_command }
+import ./main
+import ./samples { half_a_picture }
+import ./studio { delete, export, move, names_in, shown, write }
+
+const once = "in tidy --once"
+
+fn tidy_up() { expect run_command(once).exit_code == 0 }
+
+table File  | path: Str             | alternative: Str {
+  first     | "final.png"           | "main"
+  second    | "final2.png"          | "main"
+  blue      | "final-blue.png"      | "blue"
+  blue_copy | "final-blue-copy.png" | "blue"
+}
+
+type Picture = Int where 0 <= it <= 5
+type Step = save(File, Picture) | crash(File) | remove(File) | pin(File) | release
+
+// What the spec says, with none of the program's code.
+type Model {
+  history: List<(Picture, Text)> = [],  // each picture and its alternative, oldest first
+  files: Map<Text, Picture> = Map(),
+  pinned: Text? = none,
+}
+
+fn Model.newest(self, alternatives: [Str]) -> Text? {
+  for _, (picture, alternative) in reverse @history {
+    if alternatives.has(alternative) and @files.values().has(picture) { return "{picture}" }
+  }
+
+  none
+}
+
+fn Model.play(edit self, step: Step) {
+  match step {
+    :save(file, picture) => {
+      export(file.path, "{picture}")
+      @files[file.path] = picture
+      if not @history.any(seen => seen.0 == picture) { @history.push((picture, file.alternative)) }
+    }
+    :crash(file) => write("in/{file.path}", half_a_picture())
+    :remove(file) => {
+      delete("in/{file.path}")
+      @files.swap_remove(file.path)
+    }
+    :pin(file) => if @newest([file.alternative]) is some(label) {
+      move("tidy/untitled/{file.alternative}.png", "tidy/untitled/pinned/{file.alternative}.png")
+      @pinned = label
+    }
+    :release => if @pinned.take() is not none { delete("tidy/untitled/pinned") }
+  }
+}
+
+test "the links match a model of the spec" (steps: List<Step>) with scenarios {
+  set_time_limit(120s)
+  scenarios.run(main.main, autostart: false, files: [("in/notes.txt", "")], () => {
+    var model = Model {}
+    for step in steps {
+      model.play(step)
+      tidy_up()
+      expect shown("untitled/CURRENT.png") == (model.pinned else model.newest(["main", "blue"]))
+      expect shown("untitled/main.png") == model.newest(["main"])
+      expect shown("untitled/blue.png") == model.newest(["blue"])
+    }
+  })
+}
+
+fn with_pending_export(scene: fn()) {
+  scenarios.run(main.main, autostart: false, () => {
+    export("final.png", "one")
+    export("final-blue.png", "blue")
+    tidy_up()
+    export("final.png", "two")
+    scene()
+  })
+}
+
+test "decisions survive kills, power cuts and a failing disk" with scenarios {
+  set_time_limit(120s)
+  with_pending_export(() => {
+    move("tidy/untitled/main.png", "tidy/untitled/pinned/best.png")
+    if each(false, true) { tidy_up() }
+    move("tidy/untitled/blue.png", "tidy/untitled/icy.png")
+    move("tidy/untitled", "tidy/glacier")
+    export("final-blue2.png", "bluer")
+    simulate(() => { _ = run_command(once) })
+    expect shown("glacier/CURRENT.png") is some("blue" | "one")
+    simulate(() => { _ = run_command(once) })
+
+    tidy_up()
+    expect shown("glacier/CURRENT.png") == "one" and shown("glacier/pinned/main.png") == "one"
+    expect shown("glacier/main.png") == "two" and shown("glacier/icy.png") == "bluer"
+    expect names_in("tidy") == [".realfinal", "glacier"]
+  })
+}
+
+test "a link that's moved in the middle of a refresh still counts" with scenarios {
+  set_time_limit(120s)
+  with_pending_export(() => {
+    to = each("pinned/main.png", "plain.png")
+    operation = each(1..=250)
+    (_, moved) = sim.pause_at_file_operation(
+      operation,
+      1m,
+      () => run_command(once),
+      _ => {
+        label = shown("untitled/main.png")
+        move("tidy/untitled/main.png", "tidy/untitled/{to}")
+        label
+      },
+    )
+
+    if operation == 250 { expect moved is none }  // So no operation was left out.
+    seen = moved else return
+    tidy_up()
+    expect shown("untitled/{to}") == if to == "plain.png" { "two" } else { seen }
+    expect shown("untitled/CURRENT.png") == shown("untitled/{to}")
+  })
+}
