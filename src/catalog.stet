@@ -27,6 +27,13 @@ pub Catalog is Json
 
 pub fn Catalog.new() -> Catalog { Catalog {} }
 
+// The rest of the program relies on this, so a catalog is tested when it's loaded.
+pub fn Catalog.is_consistent(self) -> Bool {
+  @revisions.all((id, revision) => revision.picture == id and id.has('.'))
+    and @files.all((_, id) => @revisions.has(id))
+    and @pins.all((_, id) => @revisions.has(id))
+}
+
 // Notes that the file at `path` holds this picture. `place` and `made` only count if it's new.
 pub fn Catalog.record(edit self, path: Str, picture: Id, place: Place, made: Moment) {
   // A copied or touched export changes no revision's age or place.

@@ -100,10 +100,11 @@ test "lost links and copies are made again" with scenarios {
 
 test "a damaged state file stops the program, and nothing is changed" with scenarios {
   with_volcano(() => {
-    write("tidy/.realfinal/state.json", "oops")
+    damaged = each("oops", `{"families":{"catalog":{"pins":{"volcano":"a.png"}}}}`)
+    write("tidy/.realfinal/state.json", damaged)
     result = run_command("in tidy --once")
     expect result.exit_code == 1 and result.stderr.contains("can't use tidy/.realfinal/state.json")
-    expect read_file("tidy/.realfinal/state.json") == "oops" and shown("volcano/main.png") == "two"
+    expect read_file("tidy/.realfinal/state.json") == damaged and shown("volcano/main.png") == "two"
   })
 }
 

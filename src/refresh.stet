@@ -18,7 +18,7 @@ data State {
 
 State is Json { is_saved = true }
 
-pub data DamagedState { cause: json.Error }
+pub data DamagedState { cause: Text }
 
 pub data Report {
   choices: Map<Text, Text> = Map(),  // what each video's current link shows, in words
@@ -78,7 +78,12 @@ fn publish(folder: Tidy, take state: State, found: Contents, wanted: Links) {
 
 fn load(folder: Tidy) -> State {
   contents = folder.read_state() else return State {}
-  json.decode_saved<State>(contents) catch cause { fail DamagedState { cause } }
+  state = json.decode_saved<State>(contents) catch e { fail DamagedState { cause: "{e}" } }
+  if not state.families.catalog.is_consistent() {
+    fail DamagedState { cause: "it names a picture that it has no record of" }
+  }
+
+  state
 }
 
 // A file is read again if someone has removed its copy.
