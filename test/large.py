@@ -1,0 +1,47 @@
+#!/usr/bin/env python3
+# Runs the built program, $PROGRAM, on a few years of one artist's work. VIDEOS sets how many.
+import os
+import subprocess
+import time
+from pathlib import Path
+
+videos = int(os.environ.get("VIDEOS", 200))
+sample = (Path(__file__).parent / "samples/small.png").read_bytes()
+names = ["final", "final-blue", "final-blue-copy", "final2", "REAL final3"]
+
+
+def tidy_up(what):
+    start = time.monotonic()
+    command = [os.environ["PROGRAM"], "in", "tidy", "--once", "--settle", "10ms"]
+    lines = subprocess.run(command, check=True, capture_output=True).stdout.splitlines()
+    assert len(lines) == videos
+    print(f"{what}: {time.monotonic() - start:.2f} s")
+
+
+def expect(link, name):
+    for video in range(videos):
+        shown = Path(f"tidy/ep-{video}/{link}.png").read_bytes()
+        assert shown == sample + f"{video} {name}".encode(), (video, link)
+
+
+os.mkdir("in")
+for name in names:
+    time.sleep(0.05)
+    for video in range(videos):
+        Path(f"in/ep{video} {name}.png").write_bytes(sample + f"{video} {name}".encode())
+
+tidy_up("first run")
+expect("CURRENT", "REAL final3")
+expect("blue", "final-blue-copy")
+tidy_up("nothing new")
+
+for video in range(videos):
+    os.rename(f"tidy/ep-{video}/blue.png", f"tidy/ep-{video}/pinned/blue.png")
+    os.remove(f"in/ep{video} REAL final3.png")
+tidy_up("every video pinned")
+expect("CURRENT", "final-blue-copy")
+
+for video in range(videos):
+    os.remove(f"tidy/ep-{video}/pinned/blue.png")
+tidy_up("every pin released")
+expect("CURRENT", "final2")
