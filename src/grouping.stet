@@ -148,7 +148,7 @@ fn Families.find(self, name: Name) -> Place? {
   if name.is_from_folder { return none }
   for size in reverse 1..=name.title.size {
     extra = name.title[size..]
-    if extra.any(word => words.is_number(word)) { break }
+    if extra.any(word => words.kind(word) is :number | :series) { break }
     base = @routes.get(words.key(name.title[..size])) else continue
     if extra.is_empty() or name.doubtful_number is none {
       return varied(base, extra + name.variant)

@@ -33,6 +33,7 @@ test "a number or a folder of its own makes another video" {
   var families = Families()
   _ = families.export("volcano.png")
   expect families.export("volcano part 2.png") == "volcano-part-2/main"
+  expect families.export("volcano part two.png") == "volcano-part-two/main"
   expect families.export("volcano tour/final.png") == "volcano-tour/main"
   expect families.export("iphone 15.png") == "iphone-15/main"
   expect families.export("iphone 16.png") == "iphone-16/main"

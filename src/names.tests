@@ -17,6 +17,8 @@ test "revision words say nothing about the picture" {
     "Copy of volcano",
     "real final 2 volcano",
     "volcano2 copy",
+    "volcano (another copy)",
+    "volcano (3rd copy)",
     "volcano-new2",
     "volcano USE THIS ONE",
     "volcano 2027-01-07",

@@ -44,8 +44,8 @@ pub fn is_number(word: Str) -> Bool {
   not word.is_empty() and word.bytes.all(byte => byte.is_digit())
 }
 
-// Returns the words in lower case. Sizes such as 1280x720 are left out, and so is the "(2)" that a
-// file manager adds.
+// Returns the words in lower case. Sizes such as 1280x720 are left out, and so is the "(2)" or
+// "(3rd copy)" that a file manager adds.
 pub fn split(name: Str) -> List<Text> {
   var found = List<Text>()
   normal = unicode.nfc(without_copy_number(name))
@@ -64,11 +64,10 @@ pub fn key(all: [Text]) -> Text {
 
 fn without_copy_number(name: Str) -> Str {
   (before, some(after)) = name.cut_last('(') else return name
-  if after.strip_suffix(")") is some(inside) and is_number(inside) and inside.size < 4 {
-    before
-  } else {
-    name
-  }
+  inside = after.strip_suffix(")") else return name
+  is_nth_copy = inside.strip_suffix(" copy") is some(nth)
+    and (nth == "another" or is_number(nth.first_bytes(1)))
+  if is_nth_copy or (is_number(inside) and inside.size < 4) { before } else { name }
 }
 
 fn is_separator(c: Char) -> Bool {
