@@ -139,7 +139,10 @@ fn Source.list(self, earlier: Stamps) -> Survey {
 fn Source.read(self, path: Str, stamp: Stamp) -> (List<u8>, Moment?) {
   if @folder.is_open_for_writing(path) == true { fail @folder.error(path, :busy) }
   file = @folder.open(path)
-  contents = file.read_all()
+
+  // A layered TIFF may be huge, and its first bytes are enough to refuse it.
+  start = file.read_exact(0, pictures.signature_size) else []
+  contents = if pictures.has_signature(start) { file.read_all() } else { start }
   if Stamp.of(file_details.metadata_of(file)) != stamp { fail file.error(:changed) }
   born = match FileInfo.id_of(file.handle) {
     :ok(identity) => identity.created.map(nanos => FileTime.from_nanos(nanos).moment())

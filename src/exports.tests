@@ -66,3 +66,11 @@ test "a touch, a copy or a date in the future doesn't make a picture younger" {
 
   expect time_made(stamp, Moment.from_seconds(born), is_overwritten) == Moment.from_seconds(made)
 }
+
+test "a file in another format is refused without being read whole" {
+  Fs.write_file("in/layers.tif", "II*".repeat(100))
+  source = Source { folder: io.Folder.open_to_read("in"), settle: 1s }
+  first = look()
+  expect first.found.is_empty() and first.problems.size == 1
+  expect source.read("layers.tif", first.stamps["layers.tif"]).0.size == pictures.signature_size
+}

@@ -22,13 +22,30 @@ type Format = png | jpg | gif | webp | bmp
 
 const png_signature: [u8; 8] = [0x89, 'P', 'N', 'G', '\r', '\n', 0x1a, '\n']
 
+pub const signature_size = 8
+
+// `start` needs only the first `signature_size` bytes of a file.
+pub fn has_signature(start: [u8]) -> Bool { format_of(start) is not none }
+
+fn format_of(bytes: [u8]) -> Format? {
+  if bytes.starts_with(png_signature) { return :png }
+  if bytes.be16(0) == 0xffd8 { return :jpg }
+  if bytes.starts_with("GIF8") { return :gif }
+  if bytes.starts_with("RIFF") { return :webp }
+  if bytes.starts_with("BM") { :bmp } else { none }
+}
+
 fn whole_format(bytes: [u8]) -> Format? {
-  if bytes.starts_with(png_signature) and is_whole_png(bytes) { return :png }
-  if bytes.be16(0) == 0xffd8 and is_whole_jpeg(bytes) { return :jpg }
-  if bytes.starts_with("GIF8") and is_whole_gif(bytes) { return :gif }
-  if bytes.starts_with("RIFF") and is_whole_webp(bytes) { return :webp }
-  if bytes.starts_with("BM") and is_whole_bmp(bytes) { return :bmp }
-  none
+  format = try format_of(bytes)
+  is_whole = match format {
+    :png => is_whole_png(bytes)
+    :jpg => is_whole_jpeg(bytes)
+    :gif => is_whole_gif(bytes)
+    :webp => is_whole_webp(bytes)
+    :bmp => is_whole_bmp(bytes)
+  }
+
+  if is_whole { format } else { none }
 }
 
 // The checksums also catch a file that has its full size, but still has gaps.
