@@ -120,3 +120,15 @@ test "a link that's moved in the middle of a refresh still counts" with scenario
     expect shown("untitled/CURRENT.png") == shown("untitled/{to}")
   })
 }
+
+test "a new export is the newest even after the clock was set back" {
+  var state = State {}
+  for (path, second) in [("final.png", 5000), ("final2.png", 1000), ("final3.png", 1001)] {
+    now = Moment.from_seconds(second)
+    state.apply(
+      Survey { stamps: Stamps(), found: [exports.Export { path, picture: path, made: now }] },
+      now,
+    )
+    expect state.families.catalog.choices().get("untitled") == path
+  }
+}
