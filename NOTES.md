@@ -5,6 +5,11 @@
   Today it's the newest export in any of the video's alternatives.
 - **What if the pinned file is deleted or overwritten?** "A pinned choice stays" and "deleting falls
   back" disagree. Today the pin wins, so links lead to read-only copies and not to the exports.
+- **Was a file touched or overwritten, if that happened before the program first saw it?** Linux
+  can't tell. Today it counts as touched, so it's dated by its birth. On a disk with no birth times,
+  it counts as overwritten.
+- **Is a rename to an unknown title another name for the video, or a new video?** Today it's another
+  name, unless the file was untitled. Moving its link into a new folder takes that back.
 
 ## Rules that must always hold
 1. A link never shows me a half-written picture.
@@ -14,3 +19,25 @@
 5. Each video has one current link, and each of its alternatives has one link.
 6. My pins and corrections are remembered, even after a crash or a power cut.
 7. My own files are never changed or removed.
+
+## Other rules
+- A revision survives while any file holds it. One that's restored, or exported again byte for byte,
+  keeps its old rank, so pin it to go back to it.
+- A picture that was never in the exports folder counts as new when it's copied in, unless the copy
+  keeps its date.
+- A file that's overwritten with half a picture stands for its last whole one until it's deleted.
+- A link's extension follows its picture's format, so CURRENT.png can become CURRENT.jpg.
+- Once "volcano" is known, "volcano face" is its alternative, and "volcano part 2" another video.
+- A last number of one digit, or a date, marks a revision. One of two to four digits, as in
+  "iphone 15", is part of the title unless the title is known without it.
+- A rename to a known video's or another alternative's name moves the picture there, unless its
+  revision's link was moved by hand. A copy only moves an untitled picture, into a known video.
+- Hidden files, symbolic links and files without a picture's extension aren't exports. TIFF, AVIF and
+  HEIC files are left out with a warning, since they aren't checked for completeness.
+- A new pin replaces the old one. Of several links that arrive in pinned/ at once, the last by name wins.
+- Deleted links and video folders are made again, and deleting a video's folder keeps its pin.
+- A link that's copied anywhere but into pinned/, or moved where it means nothing, is removed.
+- A file of the artist's that's where a link should go is left alone, with a warning.
+- Neither folder may be inside the other (exit code 2). Only one run can use a tidy folder at a time.
+- A damaged state file, or a watched folder that's moved or removed, stops the program (exit code 1).
+  After other disk failures the watcher tries again, and it also looks every 30 seconds unprompted.
