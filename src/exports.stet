@@ -83,9 +83,10 @@ pub fn Source.survey<E>(self, earlier: Stamps, known: Catalog, keep: fn(Whole) f
 
     keep(picture)
     earlier_path = earlier_paths.get(stamp.inode)
-    made = time_made(stamp, born, is_overwritten: earlier_path is not none)
-    var export = Export { path, picture: picture.id, made }
+    before = earlier_path.map(from => earlier[from])
+    var export = Export { path, picture: picture.id, made: time_made(stamp, born, before) }
     if earlier_path is some(from)
+        and was_seen(born, before)
         and known.files.get(from) == picture.id
         and second.stamps.get(from)?.inode != stamp.inode {
       export.renamed_from = from
@@ -104,11 +105,32 @@ pub fn Source.survey<E>(self, earlier: Stamps, known: Catalog, keep: fn(Whole) f
   survey
 }
 
+// `before` is the earlier stamp with this file's inode number. A disk gives a deleted file's number
+// to the next new one, which only its later birth tells apart.
+fn was_seen(born: Moment?, before: Stamp?) -> Bool {
+  seen = before else return false
+  not (born is some(birth) and birth > seen.changed.moment())
+}
+
 // `touch` can't change a file's birth time, and `cp -p` keeps an old export's modification time, so
-// the earliest time is the true one. But an overwritten file was born with another picture.
-fn time_made(stamp: Stamp, born: Moment?, is_overwritten: Bool) -> Moment {
+// the earliest time is the true one. But a file that was seen before was born with another picture.
+fn time_made(stamp: Stamp, born: Moment?, before: Stamp?) -> Moment {
+  // However a new file was touched, its picture is no younger than the file.
+  claim if born is some(birth)
+      and (before is none or before is some(seen) and seen.changed.moment() < birth) {
+    result <= birth
+  }
+
+  // A date that a copy kept counts, and a date in the future doesn't.
+  claim result <= stamp.modified.moment() and result <= stamp.changed.moment()
+
+  // A picture is never made older than that, and one that overwrote a known file is dated then.
+  claim result == stamp.modified.moment()
+    or result == stamp.changed.moment()
+    or (born == result and not (before is some(seen) and result <= seen.changed.moment()))
+
   written = min(stamp.modified.moment(), stamp.changed.moment())
-  if born is some(birth) and not is_overwritten { min(birth, written) } else { written }
+  if born is some(birth) and not was_seen(born, before) { min(birth, written) } else { written }
 }
 
 fn numbers_in(path: Str) -> List<u64> {

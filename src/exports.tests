@@ -54,17 +54,27 @@ test "files in a folder that can't be read don't count as deleted" {
   expect second.gone.is_empty() and second.stamps == first.stamps and second.problems.size == 1
 }
 
-test "a touch, a copy or a date in the future doesn't make a picture younger" {
-  (modified, born, is_overwritten, made) =
-    each((50, 10, false, 10), (10, 50, false, 10), (50, 10, true, 50), (9999, 10, true, 50))
-  stamp = Stamp {
+fn stamp_at(modified: Int, changed: Int) -> Stamp {
+  Stamp {
     inode: 1,
     size: 1,
     modified: FileTime.from_seconds(modified),
-    changed: FileTime.from_seconds(50),
+    changed: FileTime.from_seconds(changed),
   }
+}
 
-  expect time_made(stamp, Moment.from_seconds(born), is_overwritten) == Moment.from_seconds(made)
+// The file last changed at 50. `seen` is when the earlier file with its inode number last did.
+fn second_made(modified: Int, born: Int, seen: Int?) -> Int {
+  before = seen.map(second => stamp_at(second, second))
+  time_made(stamp_at(modified, 50), Moment.from_seconds(born), before).seconds()
+}
+
+test "a touch, a copy or a date in the future doesn't make a picture younger" {
+  expect second_made(50, born: 10, seen: none) == 10
+  expect second_made(50, born: 10, seen: 9) == 10
+  expect second_made(10, born: 50, seen: none) == 10
+  expect second_made(50, born: 10, seen: each(10, 20)) == 50
+  expect second_made(9999, born: 10, seen: 20) == 50
 }
 
 test "a file in another format is refused without being read whole" {

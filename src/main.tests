@@ -4,7 +4,9 @@ import server/scenarios {
   wait,
 }
 import ./samples { half_a_picture }
-import ./studio { delete, export, move, names_in, shown, write }
+import ./studio {
+  delete, export, inode_of, main_with_birth_times, move, names_in, shown, touch, write,
+}
 
 // Brings the tidy folder up to date, and returns what was printed.
 fn tidy_up() -> Text {
@@ -54,6 +56,35 @@ test "a copied, rewritten or restored export stays old" with scenarios {
     export("restored.png", "blue")
     expect tidy_up() == "volcano: volcano-final2.png\n"
     expect shown("volcano/blue.png") == "blue"
+  })
+}
+
+test "a touched export stays old, even with a deleted file's inode number" with scenarios {
+  scenarios.run(main_with_birth_times, autostart: false, () => {
+    export("volcano-final.png", "one")
+    export("volcano-final2.png", "two")
+    _ = tidy_up()
+    freed = inode_of("in/volcano-final.png")
+    delete("in/volcano-final.png")
+    export("volcano-final3.png", "three")
+    expect inode_of("in/volcano-final3.png") == freed
+    export("volcano-final4.png", "four")
+    touch("in/volcano-final3.png")
+    expect tidy_up() == "volcano: volcano-final4.png\n"
+  })
+}
+
+test "a copy with a deleted file's inode number isn't that file renamed" with scenarios {
+  scenarios.run(main_with_birth_times, autostart: false, () => {
+    export("volcano.png", "lava")
+    export("glacier.png", "ice")
+    _ = tidy_up()
+    freed = inode_of("in/volcano.png")
+    delete("in/volcano.png")
+    export("glacier2.png", "lava")
+    expect inode_of("in/glacier2.png") == freed
+    _ = tidy_up()
+    expect shown("volcano/CURRENT.png") == "lava" and shown("glacier/CURRENT.png") == "ice"
   })
 }
 

@@ -1,8 +1,32 @@
 // What the artist does and the creator sees, on a simulated machine with the folders in and tidy.
+import file_details
 import io
-import system
+import system { FileTime }
+import unix { FileIdentity }
 import server/scenarios { main_host, wait }
+import ./main
 import ./samples
+
+// The simulated disk reuses inode numbers as ext4 does, but it has no birth times. So `write` notes
+// each new file's in an attribute, and this reports it.
+data BirthTimes {}
+
+const birth_attribute = "user.born"
+
+BirthTimes is FileInfo {
+  forward stat, stat_of, open_parent, read_folder, read_names, read_link_in, disk_space
+  forward get_attribute, read_attributes, check_access, has_writer_in, real_path_of
+  forward take_cause, forget_causes, are_new_files_private
+
+  fn id_of(self, file: system.OpenFile) -> FileInfo.id_of {
+    :ok(nanos) = FileInfo.get_attribute(file, birth_attribute) else return :unsupported
+    :ok(FileIdentity { mount: 1, created: nanos.to_int() })
+  }
+}
+
+pub fn main_with_birth_times() -> u8 {
+  with FileInfo = BirthTimes {} { main.main() }
+}
 
 pub fn on_disk(act: fn() fails io.Error) {
   wait(10ms)
@@ -12,7 +36,13 @@ pub fn on_disk(act: fn() fails io.Error) {
 pub fn write(path: Str, contents: [u8]) {
   on_disk(() => {
     here().make_folders(path.cut_last('/').0)
+    is_new = not here().exists(path)
     file = here().open_to_write(path)
+    if is_new {
+      born = file_details.metadata_of(file).changed
+      expect FileControl.set_attribute(file.handle, birth_attribute, "{born}") is :done
+    }
+
     file.resize(0)
     file.add(contents)
     file.sync()
@@ -20,6 +50,16 @@ pub fn write(path: Str, contents: [u8]) {
 }
 
 pub fn export(name: Str, label: Str) { write("in/{name}", samples.picture(label)) }
+
+pub fn touch(path: Str) {
+  on_disk(() => file_details.set_metadata(here(), path, modified: FileTime.of(Clock.now())))
+}
+
+pub fn inode_of(path: Str) -> Int? {
+  main_host().run_function(() => {
+    file_details.metadata_in(here(), path)?.inode catch e { panic("{e}") }
+  })
+}
 
 pub fn move(from: Str, to: Str) {
   on_disk(() => {

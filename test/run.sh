@@ -1,7 +1,7 @@
 #!/bin/sh
 # Runs the built program, $PROGRAM, on a real disk, for the file times that a fake one doesn't have.
 set -eu
-sample=$(dirname "$0")/samples/small.png
+sample=$(realpath "$(dirname "$0")/samples/small.png")
 
 export_picture() {
   { cat "$sample"; echo "$1"; } > "$1"
@@ -41,3 +41,15 @@ expect_current in/final2.png
 expect_current in/final2.png
 mv tidy shared
 cmp "shared/$odd/CURRENT.png" "in/$odd final.png"
+
+# On ext4 a new file gets a deleted one's inode number, and it's still dated by its birth.
+mkdir -p reused/in
+cd reused
+export_picture in/final.png
+export_picture in/final2.png
+expect_current in/final2.png
+rm in/final.png
+export_picture in/final3.png
+export_picture in/final4.png
+if [ "$(stat -c %W in/final3.png)" != 0 ]; then touch in/final3.png; fi
+expect_current in/final4.png
