@@ -10,6 +10,9 @@
   it counts as overwritten.
 - **Is a rename to an unknown title another name for the video, or a new video?** Today it's another
   name, unless the file was untitled. Moving its link into a new folder takes that back.
+- **Is a BMP that ends in a long run of zeros black at the top, or unfinished?** The bytes are the
+  same. Today it's refused with a warning, since a link mustn't show a half-written picture. README.md
+  gives the limit, which also applies to WebP.
 
 ## Rules that must always hold
 1. A link never shows me a half-written picture.

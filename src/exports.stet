@@ -73,11 +73,12 @@ pub fn Source.survey<E>(self, earlier: Stamps, known: Catalog, keep: fn(Whole) f
     }
 
     // A known picture needn't settle, or a rename would look like a deletion for a while.
+    is_unfilled = pictures.looks_unfilled(contents)
     whole = Whole.of(contents)
     if not is_settled and not (whole is some(seen) and known.revisions.has(seen.id)) { continue }
     survey.stamps[path] = Stamp { ..stamp, is_provisional: not is_settled }
     picture = whole else {
-      survey.problems.push("{path} isn't a whole PNG, JPEG, GIF, WebP or BMP picture")
+      survey.problems.push(refusal(path, is_unfilled))
       continue
     }
 
@@ -103,6 +104,14 @@ pub fn Source.survey<E>(self, earlier: Stamps, known: Catalog, keep: fn(Whole) f
 
   survey.found.sort_by(export => (export.made, numbers_in(export.path), export.path.size))
   survey
+}
+
+fn refusal(path: Str, is_unfilled: Bool) -> Text {
+  if is_unfilled {
+    "{path} ends in blank bytes, so it may be unfinished (if it's done, export it as a PNG)"
+  } else {
+    "{path} isn't a whole PNG, JPEG, GIF, WebP or BMP picture"
+  }
 }
 
 // `before` is the earlier stamp with this file's inode number. A disk gives a deleted file's number

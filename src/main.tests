@@ -47,6 +47,21 @@ test "a link keeps the last whole picture of a file that's half overwritten" wit
   })
 }
 
+test "a BMP or WebP becomes current only once its reserved room is filled" with scenarios {
+  with_volcano(() => {
+    extension = each("bmp", "webp")
+    name = "volcano-final3.{extension}"
+    whole = samples.without_end_marker(extension)
+    var reserved = copy whole
+    for at in whole.size * 3 / 4..whole.size { reserved[at] = 0 }
+    write("in/{name}", reserved)
+    expect run_command("in tidy --once").stderr.contains("{name} ends in blank bytes")
+    expect shown("volcano/CURRENT.png") == "two"
+    write("in/{name}", whole)
+    expect tidy_up() == "volcano: {name}\n"
+  })
+}
+
 test "a copied, rewritten or restored export stays old" with scenarios {
   with_volcano(() => {
     export("volcano-final.png", "one")

@@ -36,13 +36,21 @@ fn format_of(bytes: [u8]) -> Format? {
 }
 
 fn whole_format(bytes: [u8]) -> Format? {
+  // A BMP or a WebP is never taken while its last kilobyte or its last eighth is unwritten.
+  claim if result is some(:bmp | :webp) {
+    every written in 0..bytes.size {
+      spec missing = bytes.size - written
+      if missing >= 1024 or missing * 8 >= bytes.size { bytes[written..].any(byte => byte != 0) }
+    }
+  }
+
   format = try format_of(bytes)
   is_whole = match format {
     :png => is_whole_png(bytes)
     :jpg => is_whole_jpeg(bytes)
     :gif => is_whole_gif(bytes)
-    :webp => is_whole_webp(bytes)
-    :bmp => is_whole_bmp(bytes)
+    :webp => is_whole_webp(bytes) and not looks_unfilled(bytes)
+    :bmp => is_whole_bmp(bytes) and not looks_unfilled(bytes)
   }
 
   if is_whole { format } else { none }
@@ -108,3 +116,14 @@ fn is_whole_webp(bytes: [u8]) -> Bool {
 }
 
 fn is_whole_bmp(bytes: [u8]) -> Bool { bytes.le32(2) is some(size) and Int(size) == bytes.size }
+
+// A lossy WebP with a plain background really ends in zeros: up to 6% of it, or 800 bytes at 4K.
+const unfilled_bytes = 1024
+const unfilled_part = 8
+
+// A BMP or a WebP has no end marker and no checksum, so room that was reserved and never filled
+// only shows as a long run of zeros. A BMP's black top edge looks the same.
+pub fn looks_unfilled(bytes: [u8]) -> Bool {
+  tail = bytes.last_items(min(unfilled_bytes, bytes.size.ceil_div(unfilled_part)))
+  format_of(bytes) is some(:bmp | :webp) and tail.all(byte => byte == 0)
+}

@@ -2,6 +2,7 @@ const png: [u8] = embed "../test/samples/small.png"
 const jpg: [u8] = embed "../test/samples/small.jpg"
 const gif: [u8] = embed "../test/samples/small.gif"
 const webp: [u8] = embed "../test/samples/small.webp"
+const flat_webp: [u8] = embed "../test/samples/flat.webp"  // lossy, 1280 by 720, all black
 const bmp: [u8] = embed "../test/samples/small.bmp"
 
 fn sample(format: Format) -> List<u8> {
@@ -21,11 +22,31 @@ test "a picture is whole only once its last byte is there" {
   for size in 0..bytes.size { expect whole_format(bytes[..size]) is none }
 }
 
+// Returns the file as it is when all its room is reserved, and only `written` bytes are there.
+fn reserved(bytes: [u8], written: Int) -> List<u8> {
+  concat([bytes[..written], List.filled(bytes.size - written, u8(0))])
+}
+
 test "room that's reserved but not filled isn't a picture" {
-  bytes = sample(each(Format.png, Format.jpg, Format.gif))
-  for size in 0..bytes.size {
-    expect whole_format(concat([bytes[..size], List.filled(bytes.size - size, u8(0))])) is none
-  }
+  format = each(Format.all)
+  bytes = sample(format)
+
+  // With no end marker, the last few bytes can't be told from a picture's own zeros.
+  last_caught = if format is :bmp | :webp { bytes.size * 7 / 8 } else { bytes.size - 1 }
+  for size in 0..=last_caught { expect whole_format(reserved(bytes, size)) is none }
+}
+
+test "a large BMP isn't whole while its last kilobyte is blank" {
+  var bytes: List<u8> = ['B', 'M']
+  bytes.put_le32(100_000)
+  bytes.grow_to(100_000, 0xff)
+  expect whole_format(reserved(bytes, 100_000 - 1024)) is none
+  expect whole_format(reserved(bytes, 100_000 - 1023)) == :bmp
+}
+
+test "a WebP with a plain background is whole, though it ends in zeros" {
+  expect flat_webp.last_items(90).all(byte => byte == 0)
+  expect whole_format(flat_webp) == :webp
 }
 
 test "a PNG with a gap in it isn't whole" {

@@ -8,3 +8,10 @@ pub fn half_a_picture() -> List<u8> { png[..png.size / 2] }
 pub fn label_of(contents: [u8]) -> Text {
   (contents.strip_prefix(png) else return "half-written").utf8_lossy()
 }
+
+const bmp: [u8] = embed "../test/samples/small.bmp"
+const webp: [u8] = embed "../test/samples/small.webp"
+
+pub fn without_end_marker(extension: Str) -> List<u8> {
+  if extension == "bmp" { bmp } else { webp }
+}
