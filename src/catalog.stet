@@ -81,6 +81,10 @@ pub fn Catalog.regroup(edit self, picture: Id, place: Place) {
   revision.place = place
 }
 
+pub fn Catalog.regroup_all(edit self, destination: fn(Place) -> Place) {
+  for _, edit revision in @revisions { revision.place = destination(revision.place) }
+}
+
 pub fn Catalog.pin(edit self, video: Str, picture: Id) {
   claim @pins.get(video) == picture
   claim every other: Text { other == video or @pins.get(other) == (old @pins).get(other) }

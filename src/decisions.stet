@@ -3,6 +3,7 @@ import ./catalog { Catalog, Place }
 import ./grouping { Families }
 import ./layout { Links, Spot }
 import ./moves { Move }
+import ./pictures { Id }
 import ./tidy { Contents }
 
 // `placed` are the links that were there before the artist's changes.
@@ -11,6 +12,41 @@ pub fn update_pins(edit known: Catalog, moved: [Move], placed: Links, found: Con
   claim if moved.is_empty() and every path, picture in placed { found.links.get(path) == picture } {
     identical(known.pins, old known.pins)
   }
+
+  // Whatever happens to other videos, a pin stays while its own link does, unless it gets a new
+  // one.
+  claim every video: Text {
+    if not moved.any(move => move.to.role == :pin and move.to.video == video)
+        and has_its_pin_links(video, placed, found.links) {
+      known.pins.get(video) == (old known.pins).get(video)
+    }
+  }
+
+  // A link that's moved into pinned/ always counts, and nothing else makes a pin.
+  claim every move in moved {
+    if move.to.role == :pin {
+      known.pins.get(move.to.video) is some(picture) and asks_for_pin(moved, move.to.video, picture)
+    }
+  }
+
+  claim every video, picture in known.pins {
+    (old known.pins).get(video) == picture or asks_for_pin(moved, video, picture)
+  }
+
+  // Emptying a video's pinned/ releases its pin.
+  claim every path, picture in placed {
+    if Spot.of(path) is some(spot)
+        and spot.role == :pin
+        and found.folders.has(spot.video)
+        and not found.others.has(path)
+        and (every other, _ in found.links { not is_pin_link(other, spot.video) })
+        and not moved.any(move => move.to.role == :pin and move.to.video == spot.video) {
+      known.pins.get(spot.video) != picture
+    }
+  }
+
+  // Pinning and releasing move no picture, and make none newer.
+  claim identical(known.revisions, old known.revisions) and identical(known.files, old known.files)
 
   for path, picture in placed {
     if found.links.get(path) == picture or found.others.has(path) { continue }
@@ -24,6 +60,20 @@ pub fn update_pins(edit known: Catalog, moved: [Move], placed: Links, found: Con
 
   for move in moved {
     if move.to.role == :pin { known.pin(move.to.video, move.picture) }
+  }
+}
+
+spec fn is_pin_link(path: Str, video: Str) -> Bool {
+  Spot.of(path) is some(spot) and spot.video == video and spot.role == :pin
+}
+
+spec fn has_its_pin_links(video: Str, placed: Links, found: Links) -> Bool {
+  every path, picture in placed { not is_pin_link(path, video) or found.get(path) == picture }
+}
+
+spec fn asks_for_pin(moved: [Move], video: Str, picture: Str) -> Bool {
+  any move in moved {
+    move.to.role == :pin and move.to.video == video and move.picture == picture
   }
 }
 
@@ -41,6 +91,19 @@ fn is_released(spot: Spot, picture: Str, moved: [Move], found: Contents) -> Bool
 }
 
 pub fn regroup(edit families: Families, moved: [Move]) {
+  // A correction only moves pictures out of the videos that links were moved from.
+  claim every id, revision in old families.catalog.revisions {
+    if not moved.any(move => corrects(move, id, revision.place.video)) {
+      families.catalog.revisions.get(id)?.place == revision.place
+    }
+  }
+
+  // It changes no pin, and makes no picture newer or older.
+  claim identical(families.catalog.pins, old families.catalog.pins)
+  claim every id: Id {
+    families.catalog.revisions.get(id)?.made == (old families.catalog.revisions).get(id)?.made
+  }
+
   corrections = moved.filter_map(move => {
     from = try move.from
     if from.role == :pin or move.to.role == :pin { none } else { (move.picture, from, move.to) }
@@ -48,25 +111,57 @@ pub fn regroup(edit families: Families, moved: [Move]) {
 
   var alternatives = Map<Place, Place>()
   for (_, from, to) in corrections {
+    invariant every place, _ in alternatives {
+      any (_, source, _) in corrections { source.video == place.video }
+    }
+
     if from.role != :alternative { continue }
     before = Place { video: from.video, alternative: from.name }
     alternatives[before] = destination(from, to, from.name)
   }
 
+  // A current link may show a pinned picture of another video's, which stays where it is.
+  singles = corrections.filter(((picture, from, _)) => match from.role {
+    :revision => true
+    :current => families.catalog.revision(picture).place.video == from.video
+    :alternative | :pin => false
+  })
+
   families.move_alternatives(place => alternatives.get(place) else place)
-  for (picture, from, to) in corrections {
-    if from.role == :alternative { continue }
+  for (picture, from, to) in singles {
+    invariant every id, revision in old families.catalog.revisions {
+      if not moved.any(move => corrects(move, id, revision.place.video)) {
+        families.catalog.revisions.get(id)?.place == revision.place
+      }
+    }
+
     place = destination(from, to, families.catalog.revision(picture).place.alternative)
     families.move_revision(picture, place)
   }
 
   // A video that has lost all its pictures was renamed or merged, so its other names follow too.
   var successors = Map.of(corrections, ((_, from, to)) => (from.video, to.video))
+
   for revision in families.catalog.survivors() { successors.swap_remove(revision.place.video) }
+
+  prove every video, _ in successors {
+    any move in moved {
+      move.from is some(from) and from.video == video and from.role != :pin and move.to.role != :pin
+    }
+  }
+
   families.move_alternatives(place => Place {
     ..place,
     video: successors.get(place.video) else place.video,
   })
+}
+
+// After a crash, a revision's link may still be in the folder of a video that the picture has left.
+spec fn corrects(move: Move, picture: Str, video: Str) -> Bool {
+  move.from is some(from)
+    and from.role != :pin
+    and move.to.role != :pin
+    and (from.video == video or (from.role == :revision and move.picture == picture))
 }
 
 // `alternative` is the one that the link's picture is in now.

@@ -70,10 +70,15 @@ pub fn Families.remove(edit self, paths: Set<Text>) {
 // Moves whole alternatives, with their deleted revisions and their future ones. They all move at
 // once, so two of them can swap names.
 pub fn Families.move_alternatives(edit self, destination: fn(Place) -> Place) {
-  for revision in @catalog.revisions.values() {
-    @catalog.regroup(revision.picture, destination(revision.place))
+  claim every id, revision in old @catalog.revisions {
+    @catalog.revisions.get(id)?.place == destination(revision.place)
   }
 
+  claim every id: Id {
+    @catalog.revisions.get(id)?.made == (old @catalog.revisions).get(id)?.made
+  }
+
+  @catalog.regroup_all(destination)
   for _, edit place in @routes { place = destination(place) }
   for _, edit place in @corrected { place = destination(place) }
 }
@@ -81,6 +86,12 @@ pub fn Families.move_alternatives(edit self, destination: fn(Place) -> Place) {
 // Moves one picture. Later exports over its file follow it. So do those with names like its file's,
 // unless it leaves such a file behind.
 pub fn Families.move_revision(edit self, picture: Id, to: Place) {
+  claim @catalog.revisions.get(picture)?.place == to
+  claim @catalog.revisions.get(picture)?.made == (old @catalog.revisions).get(picture)?.made
+  claim every other: Id {
+    other == picture or @catalog.revisions.get(other) == (old @catalog.revisions).get(other)
+  }
+
   from = copy @catalog.revision(picture).place
   if from == to { return }
   @catalog.regroup(picture, to)

@@ -287,6 +287,18 @@ test "a renamed folder keeps its pin, and gets the video's new alternatives" wit
   })
 }
 
+test "renaming a video doesn't take its pinned picture away from another video" with scenarios {
+  with_volcano(() => {
+    pin_blue()
+    move("tidy/volcano/blue.png", "tidy/glacier/blue.png")
+    _ = tidy_up()
+    move("tidy/volcano", "tidy/etna")
+    _ = tidy_up()
+    expect shown("etna/CURRENT.png") == "blue" and shown("etna/blue.png") is none
+    expect shown("glacier/CURRENT.png") == "blue" and shown("glacier/blue.png") == "blue"
+  })
+}
+
 test "links that are moved where they mean nothing are put back" with scenarios {
   with_volcano(() => {
     pin_blue()
