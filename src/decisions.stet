@@ -63,7 +63,7 @@ pub fn update_pins(edit known: Catalog, moved: [Move], placed: Links, found: Con
   }
 }
 
-spec fn is_pin_link(path: Str, video: Str) -> Bool {
+pub spec fn is_pin_link(path: Str, video: Str) -> Bool {
   Spot.of(path) is some(spot) and spot.video == video and spot.role == :pin
 }
 

@@ -57,6 +57,10 @@ fn add(edit all: Links, folder: Str, name: Str, picture: Id) {
 
 // Returns the links that `others` lacks, or has with another picture.
 pub fn difference(all: Links, others: Links) -> Links {
+  claim every path: Text {
+    result.get(path) == if all.get(path) == others.get(path) { none } else { all.get(path) }
+  }
+
   var rest = copy all
   rest.retain((path, picture) => others.get(path) != picture)
   rest

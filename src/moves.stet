@@ -16,12 +16,24 @@ pub Ledger is Json
 pub data Move { picture: Id, from: Spot?, to: Spot }
 
 pub fn Ledger.moves(self, found: Links) -> List<Move> {
-  var vacated = Map<Id, List<Spot>>()
-  for expected in [@placed, @planned] {
-    for path, picture in layout.difference(expected, found) {
-      vacated.get_or_insert(picture, []).push(Spot.of(path) else continue)
+  // A move ends at a link that's new, and starts at one that's gone.
+  claim every move in result {
+    @has_arrived(found, move.to, move.picture)
+      and (move.from is none or move.from is some(from) and @has_left(found, from, move.picture))
+  }
+
+  // No new link is overlooked.
+  claim every path, picture in found {
+    if @placed.get(path) != picture
+        and @planned.get(path) != picture
+        and Spot.of(path) is some(spot) {
+      any move in result { move.to == spot and move.picture == picture }
     }
   }
+
+  var vacated = Map<Id, List<Spot>>()
+  add_missing(edit vacated, @placed, found)
+  add_missing(edit vacated, @planned, found)
 
   arrived = layout.difference(layout.difference(found, @placed), @planned)
   var moves =
@@ -29,7 +41,23 @@ pub fn Ledger.moves(self, found: Links) -> List<Move> {
 
   // Several links show the same picture, so the likeliest pairs are matched first.
   for wanted in Likeness.all {
+    invariant every picture, spots in vacated {
+      every spot in spots { @has_left(found, spot, picture) }
+    }
+
+    invariant every each in moves {
+      each.from is none or each.from is some(from) and @has_left(found, from, each.picture)
+    }
+
     for edit move in moves {
+      invariant every picture, spots in vacated {
+        every spot in spots { @has_left(found, spot, picture) }
+      }
+
+      invariant every each in moves {
+        each.from is none or each.from is some(from) and @has_left(found, from, each.picture)
+      }
+
       if move.from is not none { continue }
       edit spots = vacated.get(move.picture) else continue
       at = spots.find_where(spot => likeness(spot, move.to) == wanted) else continue
@@ -38,6 +66,48 @@ pub fn Ledger.moves(self, found: Links) -> List<Move> {
   }
 
   moves
+}
+
+fn add_missing(edit vacated: Map<Id, List<Spot>>, expected: Links, found: Links) {
+  claim every picture, spots in vacated {
+    every spot in spots {
+      is_missing(expected, found, spot, picture)
+        or ((old vacated).get(picture) is some(earlier) and earlier.has(spot))
+    }
+  }
+
+  for path, picture in layout.difference(expected, found) {
+    spot = Spot.of(path) else continue
+    vacated.get_or_insert(picture, []).push(spot)
+  }
+}
+
+pub spec fn Ledger.has_arrived(self, found: Links, spot: Spot, picture: Str) -> Bool {
+  any path, shown in found {
+    shown == picture
+      and Spot.of(path) == spot
+      and @placed.get(path) != picture
+      and @planned.get(path) != picture
+  }
+}
+
+pub spec fn Ledger.has_left(self, found: Links, spot: Spot, picture: Str) -> Bool {
+  is_missing(@placed, found, spot, picture) or is_missing(@planned, found, spot, picture)
+}
+
+// The video's folder has just the links that were left there.
+pub spec fn Ledger.is_untouched(self, found: Links, video: Str) -> Bool {
+  every path: Text {
+    if Spot.of(path) is some(spot) and spot.video == video {
+      found.get(path) == @placed.get(path) and not @planned.has(path)
+    }
+  }
+}
+
+spec fn is_missing(expected: Links, found: Links, spot: Spot, picture: Str) -> Bool {
+  any path, shown in expected {
+    shown == picture and Spot.of(path) == spot and found.get(path) != picture
+  }
 }
 
 type Likeness = name_and_role | name | role | neither

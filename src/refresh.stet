@@ -5,7 +5,7 @@ import ./catalog { Catalog }
 import ./decisions
 import ./exports { Source, Stamps, Survey }
 import ./grouping { Families }
-import ./layout { Links }
+import ./layout { Links, Spot }
 import ./moves { Ledger }
 import ./pictures { Id }
 import ./tidy { Contents, Tidy }
@@ -96,10 +96,51 @@ fn State.doubt_files_without_copies(edit self, kept: Set<Id>) {
 }
 
 fn State.follow_moves(edit self, found: Contents, kept: Set<Id>) {
+  // A video whose folder the artist hasn't changed keeps its pin, or its lack of one.
+  claim every video: Text {
+    if @ledger.is_untouched(found.links, video) {
+      @families.catalog.pins.get(video) == (old @families.catalog.pins).get(video)
+    }
+  }
+
+  // It keeps its pictures too, apart from one whose link was moved from another's revisions/.
+  claim every id, revision in old @families.catalog.revisions {
+    if @ledger.is_untouched(found.links, revision.place.video) and not any spot: Spot {
+      spot.role == :revision and @ledger.has_left(found.links, spot, id)
+    } {
+      @families.catalog.revisions.get(id)?.place == revision.place
+    }
+  }
+
+  // A link that's moved into pinned/ gives its video a pin.
+  claim every path, picture in found.links {
+    if Spot.of(path) is some(spot)
+        and spot.role == :pin
+        and @ledger.placed.get(path) != picture
+        and @ledger.planned.get(path) != picture
+        and kept.has(picture)
+        and (old @families.catalog.revisions).has(picture) {
+      @families.catalog.pins.get(spot.video) is some(pinned) and any other, shown in found.links {
+        shown == pinned and decisions.is_pin_link(other, spot.video)
+      }
+    }
+  }
+
   // A link that was put aside and brought back may lead nowhere by now.
   moved = @ledger.moves(found.links).filter(move => {
     kept.has(move.picture) and @families.catalog.revisions.has(move.picture)
   })
+
+  prove every move in moved { @ledger.has_arrived(found.links, move.to, move.picture) }
+  prove every path, picture in found.links {
+    if Spot.of(path) is some(spot)
+        and @ledger.placed.get(path) != picture
+        and @ledger.planned.get(path) != picture
+        and kept.has(picture)
+        and @families.catalog.revisions.has(picture) {
+      any move in moved { move.to == spot }
+    }
+  }
 
   decisions.regroup(edit @families, moved)
   decisions.update_pins(edit @families.catalog, moved, @ledger.placed, found)
