@@ -125,7 +125,7 @@ pub fn Catalog.survivors(self) -> List<Revision> {
 
 pub fn newest(revisions: [Revision]) -> Revision {
   require not revisions.is_empty()
-  claim revisions.has(result) and every other in revisions { other.made <= result.made }
+  claim revisions.has(result) and every other in revisions { is_no_newer(other, result) }
 
   var best = revisions[0]
   for revision in revisions {
@@ -159,6 +159,10 @@ pub spec fn is_latest(revisions: [Revision], video: Str, picture: Str) -> Bool {
   any chosen in revisions {
     chosen.picture == picture
       and chosen.place.video == video
-      and every other in revisions { other.place.video != video or other.made <= chosen.made }
+      and every other in revisions { other.place.video != video or is_no_newer(other, chosen) }
   }
+}
+
+pub spec fn is_no_newer(other: Revision, chosen: Revision) -> Bool {
+  other.made <= chosen.made and (other.made != chosen.made or other.arrival <= chosen.arrival)
 }

@@ -34,3 +34,15 @@ test "a link's position gives its role" {
   expect Spot.of("v/revisions/blue.png")?.role == :revision
   expect Spot.of("blue.png") is none and Spot.of("archive/v/blue.png") is none
 }
+
+test "any export's name gives links that are read back as they were meant" (path: Text) {
+  var families = Families()
+  for name in [path, "CURRENT", "v/CURRENT", "v final CURRENT", "pinned/revisions"] {
+    families.add("{name}.png", "{families.catalog.files.size}.png", Moment.epoch())
+  }
+
+  expect has_sound_names(families.catalog)
+  for link, _ in links(families.catalog) {
+    expect link.split('/').all(name => 0 < name.size <= 255 and not name.starts_with("."))
+  }
+}

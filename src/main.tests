@@ -146,7 +146,13 @@ test "lost links and copies are made again" with scenarios {
 
 test "a damaged state file stops the program, and nothing is changed" with scenarios {
   with_volcano(() => {
-    damaged = each("oops", `{"families":{"catalog":{"pins":{"volcano":"a.png"}}}}`)
+    saved = read_file("tidy/.realfinal/state.json") else ""
+    damaged = each(
+      "oops",
+      `{"families":{"catalog":{"pins":{"volcano":"a.png"}}}}`,
+      saved.replace(`"blue"`, `"CURRENT"`),
+      saved.replace(`"volcano"`, `"a/b"`),
+    )
     write("tidy/.realfinal/state.json", damaged)
     result = run_command("in tidy --once")
     expect result.exit_code == 1 and result.stderr.contains("can't use tidy/.realfinal/state.json")

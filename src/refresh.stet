@@ -83,6 +83,10 @@ fn load(folder: Tidy) -> State {
     fail DamagedState { cause: "it names a picture that it has no record of" }
   }
 
+  if not layout.has_sound_names(state.families.catalog) {
+    fail DamagedState { cause: "it has a name that no link can have" }
+  }
+
   state
 }
 
@@ -139,6 +143,13 @@ fn State.follow_moves(edit self, found: Contents, kept: Set<Id>) {
         and kept.has(picture)
         and @families.catalog.revisions.has(picture) {
       any move in moved { move.to == spot }
+    }
+  }
+
+  prove every move in moved {
+    if move.from is some(from) {
+      @ledger.has_left(found.links, from, move.picture)
+        and not @ledger.is_untouched(found.links, from.video)
     }
   }
 
