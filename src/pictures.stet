@@ -16,6 +16,11 @@ pub fn Whole.of(take contents: List<u8>) -> Whole? {
   Whole { id: "{codec.hex(sha256.sha256(contents))}.{format.name}", contents }
 }
 
+pub fn is_id(name: Str) -> Bool {
+  (hash, some(format)) = name.cut('.') else return false
+  codec.from_hex(hash)?.size == 32 and Format.from_name(format) is not none
+}
+
 pub fn extension(id: Str) -> Str { id.cut_last('.').1 else panic("an id ends in an extension") }
 
 type Format = png | jpg | gif | webp | bmp

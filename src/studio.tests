@@ -68,6 +68,13 @@ pub fn move(from: Str, to: Str) {
   })
 }
 
+pub fn make_link(path: Str, target: Str) {
+  on_disk(() => {
+    here().make_folders(path.cut_last('/').0)
+    file_details.make_symlink_below(here(), path, target)
+  })
+}
+
 pub fn delete(path: Str) { on_disk(() => here().remove_tree(path)) }
 
 // Returns the label of the picture that opening this link gives.
@@ -85,3 +92,20 @@ pub fn names_in(folder: Str) -> List<Text> {
 }
 
 fn here() -> io.Folder { io.Folder.open_to_edit(".") }
+
+// Returns what each file below `folder` holds, and where each link leads, hidden ones included.
+pub fn everything_in(folder: Str) -> Map<Text, Text> {
+  main_host().run_function(() => read_tree(here().subfolder(folder)) catch e { panic("{e}") })
+}
+
+fn read_tree(folder: io.Folder) -> Map<Text, Text> {
+  var found = Map<Text, Text>()
+  for entry in folder.walk(enter: _ => true) {
+    if entry.stat.kind == :file { found[entry.name] = folder.read(entry.name).utf8_lossy() }
+    if entry.stat.kind == :link {
+      found[entry.name] = file_details.link_target_in(folder, entry.name).utf8_lossy()
+    }
+  }
+
+  found
+}

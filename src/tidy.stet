@@ -1,6 +1,7 @@
 // The tidy folder on disk. Its links lead to read-only copies, so that an export which is being
 // overwritten never shows through one.
 import file_details
+import file_trees
 import io
 import system
 import tasks
@@ -43,7 +44,10 @@ pub fn Tidy.keep(self, picture: Whole) {
 }
 
 pub fn Tidy.discard_copies_except(self, needed: Set<Id>) {
-  unneeded = @kept().difference(needed)
+  // An editor that follows a link may offer to save the artist's work among the copies.
+  unneeded = @kept()
+    .difference(needed)
+    .filter(name => pictures.is_id(name) or file_trees.is_unfinished(name))
   if unneeded.is_empty() { return }
 
   // The artist may have pinned one of them a moment ago.
@@ -123,7 +127,7 @@ pub fn Tidy.arrange(self, found: Contents, wanted: Links) {
 // Makes it durable that these links are there, or that they're gone.
 pub fn Tidy.sync_links(self, links: Links) {
   folders = Set.of(links.keys().flat_map(path => folders_above(path)))
-  @folder.sync_all(folders.keys().filter(path => @folder.stat(path)?.kind == :folder))
+  @folder.sync_all(folders.keys().filter(path => @is_folder(path)))
 }
 
 // Makes each moved link lead to its picture again, unless it's where no link can stay.
@@ -143,11 +147,17 @@ pub fn Tidy.make_pin_folders(self, found: Contents, wanted: Links) {
 
 pub fn Tidy.remove_video_if_empty(self, video: Str) {
   for path in ["{video}/{layout.pin_folder}", "{video}/{layout.revision_folder}", "{video}"] {
-    if @folder.stat(path)?.kind == :folder {
+    if @is_folder(path) {
       @folder.remove("{path}/{spare_link}", durable: false)
       _ = @folder.remove_folder_if_empty(path, durable: false)
     }
   }
+}
+
+// The artist may have put a link of their own in place of a folder above `path`.
+fn Tidy.is_folder(self, path: Str) -> Bool {
+  stat = @folder.stat(path) catch io.Error { reason: :link, .. } { return false }
+  stat?.kind == :folder
 }
 
 // Returns none if there's no link at `path`.
