@@ -41,6 +41,8 @@
 - Deleted links and video folders are made again, and deleting a video's folder keeps its pin.
 - A link that's copied anywhere but into pinned/, or moved where it means nothing, is removed.
 - A file of the artist's that's where a link should go is left alone, with a warning.
+- One that's saved over a link just as the link is changed is moved aside and put back. If the program
+  is killed in between, the next run names it "recovered 1".
 - Neither folder may be inside the other (exit code 2). Only one run can use a tidy folder at a time.
 - A damaged state file, or a watched folder that's moved or removed, stops the program (exit code 1).
   After other disk failures the watcher tries again, and it also looks every 30 seconds unprompted.

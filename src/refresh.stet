@@ -34,6 +34,7 @@ pub fn run(source: Source, folder: Tidy) -> Report {
 
   // The artist's decisions come first, so that new exports follow them.
   found = folder.settled_contents(state.ledger.placed)
+  folder.clear_spares(found)
   folder.mend_links(found)
   state.follow_moves(found, folder.kept())
   state.apply(survey, Clock.now())

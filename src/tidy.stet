@@ -12,7 +12,9 @@ import ./pictures { Id, Whole }
 pub const private_folder = ".realfinal"
 const copies = ".realfinal/copies"
 pub const state_file = ".realfinal/state.json"
-const spare_link = ".realfinal-link"
+
+// Where a link waits, beside its place, just before it's put there or removed.
+const spare_name = ".realfinal-link"
 
 pub type Tidy { folder: io.Folder, _lock: io.Lock }
 
@@ -62,6 +64,7 @@ pub data Contents {
   dangling: Set<Text> = Set(),  // those of the links that were moved to another depth
   folders: Set<Text> = Set(),
   others: Set<Text> = Set(),  // the artist's own files and links
+  spares: Set<Text> = Set(),  // left by a run that was cut short
 }
 
 // If the links aren't the `expected` ones, waits until they hold still. A listing that's made
@@ -79,6 +82,7 @@ pub fn Tidy.settled_contents(self, expected: Links) -> Contents {
 fn Tidy.contents(self) -> Contents {
   var contents = Contents {}
   for entry in @folder.walk(enter: below => not names.is_hidden(below)) {
+    if names.file_name(entry.name) == spare_name { contents.spares.add(entry.name) }
     if names.is_hidden(entry.name) { continue }
     if entry.stat.kind == :folder {
       contents.folders.add(entry.name)
@@ -116,11 +120,7 @@ pub fn Tidy.arrange(self, found: Contents, wanted: Links) {
 
   var stale = copy found.links
   stale.retain((path, _) => not wanted.has(path))
-  for path, shown in stale {
-    @check_unchanged(path, shown)
-    @folder.remove(path, durable: false)
-  }
-
+  for path, shown in stale { @remove_link(path, shown) }
   @sync_links(stale)
 }
 
@@ -128,6 +128,10 @@ pub fn Tidy.arrange(self, found: Contents, wanted: Links) {
 pub fn Tidy.sync_links(self, links: Links) {
   folders = Set.of(links.keys().flat_map(path => folders_above(path)))
   @folder.sync_all(folders.keys().filter(path => @is_folder(path)))
+}
+
+pub fn Tidy.clear_spares(self, found: Contents) {
+  for spare in found.spares { @clear_spare(spare) }
 }
 
 // Makes each moved link lead to its picture again, unless it's where no link can stay.
@@ -147,10 +151,7 @@ pub fn Tidy.make_pin_folders(self, found: Contents, wanted: Links) {
 
 pub fn Tidy.remove_video_if_empty(self, video: Str) {
   for path in ["{video}/{layout.pin_folder}", "{video}/{layout.revision_folder}", "{video}"] {
-    if @is_folder(path) {
-      @folder.remove("{path}/{spare_link}", durable: false)
-      _ = @folder.remove_folder_if_empty(path, durable: false)
-    }
+    if @is_folder(path) { _ = @folder.remove_folder_if_empty(path, durable: false) }
   }
 }
 
@@ -190,27 +191,48 @@ fn Tidy.make_link(self, path: Str, picture: Str) {
 // swap fails if the artist has just moved the link, and can be undone if they've just replaced it.
 fn Tidy.replace_link(self, path: Str, shown: Str, picture: Str) {
   @check_unchanged(path, shown)
-  spare = "{path.cut_last('/').0}/{spare_link}"
-  @folder.remove(spare, durable: false)
+  spare = beside(path, spare_name)
   @make_link(spare, picture)
   if not @folder.swap(spare, path, durable: false) {
     return @folder.rename(spare, path, durable: false)  // This disk can't swap.
   }
 
-  @check_unchanged(spare, shown) catch e {
-    @folder.rename(spare, path, durable: false)
-    fail @folder.error(path, e.reason)
+  was_unchanged = @picture_at(spare) == shown
+  if not was_unchanged { _ = @folder.swap(spare, path) }
+  @clear_spare(spare)
+  if not was_unchanged { fail @folder.error(path, :changed) }
+}
+
+// The link is moved aside first, since the artist could save over it just before it's removed.
+fn Tidy.remove_link(self, path: Str, shown: Str) {
+  @check_unchanged(path, shown)
+  spare = beside(path, spare_name)
+  @folder.rename_new(path, spare, durable: false)
+  if @picture_at(spare) != shown {
+    @folder.rename_new(spare, path)
+    fail @folder.error(path, :changed)
   }
 
-  @folder.remove(spare, durable: false)
+  @clear_spare(spare)
+}
+
+// A run that was killed may have had something of the artist's aside, which gets a visible name.
+fn Tidy.clear_spare(self, spare: Str) {
+  if @picture_at(spare) is not none { return @folder.remove(spare, durable: false) }
+  var number = 1
+  while @folder.exists(beside(spare, "recovered {number}")) { number += 1 }
+  @folder.rename_new(spare, beside(spare, "recovered {number}"))
 }
 
 // The artist may have moved a link, or saved over it, since the folder was read.
 fn Tidy.check_unchanged(self, path: Str, shown: Str) {
-  if not (@target_of(path) is some(target) and picture_in(target) == shown) {
-    fail @folder.error(path, :changed)
-  }
+  if @picture_at(path) != shown { fail @folder.error(path, :changed) }
 }
+
+// Returns none unless one of this program's links is at `path`.
+fn Tidy.picture_at(self, path: Str) -> Id? { picture_in(try @target_of(path)) }
+
+fn beside(path: Str, name: Str) -> Text { "{path.trim_suffix(names.file_name(path))}{name}" }
 
 // For a/b/c that's the tidy folder itself, a and a/b.
 fn folders_above(path: Str) -> List<Text> {

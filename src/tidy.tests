@@ -1,8 +1,8 @@
 // These try the rule that the artist's own files in the tidy folder are never changed or removed.
 import sim
-import server/scenarios { run_command }
+import server/scenarios { main_host, run_command }
 import ./main
-import ./studio { delete, everything_in, export, make_link, move, names_in, write }
+import ./studio { delete, everything_in, export, make_link, move, names_in, shown, write }
 
 const once = "in tidy --once"
 
@@ -100,4 +100,40 @@ test "nothing of a killed run's own is left behind" with scenarios {
       expect everything_in("tidy").keys() == [".realfinal/state.json"]
     },
   )
+}
+
+test "a file that's saved over a link in the middle of a refresh stays there" with scenarios {
+  set_time_limit(120s)
+  link = each("etna/main.png", "etna/blue.png")
+  interrupt_refresh(
+    _ => { _ = put_own(:file, link) },
+    () => { expect everything_in("tidy").get(link) == "mine" },
+  )
+}
+
+test "a file that a killed run had moved aside is given back" with scenarios {
+  with_links(() => {
+    write("tidy/etna/recovered 1", "earlier")
+    own = put_own(each(Kind.all), "etna/{spare_name}")
+    export("etna-final2.png", "two")
+    tidy_up()
+    expect everything_in("tidy").get(own.replace(spare_name, "recovered 2")) == "mine"
+    expect everything_in("tidy").get("etna/recovered 1") == "earlier"
+    expect shown("etna/CURRENT.png") == "two"
+  })
+}
+
+test "links are replaced and removed on a disk that can't swap, such as NFS" with scenarios {
+  with_links(() => {
+    main_host().edit_disk(disk => {
+      disk.supports_swaps = false
+      disk.supports_new_renames = false
+    })
+
+    export("etna-final2.png", "two")
+    delete("in/etna-blue.png")
+    tidy_up()
+    expect shown("etna/CURRENT.png") == "two"
+    expect names_in("tidy/etna") == ["CURRENT.png", "main.png", "pinned", "revisions"]
+  })
 }
