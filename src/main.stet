@@ -1,11 +1,43 @@
 // realfinal EXPORTS TIDY [--once] [--settle DURATION]
 import cli
+import file_details
 import io
 import ./exports { Source }
 import ./news
 import ./refresh { Report }
 import ./tidy { Tidy }
 import ./watcher
+
+// Nothing is removed but an empty folder, what's among the copies, and a link that was just found
+// to be this program's own.
+claim before io.Folder.remove(_, path, _) {
+  path.starts_with(".realfinal/copies/") or last Tidy.picture_at(_, path) returned some(_)
+}
+
+// No file is written outside the program's private folder.
+claim before io.Folder.save(_, path, _, _, _) { path.starts_with(".realfinal/") }
+
+// Nothing is renamed over something else, except on a disk that can't swap.
+claim before io.Folder.rename(_, from, to, _, _) {
+  last io.Folder.swap(_, from, to, _) returned false
+}
+
+// There's no other way to change a file. Those after the first line destroy nothing.
+claim never uses files except [
+  io.Folder.remove,
+  io.Folder.save,
+  io.Folder.rename,
+  files.read,
+  io.Folder.open_or_create,
+  io.Folder.lock,
+  io.Folder.make_folders,
+  io.Folder.remove_folder_if_empty,
+  io.Folder.rename_new,
+  io.Folder.swap,
+  io.Folder.sync,
+  io.Folder.sync_all,
+  file_details.make_symlink_below,
+]
 
 // Keeps a link in TIDY to the current choice for each video that has pictures in EXPORTS.
 data Options {
