@@ -314,6 +314,17 @@ test "links that are moved where they mean nothing are put back" with scenarios 
   })
 }
 
+test "a link that's where a folder has to go makes way for it" with scenarios {
+  with_volcano(() => {
+    delete("tidy/volcano/revisions")
+    move("tidy/volcano/blue.png", each("tidy/glacier", "tidy/volcano/revisions"))
+    export("glacier.png", "ice")
+    _ = tidy_up()
+    expect shown("glacier/CURRENT.png") == "ice"
+    expect shown("volcano/revisions/main 1 - volcano-final.png") == "one"
+  })
+}
+
 fn soon_shows(label: Str) -> Bool {
   becomes_true(5s, () => shown("volcano/CURRENT.png") == label)
 }

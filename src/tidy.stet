@@ -108,6 +108,15 @@ pub fn Contents.blocks(self, link: Str) -> Bool {
 // go, so that a crash leaves no video without its link or its pin.
 pub fn Tidy.arrange(self, found: Contents, wanted: Links) {
   added = layout.difference(wanted, found.links)
+  var stale = copy found.links
+  stale.retain((path, _) => not wanted.has(path))
+
+  // A link that was moved to a folder which didn't exist has taken that folder's name.
+  folders = folders_above_all(added)
+  for path, shown in stale {
+    if folders.has(path) { @remove_link(path, shown) }
+  }
+
   for path, picture in added {
     if found.links.get(path) is some(shown) {
       @replace_link(path, shown, picture)
@@ -117,17 +126,16 @@ pub fn Tidy.arrange(self, found: Contents, wanted: Links) {
   }
 
   @sync_links(added)
+  for path, shown in stale {
+    if not folders.has(path) { @remove_link(path, shown) }
+  }
 
-  var stale = copy found.links
-  stale.retain((path, _) => not wanted.has(path))
-  for path, shown in stale { @remove_link(path, shown) }
   @sync_links(stale)
 }
 
 // Makes it durable that these links are there, or that they're gone.
 pub fn Tidy.sync_links(self, links: Links) {
-  folders = Set.of(links.keys().flat_map(path => folders_above(path)))
-  @folder.sync_all(folders.keys().filter(path => @is_folder(path)))
+  @folder.sync_all(folders_above_all(links).keys().filter(path => @is_folder(path)))
 }
 
 pub fn Tidy.clear_spares(self, found: Contents) {
@@ -238,4 +246,8 @@ fn beside(path: Str, name: Str) -> Text { "{path.trim_suffix(names.file_name(pat
 fn folders_above(path: Str) -> List<Text> {
   steps = path.split('/').list()
   List.filled_by(steps.size, count => steps[..count].join("/"))
+}
+
+fn folders_above_all(links: Links) -> Set<Text> {
+  Set.of(links.keys().flat_map(path => folders_above(path)))
 }
