@@ -55,10 +55,21 @@ pub fn touch(path: Str) {
   on_disk(() => file_details.set_metadata(here(), path, modified: FileTime.of(Clock.now())))
 }
 
-pub fn inode_of(path: Str) -> Int? {
-  main_host().run_function(() => {
-    file_details.metadata_in(here(), path)?.inode catch e { panic("{e}") }
-  })
+pub fn set_date(path: Str, modified: FileTime) {
+  on_disk(() => file_details.set_metadata(here(), path, modified: modified))
+}
+
+// Does what `cp` does, or with `keeps_date`, `cp -p`.
+pub fn duplicate(from: Str, to: Str, keeps_date: Bool) {
+  write(to, scenarios.read_file_bytes(from) else panic("{from} is missing"))
+  if keeps_date { set_date(to, metadata(from).modified) }
+}
+
+pub fn inode_of(path: Str) -> Int { metadata(path).inode }
+
+fn metadata(path: Str) -> unix.Metadata {
+  main_host()
+    .run_function(() => file_details.metadata_of(here().open(path)) catch e { panic("{e}") })
 }
 
 pub fn move(from: Str, to: Str) {
