@@ -43,23 +43,29 @@ pub fn Families.add(edit self, path: Str, picture: Id, made: Moment) {
   }
 }
 
-// Notes that the export at `from` is now at `to`. The caller adds the one and removes the other.
-pub fn Families.note_rename(edit self, picture: Id, from: Str, to: Str) {
+pub data Rename { picture: Id, from: Text, to: Text }
+
+// The caller adds the new paths and removes the old ones. The renames all count at once, since one
+// file may have taken the name that another gave up.
+pub fn Families.note_renames(edit self, renames: [Rename]) {
   claim every id: Id {
     @catalog.revisions.get(id)?.made == (old @catalog.revisions).get(id)?.made
   }
 
   claim identical(@catalog.pins, old @catalog.pins)
 
-  if @corrected.swap_remove(from) is some(chosen) {
-    @corrected[to] = chosen
-    return
+  var carried = Map<Text, Place>()
+  for rename in renames {
+    name = names.parse(rename.to)
+    if @corrected.swap_remove(rename.from) is some(chosen) {
+      carried[rename.to] = chosen
+    } else if name.key() != names.parse(rename.from).key() {
+      place = @place_after_rename(copy @catalog.revision(rename.picture).place, name)
+      @catalog.regroup(rename.picture, place)
+    }
   }
 
-  name = names.parse(to)
-  if name.key() == names.parse(from).key() { return }
-  place = @place_after_rename(copy @catalog.revision(picture).place, name)
-  @catalog.regroup(picture, place)
+  for path, place in carried { @corrected[path] = place }
 }
 
 pub fn Families.remove(edit self, paths: Set<Text>) {

@@ -24,7 +24,7 @@ fn Name.place(self) -> Place { Place { video: @video, alternative: @alternative 
 
 type Picture = Int
 
-// A u8 picks one of the pictures that there are.
+// A u8 picks one of the pictures or links that there are.
 type Step =
   | run
   | export(Name)
@@ -36,6 +36,15 @@ type Step =
   | touch(Name)
   | duplicate(from: Name, to: Name, keeps_date: Bool)
   | rename(from: Name, to: Name)
+  | pin(u8)
+  | pin_in(u8, Video)
+  | release(u8)
+  | move_alternative(u8, Place)
+  | make_alternative(u8, Alternative)
+  | rename_video(u8, Video)
+
+type Role = current | alternative | revision | pin
+data Link { path: Text, role: Role, video: Video, picture: Picture }
 
 type Steps = List<Step> where it.size <= 40
 
@@ -55,8 +64,14 @@ type Model {
   places: Map<Picture, Place> = Map(),
   held: Map<Name, Picture> = Map(),
   routes: Map<Place, Place> = Map.of(Name.all, name => (name.place(), name.place())),
+  corrected: Map<Name, Place> = Map(),
+  pins: Map<Video, Picture> = Map(),
+  links: List<Link> = [],
 
-  has_tie: Bool = false,  // two files hold an unseen picture with the same date
+  // Since the last run.
+  has_tie: Bool = false,            // two files hold an unseen picture with the same date
+  disturbed: Set<Picture> = Set(),  // a link to each of these was moved, replaced or deleted
+  has_correction: Bool = false,
 }
 
 fn Model.survivors(self) -> List<Picture> {
@@ -73,7 +88,27 @@ fn Model.expected_links(self) -> Map<Text, Text> {
     links["{place.video}/revisions/{place.alternative} {counts[place]}"] = "{picture}"
   }
 
+  for video, picture in @pins {
+    links["{video}/CURRENT.png"] = "{picture}"
+    links["{video}/pinned/{@places[picture].alternative}.png"] = "{picture}"
+  }
+
   links
+}
+
+fn link_at(path: Str) -> Link {
+  role: Role = if path.contains("/pinned/") {
+    :pin
+  } else if path.contains("/revisions/") {
+    :revision
+  } else if path.contains("CURRENT") {
+    :current
+  } else {
+    :alternative
+  }
+
+  video = Video.from_name(path.cut('/').0) else panic("the model has no such video")
+  Link { path, role, video, picture: shown(path)?.to_int() else panic("it shows no picture") }
 }
 
 fn Model.run(edit self) {
@@ -83,31 +118,42 @@ fn Model.run(edit self) {
 
   // A revision's link ends in the name of any one file that holds it.
   paths = everything_in("tidy").keys().filter(path => not path.starts_with(".realfinal/"))
-  found = Map.of(paths, path => (copy path.cut_text(" - ").0, shown(path) else "nothing"))
+  @links = paths.map(path => link_at(path))
+  found = Map.of(@links, link => (copy link.path.cut_text(" - ").0, "{link.picture}"))
   expect found.size == paths.size and found == @expected_links()
+  (@has_tie, @disturbed, @has_correction) = (false, Set(), false)
 }
 
 fn Model.notice_renames(edit self) {
+  var carried = Map<Name, Place>()
   for name, file in @files {
     (some(from), some(picture)) = (file.seen_as, file.picture) else continue
-    if @held.get(from) != picture or from.place() == name.place() { continue }
-    @places[picture] = @routes[name.place()]
+    if from == name or @held.get(from) != picture { continue }
+    route = @routes[name.place()]
+    if @corrected.swap_remove(from) is some(place) {
+      carried[name] = place
+    } else if from.place() != name.place()
+        and (route.video == name.video or route.video == @places[picture].video) {
+      @places[picture] = route
+    }
   }
+
+  for name, place in carried { @corrected[name] = place }
 }
 
 fn Model.notice_files(edit self) {
-  for name, edit file in @files {
-    if file.picture is some(picture) {
-      @held[name] = picture
-      if file.is_original { @places[picture] = @routes[name.place()] }
-    }
-
-    file = File { picture: file.picture, seen_as: name }
+  for name, file in @files {
+    picture = file.picture else continue
+    @held[name] = picture
+    if file.is_original { @places[picture] = @route(name) }
   }
 
+  for name, edit file in @files { file = File { picture: file.picture, seen_as: name } }
   @held.retain((name, _) => @files.has(name))
-  @has_tie = false
+  @corrected.retain((name, _) => @files.has(name))
 }
+
+fn Model.route(self, name: Name) -> Place { @corrected.get(name) else @routes[name.place()] }
 
 fn Model.holders(self, picture: Picture?) -> List<Name> {
   @files.keys().filter(name => picture is not none and @files[name].picture == picture)
@@ -117,14 +163,18 @@ fn Model.holders(self, picture: Picture?) -> List<Name> {
 // those, the program gets to run.
 fn Model.hides_history(self, step: Step) -> Bool {
   match step {
-    :run => false
+    :run | :pin(_) | :pin_in(_, _) | :release(_) => false
+    :move_alternative(_, _) | :rename_video(_, _) => false
+    :make_alternative(_, _) => @has_tie
     :export(name) | :restore_unseen_backup(name) | :restore(name, _) => @overwrites_unseen(name)
     :export_by_rename(name) | :remove(name) | :crash(name) => @leaves_only_copies(name)
     :touch(name) => @files.get(name) is some(file)
       and file.is_original
       and (file.seen_as is not none or file.is_backup)
-    :duplicate(from, to, keeps_date) =>
-      @overwrites_unseen(to) or (keeps_date and @is_unseen(from) and from.place() != to.place())
+    :duplicate(from, to, keeps_date) => @overwrites_unseen(to)
+      or (keeps_date
+        and @is_unseen(from)
+        and (from.place() != to.place() or not @corrected.is_empty()))
     :rename(from, to) => @has_tie
       or @leaves_only_copies(to)
       or @holders(@files.get(from)?.picture).any(name => {
@@ -191,7 +241,107 @@ fn Model.play(edit self, step: Step) {
       move(from.path(), to.path())
       @files[to] = file
     }
+    else => if not @decide(step) {
+      @run()
+      expect @decide(step)
+    }
   }
+}
+
+fn Model.pick(self, number: u8, role: Role?) -> Link? {
+  links = @links.filter(link => role is none or role == link.role)
+  if links.is_empty() { none } else { links[Int(number) % links.size] }
+}
+
+// Returns false, and does nothing, if the links that were moved since the last run would make this
+// one ambiguous.
+fn Model.decide(edit self, step: Step) -> Bool {
+  match step {
+    :pin(number) => @pin(@pick(number, none) else return true, none)
+    :pin_in(number, video) => @pin(@pick(number, none) else return true, video)
+    :release(number) => @release(@pick(number, :pin) else return true)
+    :move_alternative(number, to) =>
+      @move_alternative(@pick(number, :alternative) else return true, to)
+    :make_alternative(number, name) =>
+      @make_alternative(@pick(number, :revision) else return true, name)
+    :rename_video(number, to) => @rename_video(@pick(number, :current)?.video else return true, to)
+    else => panic("this step moves no link")
+  }
+}
+
+fn Model.pin(edit self, link: Link, other_video: Video?) -> Bool {
+  video = other_video else link.video
+  if link.role == :pin and link.video == video { return true }
+  if not @disturb([link.picture, @pins.get(video) else link.picture]) { return false }
+  move("tidy/{link.path}", "tidy/{video}/pinned/{link.path.cut_last('/').1 else ""}")
+  if link.role == :pin { @pins.swap_remove(link.video) }
+  @pins[video] = link.picture
+  true
+}
+
+fn Model.release(edit self, link: Link) -> Bool {
+  if not @disturb([link.picture]) { return false }
+  delete("tidy/{link.path}")
+  @pins.swap_remove(link.video)
+  true
+}
+
+fn Model.move_alternative(edit self, link: Link, to: Place) -> Bool {
+  if not @correct(link, to) { return false }
+  from = @places[link.picture]
+  @regroup(place => if place == from { to } else { place })
+  if not @survivors().any(picture => @places[picture].video == from.video) {
+    @merge(from.video, to.video)
+  }
+
+  true
+}
+
+fn Model.make_alternative(edit self, link: Link, alternative: Alternative) -> Bool {
+  (from, to) = (@places[link.picture], Place { video: link.video, alternative })
+  if from == to { return true }
+  if not @correct(link, to) { return false }
+  @places[link.picture] = to
+  for name, picture in @held {
+    if picture == link.picture and @route(name) == from { @corrected[name] = to }
+  }
+
+  true
+}
+
+fn Model.rename_video(edit self, from: Video, to: Video) -> Bool {
+  if @links.any(link => link.video == to) { return true }
+  if not @disturb(@links.map(link => link.picture)) { return false }
+  move("tidy/{from}", "tidy/{to}")
+  @merge(from, to)
+  if @pins.swap_remove(from) is some(picture) { @pins[to] = picture }
+  true
+}
+
+// Moves a link to where an alternative's goes.
+fn Model.correct(edit self, link: Link, to: Place) -> Bool {
+  path = "{to.video}/{to.alternative}.png"
+  affected = @links.filter(other => other == link or other.path == path)
+  if @has_correction or not @disturb(affected.map(other => other.picture)) { return false }
+  move("tidy/{link.path}", "tidy/{path}")
+  @has_correction = true
+  true
+}
+
+fn Model.disturb(edit self, pictures: [Picture]) -> Bool {
+  if pictures.any(picture => @disturbed.has(picture)) { return false }
+  @disturbed.extend(pictures)
+  true
+}
+
+fn Model.merge(edit self, from: Video, to: Video) {
+  @regroup(place => if place.video == from { Place { ..place, video: to } } else { place })
+}
+
+fn Model.regroup(edit self, destination: fn(Place) -> Place) {
+  for _, edit place in @places { place = destination(place) }
+  for _, edit place in @routes { place = destination(place) }
+  for _, edit place in @corrected { place = destination(place) }
 }
 
 fn check_history(steps: [Step]) {
@@ -208,6 +358,12 @@ fn check_history(steps: [Step]) {
 }
 
 test "any history gives the links that the model does" (steps: Steps) with scenarios {
+  set_time_limit(120s)
+  check_history(steps)
+}
+
+// Generated lists tend to be short, and some faults take several decisions to set up.
+test "a long history does too" (steps: [Step; 50]) with scenarios {
   set_time_limit(120s)
   check_history(steps)
 }

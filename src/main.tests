@@ -269,6 +269,21 @@ test "a corrected file keeps its place when it's renamed and overwritten" with s
   })
 }
 
+test "a correction stays with its file when two files swap names" with scenarios {
+  with_volcano(() => {
+    move("tidy/volcano/revisions/main 1 - volcano-final.png", "tidy/volcano/dark.png")
+    _ = tidy_up()
+    move("in/volcano-final.png", "in/spare.png")
+    move("in/volcano-final2.png", "in/volcano-final.png")
+    move("in/spare.png", "in/volcano-final2.png")
+    _ = tidy_up()
+    export("volcano-final2.png", "darker")
+    export("volcano-final.png", "three")
+    _ = tidy_up()
+    expect shown("volcano/dark.png") == "darker" and shown("volcano/main.png") == "three"
+  })
+}
+
 test "a name that a rename taught wrongly can be taken back" with scenarios {
   with_volcano(() => {
     move("in/volcano-final2.png", "in/glacier-red.png")

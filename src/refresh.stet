@@ -4,7 +4,7 @@ import json { Json }
 import ./catalog { Catalog }
 import ./decisions
 import ./exports { Source, Stamps, Survey }
-import ./grouping { Families }
+import ./grouping { Families, Rename }
 import ./layout { Links, Spot }
 import ./moves { Ledger }
 import ./pictures { Id }
@@ -167,11 +167,9 @@ fn State.apply(edit self, survey: Survey, now: Moment) {
     }
   }
 
-  for export in survey.found {
-    if export.renamed_from is some(from) {
-      @families.note_rename(export.picture, from, export.path)
-    }
-  }
+  @families.note_renames(survey.found.filter_map(export => {
+    Rename { picture: export.picture, from: try export.renamed_from, to: export.path }
+  }))
 
   // While the clock is set back to before the latest revision, new pictures rank as they arrive.
   latest = @families.catalog.revisions.map((_, revision) => revision.made).max()
