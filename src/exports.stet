@@ -50,6 +50,8 @@ pub fn is_export(path: Str) -> Bool {
 
 // Reads the files that differ from their `earlier` stamps, and passes each picture to `keep`.
 pub fn Source.survey<E>(self, earlier: Stamps, known: Catalog, keep: fn(Whole) fails E) -> Survey {
+  claim if succeeds { is_oldest_first(result.found) }
+
   first = @list(earlier)
   if first.stamps == earlier { return first }
   if tasks.sleep(@settle) is not :woke { fail @folder.error("", :canceled) }
@@ -57,8 +59,11 @@ pub fn Source.survey<E>(self, earlier: Stamps, known: Catalog, keep: fn(Whole) f
 
   var survey = Survey { stamps: earlier, problems: second.problems }, is_moving = false
   earlier_paths = Map.of_pairs(earlier.map((path, stamp) => (stamp.inode, path)))
-  for path, stamp in second.stamps {
-    if earlier.get(path) == stamp { continue }
+  var taken = Set<Id>()
+  changed = second.stamps.keys().filter(path => earlier.get(path) != second.stamps[path])
+  settled_first = changed.sorted_by(path => first.stamps.get(path) != second.stamps[path])
+  for path in settled_first {
+    stamp = second.stamps[path]
     is_settled = first.stamps.get(path) == stamp
     if not is_settled { survey.is_unsettled = true }
     (contents, born) = @read(path, stamp) catch e {
@@ -72,10 +77,13 @@ pub fn Source.survey<E>(self, earlier: Stamps, known: Catalog, keep: fn(Whole) f
       continue
     }
 
-    // A known picture needn't settle, or a rename would look like a deletion for a while.
     is_unfilled = pictures.looks_unfilled(contents)
     whole = Whole.of(contents)
-    if not is_settled and not (whole is some(seen) and known.revisions.has(seen.id)) { continue }
+
+    // A known picture needn't settle, or a rename would look like a deletion for a while. Nor need
+    // one that was just taken from another file, or it could get the date of a copy.
+    is_known = whole is some(seen) and (known.revisions.has(seen.id) or taken.has(seen.id))
+    if not is_settled and not is_known { continue }
     survey.stamps[path] = Stamp { ..stamp, is_provisional: not is_settled }
     picture = whole else {
       survey.problems.push(refusal(path, is_unfilled))
@@ -83,6 +91,7 @@ pub fn Source.survey<E>(self, earlier: Stamps, known: Catalog, keep: fn(Whole) f
     }
 
     keep(picture)
+    taken.add(picture.id)
     earlier_path = earlier_paths.get(stamp.inode)
     before = earlier_path.map(from => earlier[from])
     var export = Export { path, picture: picture.id, made: time_made(stamp, born, before) }
@@ -102,8 +111,16 @@ pub fn Source.survey<E>(self, earlier: Stamps, known: Catalog, keep: fn(Whole) f
     survey.stamps.retain((path, _) => second.stamps.has(path))
   }
 
-  survey.found.sort_by(export => (export.made, numbers_in(export.path), export.path.size))
+  // Sorts are stable, so the names settle a tie in the dates.
+  survey.found.sort_by(export => (numbers_in(export.path), export.path.size))
+  survey.found.sort_by(export => export.made)
   survey
+}
+
+pub spec fn is_oldest_first(found: [Export]) -> Bool {
+  every later in 0..found.size {
+    every at in 0..later { found[at].made <= found[later].made }
+  }
 }
 
 fn refusal(path: Str, is_unfilled: Bool) -> Text {

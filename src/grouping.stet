@@ -32,6 +32,10 @@ pub fn Families.add(edit self, path: Str, picture: Id, made: Moment) {
 
   claim identical(@catalog.pins, old @catalog.pins)
 
+  // A new picture gets this date, and no other is added.
+  claim (old @catalog.revisions).has(picture) or @catalog.revisions.get(picture)?.made == made
+  claim every id in @catalog.revisions.keys() { id == picture or (old @catalog.revisions).has(id) }
+
   name = names.parse(path)
   known = @catalog.revisions.get(picture)?.place
 

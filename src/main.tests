@@ -89,6 +89,19 @@ test "a touched export stays old, even with a deleted file's inode number" with 
   })
 }
 
+test "a copy stays old even if its original is touched before either has settled" with scenarios {
+  scenarios.run(main_with_birth_times, autostart: false, () => {
+    export("volcano-final.png", "one")
+    export("volcano-final2.png", "two")
+    export("volcano-final copy.png", "one")
+    _ = start_command("in tidy")
+    wait(500ms)
+    touch("in/volcano-final.png")
+    wait(5s)
+    expect shown("volcano/CURRENT.png") == "two"
+  })
+}
+
 test "a copy with a deleted file's inode number isn't that file renamed" with scenarios {
   scenarios.run(main_with_birth_times, autostart: false, () => {
     export("volcano.png", "lava")

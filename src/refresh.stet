@@ -159,6 +159,8 @@ fn State.follow_moves(edit self, found: Contents, kept: Set<Id>) {
 }
 
 fn State.apply(edit self, survey: Survey, now: Moment) {
+  proved require exports.is_oldest_first(survey.found)
+
   // Nothing that happens among the exports changes a pin, or the age of a known picture.
   claim identical(@families.catalog.pins, old @families.catalog.pins)
   claim every id: Id {
@@ -167,13 +169,42 @@ fn State.apply(edit self, survey: Survey, now: Moment) {
     }
   }
 
+  // A new picture is as old as the oldest file that holds it, so a copy doesn't make it younger.
+  claim if (every _, revision in old @families.catalog.revisions { revision.made <= now }) {
+    every export in survey.found {
+      (old @families.catalog.revisions).has(export.picture)
+        or (@families.catalog.revisions.get(export.picture) is some(added)
+          and added.made <= export.made)
+    }
+  }
+
+  // A deleted file no longer keeps its picture alive.
+  claim every path in survey.gone { not @families.catalog.files.has(path) }
+
   @families.note_renames(survey.found.filter_map(export => {
     Rename { picture: export.picture, from: try export.renamed_from, to: export.path }
   }))
 
   // While the clock is set back to before the latest revision, new pictures rank as they arrive.
   latest = @families.catalog.revisions.map((_, revision) => revision.made).max()
-  for export in survey.found {
+  spec before = @families.catalog.revisions
+  spec is_on_time = every _, revision in old @families.catalog.revisions { revision.made <= now }
+  prove every id, _ in before { (old @families.catalog.revisions).has(id) }
+  prove if is_on_time {
+    every _, revision in before { revision.made <= now }
+  }
+
+  prove if is_on_time { not (latest is some(time) and now < time) }
+  for at, export in survey.found {
+    invariant every i in 0..at { @families.catalog.revisions.has(survey.found[i].picture) }
+    invariant if is_on_time {
+      every id, revision in @families.catalog.revisions {
+        before.has(id) or every i in 0..survey.found.size {
+          (i < at and survey.found[i].picture != id) or revision.made <= survey.found[i].made
+        }
+      }
+    }
+
     made = if latest is some(time) and now < time { max(time, export.made) } else { export.made }
     @families.add(export.path, export.picture, made)
   }
