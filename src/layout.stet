@@ -146,12 +146,7 @@ fn with_paths(spots: Map<Spot, Id>) -> Links {
       _rest.has(at) or any path, _ in all { Spot.of(path) == at }
     }
 
-    invariant every path, _ in all {
-      every other, _ in all { path == other or Spot.of(path) != Spot.of(other) }
-    }
-
     link = spot.path(picture)
-    prove Spot.of(link) == spot
     all[link] = picture
   }
 

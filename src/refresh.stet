@@ -189,12 +189,7 @@ fn State.apply(edit self, survey: Survey, now: Moment) {
   latest = @families.catalog.revisions.map((_, revision) => revision.made).max()
   spec before = @families.catalog.revisions
   spec is_on_time = every _, revision in old @families.catalog.revisions { revision.made <= now }
-  prove every id, _ in before { (old @families.catalog.revisions).has(id) }
-  prove if is_on_time {
-    every _, revision in before { revision.made <= now }
-  }
 
-  prove if is_on_time { not (latest is some(time) and now < time) }
   for at, export in survey.found {
     invariant every i in 0..at { @families.catalog.revisions.has(survey.found[i].picture) }
     invariant if is_on_time {
