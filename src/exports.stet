@@ -59,6 +59,12 @@ pub fn Source.survey<E>(self, earlier: Stamps, known: Catalog, keep: fn(Whole) f
 
   var survey = Survey { stamps: earlier, problems: second.problems }, is_moving = false
   earlier_paths = Map.of_pairs(earlier.map((path, stamp) => (stamp.inode, path)))
+
+  // The inode numbers of known files that may have a new name, under which they haven't been read.
+  var unread = Set.of(first.stamps.filter_map((path, stamp) => {
+    if second.stamps.has(path) { none } else { stamp.inode }
+  }))
+
   var taken = Set<Id>()
   changed = second.stamps.keys().filter(path => earlier.get(path) != second.stamps[path])
   settled_first = changed.sorted_by(path => first.stamps.get(path) != second.stamps[path])
@@ -77,14 +83,21 @@ pub fn Source.survey<E>(self, earlier: Stamps, known: Catalog, keep: fn(Whole) f
       continue
     }
 
+    earlier_path = earlier_paths.get(stamp.inode)
+    before = earlier_path.map(from => earlier[from])
     is_unfilled = pictures.looks_unfilled(contents)
     whole = Whole.of(contents)
 
     // A known picture needn't settle, or a rename would look like a deletion for a while. Nor need
     // one that was just taken from another file, or it could get the date of a copy.
     is_known = whole is some(seen) and (known.revisions.has(seen.id) or taken.has(seen.id))
-    if not is_settled and not is_known { continue }
+    if not is_settled and not is_known {
+      if was_seen(born, before) { unread.add(stamp.inode) }
+      continue
+    }
+
     survey.stamps[path] = Stamp { ..stamp, is_provisional: not is_settled }
+    unread.swap_remove(stamp.inode)
     picture = whole else {
       survey.problems.push(refusal(path, is_unfilled))
       continue
@@ -92,8 +105,6 @@ pub fn Source.survey<E>(self, earlier: Stamps, known: Catalog, keep: fn(Whole) f
 
     keep(picture)
     taken.add(picture.id)
-    earlier_path = earlier_paths.get(stamp.inode)
-    before = earlier_path.map(from => earlier[from])
     var export = Export { path, picture: picture.id, made: time_made(stamp, born, before) }
     if earlier_path is some(from)
         and was_seen(born, before)
@@ -107,8 +118,12 @@ pub fn Source.survey<E>(self, earlier: Stamps, known: Catalog, keep: fn(Whole) f
 
   // A file that moved again before it was read may be one of those that seem to be gone.
   if not is_moving {
-    survey.gone = Set.of(earlier.keys().filter(path => not second.stamps.has(path)))
-    survey.stamps.retain((path, _) => second.stamps.has(path))
+    for path, stamp in earlier {
+      if second.stamps.has(path) { continue }
+      if unread.has(stamp.inode) { survey.is_unsettled = true } else { survey.gone.add(path) }
+    }
+
+    survey.stamps.retain((path, _) => not survey.gone.has(path))
   }
 
   // Sorts are stable, so the names settle a tie in the dates.

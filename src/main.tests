@@ -102,6 +102,21 @@ test "a copy stays old even if its original is touched before either has settled
   })
 }
 
+test "an export over an old file is the newest, even if it's renamed at once" with scenarios {
+  scenarios.run(main_with_birth_times, autostart: false, () => {
+    export("volcano-final.png", "one")
+    export("volcano-final2.png", "two")
+    _ = start_command("in tidy")
+    wait(5s)
+    export("volcano-final.png", "three")
+    wait(500ms)
+    move("in/volcano-final.png", "in/volcano-final3.png")
+    wait(5s)
+    expect shown("volcano/CURRENT.png") == "three"
+    expect names_in("tidy/volcano/revisions").size == 2
+  })
+}
+
 test "a copy with a deleted file's inode number isn't that file renamed" with scenarios {
   scenarios.run(main_with_birth_times, autostart: false, () => {
     export("volcano.png", "lava")

@@ -64,6 +64,13 @@ test "the end of a JPEG's preview isn't the end of the JPEG" {
   expect whole_format(bytes) == :jpg
 }
 
+test "a GIF's comment can't end it, even with an end marker in its text" {
+  header_size = 13 + gif_palette_size(gif[10])
+  bytes = concat([gif[..header_size], ['!', 0xfe, 1, ';', 0], gif[header_size..]])
+  expect whole_format(bytes) == :gif
+  for size in 0..bytes.size { expect whole_format(bytes[..size]) is none }
+}
+
 test "a damaged picture is refused, or gets an id of its own" (format: Format, at: u16, byte: u8) {
   var bytes = sample(format)
   bytes[Int(at) % bytes.size] = byte

@@ -121,6 +121,35 @@ test "a link that's moved in the middle of a refresh still counts" with scenario
   })
 }
 
+test "an export that's overwritten or renamed in the middle of a refresh is whole" with scenarios {
+  set_time_limit(120s)
+  with_pending_export(() => {
+    is_renamed = each(false, true)
+    operation = each(1..=250)
+    (_, changed) = sim.pause_at_file_operation(
+      operation,
+      1m,
+      () => run_command(once),
+      _ => {
+        if is_renamed {
+          move("in/final.png", "in/final2.png")
+        } else {
+          write("in/final.png", half_a_picture())
+        }
+
+        shown("untitled/main.png")
+      },
+    )
+
+    if operation == 250 { expect changed is none }  // So no operation was left out.
+    meanwhile = changed else return
+    expect meanwhile is some("one" | "two") and shown("untitled/main.png") is some("one" | "two")
+    was_taken = shown("untitled/main.png") == "two"
+    tidy_up()
+    expect shown("untitled/main.png") == if is_renamed or was_taken { "two" } else { "one" }
+  })
+}
+
 test "a new export is the newest even after the clock was set back" {
   var state = State {}
   for (path, second) in [("final.png", 5000), ("final2.png", 1000), ("final3.png", 1001)] {
