@@ -27,6 +27,8 @@ pub data Report {
 }
 
 pub fn run(source: Source, folder: Tidy) -> Report {
+  claim never uses Tidy.arrange except [publish]
+
   saved = load(folder)
   var state = copy saved
   state.doubt_files_without_copies(folder.kept())
@@ -128,6 +130,17 @@ fn State.follow_moves(edit self, found: Contents, kept: Set<Id>) {
       @families.catalog.pins.get(spot.video) is some(pinned) and any other, shown in found.links {
         shown == pinned and decisions.is_pin_link(other, spot.video)
       }
+    }
+  }
+
+  // Emptying a video's pinned/ releases the pin that was linked there.
+  claim every path, picture in @ledger.placed {
+    if Spot.of(path) is some(spot)
+        and spot.role == :pin
+        and found.folders.has(spot.video)
+        and not found.others.has(path)
+        and (every other, _ in found.links { not decisions.is_pin_link(other, spot.video) }) {
+      @families.catalog.pins.get(spot.video) != picture
     }
   }
 
