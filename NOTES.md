@@ -7,7 +7,8 @@
   back" disagree. Today the pin wins, so links lead to read-only copies and not to the exports.
 - **Was a file touched or overwritten, if that happened before the program first saw it?** Linux
   can't tell. Today it counts as touched, so it's dated by its birth. On a disk with no birth times,
-  it counts as overwritten.
+  it counts as overwritten. So does a known file that's overwritten and then touched before the
+  program looks again, which is dated by the touch. Both can make an older picture the newest.
 - **Is a rename to an unknown title another name for the video, or a new video?** Today it's another
   name, unless the file was untitled. Moving its link into a new folder takes that back.
 - **Is a BMP that ends in a long run of zeros black at the top, or unfinished?** The bytes are the
@@ -27,7 +28,8 @@
 - A revision survives while any file holds it. One that's restored, or exported again byte for byte,
   keeps its old rank, so pin it to go back to it.
 - A picture that was never in the exports folder counts as new when it's copied in, unless the copy
-  keeps its date.
+  keeps its date. So does the copy of one whose original went before the program saw it.
+- While the clock is set back to before the latest revision, new pictures rank as they arrive.
 - A file that's overwritten with half a picture stands for its last whole one until it's deleted.
 - A link's extension follows its picture's format, so CURRENT.png can become CURRENT.jpg.
 - Once "volcano" is known, "volcano face" is its alternative, and "volcano part 2" another video.
@@ -35,14 +37,22 @@
   "iphone 15", is part of the title unless the title is known without it.
 - A rename to a known video's or another alternative's name moves the picture there, unless its
   revision's link was moved by hand. A copy only moves an untitled picture, into a known video.
+- A rename is only noticed if the file still holds the same picture.
+- Later exports over a file follow its revision's link, if that was moved by hand. A video that loses
+  its last picture to a correction hands over all its names, which still place new exports, but no
+  longer move a renamed one out of another video.
+- A pin stays with its video when the picture is given to another, and moving the pinned video's
+  folder or current link doesn't take the picture back.
 - Hidden files, symbolic links and files without a picture's extension aren't exports. TIFF, AVIF and
   HEIC files are left out with a warning, since they aren't checked for completeness.
 - A new pin replaces the old one. Of several links that arrive in pinned/ at once, the last by name wins.
 - Deleted links and video folders are made again, and deleting a video's folder keeps its pin.
 - A link that's copied anywhere but into pinned/, or moved where it means nothing, is removed.
 - A file of the artist's that's where a link should go is left alone, with a warning.
-- One that's saved over a link just as the link is changed is moved aside and put back. If the program
-  is killed in between, the next run names it "recovered 1".
+- One that's saved over a link just as the link is changed is moved aside and put back. If the
+  program is killed in between, the next run names it "recovered 1".
+- In .realfinal/copies, only files that are named like the program's copies or its unfinished saves
+  are removed. An edit that's forced into a read-only copy goes when that copy does.
 - Neither folder may be inside the other (exit code 2). Only one run can use a tidy folder at a time.
 - A damaged state file, or a watched folder that's moved or removed, stops the program (exit code 1).
   After other disk failures the watcher tries again, and it also looks every 30 seconds unprompted.
