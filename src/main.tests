@@ -150,6 +150,18 @@ test "a renamed export brings its new name into the family" with scenarios {
   })
 }
 
+test "a duplicate that's renamed for another video leaves its original alone" with scenarios {
+  with_volcano(() => {
+    export("volcano-final2 copy.png", "two")
+    _ = tidy_up()
+    move("in/volcano-final2 copy.png", "in/glacier.png")
+    _ = tidy_up()
+    export("glacier.png", "ice")
+    _ = tidy_up()
+    expect shown("volcano/CURRENT.png") == "two" and shown("glacier/CURRENT.png") == "ice"
+  })
+}
+
 test "a file that's saved over a link is left alone" with scenarios {
   with_volcano(() => {
     delete("tidy/volcano/main.png")
