@@ -161,3 +161,29 @@ test "a new export is the newest even after the clock was set back" {
     expect state.families.catalog.choices().get("untitled") == path
   }
 }
+
+fn State.see(edit self, path: Str, picture: Str, renamed_from: Text? = none) {
+  now = Moment.epoch()
+  var survey = Survey {
+    stamps: Stamps(),
+    found: [exports.Export { path, picture, made: now, renamed_from }],
+  }
+
+  if renamed_from is some(from) { survey.gone.add(from) }
+  @apply(survey, now)
+}
+
+test "duplicating an export and renaming the duplicate is the same as copying it" {
+  var copied = State {}
+  originals = ["final.png", "volcano.png", "volcano-blue.png", "glacier/final.png"]
+  for path in originals { copied.see(path, path) }
+  original = each(originals)
+  name = each("final-red", "volcano2", "volcano-red", "glacier/final2", "etna", "etna/red")
+
+  var renamed = copy copied
+  duplicate = original.replace(".png", each(" copy.png", " (2).png"))
+  renamed.see(duplicate, original)
+  renamed.see("{name}.png", original, renamed_from: duplicate)
+  copied.see("{name}.png", original)
+  expect renamed == copied
+}
