@@ -37,7 +37,8 @@
   "iphone 15", is part of the title unless the title is known without it.
 - A rename to a known video's or another alternative's name moves the picture there, unless its
   revision's link was moved by hand. A copy only moves an untitled picture, into a known video.
-- A rename is only noticed if the file still holds the same picture.
+- A rename is only noticed if the file still holds the same picture. It counts as a copy while
+  another file holds that picture under a name that fits its place.
 - Later exports over a file follow its revision's link, if that was moved by hand. A video that loses
   its last picture to a correction hands over all its names, which still place new exports, but no
   longer move a renamed one out of another video.

@@ -50,26 +50,36 @@ pub fn Families.add(edit self, path: Str, picture: Id, made: Moment) {
 pub data Rename { picture: Id, from: Text, to: Text }
 
 // The caller adds the new paths and removes the old ones. The renames all count at once, since one
-// file may have taken the name that another gave up.
-pub fn Families.note_renames(edit self, renames: [Rename]) {
+// file may have taken the name that another gave up. `others` are the files that weren't renamed.
+pub fn Families.note_renames(edit self, renames: [Rename], others: Map<Text, Id>) {
   claim every id: Id {
     @catalog.revisions.get(id)?.made == (old @catalog.revisions).get(id)?.made
   }
 
   claim identical(@catalog.pins, old @catalog.pins)
 
+  // While another file holds a picture in its place, the renamed one is only a copy.
+  renamed = Set.of(renames.map(rename => rename.picture))
+  copied = Set.of(others.filter_map((path, picture) => {
+    if renamed.has(picture) and @holds_in_place(path, picture) { picture } else { none }
+  }))
+
   var carried = Map<Text, Place>()
   for rename in renames {
     name = names.parse(rename.to)
     if @corrected.swap_remove(rename.from) is some(chosen) {
       carried[rename.to] = chosen
-    } else if name.key() != names.parse(rename.from).key() {
+    } else if not copied.has(rename.picture) and name.key() != names.parse(rename.from).key() {
       place = @place_after_rename(copy @catalog.revision(rename.picture).place, name)
       @catalog.regroup(rename.picture, place)
     }
   }
 
   for path, place in carried { @corrected[path] = place }
+}
+
+fn Families.holds_in_place(self, path: Str, picture: Str) -> Bool {
+  (@corrected.get(path) else @find(names.parse(path))) == @catalog.revision(picture).place
 }
 
 pub fn Families.remove(edit self, paths: Set<Text>) {

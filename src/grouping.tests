@@ -6,7 +6,7 @@ fn Families.export(edit self, path: Str) -> Text {
 
 fn Families.rename(edit self, from: Str, to: Str) -> Text {
   picture = copy (@catalog.files.get(from) else panic("the test exported it"))
-  @note_renames([Rename { picture, from, to }])
+  @note_renames([Rename { picture, from, to }], others: Map())
   @add(to, picture, Moment.epoch())
   @remove(Set.of([copy from]))
   @place_of(picture)

@@ -124,15 +124,28 @@ fn Model.run(edit self) {
   (@has_tie, @disturbed, @has_correction) = (false, Set(), false)
 }
 
+fn Model.renamed_from(self, name: Name) -> Name? {
+  (from, picture) = (try @files[name].seen_as, try @files[name].picture)
+  if from != name and @held.get(from) == picture { from } else { none }
+}
+
+// Returns this file's picture if the file wasn't renamed, and its name fits the picture's place.
+fn Model.kept_in_place_by(self, name: Name) -> Picture? {
+  was_vacated = @files.keys().any(other => @renamed_from(other) == name)
+  picture = try (@files[name].picture else if was_vacated { none } else { @held.get(name) })
+  if @renamed_from(name) is none and @places.get(picture) == @route(name) { picture } else { none }
+}
+
 fn Model.notice_renames(edit self) {
+  kept = @files.keys().filter_map(name => @kept_in_place_by(name))
   var carried = Map<Name, Place>()
   for name, file in @files {
-    (some(from), some(picture)) = (file.seen_as, file.picture) else continue
-    if from == name or @held.get(from) != picture { continue }
+    (some(from), some(picture)) = (@renamed_from(name), file.picture) else continue
     route = @routes[name.place()]
     if @corrected.swap_remove(from) is some(place) {
       carried[name] = place
     } else if from.place() != name.place()
+        and not kept.has(picture)
         and (route.video == name.video or route.video == @places[picture].video) {
       @places[picture] = route
     }

@@ -194,9 +194,11 @@ fn State.apply(edit self, survey: Survey, now: Moment) {
   // A deleted file no longer keeps its picture alive.
   claim every path in survey.gone { not @families.catalog.files.has(path) }
 
-  @families.note_renames(survey.found.filter_map(export => {
+  renames = survey.found.filter_map(export => {
     Rename { picture: export.picture, from: try export.renamed_from, to: export.path }
-  }))
+  })
+
+  if not renames.is_empty() { @families.note_renames(renames, @unrenamed_files(survey)) }
 
   // While the clock is set back to before the latest revision, new pictures rank as they arrive.
   latest = @families.catalog.revisions.map((_, revision) => revision.made).max()
@@ -219,6 +221,19 @@ fn State.apply(edit self, survey: Survey, now: Moment) {
 
   @families.remove(survey.gone)
   @stamps = survey.stamps
+}
+
+// Returns what each file holds after the survey, leaving out those that were renamed.
+fn State.unrenamed_files(self, survey: Survey) -> Map<Text, Id> {
+  vacated = survey.gone.union(Set.of(survey.found.filter_map(export => export.renamed_from)))
+  var files = copy @families.catalog.files
+  files.retain((path, _) => not vacated.has(path))
+  for export in survey.found {
+    files.swap_remove(export.path)
+    if export.renamed_from is none { files[export.path] = export.picture }
+  }
+
+  files
 }
 
 fn describe_choices(known: Catalog) -> Map<Text, Text> {
