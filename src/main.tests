@@ -309,6 +309,16 @@ test "a corrected file keeps its place when it's renamed and overwritten" with s
   })
 }
 
+test "a revision that was given to untitled stays there when it's touched" with scenarios {
+  with_volcano(() => {
+    move("tidy/volcano/revisions/main 2 - volcano-final2.png", "tidy/untitled/main.png")
+    _ = tidy_up()
+    touch("in/volcano-final2.png")
+    _ = tidy_up()
+    expect shown("untitled/main.png") == "two" and shown("volcano/main.png") == "one"
+  })
+}
+
 test "a correction stays with its file when two files swap names" with scenarios {
   with_volcano(() => {
     move("tidy/volcano/revisions/main 1 - volcano-final.png", "tidy/volcano/dark.png")
