@@ -32,6 +32,15 @@ pub fn Families.add(edit self, path: Str, picture: Id, made: Moment) {
 
   claim identical(@catalog.pins, old @catalog.pins)
 
+  // A touch moves no picture, and a copy moves none that the artist has placed by hand.
+  claim every id, revision in old @catalog.revisions {
+    if id != picture or (old @catalog.files).get(path) == id or any file, chosen in @corrected {
+      chosen == revision.place and @catalog.files.get(file) == id
+    } {
+      @catalog.revisions.get(id)?.place == revision.place
+    }
+  }
+
   // A new picture gets this date, and no other is added.
   claim (old @catalog.revisions).has(picture) or @catalog.revisions.get(picture)?.made == made
   claim every id in @catalog.revisions.keys() { id == picture or (old @catalog.revisions).has(id) }
