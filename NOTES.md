@@ -35,8 +35,9 @@
 - Once "volcano" is known, "volcano face" is its alternative, and "volcano part 2" another video.
 - A last number of one digit, or a date, marks a revision. One of two to four digits, as in
   "iphone 15", is part of the title unless the title is known without it.
-- A rename to a known video's or another alternative's name moves the picture there, unless its
-  revision's link was moved by hand. A copy only moves an untitled picture, into a known video.
+- A rename to a known video's or another alternative's name moves the picture there. A copy only
+  moves an untitled picture, into a known video. Neither moves one whose revision's link was moved
+  by hand.
 - A rename is only noticed if the file still holds the same picture. It counts as a copy while
   another file holds that picture under a name that fits its place.
 - Later exports over a file follow its revision's link, if that was moved by hand. A video that loses

@@ -47,13 +47,17 @@ pub fn Families.add(edit self, path: Str, picture: Id, made: Moment) {
 
   name = names.parse(path)
   known = @catalog.revisions.get(picture)?.place
+  is_touch = @catalog.files.get(path) == picture
 
   // A copy teaches nothing about its name, since it may be the template for another video.
   place = known else @corrected.get(path) else @route(name, label(name.full_title()))
   @catalog.record(path, picture, place, made)
-  if known?.video == names.untitled and @named_place(name) is some(named) {
-    @catalog.regroup(picture, named)
-  }
+  if known?.video != names.untitled or is_touch or @was_placed_by_hand(picture, place) { return }
+  if @named_place(name) is some(named) { @catalog.regroup(picture, named) }
+}
+
+fn Families.was_placed_by_hand(self, picture: Str, place: Place) -> Bool {
+  @corrected.any((path, chosen) => chosen == place and @catalog.files.get(path) == picture)
 }
 
 pub data Rename { picture: Id, from: Text, to: Text }
