@@ -319,6 +319,16 @@ test "a revision that was given to untitled stays there when it's touched" with 
   })
 }
 
+test "a correction outlasts giving the exports a new title" with scenarios {
+  with_volcano(() => {
+    move("tidy/volcano/blue.png", "tidy/volcano/icy.png")
+    _ = tidy_up()
+    for name in names_in("in") { move("in/{name}", "in/{name.replace("volcano", "lava")}") }
+    _ = tidy_up()
+    expect shown("volcano/icy.png") == "blue" and shown("volcano/blue.png") is none
+  })
+}
+
 test "a correction stays with its file when two files swap names" with scenarios {
   with_volcano(() => {
     move("tidy/volcano/revisions/main 1 - volcano-final.png", "tidy/volcano/dark.png")
