@@ -80,3 +80,34 @@ test "a name or a folder that every video passes through doesn't mix them" {
     expect families.rename("{video}2.png", "delivered/{video}2.png") == "{video}/main"
   }
 }
+
+test "under a new title, a video's exports go just where they did under the old one" {
+  styles = ["TITLE VARIANT final.png", "TITLE/final VARIANT.png"]
+  (old_style, new_style) =
+    (each(styles).replace("TITLE", "volcano"), each(styles).replace("TITLE", "lava"))
+  var families = Families(), variants = ["", "blue", "face"]
+  for variant in variants { _ = families.export(old_style.replace("VARIANT", variant)) }
+
+  corrected = each("none", "main", "blue", "face")
+  to = Place { video: each("volcano", "glacier"), alternative: each("main", "icy") }
+  families.move_alternatives(place => if place.alternative == corrected { to } else { place })
+
+  var retitled = copy families
+  if each(false, true) { variants.reverse() }
+  for variant in variants {
+    from = old_style.replace("VARIANT", variant)
+    expect retitled.rename(from, new_style.replace("VARIANT", variant)) == families.place_of(from)
+  }
+
+  for variant in ["v2", "blue v2", "face v2", "red"] {
+    expect retitled.export(new_style.replace("VARIANT", variant))
+      == families.export(old_style.replace("VARIANT", variant))
+  }
+}
+
+test "a renamed subfolder gets new alternatives, even if it has no main one" {
+  var families = Families()
+  _ = families.export("volcano/blue.png")
+  expect families.rename("volcano/blue.png", "lava/blue.png") == "volcano/blue"
+  expect families.export("lava/red.png") == "volcano/red"
+}
