@@ -38,6 +38,7 @@
 - A rename to a known video's or another alternative's name moves the picture there. A copy only
   moves an untitled picture, into a known video. Neither moves one whose revision's link was moved
   by hand.
+- A rename that only changes the title keeps the corrections that were made under the old one.
 - A rename is only noticed if the file still holds the same picture. It counts as a copy while
   another file holds that picture under a name that fits its place.
 - Later exports over a file follow its revision's link, if that was moved by hand. A video that loses

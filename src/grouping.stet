@@ -79,11 +79,11 @@ pub fn Families.note_renames(edit self, renames: [Rename], others: Map<Text, Id>
 
   var carried = Map<Text, Place>()
   for rename in renames {
-    name = names.parse(rename.to)
+    (old_name, name) = (names.parse(rename.from), names.parse(rename.to))
     if @corrected.swap_remove(rename.from) is some(chosen) {
       carried[rename.to] = chosen
-    } else if not copied.has(rename.picture) and name.key() != names.parse(rename.from).key() {
-      place = @place_after_rename(copy @catalog.revision(rename.picture).place, name)
+    } else if not copied.has(rename.picture) and name.key() != old_name.key() {
+      place = @place_after_rename(copy @catalog.revision(rename.picture).place, old_name, name)
       @catalog.regroup(rename.picture, place)
     }
   }
@@ -151,8 +151,9 @@ fn Families.names_in(self, video: Str) -> List<Name> {
   })
 }
 
-fn Families.place_after_rename(edit self, before: Place, name: Name) -> Place {
+fn Families.place_after_rename(edit self, before: Place, old_name: Name, name: Name) -> Place {
   if before.video == names.untitled { return @route(name, label(name.full_title())) }
+  if @learn_title(before, old_name, name) { return before }
   if @find(name) is some(found) {
     return if found.video == before.video { found } else { @named_place(name) else before }
   }
@@ -164,13 +165,47 @@ fn Families.place_after_rename(edit self, before: Place, name: Name) -> Place {
   if name.is_from_folder { before } else { @route(name, before.video) }
 }
 
+// Returns true if a rename only gave a file another title. Its new name then leads to `place`,
+// where its picture is, so that the artist's corrections carry over.
+fn Families.learn_title(edit self, place: Place, old_name: Name, name: Name) -> Bool {
+  if not name.has_title() or @routes.has(name.key()) { return false }
+  if @named_place(name) is some(named) and named.video != place.video { return false }
+  (old_base, old_variant) = @split_at_title(old_name)
+  (base, variant) = @split_at_title(name)
+  if variant != old_variant { return false }
+
+  if base is none {
+    // The file may have been named after the video that its alternative was given to.
+    @routes[name.title_key()] = match old_base {
+      some(kept) if kept.video == place.video or not spells(name, place.video) => kept
+      else => Place { video: place.video, alternative: main_alternative }
+    }
+  }
+
+  @routes[name.key()] = place
+  true
+}
+
+// Returns where the shortest known title in a name leads, and the words after it.
+fn Families.split_at_title(self, name: Name) -> (Place?, List<Text>) {
+  title = name.full_title()
+  for size in 1..title.size {
+    extra = title[size..]
+    if name.is_from_folder or numbers_a_video(extra) { continue }
+    if @routes.get(words.key(title[..size])) is some(base) { return (base, extra + name.variant) }
+  }
+
+  (@routes.get(name.title_key()), name.variant)
+}
+
 // Finds a place only if the name spells out its video. A learned name such as "upload" mustn't take
 // a picture out of its family, since any video's export may be given that name.
 fn Families.named_place(self, name: Name) -> Place? {
   place = try @find(name)
-  spells_it = name.key().starts_with(words.key(words.split(place.video)))
-  if name.has_title() and spells_it { place } else { none }
+  if name.has_title() and spells(name, place.video) { place } else { none }
 }
+
+fn spells(name: Name, video: Str) -> Bool { name.key().starts_with(words.key(words.split(video))) }
 
 // Returns where a name leads from now on, which is into `video` unless its title is known.
 fn Families.route(edit self, name: Name, video: Str) -> Place {
@@ -192,7 +227,7 @@ fn Families.find(self, name: Name) -> Place? {
   if name.is_from_folder { return none }
   for size in reverse 1..=name.title.size {
     extra = name.title[size..]
-    if extra.any(word => words.kind(word) is :number | :series) { break }
+    if numbers_a_video(extra) { break }
     base = @routes.get(words.key(name.title[..size])) else continue
     if extra.is_empty() or name.doubtful_number is none {
       return varied(base, extra + name.variant)
@@ -200,6 +235,10 @@ fn Families.find(self, name: Name) -> Place? {
   }
 
   none
+}
+
+fn numbers_a_video(extra: [Text]) -> Bool {
+  extra.any(word => words.kind(word) is :number | :series)
 }
 
 fn varied(base: Place, variant: [Text]) -> Place {

@@ -111,3 +111,12 @@ test "a renamed subfolder gets new alternatives, even if it has no main one" {
   expect families.rename("volcano/blue.png", "lava/blue.png") == "volcano/blue"
   expect families.export("lava/red.png") == "volcano/red"
 }
+
+test "a file can be named after the new video that its alternative was given to" {
+  var families = Families()
+  for path in ["volcano.png", "volcano-blue.png"] { _ = families.export(path) }
+  given = Place { video: "glacier", alternative: "blue" }
+  families.move_alternatives(place => if place.alternative == "blue" { given } else { place })
+  expect families.rename("volcano-blue.png", "glacier-blue.png") == "glacier/blue"
+  expect families.export("glacier.png") == "glacier/main"
+}
