@@ -102,6 +102,16 @@ test "a copy stays old even if its original is touched before either has settled
   })
 }
 
+test "a copy that keeps its date doesn't take a new picture from its video" with scenarios {
+  scenarios.run(main_with_birth_times, autostart: false, () => {
+    export("volcano-final2.png", "two")
+    _ = tidy_up()
+    export("volcano-final2.png", "three")
+    studio.duplicate("in/volcano-final2.png", "in/upload.png", keeps_date: true)
+    expect tidy_up() == "volcano: volcano-final2.png\n"
+  })
+}
+
 test "an export over an old file is the newest, even if it's renamed at once" with scenarios {
   scenarios.run(main_with_birth_times, autostart: false, () => {
     export("volcano-final.png", "one")
