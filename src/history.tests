@@ -177,17 +177,13 @@ fn Model.holders(self, picture: Picture?) -> List<Name> {
 fn Model.hides_history(self, step: Step) -> Bool {
   match step {
     :run | :pin(_) | :pin_in(_, _) | :release(_) => false
-    :move_alternative(_, _) | :rename_video(_, _) => false
-    :make_alternative(_, _) => @has_tie
+    :move_alternative(_, _) | :make_alternative(_, _) | :rename_video(_, _) => false
     :export(name) | :restore_unseen_backup(name) | :restore(name, _) => @overwrites_unseen(name)
     :export_by_rename(name) | :remove(name) | :crash(name) => @leaves_only_copies(name)
     :touch(name) => @files.get(name) is some(file)
       and file.is_original
       and (file.seen_as is not none or file.is_backup)
-    :duplicate(from, to, keeps_date) => @overwrites_unseen(to)
-      or (keeps_date
-        and @is_unseen(from)
-        and (from.place() != to.place() or not @corrected.is_empty()))
+    :duplicate(_, to, _) => @overwrites_unseen(to)
     :rename(from, to) => @has_tie
       or @leaves_only_copies(to)
       or @holders(@files.get(from)?.picture).any(name => {
@@ -379,4 +375,11 @@ test "any history gives the links that the model does" (steps: Steps) with scena
 test "a long history does too" (steps: [Step; 50]) with scenarios {
   set_time_limit(120s)
   check_history(steps)
+}
+
+test "an unseen picture is placed by its original, wherever it's copied" with scenarios {
+  set_time_limit(120s)
+  (from, to) = (each(Name.all), each(Name.all))
+  first = each(Step.export(from), Step.export_by_rename(from), Step.restore_unseen_backup(from))
+  check_history([first, :duplicate(from, to, true)])
 }
