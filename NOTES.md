@@ -29,6 +29,8 @@
   keeps its old rank, so pin it to go back to it.
 - A picture that was never in the exports folder counts as new when it's copied in, unless the copy
   keeps its date. So does the copy of one whose original went before the program saw it.
+- A new picture that's found in several files with the same date is placed by the one that got it
+  first. If that one was overwritten, copied and then renamed between two looks, the copy places it.
 - While the clock is set back to before the latest revision, new pictures rank as they arrive.
 - A file that's overwritten with half a picture stands for its last whole one until it's deleted.
 - A link's extension follows its picture's format, so CURRENT.png can become CURRENT.jpg.

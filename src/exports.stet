@@ -27,7 +27,13 @@ fn Stamp.of(file: unix.Metadata) -> Stamp {
   Stamp { inode: file.inode, size: file.size, modified: file.modified, changed: file.changed }
 }
 
-pub data Export { path: Text, picture: Id, made: Moment, renamed_from: Text? = none }
+pub data Export {
+  path: Text,
+  picture: Id,
+  made: Moment,
+  filled: Moment,  // when this file got the picture, which a copy can't backdate
+  renamed_from: Text? = none,
+}
 
 pub data Survey {
   stamps: Stamps,            // to pass to the next survey
@@ -105,7 +111,13 @@ pub fn Source.survey<E>(self, earlier: Stamps, known: Catalog, keep: fn(Whole) f
 
     keep(picture)
     taken.add(picture.id)
-    var export = Export { path, picture: picture.id, made: time_made(stamp, born, before) }
+    filled = if born is some(birth) and not was_seen(born, before) {
+      birth
+    } else {
+      stamp.changed.moment()
+    }
+
+    var export = Export { path, picture: picture.id, made: time_made(stamp, born, before), filled }
     if earlier_path is some(from)
         and was_seen(born, before)
         and known.files.get(from) == picture.id
@@ -126,10 +138,24 @@ pub fn Source.survey<E>(self, earlier: Stamps, known: Catalog, keep: fn(Whole) f
     survey.stamps.retain((path, _) => not survey.gone.has(path))
   }
 
-  // Sorts are stable, so the names settle a tie in the dates.
-  survey.found.sort_by(export => (numbers_in(export.path), export.path.size))
-  survey.found.sort_by(export => export.made)
+  sort_oldest_first(edit survey.found)
   survey
+}
+
+fn sort_oldest_first(edit found: List<Export>) {
+  var first_filled = Map<Id, Moment>()
+  for export in found {
+    edit first = first_filled.get_or_insert(export.picture, export.filled)
+    first = min(first, export.filled)
+  }
+
+  // Sorts are stable, so if dates tie, originals come before copies, and then the names decide.
+  found.sort_by(export => {
+    is_copy = export.filled > first_filled[export.picture]
+    (is_copy, numbers_in(export.path), export.path.size)
+  })
+
+  found.sort_by(export => export.made)
 }
 
 pub spec fn is_oldest_first(found: [Export]) -> Bool {

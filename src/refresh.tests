@@ -155,7 +155,10 @@ test "a new export is the newest even after the clock was set back" {
   for (path, second) in [("final.png", 5000), ("final2.png", 1000), ("final3.png", 1001)] {
     now = Moment.from_seconds(second)
     state.apply(
-      Survey { stamps: Stamps(), found: [exports.Export { path, picture: path, made: now }] },
+      Survey {
+        stamps: Stamps(),
+        found: [exports.Export { path, picture: path, made: now, filled: now }],
+      },
       now,
     )
     expect state.families.catalog.choices().get("untitled") == path
@@ -166,7 +169,7 @@ fn State.see(edit self, path: Str, picture: Str, renamed_from: Text? = none) {
   now = Moment.epoch()
   var survey = Survey {
     stamps: Stamps(),
-    found: [exports.Export { path, picture, made: now, renamed_from }],
+    found: [exports.Export { path, picture, made: now, filled: now, renamed_from }],
   }
 
   if renamed_from is some(from) { survey.gone.add(from) }
