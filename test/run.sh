@@ -53,3 +53,11 @@ export_picture in/final3.png
 export_picture in/final4.png
 if [ "$(stat -c %W in/final3.png)" != 0 ]; then touch in/final3.png; fi
 expect_current in/final4.png
+
+# An export over an old file is the newest, even if it's renamed before its writer has closed it.
+exec 3> in/final2.png
+{ cat "$sample"; echo again; } >&3
+mv in/final2.png in/final5.png
+expect_current in/final4.png
+exec 3>&-
+expect_current in/final5.png
