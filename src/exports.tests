@@ -54,6 +54,34 @@ test "files in a folder that can't be read don't count as deleted" {
   expect second.gone.is_empty() and second.stamps == first.stamps and second.problems.size == 1
 }
 
+type Obstacle = open | being_overwritten | denied
+
+test "a renamed file isn't gone until it has been read under its new name" {
+  Fs.write_file("in/final.png", picture("a"))
+  first = look()
+  io.rename("in/final.png", "in/final2.png")
+  obstacle = each(Obstacle.all)
+  writer = io.open_to_write(if obstacle == :denied { "elsewhere" } else { "in/final2.png" })
+  if obstacle == :being_overwritten { writer.resize(20) }
+  if obstacle == :denied { file_details.chmod("in/final2.png", 0) }
+  second = look(first.stamps)
+  expect second.gone.is_empty() and second.stamps == first.stamps and second.problems.size == 1
+
+  writer.close()
+  file_details.chmod("in/final2.png", 0o644)
+  expect look(second.stamps).gone.keys() == ["final.png"]
+}
+
+test "a deleted file is gone, even if one that can't be read has its inode number" {
+  Fs.write_file("in/final.png", picture("a"))
+  first = look()
+  io.remove("in/final.png")
+  Fs.write_file("in/other.png", picture("other"))
+  expect file_details.metadata("in/other.png", true)?.inode == first.stamps["final.png"].inode
+  file_details.chmod("in/other.png", 0)
+  expect look(first.stamps).gone.keys() == ["final.png"]
+}
+
 fn stamp_at(modified: Int, changed: Int) -> Stamp {
   Stamp {
     inode: 1,

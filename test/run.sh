@@ -61,3 +61,9 @@ mv in/final2.png in/final5.png
 expect_current in/final4.png
 exec 3>&-
 expect_current in/final5.png
+
+# A deletion falls back at once, even if a file that's being written gets the inode number.
+rm in/final5.png
+if [ "$(stat -c %W in/final4.png)" != 0 ]; then exec 3> in/final6.png; fi
+expect_current in/final4.png
+exec 3>&-
