@@ -43,6 +43,8 @@
 - A rename that only changes the title keeps the corrections that were made under the old one.
 - A rename is only noticed if the file still holds the same picture. It counts as a copy while
   another file holds that picture under a name that fits its place.
+- A file that's renamed while it's open or unreadable keeps its link until it can be read. On a disk
+  with no birth times, a deletion may be mistaken for that while a new export is open.
 - Later exports over a file follow its revision's link, if that was moved by hand. A video that loses
   its last picture to a correction hands over all its names, which still place new exports, but no
   longer move a renamed one out of another video.

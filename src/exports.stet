@@ -71,6 +71,7 @@ pub fn Source.survey<E>(self, earlier: Stamps, known: Catalog, keep: fn(Whole) f
     if second.stamps.has(path) { none } else { stamp.inode }
   }))
 
+  var waiting = Set<Int>()  // those of known files that can't be read yet
   var taken = Set<Id>()
   changed = second.stamps.keys().filter(path => earlier.get(path) != second.stamps[path])
   settled_first = changed.sorted_by(path => first.stamps.get(path) != second.stamps[path])
@@ -78,6 +79,8 @@ pub fn Source.survey<E>(self, earlier: Stamps, known: Catalog, keep: fn(Whole) f
     stamp = second.stamps[path]
     is_settled = first.stamps.get(path) == stamp
     if not is_settled { survey.is_unsettled = true }
+    earlier_path = earlier_paths.get(stamp.inode)
+    before = earlier_path.map(from => earlier[from])
     (contents, born) = @read(path, stamp) catch e {
       match e.reason {
         :missing => (is_moving, survey.is_unsettled) = (true, true)
@@ -86,11 +89,10 @@ pub fn Source.survey<E>(self, earlier: Stamps, known: Catalog, keep: fn(Whole) f
         else => survey.problems.push(e.unquoted())
       }
 
+      if before is some(seen) and @is_same_file(path, stamp, seen) { waiting.add(stamp.inode) }
       continue
     }
 
-    earlier_path = earlier_paths.get(stamp.inode)
-    before = earlier_path.map(from => earlier[from])
     is_unfilled = pictures.looks_unfilled(contents)
     whole = Whole.of(contents)
 
@@ -131,7 +133,7 @@ pub fn Source.survey<E>(self, earlier: Stamps, known: Catalog, keep: fn(Whole) f
   // A file that moved again before it was read may be one of those that seem to be gone.
   if not is_moving {
     for path, stamp in earlier {
-      if second.stamps.has(path) { continue }
+      if second.stamps.has(path) or waiting.has(stamp.inode) { continue }
       if unread.has(stamp.inode) { survey.is_unsettled = true } else { survey.gone.add(path) }
     }
 
@@ -233,11 +235,22 @@ fn Source.read(self, path: Str, stamp: Stamp) -> (List<u8>, Moment?) {
   start = file.read_exact(0, pictures.signature_size) else []
   contents = if pictures.has_signature(start) { file.read_all() } else { start }
   if Stamp.of(file_details.metadata_of(file)) != stamp { fail file.error(:changed) }
-  born = match FileInfo.id_of(file.handle) {
+  (contents, birth_of(file))
+}
+
+// Tells whether a file that can't be read is the one that was `seen` with its inode number.
+fn Source.is_same_file(self, path: Str, stamp: Stamp, seen: Stamp) -> Bool {
+  born = birth_of(@folder.open(path)) catch _ {
+    return stamp.size == seen.size and stamp.modified == seen.modified
+  }
+
+  was_seen(born, seen)
+}
+
+fn birth_of(file: io.File) -> Moment? {
+  match FileInfo.id_of(file.handle) {
     :ok(identity) => identity.created.map(nanos => FileTime.from_nanos(nanos).moment())
     :unsupported => none
     :failed(reason) => fail file.error(reason)
   }
-
-  (contents, born)
 }
