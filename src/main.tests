@@ -295,6 +295,29 @@ test "an alternative can be merged into the main one" with scenarios {
   })
 }
 
+test "a correction counts if a pin was released since the last run" with scenarios {
+  with_volcano(() => {
+    pin_blue()
+    delete("tidy/volcano/pinned/blue.png")
+    move("tidy/volcano/blue.png", "tidy/volcano/revisions/blue.png")
+    expect tidy_up() == "volcano: volcano-final2.png\n"
+    expect shown("volcano/blue.png") is none
+  })
+}
+
+test "a revision can be split off and an alternative merged between two runs" with scenarios {
+  with_volcano(() => {
+    move("tidy/volcano/revisions/main 2 - volcano-final2.png", "tidy/volcano/dark.png")
+    move("tidy/volcano/blue.png", "tidy/volcano/main.png")
+    _ = tidy_up()
+    expect names_in("tidy/volcano/revisions") == [
+      "dark 1 - volcano-final2.png",
+      "main 1 - volcano-final.png",
+      "main 2 - volcano-final-blue-copy.png",
+    ]
+  })
+}
+
 test "two alternatives can swap names" with scenarios {
   with_volcano(() => {
     move("tidy/volcano/blue.png", "tidy/volcano/x.png")
