@@ -1,0 +1,71 @@
+// Moving links has to mean the same whether or not the program runs in between. So each pair of
+// decisions is made in two tidy folders, and only "watched" is refreshed after the first.
+import server/scenarios { run_command }
+import ./main
+import ./studio { delete, everything_in, export, move }
+
+table Decision | from: Str                                      | to: Str? {
+  release      | "volcano/pinned"                               | none
+  pin_beside   | "volcano/revisions/main 1 - volcano1.png"      | "volcano/pinned/a.png"
+  pin_over     | "volcano/revisions/main 1 - volcano1.png"      | "volcano/pinned/main.png"
+  rename       | "volcano/blue.png"                             | "volcano/icy.png"
+  merge_over   | "volcano/blue.png"                             | "volcano/main.png"
+  merge_into   | "volcano/blue.png"                             | "volcano/revisions/blue.png"
+  merge_main   | "volcano/main.png"                             | "volcano/blue.png"
+  give         | "volcano/blue.png"                             | "glacier/blue.png"
+  split_main   | "volcano/revisions/main 2 - volcano2.png"      | "volcano/dark.png"
+  split_blue   | "volcano/revisions/blue 2 - volcano-blue2.png" | "volcano/teal.png"
+}
+
+// What's left then doesn't show which came first, or what the first one was.
+fn covers_up(second: Decision, first: Decision) -> Bool {
+  first.to == second.from or first.to == second.to
+}
+
+fn Decision.make(self, folder: Str) {
+  match @to {
+    some(to) => move("{folder}/{@from}", "{folder}/{to}")
+    none => delete("{folder}/{@from}")
+  }
+}
+
+fn tidy_up(folder: Str) { expect run_command("in {folder} --once").exit_code == 0 }
+
+fn links_in(folder: Str) -> Map<Text, Text> {
+  var links = everything_in(folder)
+  links.retain((path, _) => not path.starts_with(".realfinal/"))
+  links
+}
+
+const folders = ["watched", "unwatched"]
+
+fn expect_same_links() {
+  for folder in folders { tidy_up(folder) }
+  expect links_in("unwatched") == links_in("watched")
+}
+
+test "two decisions mean the same with or without a run between them" with scenarios {
+  set_time_limit(120s)
+  (first, second, pinned) = (each(Decision.all), each(Decision.all), each("main", "blue"))
+  if first.from == second.from or covers_up(second, first) { return }
+  scenarios.run(main.main, autostart: false, () => {
+    for name in ["volcano1", "volcano-blue1", "volcano2", "volcano-blue2", "glacier"] {
+      export("{name}.png", name)
+    }
+
+    for folder in folders {
+      tidy_up(folder)
+      move("{folder}/volcano/{pinned}.png", "{folder}/volcano/pinned/{pinned}.png")
+      tidy_up(folder)
+      first.make(folder)
+    }
+
+    // The first decision may have given the second one's link another name.
+    tidy_up("watched")
+    if not links_in("watched").any((path, _) => path.starts_with(second.from)) { return }
+    for folder in folders { second.make(folder) }
+    expect_same_links()
+    for name in ["volcano3", "volcano-blue3", "volcano-red"] { export("{name}.png", name) }
+    expect_same_links()
+  })
+}
