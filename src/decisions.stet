@@ -117,7 +117,11 @@ pub fn regroup(edit families: Families, moved: [Move]) {
 
     if from.role != :alternative { continue }
     before = Place { video: from.video, alternative: from.name }
-    alternatives[before] = destination(from, to, from.name)
+    alternatives[before] = if to.role == :revision {
+      main_place(to.video, moved)
+    } else {
+      destination(from, to, from.name)
+    }
   }
 
   // A current link may show a pinned picture of another video's, which stays where it is.
@@ -164,13 +168,16 @@ spec fn corrects(move: Move, picture: Str, video: Str) -> Bool {
     and (from.video == video or (from.role == :revision and move.picture == picture))
 }
 
+// Returns where a video's main alternative is, since one of the moves may have renamed it.
+fn main_place(video: Str, moved: [Move]) -> Place {
+  from = Spot { video, role: :alternative, name: grouping.main_alternative }
+  renamed = moved.first_where(move => move.from == from and move.to.video == video)
+  destination(from, renamed?.to else from, from.name)
+}
+
 // `alternative` is the one that the link's picture is in now.
 fn destination(from: Spot, to: Spot, alternative: Str) -> Place {
-  name = match (from.role, to.role) {
-    (:alternative, :revision) => grouping.main_alternative
-    (_, :alternative) if from.video == to.video or from.name != to.name => to.name
-    else => alternative
-  }
-
+  is_named = to.role == :alternative and (from.video == to.video or from.name != to.name)
+  name = if is_named { to.name[..] } else { alternative }
   Place { video: to.video, alternative: name.first_bytes(grouping.max_label_bytes) }
 }

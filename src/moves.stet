@@ -40,6 +40,7 @@ pub fn Ledger.moves(self, found: Links) -> List<Move> {
     arrived.filter_map((path, picture) => Move { picture, from: none, to: try Spot.of(path) })
 
   // Several links show the same picture, so the likeliest pairs are matched first.
+  refilled = Set.of(moves.map(move => move.to))
   for wanted in Likeness.all {
     invariant every picture, spots in vacated {
       every spot in spots { @has_left(found, spot, picture) }
@@ -60,7 +61,7 @@ pub fn Ledger.moves(self, found: Links) -> List<Move> {
 
       if move.from is not none { continue }
       edit spots = vacated.get(move.picture) else continue
-      at = spots.find_where(spot => likeness(spot, move.to) == wanted) else continue
+      at = spots.find_where(spot => likeness(spot, move.to, refilled) == wanted) else continue
       move.from = spots.remove(at)
     }
   }
@@ -110,12 +111,14 @@ spec fn is_missing(expected: Links, found: Links, spot: Spot, picture: Str) -> B
   }
 }
 
-type Likeness = name_and_role | name | role | neither
+// The last two are unlikely, since such a link has its own reason to be gone: another was moved
+// over it, or it was deleted to release a pin.
+type Likeness = name_and_role | name | role | neither | replaced | released
 
-fn likeness(from: Spot, to: Spot) -> Likeness {
-  if from.name == to.name {
-    if from.role == to.role { :name_and_role } else { :name }
-  } else {
-    if from.role == to.role { :role } else { :neither }
-  }
+fn likeness(from: Spot, to: Spot, refilled: Set<Spot>) -> Likeness {
+  if from.name == to.name and from.role == to.role { return :name_and_role }
+  if from.role == :pin and to.role != :pin { return :released }
+  if refilled.has(from) { return :replaced }
+  if from.name == to.name { return :name }
+  if from.role == to.role { :role } else { :neither }
 }
