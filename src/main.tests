@@ -401,6 +401,27 @@ test "a renamed folder keeps its pin, and gets the video's new alternatives" wit
   })
 }
 
+test "a new pin replaces the old one even if the folder is renamed as well" with scenarios {
+  with_volcano(() => {
+    pin_blue()
+    move("tidy/volcano/main.png", "tidy/volcano/pinned/best.png")
+    move("tidy/volcano", "tidy/etna")
+    expect tidy_up() == "etna: volcano-final2.png (pinned)\n"
+  })
+}
+
+test "a release or a correction counts even if the folder is renamed as well" with scenarios {
+  with_volcano(() => {
+    pin_blue()
+    delete("tidy/volcano/pinned/blue.png")
+    move("tidy/volcano/blue.png", "tidy/glacier/blue.png")
+    move("tidy/volcano", "tidy/etna")
+    _ = tidy_up()
+    expect names_in("tidy") == [".realfinal", "etna", "glacier"]
+    expect shown("glacier/blue.png") == "blue" and shown("etna/CURRENT.png") == "two"
+  })
+}
+
 test "renaming a video doesn't take its pinned picture away from another video" with scenarios {
   with_volcano(() => {
     pin_blue()
