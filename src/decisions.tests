@@ -15,6 +15,9 @@ table Decision | from: Str                                      | to: Str? {
   give         | "volcano/blue.png"                             | "glacier/blue.png"
   split_main   | "volcano/revisions/main 2 - volcano2.png"      | "volcano/dark.png"
   split_blue   | "volcano/revisions/blue 2 - volcano-blue2.png" | "volcano/teal.png"
+  give_main    | "volcano/main.png"                             | "glacier/main.png"
+  pin_current  | "volcano/CURRENT.png"                          | "glacier/pinned/CURRENT.png"
+  rename_video | "volcano"                                      | "etna"
 }
 
 // What's left then doesn't show which came first, or what the first one was.
@@ -60,9 +63,11 @@ test "two decisions mean the same with or without a run between them" with scena
       first.make(folder)
     }
 
-    // The first decision may have given the second one's link another name.
+    // The first decision may have given the second one's link another name or another picture.
     tidy_up("watched")
-    if not links_in("watched").any((path, _) => path.starts_with(second.from)) { return }
+    links = links_in("watched")
+    if not links.any((path, _) => path.starts_with(second.from)) { return }
+    if links.get(second.from) != links_in("unwatched").get(second.from) { return }
     for folder in folders { second.make(folder) }
     expect_same_links()
     for name in ["volcano3", "volcano-blue3", "volcano-red"] { export("{name}.png", name) }
