@@ -29,6 +29,13 @@ pub fn update_pins(edit known: Catalog, moved: [Move], placed: Links, found: Con
     }
   }
 
+  // A new pin replaces one that only came along with a renamed folder.
+  claim every move in moved {
+    if move.to.role == :pin and not move.is_carried {
+      known.pins.get(move.to.video) is some(picture) and is_new_pin(moved, move.to.video, picture)
+    }
+  }
+
   claim every video, picture in known.pins {
     (old known.pins).get(video) == picture or asks_for_pin(moved, video, picture)
   }
@@ -58,9 +65,38 @@ pub fn update_pins(edit known: Catalog, moved: [Move], placed: Links, found: Con
     }
   }
 
-  for move in moved {
-    if move.to.role == :pin { known.pin(move.to.video, move.picture) }
+  requested = requested_pins(moved)
+  spec remaining = known.pins
+  for video, picture in requested {
+    invariant every other: Text {
+      known.pins.get(other)
+        == if requested.has(other) and not _rest.has(other) {
+          requested.get(other)
+        } else {
+          remaining.get(other)
+        }
+    }
+
+    known.pin(video, picture)
   }
+}
+
+fn requested_pins(moved: [Move]) -> Map<Text, Id> {
+  claim every move in moved { move.to.role != :pin or result.has(move.to.video) }
+  claim every video, picture in result { asks_for_pin(moved, video, picture) }
+  claim every move in moved {
+    if move.to.role == :pin and not move.is_carried {
+      result.get(move.to.video) is some(picture) and is_new_pin(moved, move.to.video, picture)
+    }
+  }
+
+  var pins = Map<Text, Id>()
+  for move in moved {
+    if move.to.role != :pin or (move.is_carried and pins.has(move.to.video)) { continue }
+    pins[move.to.video] = move.picture
+  }
+
+  pins
 }
 
 pub spec fn is_pin_link(path: Str, video: Str) -> Bool {
@@ -77,6 +113,15 @@ spec fn asks_for_pin(moved: [Move], video: Str, picture: Str) -> Bool {
   }
 }
 
+spec fn is_new_pin(moved: [Move], video: Str, picture: Str) -> Bool {
+  any move in moved {
+    move.to.role == :pin
+      and move.to.video == video
+      and move.picture == picture
+      and not move.is_carried
+  }
+}
+
 // Judges a pin whose link is no longer at `spot`. Deleting a video's whole folder says nothing
 // about its pin, so that folder is made again as it was.
 fn is_released(spot: Spot, picture: Str, moved: [Move], found: Contents) -> Bool {
@@ -87,7 +132,9 @@ fn is_released(spot: Spot, picture: Str, moved: [Move], found: Contents) -> Bool
       and other.role == :pin
   })
 
-  not has_other_link and (found.folders.has(spot.video) or moved.any(move => move.from == spot))
+  has_moved =
+    moved.any(move => move.from == spot or (move.is_carried and move.from?.video == spot.video))
+  not has_other_link and (found.folders.has(spot.video) or has_moved)
 }
 
 pub fn regroup(edit families: Families, moved: [Move]) {
@@ -106,8 +153,15 @@ pub fn regroup(edit families: Families, moved: [Move]) {
 
   corrections = moved.filter_map(move => {
     from = try move.from
-    if from.role == :pin or move.to.role == :pin { none } else { (move.picture, from, move.to) }
+    if from.role == :pin or move.to.role == :pin or move.is_carried { return none }
+    (move.picture, from, move.to)
   })
+
+  renamed = Map.of_pairs(moved.filter_map(move => {
+    from = try move.from
+    if from.role == :pin or move.to.role == :pin or not move.is_carried { return none }
+    (copy from.video, copy move.to.video)
+  }))
 
   var alternatives = Map<Place, Place>()
   for (_, from, to) in corrections {
@@ -131,7 +185,10 @@ pub fn regroup(edit families: Families, moved: [Move]) {
     :alternative | :pin => false
   })
 
-  families.move_alternatives(place => alternatives.get(place) else place)
+  families.move_alternatives(place => {
+    alternatives.get(place) else Place { ..place, video: renamed.get(place.video) else place.video }
+  })
+
   for (picture, from, to) in singles {
     invariant every id, revision in old families.catalog.revisions {
       if not moved.any(move => corrects(move, id, revision.place.video)) {

@@ -12,8 +12,12 @@ pub data Ledger {
 
 pub Ledger is Json
 
-// `from` is none if the link was copied.
-pub data Move { picture: Id, from: Spot?, to: Spot }
+pub data Move {
+  picture: Id,
+  from: Spot?,  // none if the link was copied
+  to: Spot,
+  is_carried: Bool = false,  // it only moved because its video's folder was renamed
+}
 
 pub fn Ledger.moves(self, found: Links) -> List<Move> {
   // A move ends at a link that's new, and starts at one that's gone.
@@ -66,7 +70,30 @@ pub fn Ledger.moves(self, found: Links) -> List<Move> {
     }
   }
 
+  renamed = renamed_folders(moves, @placed, found)
+  for edit move in moves {
+    move.is_carried = move.old_folder() is some(video) and renamed.get(video) == move.to.video
+  }
+
   moves
+}
+
+// Returns the video that the link came from, if it has kept its name and its role.
+fn Move.old_folder(self) -> Text? {
+  from = try @from
+  if from.name == @to.name and from.role == @to.role { from.video } else { none }
+}
+
+// A folder was renamed if it has no links left, and its revisions/ has turned up in a new one.
+fn renamed_folders(moves: [Move], placed: Links, found: Links) -> Map<Text, Text> {
+  var renamed = Map.of_pairs(moves.filter_map(move => {
+    if move.to.role == :revision { (try move.old_folder(), move.to.video) } else { none }
+  }))
+
+  if renamed.is_empty() { return renamed }
+  (before, after) = (layout.videos(placed), layout.videos(found))
+  renamed.retain((from, to) => not after.has(from) and not before.has(to))
+  renamed
 }
 
 fn add_missing(edit vacated: Map<Id, List<Spot>>, expected: Links, found: Links) {
