@@ -121,6 +121,37 @@ test "a link that's moved in the middle of a refresh still counts" with scenario
   })
 }
 
+test "a pin stays if its video's folder is deleted or renamed during a refresh" with scenarios {
+  set_time_limit(120s)
+  with_pending_export(() => {
+    move("tidy/untitled/main.png", "tidy/untitled/pinned/main.png")
+    tidy_up()
+    export("final-red.png", "red")
+    video = each("untitled", "glacier")
+    operation = each(1..=250)
+    (_, changed) = sim.pause_at_file_operation(
+      operation,
+      1m,
+      () => run_command(once),
+      _ => {
+        if video == "untitled" {
+          delete("tidy/untitled")
+        } else {
+          move("tidy/untitled", "tidy/{video}")
+        }
+
+        true
+      },
+    )
+
+    if operation == 250 { expect changed is none }  // So no operation was left out.
+    if changed is none { return }
+    tidy_up()
+    expect shown("{video}/CURRENT.png") == "one" and shown("{video}/red.png") == "red"
+    expect names_in("tidy") == [".realfinal", video]
+  })
+}
+
 test "an export that's overwritten or renamed in the middle of a refresh is whole" with scenarios {
   set_time_limit(120s)
   with_pending_export(() => {
