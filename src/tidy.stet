@@ -117,6 +117,10 @@ pub fn Tidy.arrange(self, found: Contents, wanted: Links) {
     if folders.has(path) { @remove_link(path, shown) }
   }
 
+  for path in folders {
+    if path != "" and not found.folders.has(path) { @make_folder(path) }
+  }
+
   for path, picture in added {
     if found.links.get(path) is some(shown) {
       @replace_link(path, shown, picture)
@@ -153,7 +157,7 @@ pub fn Tidy.mend_links(self, found: Contents) {
 pub fn Tidy.make_pin_folders(self, found: Contents, wanted: Links) {
   for video in layout.videos(wanted) {
     pins = "{video}/{layout.pin_folder}"
-    if not found.blocks(pins) { @folder.make_folders(pins, durable: false) }
+    if not found.blocks(pins) { @make_folder(pins) }
   }
 }
 
@@ -190,8 +194,13 @@ fn picture_in(target: Str) -> Id? {
   if climb.split('/').all(step => step == "..") { picture } else { none }
 }
 
+// Fails if the folder above has just been deleted. If that came back without its pin's link, the
+// pin would seem to have been released.
+fn Tidy.make_folder(self, path: Str) {
+  @folder.with_parent(path, (parent, name) => parent.make_folders(name, durable: false))
+}
+
 fn Tidy.make_link(self, path: Str, picture: Str) {
-  @folder.make_folders(path.cut_last('/').0, durable: false)
   file_details.make_symlink_below(@folder, path, target_for(path, picture))
 }
 
