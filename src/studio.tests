@@ -59,6 +59,10 @@ pub fn set_date(path: Str, modified: FileTime) {
   on_disk(() => file_details.set_metadata(here(), path, modified: modified))
 }
 
+pub fn set_mode(path: Str, mode: Int) {
+  on_disk(() => file_details.chmod(system.any_path(path), mode))
+}
+
 // Does what `cp` does, or with `keeps_date`, `cp -p`.
 pub fn duplicate(from: Str, to: Str, keeps_date: Bool) {
   write(to, scenarios.read_file_bytes(from) else panic("{from} is missing"))

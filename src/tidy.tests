@@ -67,6 +67,27 @@ test "the artist's files, links and folders are left alone wherever they are" wi
   })
 }
 
+test "a folder that can't be read, such as lost+found, doesn't hold the links up" with scenarios {
+  with_links(() => {
+    write("tidy/lost+found/1", "")
+    studio.set_mode("tidy/lost+found", 0)
+    export("etna-final2.png", "two")
+    tidy_up()
+    expect shown("etna/CURRENT.png") == "two"
+  })
+}
+
+test "another tidy folder inside this one keeps its links and its pins" with scenarios {
+  with_links(() => {
+    expect run_command("in tidy/client --once").exit_code == 0
+    move("tidy/client/etna/main.png", "tidy/client/etna/pinned/main.png")
+    for _ in 0..2 {
+      tidy_up()
+      expect run_command("in tidy/client --once").stdout == "etna: etna-final.png (pinned)\n"
+    }
+  })
+}
+
 // Runs a refresh that replaces main.png and removes blue.png, and calls `interrupt` before each of
 // its file operations in turn. Then it runs another refresh, and calls `check`.
 fn interrupt_refresh(interrupt: concurrent fn(Int), check: fn()) {
