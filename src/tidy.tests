@@ -88,6 +88,33 @@ test "another tidy folder inside this one keeps its links and its pins" with sce
   })
 }
 
+test "such folders are left alone wherever they are" with scenarios {
+  with_links(() => {
+    place = each("fuji", "archive/2026", "etna/red.png", "etna/old", "etna/pinned/old")
+    (folder, is_readable) = ("tidy/{place}", each(true, false))
+    expect run_command("in {folder} --once").exit_code == 0
+    before = everything_in(folder)
+    if not is_readable { studio.set_mode(folder, 0) }
+    for name in ["etna-red.png", "fuji.png", "etna-final2.png"] { export(name, name) }
+    tidy_up()
+    studio.set_mode(folder, 0o755)
+    expect everything_in(folder) == before and shown("etna/CURRENT.png") == "etna-final2.png"
+  })
+}
+
+test "a pin isn't released while its link can't be read" with scenarios {
+  with_links(() => {
+    move("tidy/etna/main.png", "tidy/etna/pinned/main.png")
+    tidy_up()
+    folder = each("tidy/etna", "tidy/etna/pinned")
+    studio.set_mode(folder, 0)
+    expect run_command(once).exit_code == 1
+    studio.set_mode(folder, 0o755)
+    tidy_up()
+    expect shown("etna/CURRENT.png") == "one"
+  })
+}
+
 // Runs a refresh that replaces main.png and removes blue.png, and calls `interrupt` before each of
 // its file operations in turn. Then it runs another refresh, and calls `check`.
 fn interrupt_refresh(interrupt: concurrent fn(Int), check: fn()) {
