@@ -58,7 +58,9 @@
 - Deleted links and video folders are made again, and deleting a video's folder keeps its pin.
 - A link that's copied anywhere but into pinned/, or moved where it means nothing, is removed.
 - A file of the artist's that's where a link should go is left alone, with a warning.
-- One that's saved over a link just as the link is changed is moved aside and put back. If the
+- So is a folder that can't be read, or another tidy folder. If the program's own links are in it, no
+  link is changed until that's mended.
+- A file that's saved over a link just as the link is changed is moved aside and put back. If the
   program is killed in between, the next run names it "recovered 1".
 - In .realfinal/copies, only files that are named like the program's copies or its unfinished saves
   are removed. An edit that's forced into a read-only copy goes when that copy does.

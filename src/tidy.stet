@@ -53,7 +53,7 @@ pub fn Tidy.discard_copies_except(self, needed: Set<Id>) {
   if unneeded.is_empty() { return }
 
   // The artist may have pinned one of them a moment ago.
-  linked = Set.of(@contents().links.values())
+  linked = Set.of(@contents(expected: Links()).links.values())
   for name in unneeded {
     if not linked.has(name) { @folder.remove("{copies}/{name}", durable: false) }
   }
@@ -63,7 +63,7 @@ pub data Contents {
   links: Links = Links(),
   dangling: Set<Text> = Set(),  // those of the links that were moved to another depth
   folders: Set<Text> = Set(),
-  others: Set<Text> = Set(),  // the artist's own files and links
+  others: Set<Text> = Set(),  // the artist's own files and links, and closed folders
   spares: Set<Text> = Set(),  // left by a run that was cut short
 }
 
@@ -72,16 +72,33 @@ pub data Contents {
 pub fn Tidy.settled_contents(self, expected: Links) -> Contents {
   var earlier = copy expected
   loop {
-    contents = @contents()
+    contents = @contents(expected)
     if contents.links == earlier { return contents }
     earlier = contents.links
     if tasks.sleep(200ms) is not :woke { fail @folder.error("", :canceled) }
   }
 }
 
-fn Tidy.contents(self) -> Contents {
-  var contents = Contents {}
-  for entry in @folder.walk(enter: below => not names.is_hidden(below)) {
+// A folder is closed if it's another tidy folder, or may not be read. That's a failure if one of
+// the `expected` links is in it, which would otherwise seem to have been deleted.
+fn Tidy.contents(self, expected: Links) -> Contents {
+  var closed = Set<Text>()
+  entries = @folder.walk(enter: below => not names.is_hidden(below), on_failure: (below, e) => {
+    if e.reason != :denied { fail e }
+    closed.add(below)
+  })
+
+  for entry in entries {
+    if entry.name.strip_suffix("/{private_folder}") is some(other) { closed.add(other) }
+  }
+
+  for folder in closed {
+    if expected.any((link, _) => is_below(link, folder)) { fail @folder.error(folder, :denied) }
+  }
+
+  var contents = Contents { others: closed }
+  for entry in entries {
+    if closed.any(folder => entry.name == folder or is_below(entry.name, folder)) { continue }
     if names.file_name(entry.name) == spare_name { contents.spares.add(entry.name) }
     if names.is_hidden(entry.name) { continue }
     if entry.stat.kind == :folder {
@@ -248,6 +265,8 @@ fn Tidy.check_unchanged(self, path: Str, shown: Str) {
 
 // Returns none unless one of this program's links is at `path`.
 fn Tidy.picture_at(self, path: Str) -> Id? { picture_in(try @target_of(path)) }
+
+fn is_below(path: Str, folder: Str) -> Bool { path.starts_with("{folder}/") }
 
 fn beside(path: Str, name: Str) -> Text { "{path.trim_suffix(names.file_name(path))}{name}" }
 
