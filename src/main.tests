@@ -520,3 +520,30 @@ test "the watcher stops if its exports folder is moved, and the links stay" with
     expect process.wait_for_exit(5s) == 1 and shown("volcano/CURRENT.png") == "two"
   })
 }
+
+test "the watcher stops if its exports folder is removed and made again" with scenarios {
+  with_volcano(() => {
+    for name in names_in("in") { delete("in/{name}") }
+    process = start_command("in tidy")
+    wait(5s)
+    delete("in")
+    export("volcano-final3.png", "three")
+    expect process.wait_for_exit(1m) == 1
+  })
+}
+
+test "the watcher stops whenever a path no longer leads to the folder that it has" with scenarios {
+  scenarios.run(main, autostart: false, () => {
+    write("work/in/final.png", samples.picture("one"))
+    write("shared/tidy/notes.txt", "")
+    process = start_command("work/in shared/tidy")
+    wait(5s)
+    folder = each("work", "work/in", "shared", "shared/tidy")
+    if each(false, true) { delete(folder) } else { move(folder, "old/folder") }
+    if each(false, true) {
+      for path in ["work/in/notes.txt", "shared/tidy/notes.txt"] { write(path, "") }
+    }
+
+    expect process.wait_for_exit(1m) == 1 and process.stderr().contains("moved or removed")
+  })
+}
