@@ -5,6 +5,7 @@ import file_trees
 import io
 import system
 import tasks
+import unix
 import ./layout { Links }
 import ./names
 import ./pictures { Id, Whole }
@@ -24,6 +25,8 @@ pub fn Tidy.open(path: Path) -> Tidy {
   lock = folder.lock(0s)
   Tidy { folder, _lock: lock }
 }
+
+pub fn Tidy.metadata(self) -> unix.Metadata { file_details.metadata_of(@folder) }
 
 pub fn Tidy.read_state(self) -> List<u8>? {
   @folder.read(state_file) catch io.Error { reason: :missing, .. } { return none }

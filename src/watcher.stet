@@ -1,5 +1,6 @@
 // The loop that refreshes the tidy folder. Events only say when to look, so none has to be trusted,
 // and lost ones do no harm.
+import file_details
 import file_watch { TreeWatch }
 import io
 import system
@@ -17,12 +18,15 @@ const retry_interval = 2s
 // Lets a burst of changes end, such as the removal and the rename of one save.
 const burst_time = 100ms
 
+const lost_folder = "a watched folder was moved or removed"
+
 pub data CannotWatch { reason: Text }
 
 // Runs until the program is stopped. A refresh is safe to kill, so signals need no handler.
 pub fn run(source: Source, folder: Tidy, exports_path: Path, tidy_path: Path) {
   var export_watch = Lookout { tree: file_watch.watch_tree(exports_path, []) }
   var link_watch = Lookout { tree: file_watch.watch_tree(tidy_path, [tidy.private_folder]) }
+  (exports_folder, tidy_folder) = (file_details.metadata_of(source.folder), folder.metadata())
   var told = Report {}
   while tasks.sleep(burst_time) is :woke {
     var patience = idle_interval
@@ -45,7 +49,18 @@ pub fn run(source: Source, folder: Tidy, exports_path: Path, tidy_path: Path) {
     if (export_watch.failure else link_watch.failure) is some(reason) {
       fail CannotWatch { reason }
     }
+
+    if has_left(exports_folder, exports_path) or has_left(tidy_folder, tidy_path) {
+      fail CannotWatch { reason: lost_folder }
+    }
   }
+}
+
+// Linux has no event for the removal of a folder that's open, or for a change above it.
+fn has_left(folder: unix.Metadata, path: Path) -> Bool {
+  // The limits deny a link that leads somewhere new. Other failures are for a refresh to report.
+  found = file_details.metadata(path, follow: true) catch e { return e.reason == :denied }
+  not (found is some(there) and there.is_same_file(folder))
 }
 
 type Lookout { tree: TreeWatch, failure: Text? = none }
@@ -59,7 +74,7 @@ fn Lookout.wait(edit self, matters: fn(Change) -> Bool) {
 
     changes = next else return
     if changes.any(change => change.kind == :watch_ended) {
-      @failure = "a watched folder was moved or removed"
+      @failure = lost_folder
       return
     }
 
