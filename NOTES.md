@@ -8,12 +8,24 @@
 - **Was a file touched or overwritten, if that happened before the program first saw it?** Linux
   can't tell. Today it counts as touched, so it's dated by its birth. On a disk with no birth times,
   it counts as overwritten. So does a known file that's overwritten and then touched before the
-  program looks again, which is dated by the touch. Both can make an older picture the newest.
+  program has taken it, which is dated by the touch. All three can make an older picture the newest.
 - **Is a rename to an unknown title another name for the video, or a new video?** Today it's another
   name, unless the file was untitled. Moving its link into a new folder takes that back.
 - **Is a BMP that ends in a long run of zeros black at the top, or unfinished?** The bytes are the
   same. Today it's refused with a warning, since a link mustn't show a half-written picture. README.md
-  gives the limit, which also applies to WebP.
+  gives the limit, which also refuses a finished lossy WebP with a plain background at 5K or more.
+- **Should formats with no checksum be taken at all?** Today they are. So if an exporter dies after
+  reserving a file's room, a JPEG with a gap in the middle gets a link, and so does a BMP or a WebP that
+  lacks under a kilobyte. Taking only PNGs would rule that out.
+- **Should a disk that can't swap two names, such as NFS, be refused?** Today it's used, and a file
+  that's saved over a link there at the instant that the link is replaced can be lost.
+- **What if the state file is deleted?** Today the program starts afresh. Pins and corrections are
+  forgotten, and the last copy of a pinned picture whose export is gone is removed. It could stop, or
+  take the pins from pinned/.
+- **Should moving a link over CURRENT pin it?** Today both links are just made again.
+- **Are "final-navy" and "volcano_20270107_final" new videos?** Today they are, since navy isn't a
+  listed word, and a number before "final" is part of the title. They could be an alternative of
+  untitled, and a revision of volcano.
 
 ## Rules that must always hold
 1. A link never shows me a half-written picture.
@@ -35,7 +47,7 @@
 - A file that's overwritten with half a picture stands for its last whole one until it's deleted.
 - A link's extension follows its picture's format, so CURRENT.png can become CURRENT.jpg.
 - Once "volcano" is known, "volcano face" is its alternative, and "volcano part 2" another video.
-- A last number of one digit, or a date, marks a revision. One of two to four digits, as in
+- A last number of one digit, or a last date, marks a revision. One of two to four digits, as in
   "iphone 15", is part of the title unless the title is known without it.
 - A rename to a known video's or another alternative's name moves the picture there. A copy only
   moves an untitled picture, into a known video. Neither moves one whose revision's link was moved
@@ -66,4 +78,5 @@
   are removed. An edit that's forced into a read-only copy goes when that copy does.
 - Neither folder may be inside the other (exit code 2). Only one run can use a tidy folder at a time.
 - A damaged state file, or a watched folder that's moved or removed, stops the program (exit code 1).
-  After other disk failures the watcher tries again, and it also looks every 30 seconds unprompted.
+  After other disk failures the watcher tries again. It also looks every 30 seconds unprompted, and
+  may only then notice that a folder has gone.
