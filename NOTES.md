@@ -66,7 +66,8 @@
   HEIC files are left out with a warning, since they aren't checked for completeness.
 - A new pin replaces the old one. Of several links that arrive in pinned/ at once, the last by name wins.
 - Moves between two looks are judged by where the links end up. So a link that's moved over another
-  and then on again merges nothing.
+  and then on again merges nothing, and a video's folder counts as renamed if it has no links left
+  and one from its revisions/ is in a new video's revisions/.
 - Deleted links and video folders are made again, and deleting a video's folder keeps its pin.
 - A link that's copied anywhere but into pinned/, or moved where it means nothing, is removed.
 - A file of the artist's that's where a link should go is left alone, with a warning.
