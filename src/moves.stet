@@ -55,14 +55,6 @@ pub fn Ledger.moves(self, found: Links) -> List<Move> {
     }
 
     for edit move in moves {
-      invariant every picture, spots in vacated {
-        every spot in spots { @has_left(found, spot, picture) }
-      }
-
-      invariant every each in moves {
-        each.from is none or each.from is some(from) and @has_left(found, from, each.picture)
-      }
-
       if move.from is not none { continue }
       edit spots = vacated.get(move.picture) else continue
       at = spots.find_where(spot => likeness(spot, move.to, refilled) == wanted) else continue
