@@ -1,31 +1,12 @@
 # Notes
 
 ## Open questions
-- **Which alternative is a video's current choice while nothing is pinned?** The spec doesn't say.
-  Today it's the newest export in any of the video's alternatives.
-- **What if the pinned file is deleted or overwritten?** "A pinned choice stays" and "deleting falls
-  back" disagree. Today the pin wins, so links lead to read-only copies and not to the exports.
-- **Was a file touched or overwritten, if that happened before the program first saw it?** Linux
-  can't tell. Today it counts as touched, so it's dated by its birth. On a disk with no birth times,
-  it counts as overwritten. So does a known file that's overwritten and then touched before the
-  program has taken it, which is dated by the touch. All three can make an older picture the newest.
-- **Is a rename to an unknown title another name for the video, or a new video?** Today it's another
-  name, unless the file was untitled. Moving its link into a new folder takes that back.
-- **Is a BMP that ends in a long run of zeros black at the top, or unfinished?** The bytes are the
-  same. Today it's refused with a warning, since a link mustn't show a half-written picture. README.md
-  gives the limit, which also refuses a finished lossy WebP with a plain background at 5K or more.
-- **Should formats with no checksum be taken at all?** Today they are. So if an exporter dies after
-  reserving a file's room, a JPEG with a gap in the middle gets a link, and so does a BMP or a WebP that
-  lacks under a kilobyte. Taking only PNGs would rule that out.
-- **Should a disk that can't swap two names, such as NFS, be refused?** Today it's used, and a file
-  that's saved over a link there at the instant that the link is replaced can be lost.
 - **What if the state file is deleted?** Today the program starts afresh. Pins and corrections are
   forgotten, and the last copy of a pinned picture whose export is gone is removed. It could stop, or
   take the pins from pinned/.
 - **Should moving a link over CURRENT pin it?** Today both links are just made again.
-- **Are "final-navy" and "volcano_20270107_final" new videos?** Today they are, since navy isn't a
-  listed word, and a number before "final" is part of the title. They could be an alternative of
-  untitled, and a revision of volcano.
+- **Is "volcano_20270107_final" a new video?** Today it is, since a number before "final" is part of
+  the title.
 
 ## Rules that must always hold
 1. A link never shows me a half-written picture.
@@ -37,6 +18,20 @@
 7. My own files are never changed or removed.
 
 ## Other rules
+- While nothing is pinned, the newest export in any of a video's alternatives is current.
+- A pin outlives its file's deletion or overwriting, so links lead to copies and not to the exports.
+- A file that changed before the program first saw it counts as touched, so it's dated by its birth.
+  On a disk with no birth times, it counts as overwritten. So does a known file that's overwritten and
+  then touched before the program has taken it, which is dated by the touch. All three can make an
+  older picture the newest.
+- A rename to an unknown title teaches the video another name, unless the file was untitled. Moving
+  its link into a new folder takes that back.
+- "final-navy" is a new video, since navy isn't a listed word.
+- A BMP or a WebP that ends in zeros is refused even if it's finished. README.md gives the limit, which
+  also refuses a lossy WebP with a plain background at 5K or more.
+- Formats with no checksum are taken. So if an exporter dies after reserving a file's room, a JPEG
+  with a gap in the middle gets a link, and so does a BMP or a WebP that lacks under a kilobyte.
+- A disk that can't swap two names, such as NFS, is used. README.md says what can be lost there.
 - A revision survives while any file holds it. One that's restored, or exported again byte for byte,
   keeps its old rank, so pin it to go back to it.
 - A picture that was never in the exports folder counts as new when it's copied in, unless the copy
