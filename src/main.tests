@@ -5,7 +5,7 @@ import server/scenarios {
 }
 import ./samples { half_a_picture }
 import ./studio {
-  delete, export, inode_of, main_with_birth_times, move, names_in, shown, touch, write,
+  delete, export, inode_of, main_with_birth_times, move, names_in, pinned_in, shown, touch, write,
 }
 
 // Brings the tidy folder up to date, and returns what was printed.
@@ -451,6 +451,61 @@ test "a link that's where a folder has to go makes way for it" with scenarios {
     _ = tidy_up()
     expect shown("glacier/CURRENT.png") == "ice"
     expect shown("volcano/revisions/main 1 - volcano-final.png") == "one"
+  })
+}
+
+const records = "tidy/.realfinal/state.json"
+
+// Deletes the records, and brings the tidy folder up to date.
+fn lose_records() {
+  delete(records)
+  result = run_command("in tidy --once")
+  expect result.exit_code == 0 and result.stderr.contains("the records were missing")
+}
+
+// Runs after each export.
+fn with_exports(exported: [(Str, Str)], scene: fn()) {
+  scenarios.run(main_with_birth_times, autostart: false, () => {
+    for (name, label) in exported {
+      export(name, label)
+      _ = tidy_up()
+    }
+
+    scene()
+  })
+}
+
+test "a pin whose export is gone outlasts damaged and deleted records" with scenarios {
+  with_exports([("volcano-final.png", "A")], () => {
+    move("tidy/volcano/main.png", "tidy/volcano/pinned/main.png")
+    _ = tidy_up()
+    export("volcano-final.png", "B")
+    _ = tidy_up()
+    write(records, "junk")
+    before = studio.everything_in("tidy")
+    result = run_command("in tidy --once")
+    expect result.exit_code == 1 and studio.everything_in("tidy") == before
+    expect result.stderr.contains("deleting the file keeps the pins and forgets the corrections")
+
+    lose_records()
+    expect shown("volcano/CURRENT.png") == "A" and pinned_in("volcano") == ["A"]
+    expect shown("volcano/main.png") == "B"
+    _ = tidy_up()
+    delete("tidy/volcano/pinned/main.png")
+    _ = tidy_up()
+    expect shown("volcano/CURRENT.png") == "B"
+  })
+}
+
+test "a pin stays in its renamed folder when the records are lost" with scenarios {
+  with_exports([("volcano-final.png", "A"), ("volcano-final2.png", "B")], () => {
+    move("tidy/volcano/revisions/main 1 - volcano-final.png", "tidy/volcano/pinned/a.png")
+    _ = tidy_up()
+    move("tidy/volcano", "tidy/lava")
+    if each(true, false) { _ = tidy_up() }
+    delete(records)
+    expect run_command("in tidy --once").exit_code == 0
+    expect shown("lava/CURRENT.png") == "A" and pinned_in("lava") == ["A"]
   })
 }
 

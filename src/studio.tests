@@ -106,6 +106,11 @@ pub fn names_in(folder: Str) -> List<Text> {
   main_host().run_function(() => here().list_names(folder) catch e { panic("{e}") })
 }
 
+// Returns what each link in a video's pinned/ shows.
+pub fn pinned_in(video: Str) -> List<Text> {
+  names_in("tidy/{video}/pinned").map(name => shown("{video}/pinned/{name}") else "nothing")
+}
+
 fn here() -> io.Folder { io.Folder.open_to_edit(".") }
 
 // Returns what each file below `folder` holds, and where each link leads, hidden ones included.
