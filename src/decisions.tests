@@ -2,7 +2,7 @@
 // decisions is made in two tidy folders, and only "watched" is refreshed after the first.
 import server/scenarios { run_command }
 import ./main
-import ./studio { delete, everything_in, export, move }
+import ./studio { delete, export, links_in, move }
 
 table Decision | from: Str                                      | to: Str? {
   release      | "volcano/pinned"                               | none
@@ -33,12 +33,6 @@ fn Decision.make(self, folder: Str) {
 }
 
 fn tidy_up(folder: Str) { expect run_command("in {folder} --once").exit_code == 0 }
-
-fn links_in(folder: Str) -> Map<Text, Text> {
-  var links = everything_in(folder)
-  links.retain((path, _) => not path.starts_with(".realfinal/"))
-  links
-}
 
 const folders = ["watched", "unwatched"]
 

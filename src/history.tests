@@ -354,6 +354,10 @@ fn Model.regroup(edit self, destination: fn(Place) -> Place) {
 }
 
 fn check_history(steps: [Step]) {
+  after_history(steps, _ => {})
+}
+
+fn after_history(steps: [Step], scene: fn(Model)) {
   scenarios.run(studio.main_with_birth_times, autostart: false, () => {
     var model = Model {}
     for name in Name.all {
@@ -363,6 +367,7 @@ fn check_history(steps: [Step]) {
     model.run()
     for step in steps { model.play(step) }
     model.run()
+    scene(model)
   })
 }
 
@@ -382,4 +387,35 @@ test "an unseen picture is placed by its original, wherever it's copied" with sc
   (from, to) = (each(Name.all), each(Name.all))
   first = each(Step.export(from), Step.export_by_rename(from), Step.restore_unseen_backup(from))
   check_history([first, :duplicate(from, to, true)])
+}
+
+test "after any history, losing the records loses no pin" (steps: [Step; 25]) with scenarios {
+  set_time_limit(120s)
+  after_history(steps, model => {
+    delete("tidy/.realfinal/state.json")
+    expect run_command("in fresh --once").exit_code == 0
+    for is_first in [true, false] {
+      result = run_command("in tidy --once")
+      expect result.exit_code == 0
+      if not model.links.is_empty() { expect result.stderr.contains("were missing") == is_first }
+      for video, picture in model.pins {
+        expect shown("{video}/CURRENT.png") == "{picture}"
+        expect studio.pinned_in(video.name) == ["{picture}"]
+      }
+
+      expect model.unpinned_links("tidy") == model.unpinned_links("fresh")
+    }
+  })
+}
+
+// Leaves out the two links that show each of the model's pins.
+fn Model.unpinned_links(self, folder: Str) -> Map<Text, Text> {
+  var links = studio.links_in(folder)
+  for video, _ in @pins {
+    links.retain(
+      (path, _) => path != "{video}/CURRENT.png" and not path.starts_with("{video}/pinned/")
+    )
+  }
+
+  links
 }

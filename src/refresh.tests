@@ -3,7 +3,7 @@ import sim
 import server/scenarios { check_all_or_nothing, run_command }
 import ./main
 import ./samples { half_a_picture }
-import ./studio { delete, export, move, names_in, shown, write }
+import ./studio { delete, export, move, names_in, pinned_in, shown, write }
 
 const once = "in tidy --once"
 
@@ -179,6 +179,121 @@ test "an export that's overwritten or renamed in the middle of a refresh is whol
     tidy_up()
     expect shown("untitled/main.png") == if is_renamed or was_taken { "two" } else { "one" }
   })
+}
+
+const records = "tidy/{tidy.state_file}"
+
+// "one" is pinned, and only its copy is left.
+fn with_lost_records(scene: fn()) {
+  with_pending_export(() => {
+    move("tidy/untitled/main.png", "tidy/untitled/pinned/main.png")
+    tidy_up()
+    delete(records)
+    scene()
+  })
+}
+
+test "a pin outlasts kills, power cuts and a failing disk after the records are lost"
+    with scenarios {
+  set_time_limit(120s)
+  with_lost_records(() => {
+    move("tidy/untitled/pinned/main.png", "tidy/untitled/pinned/CURRENT.png")
+    simulate(() => { _ = run_command(once) })
+    expect shown("untitled/CURRENT.png") == "one"
+    if each(false, true) { delete(records) }
+    tidy_up()
+    expect shown("untitled/CURRENT.png") == "one" and pinned_in("untitled") == ["one"]
+  })
+}
+
+test "a pin is restored under any name, and its picture stays old if it comes back" with scenarios {
+  with_lost_records(() => {
+    name = each("main.png", "CURRENT.png", "best", "x".repeat(255))
+    move("tidy/untitled/pinned/main.png", "tidy/My Video/pinned/{name}")
+    tidy_up()
+    expect shown("My Video/CURRENT.png") == "one" and pinned_in("My Video") == ["one"]
+    move("tidy/untitled/blue.png", "tidy/My Video/blue.png")
+    delete("tidy/My Video/pinned")
+    export("final9.png", "one")
+    tidy_up()
+    expect shown("My Video/CURRENT.png") == "blue"
+  })
+}
+
+test "a pin that's made while the records are lost replaces the old one" with scenarios {
+  with_lost_records(() => {
+    move("tidy/untitled/blue.png", "tidy/untitled/pinned/{each("a", "z")}.png")
+    tidy_up()
+    expect shown("untitled/CURRENT.png") == "blue" and pinned_in("untitled") == ["blue"]
+  })
+}
+
+test "a link that leads to no picture's copy isn't restored as a pin" with scenarios {
+  with_lost_records(() => {
+    delete("tidy/.realfinal")
+    write("tidy/.realfinal/copies/notes", "mine")
+    studio.make_link("tidy/untitled/pinned/notes.png", "../../.realfinal/copies/notes")
+    expect run_command(once).stderr.contains("were missing")
+    tidy_up()
+    expect shown("untitled/CURRENT.png") == "two" and pinned_in("untitled").is_empty()
+  })
+}
+
+test "the records aren't made afresh while a pin can't be read" with scenarios {
+  with_lost_records(() => {
+    for folder in ["tidy/lost+found", "tidy/untitled/private"] {
+      write("{folder}/1", "")
+      studio.set_mode(folder, 0)
+    }
+
+    folder = each("tidy/untitled", "tidy/untitled/pinned")
+    studio.set_mode(folder, 0)
+    expect run_command(once).exit_code == 1
+    studio.set_mode(folder, 0o755)
+    tidy_up()
+    expect shown("untitled/CURRENT.png") == "one"
+  })
+}
+
+test "the watcher warns once of each loss, however often it has to try" with scenarios {
+  with_lost_records(() => {
+    scenarios.set_disk_fault(:full)
+    process = scenarios.start_command("in tidy")
+    scenarios.wait(20s)
+    scenarios.set_disk_fault(:ok)
+    for losses in 1..=2 {
+      scenarios.wait(1m)
+      expect process.stderr().count("were missing") == losses
+      expect shown("untitled/CURRENT.png") == "one"
+      delete(records)
+    }
+  })
+}
+
+test "a first run that's killed or has no exports leaves no records to miss" with scenarios {
+  set_time_limit(120s)
+  scenarios.run(main.main, autostart: false, files: [("in/notes.txt", "")], () => {
+    if each(false, true) { export("final.png", "one") }
+    kill_a_run()
+    result = run_command(once)
+    expect result.exit_code == 0 and result.stderr == ""
+  })
+}
+
+// Kills it before each of its file operations in turn, and lastly lets it finish.
+fn kill_a_run() {
+  operation = each(1..=250)
+  (_, killed) = sim.pause_at_file_operation(
+    operation,
+    1m,
+    () => run_command(once),
+    caller => {
+      sim.kill(caller)
+      true
+    },
+  )
+
+  if operation == 250 { expect killed is none }  // So no operation was left out.
 }
 
 test "a new export is the newest even after the clock was set back" {

@@ -118,6 +118,12 @@ pub fn everything_in(folder: Str) -> Map<Text, Text> {
   main_host().run_function(() => read_tree(here().subfolder(folder)) catch e { panic("{e}") })
 }
 
+pub fn links_in(folder: Str) -> Map<Text, Text> {
+  var links = everything_in(folder)
+  links.retain((path, _) => not path.starts_with(".realfinal/"))
+  links
+}
+
 fn read_tree(folder: io.Folder) -> Map<Text, Text> {
   var found = Map<Text, Text>()
   for entry in folder.walk(enter: _ => true) {
