@@ -1,16 +1,14 @@
 # Notes
 
 ## Open questions
-- **What if the state file is deleted?** Today the program starts afresh. Pins and corrections are
-  forgotten, and the last copy of a pinned picture whose export is gone is removed. It could stop, or
-  take the pins from pinned/.
 - **Should moving a link over CURRENT pin it?** Today both links are just made again.
 - **Is "volcano_20270107_final" a new video?** Today it is, since a number before "final" is part of
   the title.
 
 ## Rules that must always hold
 1. A link never shows me a half-written picture.
-2. What I pinned stays the choice until I release it.
+2. What I pinned stays the choice, and its picture is kept, until I release it, even if the records
+   are lost.
 3. Copying or touching an old export never makes it the newest revision.
 4. If I delete the current file, its link falls back to the newest one that's left.
 5. Each video has one current link, and each of its alternatives has one link.
@@ -73,6 +71,13 @@
 - In .realfinal/copies, only files that are named like the program's copies or its unfinished saves
   are removed. An edit that's forced into a read-only copy goes when that copy does.
 - Neither folder may be inside the other (exit code 2). Only one run can use a tidy folder at a time.
+- Missing records get a warning if the tidy folder has any of the program's links or copies. A pin
+  with no link in pinned/ at that time, as in a video's folder that was just deleted, goes with them.
+- If pinned/ then has several links, one that CURRENT doesn't show counts as the newer pin.
+- A restored pin's picture that no readable export holds joins the pin's video, as the alternative
+  that its link names. It ranks as the oldest if it's found among the exports later.
+- While the records are missing, an unreadable folder that could be a video's or its pinned/ is a
+  disk failure, and no link is changed. lost+found is never taken for one.
 - A damaged state file, or a watched folder that's moved or removed, stops the program (exit code 1).
   After other disk failures the watcher tries again. It also looks every 30 seconds unprompted, and
   may only then notice that a folder has gone.

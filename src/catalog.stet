@@ -92,6 +92,21 @@ pub fn Catalog.pin(edit self, video: Str, picture: Id) {
   @pins[video] = picture
 }
 
+// Pins a picture that there may be no record of. Its date is then unknown, so it ranks as the
+// oldest, and isn't taken for a new export if it comes back from the trash.
+pub fn Catalog.restore_pin(edit self, picture: Id, place: Place) {
+  if not @revisions.has(picture) {
+    @revisions[picture] = Revision {
+      picture,
+      place,
+      made: Moment.epoch(),
+      arrival: @revisions.size,
+    }
+  }
+
+  @pin(place.video, picture)
+}
+
 pub fn Catalog.release(edit self, video: Str) {
   claim not @pins.has(video)
   claim every other: Text { other == video or @pins.get(other) == (old @pins).get(other) }

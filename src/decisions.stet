@@ -99,6 +99,43 @@ fn requested_pins(moved: [Move]) -> Map<Text, Id> {
   pins
 }
 
+// Takes the pins from the links, for when the records are lost. `kept` names the copies.
+pub fn restore_pins(edit known: Catalog, found: Links, kept: Set<Id>) {
+  // A link in pinned/ to a picture's copy gives its video a pin, whatever became of the export.
+  claim every path, picture in found {
+    if Spot.of(path) is some(spot)
+        and spot.role == :pin
+        and kept.has(picture)
+        and pictures.is_id(picture) {
+      known.pins.has(spot.video)
+    }
+  }
+
+  // Nothing else is pinned.
+  claim every video, picture in known.pins {
+    (old known.pins).get(video) == picture or any path, shown in found {
+      shown == picture and kept.has(picture) and is_pin_link(path, video)
+    }
+  }
+
+  // The exports keep their places and their dates.
+  claim every id, revision in old known.revisions { known.revisions.get(id) == revision }
+
+  current = layout.current_pictures(found)
+  for path, picture in found {
+    spot = Spot.of(path) else continue
+    if spot.role != :pin or not kept.has(picture) or not pictures.is_id(picture) { continue }
+
+    // Of two links, the one that CURRENT agrees with is the old pin, which the other replaces.
+    if known.pins.has(spot.video) and current.has((spot.video, picture)) { continue }
+    name = if spot.name == layout.current_name { grouping.main_alternative } else { spot.name[..] }
+    known.restore_pin(picture, Place {
+      video: spot.video,
+      alternative: name.first_bytes(grouping.max_label_bytes),
+    })
+  }
+}
+
 pub spec fn is_pin_link(path: Str, video: Str) -> Bool {
   Spot.of(path) is some(spot) and spot.video == video and spot.role == :pin
 }

@@ -8,7 +8,7 @@ pub type Links = Map<Text, Id>
 
 pub const pin_folder = "pinned"
 pub const revision_folder = "revisions"
-const current_name = "CURRENT"
+pub const current_name = "CURRENT"
 
 // Linux allows 255 bytes in a name, and this leaves room for the extension.
 const max_stem_bytes = 250
@@ -214,3 +214,11 @@ pub fn difference(all: Links, others: Links) -> Links {
 }
 
 pub fn videos(all: Links) -> Set<Text> { Set.of(all.filter_map((path, _) => Spot.of(path)?.video)) }
+
+// Returns the video and the picture of each current link.
+pub fn current_pictures(all: Links) -> Set<(Text, Id)> {
+  Set.of(all.filter_map((path, picture) => {
+    spot = try Spot.of(path)
+    if spot.role == :current { (copy spot.video, copy picture) } else { none }
+  }))
+}

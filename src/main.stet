@@ -70,7 +70,7 @@ fn run(options: Options) -> u8 {
   }
 
   if options.once {
-    report = refresh.run(source, folder)
+    report = refresh.run(source, folder, () => news.warn_of_lost_records())
     news.tell(Report {}, report)
     if report.is_unsettled { news.warn("some exports were still changing") }
   } else {
@@ -86,8 +86,10 @@ pub fn main() -> u8 {
     match failure {
       io.Error(e) => stop(1, e.unquoted())
       watcher.CannotWatch(e) => stop(1, "can't go on watching: {e.reason}")
-      refresh.DamagedState(e) =>
-        stop(1, "can't use {options.tidy.text()}/{tidy.state_file}: {e.cause}")
+      refresh.DamagedState(e) => {
+        advice = "deleting the file keeps the pins and forgets the corrections"
+        stop(1, "can't use {options.tidy.text()}/{tidy.state_file}: {e.cause} ({advice})")
+      }
     }
   }
 }

@@ -18,6 +18,10 @@ pub fn tell(earlier: Report, report: Report) {
   }
 }
 
+pub fn warn_of_lost_records() {
+  warn("the records were missing, so the pins are taken from pinned/ and corrections are forgotten")
+}
+
 pub fn warn(message: Str) {
   io.print_error("realfinal: {printf.replace_control_chars(message)}")
 }

@@ -26,10 +26,12 @@ pub data Report {
   is_unsettled: Bool = false,
 }
 
-pub fn run(source: Source, folder: Tidy) -> Report {
+// If the records are missing, `on_lost_records` is called before new ones are saved, so that a
+// refresh which is cut short can't hide the loss.
+pub fn run(source: Source, folder: Tidy, on_lost_records: fn()) -> Report {
   claim never uses Tidy.arrange except [publish]
 
-  saved = load(folder)
+  saved = load(folder) else start_afresh(folder, on_lost_records)
   var state = copy saved
   state.doubt_files_without_copies(folder.kept())
   survey = source.survey(state.stamps, state.families.catalog, picture => folder.keep(picture))
@@ -40,6 +42,9 @@ pub fn run(source: Source, folder: Tidy) -> Report {
   folder.mend_links(found)
   state.follow_moves(found, folder.kept())
   state.apply(survey, Clock.now())
+  if saved == (State {}) {
+    decisions.restore_pins(edit state.families.catalog, found.links, folder.kept())
+  }
 
   known = copy state.families.catalog
   var wanted = layout.links(known)
@@ -79,8 +84,8 @@ fn publish(folder: Tidy, take state: State, found: Contents, wanted: Links) {
   folder.save_state(json.encode(state))
 }
 
-fn load(folder: Tidy) -> State {
-  contents = folder.read_state() else return State {}
+fn load(folder: Tidy) -> State? {
+  contents = try folder.read_state()
   state = json.decode_saved<State>(contents) catch e { fail DamagedState { cause: "{e}" } }
   if not state.families.catalog.is_consistent() {
     fail DamagedState { cause: "it names a picture that it has no record of" }
@@ -91,6 +96,18 @@ fn load(folder: Tidy) -> State {
   }
 
   state
+}
+
+fn start_afresh(folder: Tidy, on_lost_records: fn()) -> State {
+  if folder.is_new() {
+    // The records come before any copy, or a first run that's killed would seem to have lost them.
+    folder.save_state(json.encode(State {}))
+  } else {
+    on_lost_records()
+    folder.check_pins_readable()
+  }
+
+  State {}
 }
 
 // A file is read again if someone has removed its copy.

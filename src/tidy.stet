@@ -32,6 +32,21 @@ pub fn Tidy.read_state(self) -> List<u8>? {
   @folder.read(state_file) catch io.Error { reason: :missing, .. } { return none }
 }
 
+// Returns true if no run has left a copy or a link here.
+pub fn Tidy.is_new(self) -> Bool {
+  not @kept().any(name => pictures.is_id(name)) and @contents(expected: Links()).links.is_empty()
+}
+
+// Without the records, a pin in a folder that can't be read would be lost, and its copy with it.
+pub fn Tidy.check_pins_readable(self) {
+  for folder in @contents(expected: Links()).unreadable {
+    (video, inside) = folder.cut('/')
+    if video != "lost+found" and (inside is none or inside == layout.pin_folder) {
+      fail @folder.error(folder, :denied)
+    }
+  }
+}
+
 pub fn Tidy.save_state(self, contents: [u8]) {
   @folder.sync(copies)  // A run that was killed may have left a copy's name unsynced.
   @folder.save(state_file, contents)
@@ -66,8 +81,9 @@ pub data Contents {
   links: Links = Links(),
   dangling: Set<Text> = Set(),  // those of the links that were moved to another depth
   folders: Set<Text> = Set(),
-  others: Set<Text> = Set(),  // the artist's own files and links, and closed folders
-  spares: Set<Text> = Set(),  // left by a run that was cut short
+  others: Set<Text> = Set(),      // the artist's own files and links, and closed folders
+  spares: Set<Text> = Set(),      // left by a run that was cut short
+  unreadable: Set<Text> = Set(),  // those of the closed folders that may not be read
 }
 
 // If the links aren't the `expected` ones, waits until they hold still. A listing that's made
@@ -91,6 +107,7 @@ fn Tidy.contents(self, expected: Links) -> Contents {
     closed.add(below)
   })
 
+  unreadable = copy closed
   for entry in entries {
     if entry.name.strip_suffix("/{private_folder}") is some(other) { closed.add(other) }
   }
@@ -99,7 +116,7 @@ fn Tidy.contents(self, expected: Links) -> Contents {
     if expected.any((link, _) => is_below(link, folder)) { fail @folder.error(folder, :denied) }
   }
 
-  var contents = Contents { others: closed }
+  var contents = Contents { others: closed, unreadable }
   for entry in entries {
     if closed.any(folder => entry.name == folder or is_below(entry.name, folder)) { continue }
     if names.file_name(entry.name) == spare_name { contents.spares.add(entry.name) }

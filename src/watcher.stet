@@ -27,10 +27,10 @@ pub fn run(source: Source, folder: Tidy, exports_path: Path, tidy_path: Path) {
   var export_watch = Lookout { tree: file_watch.watch_tree(exports_path, []) }
   var link_watch = Lookout { tree: file_watch.watch_tree(tidy_path, [tidy.private_folder]) }
   (exports_folder, tidy_folder) = (file_details.metadata_of(source.folder), folder.metadata())
-  var told = Report {}
+  var told = Report {}, has_told_of_loss = false
   while tasks.sleep(burst_time) is :woke {
     var patience = idle_interval
-    report = refresh.run(source, folder) catch io.Error(e) {
+    report = refresh_once(source, folder, edit has_told_of_loss) catch io.Error(e) {
       patience = retry_interval
       Report { ..told, problems: ["{e.unquoted()}, so trying again"] }
     }
@@ -54,6 +54,17 @@ pub fn run(source: Source, folder: Tidy, exports_path: Path, tidy_path: Path) {
       fail CannotWatch { reason: lost_folder }
     }
   }
+}
+
+// Lost records get one warning, however many tries it takes to save new ones.
+fn refresh_once(source: Source, folder: Tidy, edit has_told_of_loss: Bool) -> Report {
+  report = refresh.run(source, folder, () => {
+    if not has_told_of_loss { news.warn_of_lost_records() }
+    has_told_of_loss = true
+  })
+
+  has_told_of_loss = false
+  report
 }
 
 // Linux has no event for the removal of a folder that's open, or for a change above it.
