@@ -509,6 +509,30 @@ test "a pin stays in its renamed folder when the records are lost" with scenario
   })
 }
 
+test "a dated export is a revision of its video" with scenarios {
+  exported = [
+    ("volcano_final.png", "A"),
+    ("volcano_20270107_final.png", "B"),
+    ("volcano 2027-01-08 v2 blue.png", "C"),
+  ]
+  with_exports(exported, () => {
+    expect names_in("tidy") == [".realfinal", "volcano"] and shown("volcano/main.png") == "B"
+    expect shown("volcano/blue.png") == "C" and shown("volcano/CURRENT.png") == "C"
+  })
+}
+
+test "a vlog's date and a sequel's number are part of the title" with scenarios {
+  with_exports([], () => {
+    for title in ["vlog 2027-01-07", "vlog 2027-01-08", "rocky 2", "rocky 3"] {
+      export("{title} final.png", title)
+      _ = tidy_up()
+    }
+
+    expect names_in("tidy")
+      == [".realfinal", "rocky-2", "rocky-3", "vlog-2027-01-07", "vlog-2027-01-08"]
+  })
+}
+
 fn soon_shows(label: Str) -> Bool {
   becomes_true(5s, () => shown("volcano/CURRENT.png") == label)
 }
