@@ -120,3 +120,30 @@ test "a file can be named after the new video that its alternative was given to"
   expect families.rename("volcano-blue.png", "glacier-blue.png") == "glacier/blue"
   expect families.export("glacier.png") == "glacier/main"
 }
+
+// These are the records of volcano_20270107_final.png from when its date was part of its title.
+fn with_dated_video() -> Families {
+  place = `{"video":"volcano-20270107","alternative":"main"}`
+  var families = json.decode<Families>(`{"catalog":{},"routes":{"volcano20270107.":` + place + `}}`)
+  dated = Place { video: "volcano-20270107", alternative: "main" }
+  families.catalog.record("volcano_20270107_final.png", "a.png", dated, Moment.epoch())
+  families
+}
+
+test "a video that's on record under a dated title keeps that title's exports" {
+  var families = with_dated_video()
+  if each(false, true) { _ = families.export("volcano_final.png") }
+  video = each("volcano-20270107", "lava")
+  families.move_alternatives(place => if place.video == "volcano" {
+    place
+  } else {
+    Place { ..place, video }
+  })
+
+  expect families.export("volcano_20270107_final2.png") == "{video}/main"
+  expect families.export("Volcano 20270107 v2 blue.png") == "{video}/blue"
+  expect families.rename("volcano_20270107_final.png", "volcano_20270107_v3.png") == "{video}/main"
+  expect families.export("volcano_20270108_final.png") == "volcano/main"
+  expect families.export("volcano_20270107.png") == "volcano/main"
+  expect families.export("volcano/volcano_20270109_final.png") == "volcano/main"
+}

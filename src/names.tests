@@ -47,6 +47,44 @@ test "a title keeps its own colors, numbers and adjectives" {
   expect parse("iphone 15.png") == Name { title: ["iphone"], doubtful_number: "15" }
 }
 
+test "a date means the same before a revision word as at the end" {
+  start = each(
+    "volcano",
+    "new york",
+    "volcano blue",
+    "vlog",
+    "ep 2",
+    "",
+    "volcano/volcano",
+    "2027-01/etna",
+  )
+  gap = each(" ", "_", "-")
+  dated = "{start}{gap}{each("20270107", "2027-01-07", "19991231", "2128-02-29")}"
+  (marker, variant) = (each("final", "v2", "FINAL final3", "draft copy"), each("", " red"))
+  for ending in ["{gap}{marker}{variant}", "{variant}{gap}{marker}"] {
+    expect parse("{dated}{ending}.png") == parse("{dated}{variant}.png")
+    expect parse("{dated}{ending}/final.png") == parse("{dated}{variant}/final.png")
+  }
+}
+
+test "other numbers before a revision word stay in the title" {
+  number = each(
+    "2",
+    "15",
+    "2027",
+    "12345678",
+    "20270230",
+    "270107",
+    "202701070",
+    "2027-01",
+    "2027-1-7",
+    "2027-13-01",
+    "2027 01 07",
+  )
+  date = each("", "20270108", "2027-01-08", "20270108 20270109")
+  expect reading("rocky {number} {date} final.png") == "rocky {number.replace("-", " ")}|"
+}
+
 test "a folder names the video, unless it only sorts files" {
   expect reading("Volcano/final2.png") == "volcano|"
   expect reading("volcano/old/volcano face v2.png") == "volcano|face"
