@@ -2,8 +2,8 @@
 
 ## Open questions
 - **Should moving a link over CURRENT pin it?** Today both links are just made again.
-- **Is "volcano_20270107_final" a new video?** Today it is, since a number before "final" is part of
-  the title.
+- **Is 2027_01_07 or 2027.01.07 a date before "final"?** Today only 20270107 and 2027-01-07 are, so
+  "volcano_2027_01_07_final" is a new video.
 
 ## Rules that must always hold
 1. A link never shows me a half-written picture.
@@ -42,6 +42,11 @@
 - Once "volcano" is known, "volcano face" is its alternative, and "volcano part 2" another video.
 - A last number of one digit, or a last date, marks a revision. One of two to four digits, as in
   "iphone 15", is part of the title unless the title is known without it.
+- A number before a word such as "final" is part of the title, unless it's a date that the calendar
+  has and that would mark a revision at the end. So "rocky 2 20270107 final" is a revision of rocky-2,
+  and "vlog 2027-01-07 final" is its own video.
+- A dated title that's on record, or such a name in a subfolder, keeps its later exports. With another
+  date, or with no word such as "final" after the date, they go to the undated title.
 - A rename to a known video's or another alternative's name moves the picture there. A copy only
   moves an untitled picture, into a known video. Neither moves one whose revision's link was moved
   by hand.

@@ -45,7 +45,7 @@ pub fn Families.add(edit self, path: Str, picture: Id, made: Moment) {
   claim (old @catalog.revisions).has(picture) or @catalog.revisions.get(picture)?.made == made
   claim every id in @catalog.revisions.keys() { id == picture or (old @catalog.revisions).has(id) }
 
-  name = names.parse(path)
+  name = @read_name(path)
   known = @catalog.revisions.get(picture)?.place
   is_touch = @catalog.files.get(path) == picture
 
@@ -54,6 +54,15 @@ pub fn Families.add(edit self, path: Str, picture: Id, made: Moment) {
   @catalog.record(path, picture, place, made)
   if known?.video != names.untitled or is_touch or @was_placed_by_hand(picture, place) { return }
   if @named_place(name) is some(named) { @catalog.regroup(picture, named) }
+}
+
+// A date marks a revision, unless it's part of a title that's already on record.
+fn Families.read_name(self, path: Str) -> Name {
+  dated = names.parse(path, keeps_dates: true)
+
+  // In a subfolder, the date isn't in the title but among the words after it.
+  key = if dated.is_from_folder { dated.key() } else { dated.title_key() }
+  if @routes.has(key) { dated } else { names.parse(path) }
 }
 
 fn Families.was_placed_by_hand(self, picture: Str, place: Place) -> Bool {
@@ -79,7 +88,7 @@ pub fn Families.note_renames(edit self, renames: [Rename], others: Map<Text, Id>
 
   var carried = Map<Text, Place>()
   for rename in renames {
-    (old_name, name) = (names.parse(rename.from), names.parse(rename.to))
+    (old_name, name) = (@read_name(rename.from), @read_name(rename.to))
     if @corrected.swap_remove(rename.from) is some(chosen) {
       carried[rename.to] = chosen
     } else if not copied.has(rename.picture) and name.key() != old_name.key() {
@@ -92,7 +101,7 @@ pub fn Families.note_renames(edit self, renames: [Rename], others: Map<Text, Id>
 }
 
 fn Families.holds_in_place(self, path: Str, picture: Str) -> Bool {
-  (@corrected.get(path) else @find(names.parse(path))) == @catalog.revision(picture).place
+  (@corrected.get(path) else @find(@read_name(path))) == @catalog.revision(picture).place
 }
 
 pub fn Families.remove(edit self, paths: Set<Text>) {
@@ -131,7 +140,7 @@ pub fn Families.move_revision(edit self, picture: Id, to: Place) {
   left_behind = @names_in(from.video)
   for path, held in @catalog.files {
     if held != picture { continue }
-    name = names.parse(path)
+    name = @read_name(path)
 
     // A copy whose name leads elsewhere keeps that route.
     if (@corrected.get(path) else @routes.get(name.key())) != from { continue }
@@ -147,7 +156,7 @@ pub fn Families.move_revision(edit self, picture: Id, to: Place) {
 
 fn Families.names_in(self, video: Str) -> List<Name> {
   @catalog.files.filter_map((path, picture) => {
-    if @catalog.revision(picture).place.video == video { names.parse(path) } else { none }
+    if @catalog.revision(picture).place.video == video { @read_name(path) } else { none }
   })
 }
 

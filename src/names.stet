@@ -1,4 +1,5 @@
 // Reads what an export's path says about its video and its alternative.
+import time
 import ./words { is_number }
 
 // The title of exports whose names don't give one, such as final2.png.
@@ -30,17 +31,18 @@ pub fn is_hidden(path: Str) -> Bool { file_name(path).starts_with(".") }
 // Returns the file's name without its extension.
 pub fn stem(path: Str) -> Str { file_name(path).cut_last('.').0 }
 
-// `path` is relative to the exports folder.
-pub fn parse(path: Str) -> Name {
+// `path` is relative to the exports folder. With `keeps_dates`, a date before a word such as
+// "final" is part of the title, as any other number there is.
+pub fn parse(path: Str, keeps_dates: Bool = false) -> Name {
   var title = List<Text>(), variant = List<Text>()
   steps = path.split('/').list()
   for folder in steps[..steps.size - 1] {
-    parts = split(folder)
+    parts = split(folder, keeps_dates)
     title += parts.title + parts.counter
     variant += parts.variant
   }
 
-  file = split(stem(path))
+  file = split(stem(path), keeps_dates)
   variant += file.variant.filter(word => not variant.has(word))
 
   // A folder such as 2027-01 only names a video if the file doesn't.
@@ -61,7 +63,7 @@ fn doubtful_number(counter: [Text]) -> Text? {
 // "volcano 2 blue copy" has the title volcano, the counter 2 and the variant blue.
 data Parts { title: List<Text>, counter: List<Text>, variant: List<Text> }
 
-fn split(name: Str) -> Parts {
+fn split(name: Str, keeps_dates: Bool) -> Parts {
   all = words.split(name)
   rest = all[title_start(all)..]
   end = title_end(rest)
@@ -69,7 +71,12 @@ fn split(name: Str) -> Parts {
 
   // In "rocky 2 final" another word marks the revision, so the number is part of the title.
   is_marked = tail.any(word => words.kind(word) == :marker and word != "copy")
-  counter_at = if is_marked { end } else { counter_start(rest[..end]) }
+  numbers_at = counter_start(rest[..end])
+  var counter_at = if is_marked { end } else { numbers_at }
+  while not keeps_dates and date_start(rest[numbers_at..counter_at], name) is some(at) {
+    counter_at = numbers_at + at
+  }
+
   Parts { title: rest[..counter_at], counter: rest[counter_at..end], variant: variant_in(tail) }
 }
 
@@ -102,6 +109,23 @@ fn title_end(all: [Text]) -> Int {
 fn counter_start(title: [Text]) -> Int {
   last = title.find_last_where(word => not is_number(word)) else return title.size
   if words.kind(title[last]) == :series { title.size } else { last + 1 }
+}
+
+// Returns where the date that ends these numbers starts. `name` has to have it as 20270107 or
+// 2027-01-07.
+fn date_start(numbers: [Text], name: Str) -> Int? {
+  last = try numbers.last()
+  if last.size == 8 {
+    _ = try time.Date.parse("{last[..4]}-{last[4..6]}-{last[6..]}")
+    return numbers.size - 1
+  }
+
+  dashed = numbers.last_items(3).join("-")
+  if time.Date.parse(dashed) is not none and name.contains(dashed) {
+    numbers.size - 3
+  } else {
+    none
+  }
 }
 
 fn variant_in(tail: [Text]) -> List<Text> {
