@@ -533,6 +533,51 @@ test "a vlog's date and a sequel's number are part of the title" with scenarios 
   })
 }
 
+test "moving a link over CURRENT pins it" with scenarios {
+  with_exports([("volcano-blue.png", "A"), ("volcano-final.png", "B")], () => {
+    current = "tidy/volcano/CURRENT.{each("png", "jpg", "JPEG")}"
+    move("tidy/volcano/blue.png", current)
+    _ = tidy_up()
+    export("volcano-final2.png", "C")
+    _ = tidy_up()
+    for link in ["CURRENT", "blue", "pinned/blue"] { expect shown("volcano/{link}.png") == "A" }
+    expect shown("volcano/main.png") == "C"
+
+    move("tidy/volcano/revisions/main 1 - volcano-final.png", current)
+    _ = tidy_up()
+    expect shown("volcano/CURRENT.png") == "B" and shown("volcano/pinned/main.png") == "B"
+    expect pinned_in("volcano") == ["B"] and shown("volcano/main.png") == "C"
+
+    delete("tidy/volcano/pinned/main.png")
+    _ = tidy_up()
+    expect shown("volcano/CURRENT.png") == "C"
+    expect names_in("tidy/volcano")
+      == ["CURRENT.png", "blue.png", "main.png", "pinned", "revisions"]
+  })
+}
+
+test "a link that arrives in pinned/ wins over one that's moved over CURRENT" with scenarios {
+  exported = [("volcano-blue.png", "A"), ("volcano-red.png", "B"), ("volcano-final.png", "C")]
+  with_exports(exported, () => {
+    move("tidy/volcano/blue.png", "tidy/volcano/CURRENT.png")
+    move("tidy/volcano/red.png", "tidy/volcano/pinned/red.png")
+    _ = tidy_up()
+    expect shown("volcano/CURRENT.png") == "B" and shown("volcano/pinned/red.png") == "B"
+    expect pinned_in("volcano") == ["B"] and shown("volcano/blue.png") == "A"
+  })
+}
+
+test "moving a link over another video's CURRENT is a correction" with scenarios {
+  exported = [("volcano-blue.png", "A"), ("volcano-final.png", "B"), ("glacier-final.png", "C")]
+  with_exports(exported, () => {
+    move("tidy/volcano/blue.png", "tidy/glacier/CURRENT.png")
+    _ = tidy_up()
+    expect shown("glacier/blue.png") == "A" and shown("glacier/CURRENT.png") == "C"
+    expect shown("volcano/blue.png") is none
+    expect pinned_in("volcano").is_empty() and pinned_in("glacier").is_empty()
+  })
+}
+
 fn soon_shows(label: Str) -> Bool {
   becomes_true(5s, () => shown("volcano/CURRENT.png") == label)
 }
