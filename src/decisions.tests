@@ -8,6 +8,8 @@ table Decision | from: Str                                      | to: Str? {
   release      | "volcano/pinned"                               | none
   pin_beside   | "volcano/revisions/main 1 - volcano1.png"      | "volcano/pinned/a.png"
   pin_over     | "volcano/revisions/main 1 - volcano1.png"      | "volcano/pinned/main.png"
+  choose       | "volcano/blue.png"                             | "volcano/CURRENT.png"
+  choose_old   | "volcano/revisions/blue 1 - volcano-blue1.png" | "volcano/CURRENT.png"
   rename       | "volcano/blue.png"                             | "volcano/icy.png"
   merge_over   | "volcano/blue.png"                             | "volcano/main.png"
   merge_into   | "volcano/blue.png"                             | "volcano/revisions/blue.png"
@@ -22,7 +24,9 @@ table Decision | from: Str                                      | to: Str? {
 
 // What's left then doesn't show which came first, or what the first one was.
 fn covers_up(second: Decision, first: Decision) -> Bool {
-  first.to == second.from or first.to == second.to
+  first.to == second.from
+    or first.to == second.to
+    or (first is :pin_beside | :pin_over and second is :choose | :choose_old)
 }
 
 fn Decision.make(self, folder: Str) {

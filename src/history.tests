@@ -38,6 +38,7 @@ type Step =
   | rename(from: Name, to: Name)
   | pin(u8)
   | pin_in(u8, Video)
+  | move_over_current(u8, keeps_extension: Bool)
   | release(u8)
   | move_alternative(u8, Place)
   | make_alternative(u8, Alternative)
@@ -69,8 +70,9 @@ type Model {
   links: List<Link> = [],
 
   // Since the last run.
-  has_tie: Bool = false,            // two files hold an unseen picture with the same date
-  disturbed: Set<Picture> = Set(),  // a link to each of these was moved, replaced or deleted
+  has_tie: Bool = false,             // two files hold an unseen picture with the same date
+  disturbed: Set<Picture> = Set(),   // a link to each of these was moved, replaced or deleted
+  newly_pinned: Set<Video> = Set(),  // a link arrived in the pinned/ of each
   has_correction: Bool = false,
 }
 
@@ -121,7 +123,7 @@ fn Model.run(edit self) {
   @links = paths.map(path => link_at(path))
   found = Map.of(@links, link => (copy link.path.cut_text(" - ").0, "{link.picture}"))
   expect found.size == paths.size and found == @expected_links()
-  (@has_tie, @disturbed, @has_correction) = (false, Set(), false)
+  (@has_tie, @disturbed, @newly_pinned, @has_correction) = (false, Set(), Set(), false)
 }
 
 fn Model.renamed_from(self, name: Name) -> Name? {
@@ -176,7 +178,7 @@ fn Model.holders(self, picture: Picture?) -> List<Name> {
 // those, the program gets to run.
 fn Model.hides_history(self, step: Step) -> Bool {
   match step {
-    :run | :pin(_) | :pin_in(_, _) | :release(_) => false
+    :run | :pin(_) | :pin_in(_, _) | :move_over_current(_, _) | :release(_) => false
     :move_alternative(_, _) | :make_alternative(_, _) | :rename_video(_, _) => false
     :export(name) | :restore_unseen_backup(name) | :restore(name, _) => @overwrites_unseen(name)
     :export_by_rename(name) | :remove(name) | :crash(name) => @leaves_only_copies(name)
@@ -268,6 +270,8 @@ fn Model.decide(edit self, step: Step) -> Bool {
   match step {
     :pin(number) => @pin(@pick(number, none) else return true, none)
     :pin_in(number, video) => @pin(@pick(number, none) else return true, video)
+    :move_over_current(number, keeps_extension) =>
+      @move_over_current(@pick(number, none) else return true, keeps_extension)
     :release(number) => @release(@pick(number, :pin) else return true)
     :move_alternative(number, to) =>
       @move_alternative(@pick(number, :alternative) else return true, to)
@@ -285,6 +289,27 @@ fn Model.pin(edit self, link: Link, other_video: Video?) -> Bool {
   move("tidy/{link.path}", "tidy/{video}/pinned/{link.path.cut_last('/').1 else ""}")
   if link.role == :pin { @pins.swap_remove(link.video) }
   @pins[video] = link.picture
+  @newly_pinned.add(video)
+  true
+}
+
+fn Model.move_over_current(edit self, link: Link, keeps_extension: Bool) -> Bool {
+  if link.role == :current { return true }
+  current = @links.first_where(
+    other => other.video == link.video and other.role == :current
+  )?.picture else panic("each video has a current link")
+  if not @disturb([link.picture, current]) { return false }
+  move(
+    "tidy/{link.path}",
+    "tidy/{link.video}/CURRENT.{if keeps_extension { "png" } else { "jpg" }}",
+  )
+  if @newly_pinned.has(link.video) { return true }
+  if link.role == :pin {
+    @pins.swap_remove(link.video)
+  } else if link.picture != current {
+    @pins[link.video] = link.picture
+  }
+
   true
 }
 

@@ -578,6 +578,45 @@ test "moving a link over another video's CURRENT is a correction" with scenarios
   })
 }
 
+test "a link to what CURRENT shows pins nothing there, and the pin's own is released"
+    with scenarios {
+  with_volcano(() => {
+    link =
+      each("main.png", "revisions/main 2 - volcano-final2.png", "CURRENT.png", "pinned/blue.png")
+    if link == "pinned/blue.png" { pin_blue() }
+    move("tidy/volcano/{link}", "tidy/volcano/CURRENT.{each("png", "jpg")}")
+    video = each("volcano", "etna")
+    if video != "volcano" { move("tidy/volcano", "tidy/{video}") }
+    expect tidy_up() == "{video}: volcano-final2.png\n"
+  })
+}
+
+test "a link that's copied over CURRENT, or given no picture's extension, pins nothing"
+    with scenarios {
+  with_volcano(() => {
+    if each(true, false) {
+      delete("tidy/volcano/CURRENT.png")
+      studio.make_link("tidy/volcano/CURRENT.png", studio.links_in("tidy")["volcano/blue.png"])
+    } else {
+      move("tidy/volcano/blue.png", "tidy/volcano/{each("CURRENT", "CURRENT.bak")}")
+    }
+
+    expect tidy_up() == "volcano: volcano-final2.png\n"
+  })
+}
+
+test "a move over CURRENT counts even if another video's CURRENT to that picture goes"
+    with scenarios {
+  with_volcano(() => {
+    move("tidy/volcano/blue.png", "tidy/glacier/pinned/blue.png")
+    _ = tidy_up()
+    delete("tidy/glacier")
+    move("tidy/volcano/blue.png", "tidy/volcano/CURRENT.png")
+    _ = tidy_up()
+    expect pinned_in("volcano") == ["blue"] and pinned_in("glacier") == ["blue"]
+  })
+}
+
 fn soon_shows(label: Str) -> Bool {
   becomes_true(5s, () => shown("volcano/CURRENT.png") == label)
 }

@@ -280,6 +280,80 @@ test "a first run that's killed or has no exports leaves no records to miss" wit
   })
 }
 
+test "the program's own change to CURRENT is no pin, wherever it's killed" with scenarios {
+  set_time_limit(120s)
+  with_pending_export(() => {
+    expected = change_the_choice()
+    kill_a_run()
+    video = each("untitled", "glacier")
+    if video != "untitled" { move("tidy/untitled", "tidy/{video}") }
+    tidy_up()
+    expect shown("{video}/CURRENT.png") == expected and pinned_in(video).is_empty()
+  })
+}
+
+test "nor is it one after kills, power cuts and a failing disk" with scenarios {
+  set_time_limit(120s)
+  with_pending_export(() => {
+    expected = change_the_choice()
+    for _ in 0..2 {
+      simulate(() => { _ = run_command(once) })
+    }
+
+    tidy_up()
+    expect shown("untitled/CURRENT.png") == expected and pinned_in("untitled").is_empty()
+  })
+}
+
+// Gives the program each reason to change CURRENT, and returns what that should then show.
+fn change_the_choice() -> Text {
+  reason = each("export", "deletion", "release", "format")
+  if reason == "export" { return "two" }
+  if reason == "release" {
+    move("tidy/untitled/blue.png", "tidy/untitled/pinned/blue.png")
+  }
+
+  if reason == "format" { write("in/final.png", samples.without_end_marker("bmp")) }
+  tidy_up()
+  delete(if reason == "release" { "tidy/untitled/pinned/blue.png" } else { "in/final.png" })
+  if reason == "release" { "two" } else { "blue" }
+}
+
+test "a move over CURRENT outlasts kills, power cuts and a failing disk" with scenarios {
+  set_time_limit(120s)
+  with_pending_export(() => {
+    move("tidy/untitled/revisions/main 1 - final.png", "tidy/untitled/CURRENT.{each("png", "jpg")}")
+    simulate(() => { _ = run_command(once) })
+    tidy_up()
+    expect shown("untitled/CURRENT.png") == "one" and pinned_in("untitled") == ["one"]
+    expect shown("untitled/main.png") == "two"
+  })
+}
+
+test "a link that's moved over CURRENT in the middle of a refresh is pinned" with scenarios {
+  set_time_limit(120s)
+  with_pending_export(() => {
+    link = "untitled/{each("main", "blue")}.png"
+    operation = each(1..=250)
+    (_, moved) = sim.pause_at_file_operation(
+      operation,
+      1m,
+      () => run_command(once),
+      _ => {
+        labels = (shown(link), shown("untitled/CURRENT.png"))
+        move("tidy/{link}", "tidy/untitled/CURRENT.png")
+        labels
+      },
+    )
+
+    if operation == 250 { expect moved is none }  // So no operation was left out.
+    (chosen, replaced) = moved else return
+    tidy_up()
+    expect pinned_in("untitled").first() == if chosen == replaced { none } else { chosen }
+    expect shown("untitled/CURRENT.png") == if chosen == replaced { "two" } else { chosen }
+  })
+}
+
 // Kills it before each of its file operations in turn, and lastly lets it finish.
 fn kill_a_run() {
   operation = each(1..=250)
