@@ -1,7 +1,6 @@
 # Notes
 
 ## Open questions
-- **Should moving a link over CURRENT pin it?** Today both links are just made again.
 - **Is 2027_01_07 or 2027.01.07 a date before "final"?** Today only 20270107 and 2027-01-07 are, so
   "volcano_2027_01_07_final" is a new video.
 
@@ -14,6 +13,8 @@
 5. Each video has one current link, and each of its alternatives has one link.
 6. My pins and corrections are remembered, even after a crash or a power cut.
 7. My own files are never changed or removed.
+8. Only a move of mine makes a pin. The program's own changes to CURRENT never do, even when it's
+   killed halfway.
 
 ## Other rules
 - While nothing is pinned, the newest export in any of a video's alternatives is current.
@@ -63,6 +64,9 @@
 - Hidden files, symbolic links and files without a picture's extension aren't exports. TIFF, AVIF and
   HEIC files are left out with a warning, since they aren't checked for completeness.
 - A new pin replaces the old one. Of several links that arrive in pinned/ at once, the last by name wins.
+- A link that's copied over CURRENT, or renamed to CURRENT with no picture's extension, pins nothing.
+- What CURRENT "already shows" is what it showed at the last look. After a refresh that was cut short,
+  that's both the picture before it and the one that it was to get, until the next refresh.
 - Moves between two looks are judged by where the links end up. So a link that's moved over another
   and then on again merges nothing, and a video's folder counts as renamed if it has no links left
   and one from its revisions/ is in a new video's revisions/.

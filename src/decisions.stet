@@ -16,23 +16,31 @@ pub fn update_pins(edit known: Catalog, moved: [Move], placed: Links, found: Con
   // Whatever happens to other videos, a pin stays while its own link does, unless it gets a new
   // one.
   claim every video: Text {
-    if not moved.any(move => move.to.role == :pin and move.to.video == video)
+    if not moved.any(move => move.asks_for_pin() and move.to.video == video)
         and has_its_pin_links(video, placed, found.links) {
       known.pins.get(video) == (old known.pins).get(video)
     }
   }
 
-  // A link that's moved into pinned/ always counts, and nothing else makes a pin.
+  // A link that's moved into pinned/ or over CURRENT always counts, and nothing else makes a pin.
   claim every move in moved {
-    if move.to.role == :pin {
+    if move.asks_for_pin() {
       known.pins.get(move.to.video) is some(picture) and asks_for_pin(moved, move.to.video, picture)
     }
   }
 
-  // A new pin replaces one that only came along with a renamed folder.
+  // A new link in pinned/ wins over a chosen one, and one that came along with a renamed folder.
   claim every move in moved {
     if move.to.role == :pin and not move.is_carried {
       known.pins.get(move.to.video) is some(picture) and is_new_pin(moved, move.to.video, picture)
+    }
+  }
+
+  // Without one, a chosen link replaces any old pin, even in a renamed folder.
+  claim every move in moved {
+    if move.is_chosen {
+      known.pins.get(move.to.video) is some(picture)
+        and (is_choice(moved, move.to.video, picture) or is_new_pin(moved, move.to.video, picture))
     }
   }
 
@@ -47,7 +55,7 @@ pub fn update_pins(edit known: Catalog, moved: [Move], placed: Links, found: Con
         and found.folders.has(spot.video)
         and not found.others.has(path)
         and (every other, _ in found.links { not is_pin_link(other, spot.video) })
-        and not moved.any(move => move.to.role == :pin and move.to.video == spot.video) {
+        and not moved.any(move => move.asks_for_pin() and move.to.video == spot.video) {
       known.pins.get(spot.video) != picture
     }
   }
@@ -82,7 +90,7 @@ pub fn update_pins(edit known: Catalog, moved: [Move], placed: Links, found: Con
 }
 
 fn requested_pins(moved: [Move]) -> Map<Text, Id> {
-  claim every move in moved { move.to.role != :pin or result.has(move.to.video) }
+  claim every move in moved { not move.asks_for_pin() or result.has(move.to.video) }
   claim every video, picture in result { asks_for_pin(moved, video, picture) }
   claim every move in moved {
     if move.to.role == :pin and not move.is_carried {
@@ -90,10 +98,25 @@ fn requested_pins(moved: [Move]) -> Map<Text, Id> {
     }
   }
 
+  claim every move in moved {
+    if move.is_chosen {
+      result.get(move.to.video) is some(picture)
+        and (is_choice(moved, move.to.video, picture) or is_new_pin(moved, move.to.video, picture))
+    }
+  }
+
+  // Each kind of request replaces those before it.
   var pins = Map<Text, Id>()
   for move in moved {
-    if move.to.role != :pin or (move.is_carried and pins.has(move.to.video)) { continue }
-    pins[move.to.video] = move.picture
+    if move.to.role == :pin and move.is_carried { pins[move.to.video] = move.picture }
+  }
+
+  for move in moved {
+    if move.is_chosen { pins[move.to.video] = move.picture }
+  }
+
+  for move in moved {
+    if move.to.role == :pin and not move.is_carried { pins[move.to.video] = move.picture }
   }
 
   pins
@@ -146,7 +169,13 @@ spec fn has_its_pin_links(video: Str, placed: Links, found: Links) -> Bool {
 
 spec fn asks_for_pin(moved: [Move], video: Str, picture: Str) -> Bool {
   any move in moved {
-    move.to.role == :pin and move.to.video == video and move.picture == picture
+    move.asks_for_pin() and move.to.video == video and move.picture == picture
+  }
+}
+
+spec fn is_choice(moved: [Move], video: Str, picture: Str) -> Bool {
+  any move in moved {
+    move.is_chosen and move.to.video == video and move.picture == picture
   }
 }
 
@@ -190,13 +219,13 @@ pub fn regroup(edit families: Families, moved: [Move]) {
 
   corrections = moved.filter_map(move => {
     from = try move.from
-    if from.role == :pin or move.to.role == :pin or move.is_carried { return none }
+    if from.role == :pin or move.asks_for_pin() or move.is_carried { return none }
     (move.picture, from, move.to)
   })
 
   renamed = Map.of_pairs(moved.filter_map(move => {
     from = try move.from
-    if from.role == :pin or move.to.role == :pin or not move.is_carried { return none }
+    if from.role == :pin or move.asks_for_pin() or not move.is_carried { return none }
     (copy from.video, copy move.to.video)
   }))
 
@@ -244,7 +273,10 @@ pub fn regroup(edit families: Families, moved: [Move]) {
 
   prove every video, _ in successors {
     any move in moved {
-      move.from is some(from) and from.video == video and from.role != :pin and move.to.role != :pin
+      move.from is some(from)
+        and from.video == video
+        and from.role != :pin
+        and not move.asks_for_pin()
     }
   }
 
@@ -258,7 +290,7 @@ pub fn regroup(edit families: Families, moved: [Move]) {
 spec fn corrects(move: Move, picture: Str, video: Str) -> Bool {
   move.from is some(from)
     and from.role != :pin
-    and move.to.role != :pin
+    and not move.asks_for_pin()
     and (from.video == video or (from.role == :revision and move.picture == picture))
 }
 

@@ -27,6 +27,7 @@ fn covers_up(second: Decision, first: Decision) -> Bool {
   first.to == second.from
     or first.to == second.to
     or (first is :pin_beside | :pin_over and second is :choose | :choose_old)
+    or (first is :choose | :choose_old and second == :release)
 }
 
 fn Decision.make(self, folder: Str) {
@@ -34,6 +35,12 @@ fn Decision.make(self, folder: Str) {
     some(to) => move("{folder}/{@from}", "{folder}/{to}")
     none => delete("{folder}/{@from}")
   }
+}
+
+// A link to the picture that CURRENT already shows pins nothing there.
+fn Decision.repeats_current(self, folder: Str) -> Bool {
+  (links, current) = (links_in(folder), "volcano/CURRENT.png")
+  @to == current and links.get(@from) == links.get(current)
 }
 
 fn tidy_up(folder: Str) { expect run_command("in {folder} --once").exit_code == 0 }
@@ -66,6 +73,7 @@ test "two decisions mean the same with or without a run between them" with scena
     links = links_in("watched")
     if not links.any((path, _) => path.starts_with(second.from)) { return }
     if links.get(second.from) != links_in("unwatched").get(second.from) { return }
+    if second.repeats_current("watched") != second.repeats_current("unwatched") { return }
     for folder in folders { second.make(folder) }
     expect_same_links()
     for name in ["volcano3", "volcano-blue3", "volcano-red"] { export("{name}.png", name) }

@@ -1,6 +1,7 @@
 // Works out which links the artist has moved, by comparing the tidy folder with how it was left.
 import json { Json }
-import ./layout { Links, Spot }
+import ./exports
+import ./layout { Links, Role, Spot }
 import ./pictures { Id }
 
 // The links that aren't news. It's saved before any link is changed, so that after a crash the
@@ -17,9 +18,12 @@ pub data Move {
   from: Spot?,  // none if the link was copied
   to: Spot,
   is_carried: Bool = false,  // it only moved because its video's folder was renamed
+  // it replaced its own video's current link, which showed another picture
+  is_chosen: Bool = false,
 }
 
-pub fn Ledger.moves(self, found: Links) -> List<Move> {
+// `dangling` has those of the `found` links that were moved to another depth.
+pub fn Ledger.moves(self, found: Links, dangling: Set<Text> = Set()) -> List<Move> {
   // A move ends at a link that's new, and starts at one that's gone.
   claim every move in result {
     @has_arrived(found, move.to, move.picture)
@@ -35,6 +39,16 @@ pub fn Ledger.moves(self, found: Links) -> List<Move> {
     }
   }
 
+  // Only an alternative's or a revision's link is chosen, and only in its own video's folder.
+  claim every move in result {
+    if move.is_chosen {
+      move.to.role == :current
+        and move.from is some(from)
+        and from.role is :alternative | :revision
+        and (from.video == move.to.video or not layout.videos(@placed).has(move.to.video))
+    }
+  }
+
   var vacated = Map<Id, List<Spot>>()
   add_missing(edit vacated, @placed, found)
   add_missing(edit vacated, @planned, found)
@@ -45,6 +59,7 @@ pub fn Ledger.moves(self, found: Links) -> List<Move> {
 
   // Several links show the same picture, so the likeliest pairs are matched first.
   refilled = Set.of(moves.map(move => move.to))
+  from_other_depth = Set.of(dangling.filter_map(path => Spot.of(path)))
   for wanted in Likeness.all {
     invariant every picture, spots in vacated {
       every spot in spots { @has_left(found, spot, picture) }
@@ -57,18 +72,35 @@ pub fn Ledger.moves(self, found: Links) -> List<Move> {
     for edit move in moves {
       if move.from is not none { continue }
       edit spots = vacated.get(move.picture) else continue
-      at = spots.find_where(spot => likeness(spot, move.to, refilled) == wanted) else continue
+      at = spots.find_where(
+        spot => likeness(spot, move.to, refilled, from_other_depth.has(move.to)) == wanted
+      ) else continue
       move.from = spots.remove(at)
     }
   }
 
   renamed = renamed_folders(moves, @placed, found)
+  was_current = layout.current_pictures(@placed).union(layout.current_pictures(@planned))
+  made_current = layout.current_pictures(with_picture_extensions(arrived))
   for edit move in moves {
     move.is_carried = move.old_folder() is some(video) and renamed.get(video) == move.to.video
+    move.is_chosen = move.from is some(from)
+      and from.role is :alternative | :revision
+      and move.to.role == :current
+      and (renamed.get(from.video) else from.video) == move.to.video
+      and made_current.has((move.to.video, move.picture))
+      and not was_current.has((from.video, move.picture))
   }
 
   moves
 }
+
+fn with_picture_extensions(take links: Links) -> Links {
+  links.retain((path, _) => exports.is_export(path))
+  links
+}
+
+pub fn Move.asks_for_pin(self) -> Bool { @to.role == :pin or @is_chosen }
 
 // Returns the video that the link came from, if it has kept its name and its role.
 fn Move.old_folder(self) -> Text? {
@@ -130,14 +162,31 @@ spec fn is_missing(expected: Links, found: Links, spot: Spot, picture: Str) -> B
   }
 }
 
-// The last two are unlikely, since such a link has its own reason to be gone: another was moved
-// over it, or it was deleted to release a pin.
-type Likeness = name_and_role | name | role | neither | replaced | released
+// The last three are unlikely. Such a link has its own reason to be gone, since another was moved
+// over it or it was deleted to release a pin, or else its target doesn't fit.
+type Likeness =
+  | name_and_role
+  | name
+  | role
+  | chosen_alternative
+  | chosen_revision
+  | both_current
+  | neither
+  | replaced
+  | released
+  | wrong_depth
 
-fn likeness(from: Spot, to: Spot, refilled: Set<Spot>) -> Likeness {
+fn likeness(from: Spot, to: Spot, refilled: Set<Spot>, has_changed_depth: Bool) -> Likeness {
+  if to.role == :current {
+    if from.role == :alternative and from.video == to.video { return :chosen_alternative }
+    if from.role == :revision and from.video == to.video { return :chosen_revision }
+    if from.role == :current { return :both_current }
+  }
+
   if from.name == to.name and from.role == to.role { return :name_and_role }
   if from.role == :pin and to.role != :pin { return :released }
   if refilled.has(from) { return :replaced }
   if from.name == to.name { return :name }
-  if from.role == to.role { :role } else { :neither }
+  if from.role != to.role { return :neither }
+  if has_changed_depth { :wrong_depth } else { :role }
 }

@@ -162,7 +162,7 @@ fn State.follow_moves(edit self, found: Contents, kept: Set<Id>) {
   }
 
   // A link that was put aside and brought back may lead nowhere by now.
-  moved = @ledger.moves(found.links).filter(move => {
+  moved = @ledger.moves(found.links, found.dangling).filter(move => {
     kept.has(move.picture) and @families.catalog.revisions.has(move.picture)
   })
 
