@@ -107,19 +107,22 @@ fn requested_pins(moved: [Move]) -> Map<Text, Id> {
 
   // Each kind of request replaces those before it.
   var pins = Map<Text, Id>()
-  for move in moved {
-    if move.to.role == :pin and move.is_carried { pins[move.to.video] = move.picture }
-  }
-
-  for move in moved {
-    if move.is_chosen { pins[move.to.video] = move.picture }
-  }
-
-  for move in moved {
-    if move.to.role == :pin and not move.is_carried { pins[move.to.video] = move.picture }
-  }
-
+  add_pins(edit pins, moved.filter(move => move.to.role == :pin and move.is_carried))
+  add_pins(edit pins, moved.filter(move => move.is_chosen))
+  add_pins(edit pins, moved.filter(move => move.to.role == :pin and not move.is_carried))
   pins
+}
+
+fn add_pins(edit pins: Map<Text, Id>, requests: [Move]) {
+  claim every video: Text {
+    if requests.any(move => move.to.video == video) {
+      any move in requests { move.to.video == video and pins.get(video) == move.picture }
+    } else {
+      pins.get(video) == (old pins).get(video)
+    }
+  }
+
+  for move in requests { pins[move.to.video] = move.picture }
 }
 
 // Takes the pins from the links, for when the records are lost. `kept` names the copies.

@@ -213,12 +213,33 @@ pub fn difference(all: Links, others: Links) -> Links {
   rest
 }
 
-pub fn videos(all: Links) -> Set<Text> { Set.of(all.filter_map((path, _) => Spot.of(path)?.video)) }
+pub fn videos(all: Links) -> Set<Text> {
+  claim every video: Text { result.has(video) == has_video(all, video) }
+
+  Set.of(all.filter_map((path, _) => Spot.of(path)?.video))
+}
+
+pub spec fn has_video(all: Links, video: Str) -> Bool {
+  any path, _ in all { Spot.of(path)?.video == video }
+}
 
 // Returns the video and the picture of each current link.
 pub fn current_pictures(all: Links) -> Set<(Text, Id)> {
+  claim every video: Text, picture: Id {
+    result.has((video, picture)) == is_current(all, video, picture)
+  }
+
   Set.of(all.filter_map((path, picture) => {
     spot = try Spot.of(path)
     if spot.role == :current { (copy spot.video, copy picture) } else { none }
   }))
+}
+
+pub spec fn is_current(all: Links, video: Str, picture: Str) -> Bool {
+  any path, shown in all {
+    shown == picture
+      and Spot.of(path) is some(spot)
+      and spot.video == video
+      and spot.role == :current
+  }
 }

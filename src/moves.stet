@@ -39,14 +39,20 @@ pub fn Ledger.moves(self, found: Links, dangling: Set<Text> = Set()) -> List<Mov
     }
   }
 
-  // Only an alternative's or a revision's link is chosen, and only in its own video's folder.
+  // Only an alternative's or a revision's link is chosen, in its own video's folder or a renamed
+  // one, and never for the picture that was current.
   claim every move in result {
     if move.is_chosen {
       move.to.role == :current
         and move.from is some(from)
         and from.role is :alternative | :revision
-        and (from.video == move.to.video or not layout.videos(@placed).has(move.to.video))
+        and (from.video == move.to.video or not layout.has_video(@placed, move.to.video))
+        and not layout.is_current(@placed, from.video, move.picture)
     }
+  }
+
+  claim every move in result {
+    not (move.is_carried and layout.has_video(@placed, move.to.video))
   }
 
   var vacated = Map<Id, List<Spot>>()

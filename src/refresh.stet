@@ -136,7 +136,8 @@ fn State.follow_moves(edit self, found: Contents, kept: Set<Id>) {
     }
   }
 
-  // A link that's moved into pinned/ gives its video a pin.
+  // A link that's moved into pinned/ gives its video a pin. A move over CURRENT can only win in a
+  // new folder, where that link may have come along with a rename.
   claim every path, picture in found.links {
     if Spot.of(path) is some(spot)
         and spot.role == :pin
@@ -144,18 +145,37 @@ fn State.follow_moves(edit self, found: Contents, kept: Set<Id>) {
         and @ledger.planned.get(path) != picture
         and kept.has(picture)
         and (old @families.catalog.revisions).has(picture) {
-      @families.catalog.pins.get(spot.video) is some(pinned) and any other, shown in found.links {
-        shown == pinned and decisions.is_pin_link(other, spot.video)
-      }
+      @families.catalog.pins.get(spot.video) is some(pinned)
+        and ((layout.is_current(found.links, spot.video, pinned)
+            and not layout.has_video(@ledger.placed, spot.video))
+          or any other, shown in found.links {
+            shown == pinned and decisions.is_pin_link(other, spot.video)
+          })
     }
   }
 
-  // Emptying a video's pinned/ releases the pin that was linked there.
+  // No link that the program placed or planned makes a pin. It takes a new link in pinned/, or a
+  // new current link whose picture has gone from an alternative's or a revision's place.
+  claim every video, picture in @families.catalog.pins {
+    (old @families.catalog.pins).get(video) == picture or any to: Spot {
+      to.video == video
+        and @ledger.has_arrived(found.links, to, picture)
+        and (to.role == :pin
+          or (to.role == :current and any from: Spot {
+            from.role is :alternative | :revision and @ledger.has_left(found.links, from, picture)
+          }))
+    }
+  }
+
+  // Emptying a video's pinned/ releases the pin that was linked there, unless that picture has just
+  // been moved over a CURRENT that didn't show it.
   claim every path, picture in @ledger.placed {
     if Spot.of(path) is some(spot)
         and spot.role == :pin
         and found.folders.has(spot.video)
         and not found.others.has(path)
+        and (layout.is_current(@ledger.placed, spot.video, picture)
+          or not layout.is_current(found.links, spot.video, picture))
         and (every other, _ in found.links { not decisions.is_pin_link(other, spot.video) }) {
       @families.catalog.pins.get(spot.video) != picture
     }
@@ -182,6 +202,16 @@ fn State.follow_moves(edit self, found: Contents, kept: Set<Id>) {
       @ledger.has_left(found.links, from, move.picture)
         and not @ledger.is_untouched(found.links, from.video)
     }
+  }
+
+  prove every move in moved {
+    if move.is_chosen and layout.has_video(@ledger.placed, move.to.video) {
+      not layout.is_current(@ledger.placed, move.to.video, move.picture)
+    }
+  }
+
+  prove every path, _ in @ledger.placed {
+    if Spot.of(path) is some(spot) { layout.has_video(@ledger.placed, spot.video) }
   }
 
   decisions.regroup(edit @families, moved)
