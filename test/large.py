@@ -45,3 +45,14 @@ for video in range(videos):
     os.remove(f"tidy/ep-{video}/pinned/blue.png")
 tidy_up("every pin released")
 expect("CURRENT", "final2")
+
+for video in range(videos):
+    os.rename(f"tidy/ep-{video}/blue.png", f"tidy/ep-{video}/CURRENT.png")
+    os.remove(f"in/ep{video} final-blue-copy.png")
+tidy_up("every CURRENT replaced")
+expect("pinned/blue", "final-blue-copy")
+
+os.remove("tidy/.realfinal/state.json")
+tidy_up("records lost")
+expect("CURRENT", "final-blue-copy")
+expect("blue", "final-blue")
