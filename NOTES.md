@@ -66,7 +66,9 @@
 - A new pin replaces the old one. Of several links that arrive in pinned/ at once, the last by name wins.
 - A link that's copied over CURRENT, or renamed to CURRENT with no picture's extension, pins nothing.
 - What CURRENT "already shows" is what it showed at the last look. After a refresh that was cut short,
-  that's both the picture before it and the one that it was to get, until the next refresh.
+  that's both the picture before it and the one that it was to get, until the next refresh. Until
+  then, a link that it had removed or not yet made can also be taken for one that went over CURRENT, so
+  a copy there, or a move of a picture that was just changing videos, can pin.
 - Moves between two looks are judged by where the links end up. So a link that's moved over another
   and then on again merges nothing, and a video's folder counts as renamed if it has no links left
   and one from its revisions/ is in a new video's revisions/.
@@ -82,7 +84,8 @@
 - Neither folder may be inside the other (exit code 2). Only one run can use a tidy folder at a time.
 - Missing records get a warning if the tidy folder has any of the program's links or copies. A pin
   with no link in pinned/ at that time, as in a video's folder that was just deleted, goes with them.
-- If pinned/ then has several links, one that CURRENT doesn't show counts as the newer pin.
+- If pinned/ then has several links, one that CURRENT doesn't show counts as the newer pin. That can
+  bring the old pin back, if the last run was killed just as it replaced that one.
 - A restored pin's picture that no readable export holds joins the pin's video, as the alternative
   that its link names. It ranks as the oldest if it's found among the exports later.
 - While the records are missing, an unreadable folder that could be a video's or its pinned/ is a

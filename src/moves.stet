@@ -1,7 +1,7 @@
 // Works out which links the artist has moved, by comparing the tidy folder with how it was left.
 import json { Json }
 import ./exports
-import ./layout { Links, Role, Spot }
+import ./layout { Links, Spot }
 import ./pictures { Id }
 
 // The links that aren't news. It's saved before any link is changed, so that after a crash the
@@ -18,8 +18,7 @@ pub data Move {
   from: Spot?,  // none if the link was copied
   to: Spot,
   is_carried: Bool = false,  // it only moved because its video's folder was renamed
-  // it replaced its own video's current link, which showed another picture
-  is_chosen: Bool = false,
+  is_chosen: Bool = false,   // it replaced another picture as its own video's CURRENT
 }
 
 // `dangling` has those of the `found` links that were moved to another depth.

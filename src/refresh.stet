@@ -42,6 +42,8 @@ pub fn run(source: Source, folder: Tidy, on_lost_records: fn()) -> Report {
   folder.mend_links(found)
   state.follow_moves(found, folder.kept())
   state.apply(survey, Clock.now())
+
+  // With no records, the pins come last, so that their pictures are grouped and dated as exports.
   if saved == (State {}) {
     decisions.restore_pins(edit state.families.catalog, found.links, folder.kept())
   }
