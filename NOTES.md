@@ -1,8 +1,10 @@
 # Notes
 
 ## Open questions
-- **Is 2027_01_07 or 2027.01.07 a date before "final"?** Today only 20270107 and 2027-01-07 are, so
-  "volcano_2027_01_07_final" is a new video.
+- **Should an old name go while someone's file is in its successor's way?** Today volcano.png stays
+  until volcano.jpg can be delivered, and each run warns of volcano.jpg.
+- **Whose is a file that two tidy folders deliver with the same name and bytes?** Today it counts as
+  delivered by both, so either may replace or remove it.
 
 ## Rules that must always hold
 1. A link never shows me a half-written picture.
@@ -15,6 +17,12 @@
 7. My own files are never changed or removed.
 8. Only a move of mine makes a pin. The program's own changes to CURRENT never do, even when it's
    killed halfway.
+9. After a run with `--deliver` and no warning, each video's delivered file is the picture that its
+   CURRENT shows, and no outdated file of the program's is left.
+10. The creator never sees half a picture, or finds a video's file gone while it's being replaced, even
+    if the program is killed.
+11. A file in the delivery folder that the program didn't deliver, or that someone has changed, is never
+    overwritten or removed.
 
 ## Other rules
 - While nothing is pinned, the newest export in any of a video's alternatives is current.
@@ -46,6 +54,7 @@
 - A number before a word such as "final" is part of the title, unless it's a date that the calendar
   has and that would mark a revision at the end. So "rocky 2 20270107 final" is a revision of rocky-2,
   and "vlog 2027-01-07 final" is its own video.
+- Such a date is written 20270107, 2027-01-07, 2027_01_07 or 2027.01.07, and not with a mix of those.
 - A dated title that's on record, or such a name in a subfolder, keeps its later exports. With another
   date, or with no word such as "final" after the date, they go to the undated title.
 - A rename to a known video's or another alternative's name moves the picture there. A copy only
@@ -81,7 +90,8 @@
   program is killed in between, the next run names it "recovered 1".
 - In .realfinal/copies, only files that are named like the program's copies or its unfinished saves
   are removed. An edit that's forced into a read-only copy goes when that copy does.
-- Neither folder may be inside the other (exit code 2). Only one run can use a tidy folder at a time.
+- No two of the exports, tidy and delivery folders may be the same, or one inside the other (exit code
+  2). Only one run can use a tidy folder at a time.
 - Missing records get a warning if the tidy folder has any of the program's links or copies. A pin
   with no link in pinned/ at that time, as in a video's folder that was just deleted, goes with them.
 - If pinned/ then has several links, one that CURRENT doesn't show counts as the newer pin. That can
@@ -93,3 +103,11 @@
 - A damaged state file, or a watched folder that's moved or removed, stops the program (exit code 1).
   After other disk failures the watcher tries again. It also looks every 30 seconds unprompted, and
   may only then notice that a folder has gone.
+- A delivered file that a run has found edited is no longer the program's, even if the edit is undone,
+  until it has the right bytes for its name. It only gets a warning while that name is needed.
+- A delivered file that can't be read, or that's open for writing when it has to change, counts as in
+  the way (exit code 0), and is still the program's afterwards.
+- A file that can't be delivered doesn't hold up the others (exit code 1). That includes a name that
+  the disk refuses, and a picture whose copy in the tidy folder is gone or was edited.
+- A picture is delivered even if something of the artist's is in the way of its link.
+- The delivery folder itself may be a link. An empty folder in it stays, unless it held a delivered file.
