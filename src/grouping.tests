@@ -147,3 +147,14 @@ test "a video that's on record under a dated title keeps that title's exports" {
   expect families.export("volcano_20270107.png") == "volcano/main"
   expect families.export("volcano/volcano_20270109_final.png") == "volcano/main"
 }
+
+test "so does one whose date has underscores or dots" {
+  place = `{"video":"volcano-2027-01-07","alternative":"main"}`
+  var families = json.decode<Families>(`{"catalog":{},"routes":{"volcano2027.1.7.":` + place + `}}`)
+  if each(false, true) { _ = families.export("volcano_final.png") }
+  month = each("2027_01_", "2027.01.")
+  expect families.export("volcano_{month}07_final2.png") == "volcano-2027-01-07/main"
+  expect families.export("volcano {month}07 v2 blue.png") == "volcano-2027-01-07/blue"
+  expect families.export("volcano_{month}08_final.png") == "volcano/main"
+  expect families.export("volcano_{month}07.png") == "volcano/main"
+}

@@ -111,8 +111,8 @@ fn counter_start(title: [Text]) -> Int {
   if words.kind(title[last]) == :series { title.size } else { last + 1 }
 }
 
-// Returns where the date that ends these numbers starts. `name` has to have it as 20270107 or
-// 2027-01-07.
+// Returns where the date that ends these numbers starts. `name` has to have it as 20270107,
+// 2027-01-07, 2027_01_07 or 2027.01.07.
 fn date_start(numbers: [Text], name: Str) -> Int? {
   last = try numbers.last()
   if last.size == 8 {
@@ -120,12 +120,9 @@ fn date_start(numbers: [Text], name: Str) -> Int? {
     return numbers.size - 1
   }
 
-  dashed = numbers.last_items(3).join("-")
-  if time.Date.parse(dashed) is not none and name.contains(dashed) {
-    numbers.size - 3
-  } else {
-    none
-  }
+  parts = numbers.last_items(3)
+  _ = try time.Date.parse(parts.join("-"))
+  if ["-", "_", "."].any(gap => name.contains(parts.join(gap))) { numbers.size - 3 } else { none }
 }
 
 fn variant_in(tail: [Text]) -> List<Text> {

@@ -59,7 +59,8 @@ test "a date means the same before a revision word as at the end" {
     "2027-01/etna",
   )
   gap = each(" ", "_", "-")
-  dated = "{start}{gap}{each("20270107", "2027-01-07", "19991231", "2128-02-29")}"
+  date = each("20270107", "2027-01-07", "2027_01_07", "2027.01.07", "19991231", "2128-02-29")
+  dated = "{start}{gap}{date}"
   (marker, variant) = (each("final", "v2", "FINAL final3", "draft copy"), each("", " red"))
   for ending in ["{gap}{marker}{variant}", "{variant}{gap}{marker}"] {
     expect parse("{dated}{ending}.png") == parse("{dated}{variant}.png")
@@ -80,9 +81,13 @@ test "other numbers before a revision word stay in the title" {
     "2027-1-7",
     "2027-13-01",
     "2027 01 07",
+    "2027_02_30",
+    "2027.1.7",
+    "2027_01.07",
   )
-  date = each("", "20270108", "2027-01-08", "20270108 20270109")
-  expect reading("rocky {number} {date} final.png") == "rocky {number.replace("-", " ")}|"
+  date = each("", "20270108", "2027-01-08", "2027_01_08", "2027.01.08", "20270108 20270109")
+  spaced = number.replace("-", " ").replace("_", " ").replace(".", " ")
+  expect reading("rocky {number} {date} final.png") == "rocky {spaced}|"
 }
 
 test "a folder names the video, unless it only sorts files" {
