@@ -1,7 +1,8 @@
-// realfinal EXPORTS TIDY [--once] [--settle DURATION]
+// realfinal EXPORTS TIDY [--once] [--settle DURATION] [--deliver FOLDER]
 import cli
 import file_details
 import io
+import ./delivery { Folders }
 import ./exports { Source }
 import ./news
 import ./refresh { Report }
@@ -33,6 +34,7 @@ claim never uses files except [
   io.Folder.make_folders,
   io.Folder.remove_folder_if_empty,
   io.Folder.rename_new,
+  io.Folder.save_new,
   io.Folder.swap,
   io.Folder.sync,
   io.Folder.sync_all,
@@ -45,10 +47,11 @@ data Options {
   tidy: cli.File,
   once: Bool,           // bring TIDY up to date and exit
   settle: Settle = 1s,  // how long an export has to stay unchanged
+  deliver: cli.File?,   // also keep ordinary files in FOLDER, to share
 }
 
 Options is cli.Cli {
-  exports as "EXPORTS", tidy as "TIDY", settle as "--settle DURATION"
+  exports as "EXPORTS", tidy as "TIDY", settle as "--settle DURATION", deliver as "--deliver FOLDER"
 }
 
 type Settle = Duration where it > 0s
@@ -61,8 +64,17 @@ fn stop(exit_code: u8, message: Str) -> u8 {
 fn run(options: Options) -> u8 {
   (exports_path, tidy_path) = (options.exports.path(), options.tidy.path())
   source = Source { folder: io.Folder.open_to_read(exports_path), settle: options.settle }
-  if io.is_within(tidy_path, exports_path) or io.is_within(exports_path, tidy_path) {
+  if delivery.are_nested(tidy_path, exports_path) {
     return stop(2, "neither EXPORTS nor TIDY may be inside the other")
+  }
+
+  deliver = options.deliver.map(outbox => {
+    Folders { exports: exports_path, tidy: tidy_path, outbox: outbox.path() }
+  })
+
+  // If that can't be told, the links are still made, and the delivery says what's wrong.
+  if deliver is some(folders) and (folders.is_outbox_nested() catch _ { false }) {
+    return stop(2, delivery.nesting_rule)
   }
 
   folder = Tidy.open(tidy_path) catch io.Error { reason: :busy, .. } {
@@ -70,11 +82,12 @@ fn run(options: Options) -> u8 {
   }
 
   if options.once {
-    report = refresh.run(source, folder, () => news.warn_of_lost_records())
+    report = refresh.run(source, folder, deliver, () => news.warn_of_lost_records())
     news.tell(Report {}, report)
     if report.is_unsettled { news.warn("some exports were still changing") }
+    if report.has_delivery_failed { return 1 }
   } else {
-    watcher.run(source, folder, exports_path, tidy_path)
+    watcher.run(source, folder, exports_path, tidy_path, deliver)
   }
 
   0

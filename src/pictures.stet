@@ -7,6 +7,9 @@ import sha256
 // Names a picture by its contents: their SHA-256 in hex, and then their format's extension.
 pub type Id = Text
 
+// The SHA-256 of any file's contents, in hex.
+pub type Hash = Text
+
 // The only way to get one is `Whole.of`.
 pub type Whole { pub readonly id: Id, pub readonly contents: List<u8> }
 
@@ -17,9 +20,11 @@ pub fn Whole.of(take contents: List<u8>) -> Whole? {
 }
 
 pub fn is_id(name: Str) -> Bool {
-  (hash, some(format)) = name.cut('.') else return false
-  codec.from_hex(hash)?.size == 32 and Format.from_name(format) is not none
+  (digits, some(format)) = name.cut('.') else return false
+  codec.from_hex(digits)?.size == 32 and Format.from_name(format) is not none
 }
+
+pub fn hash(id: Str) -> Str { id.cut('.').0 }
 
 pub fn extension(id: Str) -> Str { id.cut_last('.').1 else panic("an id ends in an extension") }
 

@@ -3,6 +3,7 @@
 import json { Json }
 import ./catalog { Catalog }
 import ./decisions
+import ./delivery { Folders }
 import ./exports { Source, Stamps, Survey }
 import ./grouping { Families, Rename }
 import ./layout { Links, Spot }
@@ -24,11 +25,12 @@ pub data Report {
   choices: Map<Text, Text> = Map(),  // what each video's current link shows, in words
   problems: List<Text> = [],
   is_unsettled: Bool = false,
+  has_delivery_failed: Bool = false,
 }
 
 // If the records are missing, `on_lost_records` is called before new ones are saved, so that a
 // refresh which is cut short can't hide the loss.
-pub fn run(source: Source, folder: Tidy, on_lost_records: fn()) -> Report {
+pub fn run(source: Source, folder: Tidy, deliver: Folders?, on_lost_records: fn()) -> Report {
   claim never uses Tidy.arrange except [publish]
 
   saved = load(folder) else start_afresh(folder, on_lost_records)
@@ -49,7 +51,8 @@ pub fn run(source: Source, folder: Tidy, on_lost_records: fn()) -> Report {
   }
 
   known = copy state.families.catalog
-  var wanted = layout.links(known)
+  links = layout.links(known)
+  var wanted = copy links
   blocked = wanted.keys().filter(path => found.blocks(path))
   for path in blocked { wanted.swap_remove(path) }
   if state != saved or found.links != wanted or state.ledger != (Ledger { placed: wanted }) {
@@ -63,11 +66,19 @@ pub fn run(source: Source, folder: Tidy, on_lost_records: fn()) -> Report {
   }
 
   folder.discard_copies_except(Set.of(known.files.values() + known.pins.values()))
-  Report {
+  var report = Report {
     choices: describe_choices(known),
     problems: survey.problems + blocked.map(path => "something is in the way of the link {path}"),
     is_unsettled: survey.is_unsettled,
   }
+
+  if deliver is some(folders) {
+    outcome = delivery.run(folders, folder, links)
+    report.problems += outcome.problems.keys()
+    report.has_delivery_failed = outcome.has_failed
+  }
+
+  report
 }
 
 fn publish(folder: Tidy, take state: State, found: Contents, wanted: Links) {

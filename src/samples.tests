@@ -5,7 +5,10 @@ pub fn picture(label: Str) -> List<u8> { concat([png, label]) }
 
 pub fn half_a_picture() -> List<u8> { png[..png.size / 2] }
 
+pub const jpeg: [u8] = embed "../test/samples/small.jpg"
+
 pub fn label_of(contents: [u8]) -> Text {
+  if contents == jpeg { return "J" }
   (contents.strip_prefix(png) else return "half-written").utf8_lossy()
 }
 

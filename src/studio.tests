@@ -135,3 +135,26 @@ fn read_tree(folder: io.Folder) -> Map<Text, Text> {
 
   found
 }
+
+// Lists what isn't hidden in a delivery folder: each file with its picture's label, each link and
+// each empty folder.
+pub fn delivered(folder: Str = "out") -> List<Text> {
+  main_host().run_function(() => {
+    describe(io.Folder.open_to_read(system.any_path(folder))) catch e { panic("{e}") }
+  })
+}
+
+fn describe(folder: io.Folder) -> List<Text> {
+  var lines = List<Text>()
+  for entry in folder.walk(enter: below => not below.starts_with(".")) {
+    path = entry.name
+    if path.starts_with(".") { continue }
+    match entry.stat.kind {
+      :file => lines.push("{path}: {samples.label_of(folder.read(path))}")
+      :folder => if folder.list_names(path).is_empty() { lines.push("{path}: empty") }
+      else => lines.push("{path}: link")
+    }
+  }
+
+  lines
+}

@@ -63,6 +63,13 @@ pub fn Tidy.keep(self, picture: Whole) {
   if not @folder.exists(path) { @folder.save(path, picture.contents, mode: 0o444) }
 }
 
+// Fails with :changed if an edit was forced into the copy.
+pub fn Tidy.read_copy(self, picture: Str) -> Whole {
+  path = "{copies}/{picture}"
+  if Whole.of(@folder.read(path)) is some(whole) and whole.id == picture { return whole }
+  fail @folder.error(path, :changed)
+}
+
 pub fn Tidy.discard_copies_except(self, needed: Set<Id>) {
   // An editor that follows a link may offer to save the artist's work among the copies.
   unneeded = @kept()
@@ -290,8 +297,8 @@ fn is_below(path: Str, folder: Str) -> Bool { path.starts_with("{folder}/") }
 
 fn beside(path: Str, name: Str) -> Text { "{path.trim_suffix(names.file_name(path))}{name}" }
 
-// For a/b/c that's the tidy folder itself, a and a/b.
-fn folders_above(path: Str) -> List<Text> {
+// For a/b/c that's the top folder itself, a and a/b.
+pub fn folders_above(path: Str) -> List<Text> {
   steps = path.split('/').list()
   List.filled_by(steps.size, count => steps[..count].join("/"))
 }

@@ -6,6 +6,7 @@ import io
 import system
 import tasks
 import unix { Change }
+import ./delivery { Folders }
 import ./exports { Source }
 import ./news
 import ./refresh { Report }
@@ -23,19 +24,20 @@ const lost_folder = "a watched folder was moved or removed"
 pub data CannotWatch { reason: Text }
 
 // Runs until the program is stopped. A refresh is safe to kill, so signals need no handler.
-pub fn run(source: Source, folder: Tidy, exports_path: Path, tidy_path: Path) {
+pub fn run(source: Source, folder: Tidy, exports_path: Path, tidy_path: Path, deliver: Folders?) {
   var export_watch = Lookout { tree: file_watch.watch_tree(exports_path, []) }
   var link_watch = Lookout { tree: file_watch.watch_tree(tidy_path, [tidy.private_folder]) }
   (exports_folder, tidy_folder) = (file_details.metadata_of(source.folder), folder.metadata())
   var told = Report {}, has_told_of_loss = false
   while tasks.sleep(burst_time) is :woke {
     var patience = idle_interval
-    report = refresh_once(source, folder, edit has_told_of_loss) catch io.Error(e) {
+    report = refresh_once(source, folder, deliver, edit has_told_of_loss) catch io.Error(e) {
       patience = retry_interval
       Report { ..told, problems: ["{e.unquoted()}, so trying again"] }
     }
 
     news.tell(told, report)
+    if report.has_delivery_failed { patience = retry_interval }
     if report.is_unsettled { patience = burst_time }
     told = report
     tasks.limit_waits(patience, () => {
@@ -57,8 +59,13 @@ pub fn run(source: Source, folder: Tidy, exports_path: Path, tidy_path: Path) {
 }
 
 // Lost records get one warning, however many tries it takes to save new ones.
-fn refresh_once(source: Source, folder: Tidy, edit has_told_of_loss: Bool) -> Report {
-  report = refresh.run(source, folder, () => {
+fn refresh_once(
+  source: Source,
+  folder: Tidy,
+  deliver: Folders?,
+  edit has_told_of_loss: Bool,
+) -> Report {
+  report = refresh.run(source, folder, deliver, () => {
     if not has_told_of_loss { news.warn_of_lost_records() }
     has_told_of_loss = true
   })
