@@ -13,6 +13,7 @@ pub fn Outbox.name_of(self, path: Str) -> Text { @folder.name_of(path) }
 
 pub data Found {
   files: Map<Text, Hash> = Map(),  // the ordinary files that could be read
+  unreadable: Set<Text> = Set(),   // those that may not be
   folders: Set<Text> = Set(),
   others: Set<Text> = Set(),
   failures: Map<Text, Text> = Map(),  // why nothing is known of a file, or of what's in a folder
@@ -36,7 +37,7 @@ pub fn Outbox.survey(self, paths: Set<Text>) -> Found {
         continue
       }
 
-      if hash is some(held) { found.files[path] = held } else { found.others.add(path) }
+      if hash is some(held) { found.files[path] = held } else { found.unreadable.add(path) }
     } else {
       found.others.add(path)
     }
@@ -47,7 +48,10 @@ pub fn Outbox.survey(self, paths: Set<Text>) -> Found {
 
 // Returns the path of whatever has this file's place, or that of a folder above it.
 pub fn Found.occupant(self, path: Str) -> Text? {
-  if @files.has(path) or @folders.has(path) or @others.has(path) { return path }
+  if @files.has(path) or @unreadable.has(path) or @folders.has(path) or @others.has(path) {
+    return path
+  }
+
   folders_above(path).first_where(above => @others.has(above))
 }
 
