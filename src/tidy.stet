@@ -13,6 +13,7 @@ import ./pictures { Id, Whole }
 pub const private_folder = ".realfinal"
 const copies = ".realfinal/copies"
 pub const state_file = ".realfinal/state.json"
+const token_file = ".realfinal/token"
 
 // Where a link waits, beside its place, just before it's put there or removed.
 const spare_name = ".realfinal-link"
@@ -27,6 +28,23 @@ pub fn Tidy.open(path: Path) -> Tidy {
 }
 
 pub fn Tidy.metadata(self) -> unix.Metadata { file_details.metadata_of(@folder) }
+
+// Stays the same when the folder is moved on its disk, and differs in a copy. An inode number alone
+// could be a deleted folder's, or that of one on another disk.
+pub fn Tidy.identity(self) -> Text {
+  inode = @metadata().inode
+  match FileInfo.id_of(@folder.handle) {
+    :ok(unix.FileIdentity { created: some(born), .. }) => "{inode} {born}"
+    :ok(_) | :unsupported => "{inode}"
+    :failed(reason) => fail @folder.error("", reason)
+  }
+}
+
+// Returns this folder's random bytes, which the first call makes.
+pub fn Tidy.token(self) -> List<u8> {
+  if not @folder.exists(token_file) { @folder.save(token_file, Random.bytes(16)) }
+  @folder.read(token_file)
+}
 
 pub fn Tidy.read_state(self) -> List<u8>? {
   @folder.read(state_file) catch io.Error { reason: :missing, .. } { return none }
