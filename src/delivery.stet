@@ -1,10 +1,13 @@
 // Brings the delivery folder up to date, once. Like a refresh, a delivery that fails or is killed
 // only has to be run again.
 import io
+import json { Json }
 import ./deliverables
 import ./layout { Links }
 import ./outbox { Outbox }
-import ./pictures
+import ./pictures { Hash }
+import ./plan { Receipt, Step }
+import ./sender { Sender }
 import ./tidy { Tidy }
 
 // The three folders that the command line names.
@@ -19,6 +22,11 @@ pub fn are_nested(one: Path, other: Path) -> Bool {
 }
 
 pub const nesting_rule = "none of EXPORTS, TIDY and FOLDER may be inside another"
+
+// These are kept in the delivery folder, so they outlast the tidy folder's records.
+data Receipts { by_path: Map<Text, Receipt> = Map() }
+
+Receipts is Json { is_saved = true }
 
 pub data Outcome { problems: Set<Text> = Set(), has_failed: Bool = false }
 
@@ -40,25 +48,104 @@ pub fn run(folders: Folders, source: Tidy, links: Links) -> Outcome {
 fn deliver(folders: Folders, source: Tidy, links: Links, edit outcome: Outcome) {
   // The folder is opened afresh each time, and its path may lead somewhere else by now.
   if folders.is_outbox_nested() { return outcome.note_failure(nesting_rule) }
-  out = Outbox.open(folders.outbox)
+  out = Outbox.open(folders.outbox, Sender.of(source, folders.tidy))
+  saved = load(out, edit outcome)
+  out.recover(saved.by_path.values().flat_map(receipt => receipt))
+
   wanted = deliverables.files(links)
-  found = out.survey(Set.of(wanted.keys()))
+  paths = Set.of(wanted.keys() + saved.by_path.keys())
+  found = out.survey(paths)
   for _, cause in found.failures { outcome.note_failure(cause) }
 
-  for path, picture in wanted {
-    if found.is_unknown(path) or found.files.get(path) == pictures.hash(picture) { continue }
-    if found.occupant(path) is some(obstacle) {
-      outcome.note_obstacle(out.name_of(obstacle))
-    } else {
-      send(source, picture, out, path, edit outcome)
-    }
+  var steps = Map<Text, Step>(), planned = Receipts {}
+  for path in paths {
+    earlier = saved.by_path.get(path) else []
+    step = plan.step(path, wanted.get(path), earlier, found)
+    if step is :avoid(obstacle) { outcome.note_obstacle(out.name_of(obstacle)) }
+    planned.by_path[path] = step.receipt(path, earlier, found)
+    steps[path] = step
+  }
+
+  // The receipts come first, so that whatever a kill leaves is known to be the program's.
+  save(out, saved, planned)
+  var receipts = copy planned
+  write_files(source, out, steps, edit receipts, edit outcome)
+  remove_files(out, steps, edit receipts, edit outcome)
+  save(out, planned, receipts)
+}
+
+fn write_files(
+  source: Tidy,
+  out: Outbox,
+  steps: Map<Text, Step>,
+  edit receipts: Receipts,
+  edit outcome: Outcome,
+) {
+  for path, step in steps {
+    :write(picture, replaced) = step else continue
+    has_arrived = attempt(out, path, receipts.by_path[path], edit outcome, () => {
+      out.put(path, source.read_copy(picture), replaced)
+    })
+
+    if has_arrived { receipts.by_path[path] = [pictures.hash(picture)] }
+  }
+
+  out.sync(steps.keys().filter(path => steps[path] is :write(_, _)))
+}
+
+// A name keeps its entry until its empty folders are gone, so that a kill can't leave those behind.
+fn remove_files(
+  out: Outbox,
+  steps: Map<Text, Step>,
+  edit receipts: Receipts,
+  edit outcome: Outcome,
+) {
+  var gone = Set<Text>()
+  for path, step in steps {
+    if step is :forget { gone.add(path) }
+    :remove(held) = step else continue
+    if attempt(out, path, [held], edit outcome, () => out.remove(path, held)) { gone.add(path) }
+  }
+
+  out.remove_empty_folders_above(gone.keys())
+  receipts.by_path.retain((path, _) => not gone.has(path))
+}
+
+// Returns true if the `change` to `path` was made. One that wasn't doesn't hold up the others.
+fn attempt(
+  out: Outbox,
+  path: Str,
+  own: [Hash],
+  edit outcome: Outcome,
+  change: fn() -> Bool fails io.Error,
+) -> Bool {
+  {
+    if change() { return true }
+    outcome.note_obstacle(out.name_of(path))
+  } catch e {
+    outcome.note_failure(e.unquoted())
+  }
+
+  out.recover(own)
+  false
+}
+
+// Anyone who shares the folder can damage the receipts. Without them, nothing is destroyed.
+fn load(out: Outbox, edit outcome: Outcome) -> Receipts {
+  contents = out.read_receipts() else return Receipts {}
+  json.decode_saved<Receipts>(contents) catch _ {
+    outcome.problems.add("{out.name_of(out.receipts_file())} was damaged, so old files may be left")
+    out.save_receipts(json.encode(Receipts {}))
+    Receipts {}
   }
 }
 
-fn send(source: Tidy, picture: Str, out: Outbox, path: Str, edit outcome: Outcome) {
-  has_arrived = out.put(path, source.read_copy(picture).contents) catch e {
-    return outcome.note_failure(e.unquoted())
-  }
+fn save(out: Outbox, earlier: Receipts, receipts: Receipts) {
+  if receipts == earlier { return }
 
-  if not has_arrived { outcome.note_obstacle(out.name_of(path)) }
+  // Otherwise a power cut could bring back a file that there's no longer a receipt for.
+  out.sync(
+    earlier.by_path.keys().filter(path => receipts.by_path.get(path) != earlier.by_path[path])
+  )
+  out.save_receipts(json.encode(receipts))
 }

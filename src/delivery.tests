@@ -101,3 +101,224 @@ test "the watcher delivers again what's deleted" with scenarios {
     expect process.stderr() == ""
   })
 }
+
+test "the files follow exports and deletions, and are otherwise untouched" with scenarios {
+  exported = [("volcano-final.png", "A"), ("glacier-final.png", "B"), ("volcano-final2.png", "C")]
+  with_exports(exported, () => {
+    expect delivered() == ["glacier.png: B", "volcano.png: C"]
+    before = studio.stamps_in("out")
+    studio.touch("in/volcano-final.png")
+    deliver_all()
+    studio.duplicate("in/volcano-final.png", "in/volcano-final3.png", keeps_date: false)
+    deliver_all()
+    expect studio.stamps_in("out") == before
+
+    delete("in/volcano-final2.png")
+    deliver_all()
+    expect delivered() == ["glacier.png: B", "volcano.png: A"]
+    delete("in/glacier-final.png")
+    deliver_all()
+    expect delivered() == ["volcano.png: A"]
+    for name in names_in("in") { delete("in/{name}") }
+    deliver_all()
+    expect delivered().is_empty()
+  })
+}
+
+test "pinning takes the alternatives away, and releasing brings them back" with scenarios {
+  with_exports([("volcano-blue.png", "A"), ("volcano-final.png", "B")], () => {
+    expect delivered()
+      == ["compare/volcano/blue.png: A", "compare/volcano/main.png: B", "volcano.png: B"]
+    move("tidy/volcano/blue.png", "tidy/volcano/pinned/blue.png")
+    deliver_all()
+    expect delivered() == ["volcano.png: A"]
+
+    before = studio.stamps_in("out")
+    export("volcano-final2.png", "C")
+    deliver_all()
+    expect studio.stamps_in("out") == before
+
+    delete("tidy/volcano/pinned/blue.png")
+    deliver_all()
+    expect delivered()
+      == ["compare/volcano/blue.png: A", "compare/volcano/main.png: C", "volcano.png: C"]
+  })
+}
+
+test "a file's name follows its format and its video's folder" with scenarios {
+  with_exports([("volcano-final.png", "A")], () => {
+    write("in/volcano-final2.jpg", samples.jpeg)
+    deliver_all()
+    expect delivered() == ["volcano.jpg: J"]
+
+    before = studio.stamps_in("out")
+    move("tidy/volcano/main.jpg", "tidy/volcano/pinned/main.jpg")
+    for name in names_in("in") { delete("in/{name}") }
+    deliver_all()
+    expect studio.stamps_in("out") == before
+
+    move("tidy/volcano", "tidy/lava")
+    deliver_all()
+    expect delivered() == ["lava.jpg: J"]
+  })
+}
+
+fn put(path: Str, label: Str) { write("out/{path}", samples.picture(label)) }
+
+test "the creator's files and edits are left alone" with scenarios {
+  with_exports([], () => {
+    put("glacier.png", "X")
+    put("notes.txt", "notes")
+    export("volcano-final.png", "A")
+    export("glacier-final.png", "B")
+    deliver_around(["glacier.png"])
+    expect delivered() == ["glacier.png: X", "notes.txt: notes", "volcano.png: A"]
+
+    put("volcano.png", "Y")
+    deliver_around(["glacier.png", "volcano.png"])
+    expect shown("volcano/CURRENT.png") == "A"
+    export("volcano-final2.png", "C")
+    deliver_around(["glacier.png", "volcano.png"])
+    expect delivered().has("volcano.png: Y")
+
+    move("out/volcano.png", "out/mine.png")
+    delete("out/glacier.png")
+    deliver_all()
+    expect delivered() == ["glacier.png: B", "mine.png: Y", "notes.txt: notes", "volcano.png: C"]
+  })
+}
+
+test "a file with the right name and bytes counts as delivered, and an old one doesn't"
+    with scenarios {
+  with_exports([("volcano-final.png", "A"), ("volcano-final2.png", "B")], () => {
+    put("volcano.png", "A")
+    put("glacier.png", "C")
+    export("glacier.png", "C")
+    deliver_around(["volcano.png"])
+    for name in names_in("in") { delete("in/{name}") }
+    deliver_all()
+    expect delivered() == ["volcano.png: A"]
+  })
+}
+
+// Runs without the option have left both delivered files outdated.
+fn with_outdated_files(scene: fn()) {
+  with_exports([("volcano-final.png", "A"), ("glacier-final.png", "B")], () => {
+    before = studio.stamps_in("out")
+    export("volcano-final2.png", "C")
+    delete("in/glacier-final.png")
+    expect run_command("in tidy --once").exit_code == 0
+    expect studio.stamps_in("out") == before
+    scene()
+  })
+}
+
+test "the delivered files are known after the records are lost" with scenarios {
+  with_outdated_files(() => {
+    delete(each("tidy/.realfinal/state.json", "tidy/.realfinal"))
+    result = run_command(once)
+    expect result.exit_code == 0
+    expect result.stderr.lines() is [warning] and warning.contains("records were missing")
+    expect delivered() == ["volcano.png: C"]
+  })
+}
+
+test "they're known after the tidy folder and the delivery folder are moved" with scenarios {
+  with_outdated_files(() => {
+    for folder in ["tidy", "out"] { move(folder, "new/{folder}") }
+    expect run_command("in new/tidy --once --deliver new/out").stderr == ""
+    expect delivered("new/out") == ["volcano.png: C"] and names_in("new/out").size == 2
+  })
+}
+
+test "with damaged receipts, the run warns and destroys nothing" with scenarios {
+  with_outdated_files(() => {
+    write("out/{names_in("out")[0]}/receipts.json", "junk")
+    expect run_command(once).stderr.contains("receipts.json was damaged")
+    deliver_around(["volcano.png"])
+    expect delivered() == ["glacier.png: B", "volcano.png: A"]
+  })
+}
+
+test "a file that can't be read is left until it can be" with scenarios {
+  with_outdated_files(() => {
+    for name in ["glacier.png", "volcano.png"] { set_mode("out/{name}", 0) }
+    deliver_around(["glacier.png", "volcano.png"])
+    for name in ["glacier.png", "volcano.png"] { set_mode("out/{name}", 0o444) }
+    deliver_all()
+    expect delivered() == ["volcano.png: C"]
+  })
+}
+
+test "files are replaced and removed on a disk that can't swap, such as NFS" with scenarios {
+  with_outdated_files(() => {
+    scenarios.main_host().edit_disk(disk => {
+      disk.supports_swaps = false
+      disk.supports_new_renames = false
+      disk.supports_links = each(true, false)
+    })
+
+    deliver_all()
+    expect delivered() == ["volcano.png: C"]
+  })
+}
+
+test "links aren't followed, and another tidy folder's files stay" with scenarios {
+  with_exports([], () => {
+    write("elsewhere/1", "")
+    delete("elsewhere/1")
+    studio.make_link("out/compare", "../elsewhere")
+    export("volcano-blue.png", "A")
+    deliver_all()
+    export("volcano-final.png", "B")
+    write("in2/glacier-final.png", samples.picture("C"))
+    for _ in 0..2 {
+      deliver_around(["compare"])
+      expect run_command("in2 tidy2 --once --deliver out").stderr == ""
+      expect delivered() == ["compare: link", "glacier.png: C", "volcano.png: B"]
+    }
+
+    expect names_in("elsewhere").is_empty()
+  })
+}
+
+test "a tidy folder with another's token or its old path doesn't take its files" with scenarios {
+  with_exports([("volcano-final.png", "A")], () => {
+    write("in2/glacier-final.png", samples.picture("C"))
+    other = each("tidy", "copy")
+    studio.duplicate("tidy/.realfinal/token", "copy/.realfinal/token", keeps_date: true)
+    move("tidy", "old/tidy")
+    expect run_command("in2 {other} --once --deliver out").stderr == ""
+    expect delivered() == ["glacier.png: C", "volcano.png: A"]
+  })
+}
+
+test "the watcher catches up once it may write again" with scenarios {
+  with_exports([("volcano-final.png", "A")], () => {
+    set_mode("out", 0o555)
+    export("volcano-final2.png", "B")
+    fail_to_deliver()
+    expect shown("volcano/CURRENT.png") == "B" and delivered() == ["volcano.png: A"]
+
+    before = studio.stamps_in("out")
+    process = start_command("in tidy --deliver out")
+    wait(10s)
+    expect studio.stamps_in("out") == before
+    set_mode("out", 0o755)
+    expect becomes_true(3s, () => delivered() == ["volcano.png: B"])
+    expect process.stderr().lines().size == 1
+  })
+}
+
+test "dates with underscores or dots mark revisions too" with scenarios {
+  exported = [
+    ("volcano_final.png", "A"),
+    ("volcano_2027_01_08_final.png", "B"),
+    ("volcano 2027.01.10 final.png", "C"),
+    ("vlog_2027_01_07_final.png", "D"),
+  ]
+  with_exports(exported, () => {
+    expect names_in("tidy") == [".realfinal", "vlog-2027-01-07", "volcano"]
+    expect delivered() == ["vlog-2027-01-07.png: D", "volcano.png: C"]
+  })
+}

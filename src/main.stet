@@ -5,18 +5,28 @@ import io
 import ./delivery { Folders }
 import ./exports { Source }
 import ./news
+import ./outbox { Outbox }
 import ./refresh { Report }
 import ./tidy { Tidy }
 import ./watcher
 
 // Nothing is removed but an empty folder, what's among the copies, and a link that was just found
-// to be this program's own.
+// to be this program's own. In a delivery's private folder, so are an unfinished save, and a file
+// that was just found to be the program's own.
 claim before io.Folder.remove(_, path, _) {
-  path.starts_with(".realfinal/copies/") or last Tidy.picture_at(_, path) returned some(_)
+  path.starts_with(".realfinal/copies/")
+    or last Tidy.picture_at(_, path) returned some(_)
+    or (path.starts_with(".realfinal-delivery-")
+      and (last Outbox.holds(_, path, _) returned true
+        or last outbox.is_unfinished(path) returned true))
 }
 
-// No file is written outside the program's private folder.
-claim before io.Folder.save(_, path, _, _, _) { path.starts_with(".realfinal/") }
+// No file is written outside the program's private folders.
+claim before io.Folder.save(_, path, _, _, _) {
+  path.starts_with(".realfinal/") or path.starts_with(".realfinal-delivery-")
+}
+
+claim before io.Folder.save_new(_, path, _, _, _) { path.starts_with(".realfinal-delivery-") }
 
 // Nothing is renamed over something else, except on a disk that can't swap.
 claim before io.Folder.rename(_, from, to, _, _) {
@@ -39,6 +49,7 @@ claim never uses files except [
   io.Folder.sync,
   io.Folder.sync_all,
   file_details.make_symlink_below,
+  FileControl.check_write_access_in,
 ]
 
 // Keeps a link in TIDY to the current choice for each video that has pictures in EXPORTS.

@@ -71,6 +71,14 @@ pub fn duplicate(from: Str, to: Str, keeps_date: Bool) {
 
 pub fn inode_of(path: Str) -> Int { metadata(path).inode }
 
+// Returns what would show that anything below `folder` was written again or touched.
+pub fn stamps_in(folder: Str) -> List<Text> {
+  everything_in(folder).keys().map(path => {
+    file = metadata("{folder}/{path}")
+    "{path} {file.inode} {file.modified} {file.changed}"
+  })
+}
+
 fn metadata(path: Str) -> unix.Metadata {
   main_host()
     .run_function(() => file_details.metadata_of(here().open(path)) catch e { panic("{e}") })

@@ -174,7 +174,7 @@ pub fn Tidy.arrange(self, found: Contents, wanted: Links) {
   stale.retain((path, _) => not wanted.has(path))
 
   // A link that was moved to a folder which didn't exist has taken that folder's name.
-  folders = folders_above_all(added)
+  folders = folders_above_all(added.keys())
   for path, shown in stale {
     if folders.has(path) { @remove_link(path, shown) }
   }
@@ -201,7 +201,7 @@ pub fn Tidy.arrange(self, found: Contents, wanted: Links) {
 
 // Makes it durable that these links are there, or that they're gone.
 pub fn Tidy.sync_links(self, links: Links) {
-  @folder.sync_all(folders_above_all(links).keys().filter(path => @is_folder(path)))
+  @folder.sync_all(folders_above_all(links.keys()).keys().filter(path => is_folder(@folder, path)))
 }
 
 pub fn Tidy.clear_spares(self, found: Contents) {
@@ -225,13 +225,13 @@ pub fn Tidy.make_pin_folders(self, found: Contents, wanted: Links) {
 
 pub fn Tidy.remove_video_if_empty(self, video: Str) {
   for path in ["{video}/{layout.pin_folder}", "{video}/{layout.revision_folder}", "{video}"] {
-    if @is_folder(path) { _ = @folder.remove_folder_if_empty(path, durable: false) }
+    if is_folder(@folder, path) { _ = @folder.remove_folder_if_empty(path, durable: false) }
   }
 }
 
-// The artist may have put a link of their own in place of a folder above `path`.
-fn Tidy.is_folder(self, path: Str) -> Bool {
-  stat = @folder.stat(path) catch io.Error { reason: :link, .. } { return false }
+// Someone may have put a link of their own in place of a folder above `path`.
+pub fn is_folder(top: io.Folder, path: Str) -> Bool {
+  stat = top.stat(path) catch io.Error { reason: :link, .. } { return false }
   stat?.kind == :folder
 }
 
@@ -321,6 +321,6 @@ pub fn folders_above(path: Str) -> List<Text> {
   List.filled_by(steps.size, count => steps[..count].join("/"))
 }
 
-fn folders_above_all(links: Links) -> Set<Text> {
-  Set.of(links.keys().flat_map(path => folders_above(path)))
+pub fn folders_above_all(paths: [Text]) -> Set<Text> {
+  Set.of(paths.flat_map(path => folders_above(path)))
 }
