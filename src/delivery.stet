@@ -2,7 +2,8 @@
 // only has to be run again.
 import io
 import json { Json }
-import ./deliverables
+import ./catalog { Catalog }
+import ./deliverables { Awaited }
 import ./layout { Links }
 import ./outbox { Outbox }
 import ./pictures { Hash }
@@ -39,13 +40,16 @@ fn Outcome.note_failure(edit self, cause: Str) {
   @has_failed = true
 }
 
-pub fn run(folders: Folders, source: Tidy, links: Links) -> Outcome {
+pub fn run(folders: Folders, source: Tidy, known: Catalog, links: Links) -> Outcome {
   var outcome = Outcome {}
-  deliver(folders, source, links, edit outcome) catch e { outcome.note_failure(e.unquoted()) }
+  deliver(folders, source, known, links, edit outcome) catch e {
+    outcome.note_failure(e.unquoted())
+  }
+
   outcome
 }
 
-fn deliver(folders: Folders, source: Tidy, links: Links, edit outcome: Outcome) {
+fn deliver(folders: Folders, source: Tidy, known: Catalog, links: Links, edit outcome: Outcome) {
   // The folder is opened afresh each time, and its path may lead somewhere else by now.
   if folders.is_outbox_nested() { return outcome.note_failure(nesting_rule) }
   out = Outbox.open(folders.outbox, Sender.of(source, folders.tidy))
@@ -69,28 +73,40 @@ fn deliver(folders: Folders, source: Tidy, links: Links, edit outcome: Outcome) 
   // The receipts come first, so that whatever a kill leaves is known to be the program's.
   save(out, saved, planned)
   var receipts = copy planned
-  write_files(source, out, steps, edit receipts, edit outcome)
+  written = write_files(source, out, steps, edit outcome)
+  for path in written { receipts.by_path[path] = [pictures.hash(wanted[path])] }
+
+  var missing = copy wanted
+  missing.retain((path, _) => steps[path] is not :keep(_) and not written.has(path))
+  awaited = Awaited.of(missing)
+  steps.retain((path, step) => {
+    not (step is :remove(held) and awaited.has_successor_of(path, held, known))
+  })
+
   remove_files(out, steps, edit receipts, edit outcome)
   save(out, planned, receipts)
 }
 
+// Returns the paths that were written. New names go first, since a renamed video's old name may be
+// another video's now.
 fn write_files(
   source: Tidy,
   out: Outbox,
   steps: Map<Text, Step>,
-  edit receipts: Receipts,
   edit outcome: Outcome,
-) {
-  for path, step in steps {
-    :write(picture, replaced) = step else continue
-    has_arrived = attempt(out, path, receipts.by_path[path], edit outcome, () => {
+) -> Set<Text> {
+  var written = Set<Text>()
+  for path in steps.keys().sorted_by(path => steps[path] is :write(_, some(_))) {
+    :write(picture, replaced) = steps[path] else continue
+    has_arrived = attempt(out, path, plan.write_receipt(picture, replaced), edit outcome, () => {
       out.put(path, source.read_copy(picture), replaced)
     })
 
-    if has_arrived { receipts.by_path[path] = [pictures.hash(picture)] }
+    if has_arrived { written.add(path) }
   }
 
-  out.sync(steps.keys().filter(path => steps[path] is :write(_, _)))
+  out.sync(written.keys())
+  written
 }
 
 // A name keeps its entry until its empty folders are gone, so that a kill can't leave those behind.

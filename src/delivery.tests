@@ -322,3 +322,35 @@ test "dates with underscores or dots mark revisions too" with scenarios {
     expect delivered() == ["vlog-2027-01-07.png: D", "volcano.png: C"]
   })
 }
+
+test "an old name stays until its successor has arrived, and other old names don't" with scenarios {
+  with_exports([("volcano-final.png", "A"), ("glacier.png", "B")], () => {
+    (successor, label) = each(("volcano.jpg", "J"), ("lava.jpg", "J"), ("lava.png", "A"))
+    if label == "J" { write("in/volcano-final2.jpg", samples.jpeg) }
+    if successor.starts_with("lava") { move("tidy/volcano", "tidy/lava") }
+    delete("in/glacier.png")
+    put(successor, "X")
+    for _ in 0..2 {
+      deliver_around([successor])
+      expect delivered() == ["{successor}: X", "volcano.png: A"]
+    }
+
+    delete("out/{successor}")
+    deliver_all()
+    expect delivered() == ["{successor}: {label}"]
+  })
+}
+
+test "a subfolder that can't be read or written doesn't hold up the rest" with scenarios {
+  with_exports([("volcano-blue.png", "A"), ("volcano-final.png", "B")], () => {
+    write("in/volcano-final2.jpg", samples.jpeg)
+    set_mode("out/compare/volcano", each(0, 0o555))
+    fail_to_deliver()
+    set_mode("out/compare/volcano", 0o755)
+    expect delivered()
+      == ["compare/volcano/blue.png: A", "compare/volcano/main.png: B", "volcano.jpg: J"]
+    deliver_all()
+    expect delivered()
+      == ["compare/volcano/blue.png: A", "compare/volcano/main.jpg: J", "volcano.jpg: J"]
+  })
+}

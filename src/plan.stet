@@ -37,10 +37,14 @@ pub fn step(path: Str, wanted: Id?, receipt: Receipt, found: Found) -> Step {
 pub fn Step.receipt(self, path: Str, earlier: Receipt, found: Found) -> Receipt {
   match self {
     :keep(held) | :remove(held) => [held]
-    :write(picture, none) => [pictures.hash(picture)]
-    :write(picture, some(held)) => [held, pictures.hash(picture)]
+    :write(picture, replaced) => write_receipt(picture, replaced)
     :avoid(_) => if found.unreadable.has(path) { earlier } else { [] }
     :forget => []
     :skip => earlier
   }
+}
+
+pub fn write_receipt(picture: Id, replaced: Hash?) -> Receipt {
+  hash = copy pictures.hash(picture)
+  if replaced is some(held) { [held, hash] } else { [hash] }
 }

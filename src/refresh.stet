@@ -73,7 +73,7 @@ pub fn run(source: Source, folder: Tidy, deliver: Folders?, on_lost_records: fn(
   }
 
   if deliver is some(folders) {
-    outcome = delivery.run(folders, folder, links)
+    outcome = delivery.run(folders, folder, known, links)
     report.problems += outcome.problems.keys()
     report.has_delivery_failed = outcome.has_failed
   }
