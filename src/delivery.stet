@@ -60,6 +60,7 @@ fn deliver(folders: Folders, source: Tidy, known: Catalog, links: Links, edit ou
   paths = Set.of(wanted.keys() + saved.by_path.keys())
   found = out.survey(paths)
   for _, cause in found.failures { outcome.note_failure(cause) }
+  out.sync(found.files.keys())  // A run that was killed may have left their names unsynced.
 
   var steps = Map<Text, Step>(), planned = Receipts {}
   for path in paths {

@@ -444,3 +444,102 @@ fn Model.unpinned_links(self, folder: Str) -> Map<Text, Text> {
 
   links
 }
+
+// What the creator does to one of the files that there are.
+type Meddling = nothing | change(u8) | remove(u8) | rename_over(u8, u8)
+
+data Round { steps: [Step; 3], meddling: Meddling }
+
+// The labels of the files in the delivery folder, and of those among them that are the program's.
+data Delivery { files: Map<Text, Text> = Map(), own: Map<Text, Text> = Map() }
+
+fn Model.expected_files(self) -> Map<Text, Text> {
+  var files = Map<Text, Text>()
+  places = Set.of(@survivors().map(picture => @places[picture]))
+  for picture in @survivors() {
+    Place { video, alternative } = @places[picture]
+    files["{video}.png"] = "{picture}"
+    if places.count(place => place.video == video) >= 2 and not @pins.has(video) {
+      files["compare/{video}/{alternative}.png"] = "{picture}"
+    }
+  }
+
+  for video, picture in @pins { files["{video}.png"] = "{picture}" }
+  files
+}
+
+// The pictures are all PNGs, so a file only gets a successor when its picture moves.
+fn Model.is_successor(self, path: Str, earlier: Str, label: Str) -> Bool {
+  Place { video, alternative } = @places[label.to_int() else panic("it's the program's picture")]
+  path.starts_with("compare/") == earlier.starts_with("compare/")
+    and (@expected_files()[path] == label
+      or path == "{video}.png"
+      or path == "compare/{video}/{alternative}.png")
+}
+
+// Returns the files that are in the way.
+fn Delivery.update(edit self, model: Model) -> List<Text> {
+  expected = model.expected_files()
+  @own.retain((path, label) => @files.get(path) == label)
+  for path, label in expected {
+    if @own.has(path) or not @files.has(path) { @files[path] = label }
+    if @files[path] == label { @own[path] = label }
+  }
+
+  obstacles = expected.keys().filter(path => not @own.has(path))
+  for path, label in copy @own {
+    if expected.has(path) or obstacles.any(next => model.is_successor(next, path, label)) {
+      continue
+    }
+
+    @files.swap_remove(path)
+    @own.swap_remove(path)
+  }
+
+  obstacles
+}
+
+fn Delivery.meddle(edit self, meddling: Meddling) {
+  paths = @files.keys()
+  if paths.is_empty() { return }
+  match meddling {
+    :nothing => {}
+    :change(number) => {
+      path = paths[Int(number) % paths.size]
+      write("out/{path}", samples.picture("X"))
+      @files[path] = "X"
+    }
+    :remove(number) => {
+      path = paths[Int(number) % paths.size]
+      delete("out/{path}")
+      @files.swap_remove(path)
+    }
+    :rename_over(first, second) => {
+      (from, to) = (paths[Int(first) % paths.size], paths[Int(second) % paths.size])
+      move("out/{from}", "out/{to}")
+      if @files.swap_remove(from) is some(label) { @files[to] = label }
+    }
+  }
+
+  // A folder that the creator has emptied is the creator's to remove.
+  for folder in Video.all.map(video => "compare/{video}") + ["compare"] {
+    if not @files.any((path, _) => path.starts_with(folder)) { delete("out/{folder}") }
+  }
+}
+
+test "any history delivers the files that the model does" (rounds: [Round; 10]) with scenarios {
+  set_time_limit(120s)
+  after_history([], start => {
+    var model = copy start, out = Delivery {}
+    for round in rounds {
+      for step in round.steps { model.play(step) }
+      result = run_command("in tidy --once --deliver out")
+      model.run()
+      obstacles = out.update(model)
+      expect studio.delivered() == out.files.map((path, label) => "{path}: {label}").sorted()
+      expect result.exit_code == 0 and result.stderr.count("out/") == obstacles.size
+      for path in obstacles { expect result.stderr.contains("out/{path}") }
+      out.meddle(round.meddling)
+    }
+  })
+}

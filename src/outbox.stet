@@ -196,8 +196,11 @@ pub fn Outbox.remove_empty_folders_above(self, paths: [Text]) {
   }
 }
 
-// Makes it durable that these files are there, or that they're gone.
-pub fn Outbox.sync(self, paths: [Text]) { @folder.sync_all(@folders_of(paths)) }
+// Makes it durable that these files are there, or that they're gone. Each came from the spare
+// or went there, so its folder is synced too.
+pub fn Outbox.sync(self, paths: [Text]) {
+  if not paths.is_empty() { @folder.sync_all(@folders_of(paths + [@spare()])) }
+}
 
 // Returns the folders above these paths that are still there.
 fn Outbox.folders_of(self, paths: [Text]) -> List<Text> {

@@ -1,0 +1,153 @@
+// These try the rules for the delivery folder through crashes, and against other people's races.
+import sim
+import tasks
+import server/scenarios { run_command }
+import ./main
+import ./samples
+import ./studio { delete, delivered, everything_in, export, move, names_in, write }
+
+const once = "in tidy --once --deliver out"
+
+fn deliver_all() {
+  result = run_command(once)
+  expect result.exit_code == 0 and result.stderr == ""
+}
+
+const outdated: List<Text> = [
+  "compare/etna/blue.png: blue",
+  "compare/etna/main.png: one",
+  "etna.png: one",
+  "fuji.png: snow",
+]
+
+const updated: List<Text> = ["etna.png: two", "fuji.jpg: J"]
+
+// The next delivery replaces a file, gives one another name, and empties two folders.
+fn with_pending_delivery(scene: fn()) {
+  scenarios.run(main.main, autostart: false, () => {
+    export("etna-blue.png", "blue")
+    export("etna-final.png", "one")
+    export("fuji.png", "snow")
+    deliver_all()
+    delete("in/etna-blue.png")
+    export("etna-final2.png", "two")
+    write("in/fuji2.jpg", samples.jpeg)
+    expect run_command("in tidy --once").exit_code == 0 and delivered() == outdated
+    scene()
+  })
+}
+
+fn expect_a_whole_picture_for_each_video() {
+  files = delivered().filter(line => not line.ends_with("empty"))
+  expect files.all(file => outdated.has(file) or updated.has(file))
+  for video in ["etna.", "fuji."] { expect files.any(file => file.starts_with(video)) }
+}
+
+// If the exports have changed again, only the receipts can show what an unfinished run delivered.
+fn expect_recovery() {
+  if each(false, true) {
+    deliver_all()
+    expect delivered() == updated
+  } else {
+    export("etna-final3.png", "three")
+    delete("in/fuji2.jpg")
+    deliver_all()
+    expect delivered() == ["etna.png: three", "fuji.png: snow"]
+  }
+
+  expect everything_in("out").size == 3  // Only the receipts are hidden.
+}
+
+// Calls `act` before each of a run's file operations in turn. Returns none if the run ended first.
+fn interrupt_a_run(act: concurrent fn(Int)) -> Int? {
+  operation = each(1..=400)
+  (result, acted) = sim.pause_at_file_operation(
+    operation,
+    1m,
+    () => run_command(once),
+    caller => {
+      act(caller)
+      true
+    },
+  )
+
+  if operation == 400 { expect acted is none }  // So no operation was left out.
+  acted.map(_ => result.exit_code)
+}
+
+test "wherever it's killed, each video has a whole picture, and nothing is left over"
+    with scenarios {
+  set_time_limit(120s)
+  with_pending_delivery(() => {
+    _ = interrupt_a_run(caller => sim.kill(caller)) else return
+    expect_a_whole_picture_for_each_video()
+    expect_recovery()
+  })
+}
+
+test "that holds through power cuts and a failing disk too" with scenarios {
+  set_time_limit(120s)
+  with_pending_delivery(() => {
+    simulate(() => {
+      result = run_command(once)
+      if result.exit_code == 0 { expect result.stderr == "" }
+    })
+
+    expect_a_whole_picture_for_each_video()
+    expect_recovery()
+  })
+}
+
+test "a file or a link that arrives in the middle of a delivery stays there" with scenarios {
+  set_time_limit(120s)
+  with_pending_delivery(() => {
+    (path, kind) = (each("etna.png", "fuji.png", "fuji.jpg"), each("file", "link"))
+    exit_code = interrupt_a_run(_ => {
+      if kind == "file" { return write("out/{path}", samples.picture(kind)) }
+      delete("out/{path}")
+      studio.make_link("out/{path}", "../in/etna-final.png")
+    }) else return
+
+    expect exit_code == 0 and delivered().has("{path}: {kind}")
+    for name in names_in("in") { delete("in/{name}") }
+    deliver_all()
+    expect delivered() == ["{path}: {kind}"]
+  })
+}
+
+test "what's deleted in the middle of a delivery is delivered again" with scenarios {
+  set_time_limit(120s)
+  with_pending_delivery(() => {
+    path = each("out", "out/etna.png", "out/compare")
+    _ = interrupt_a_run(_ => delete(path)) else return
+    deliver_all()
+    expect delivered() == updated
+  })
+}
+
+test "a file that a killed run had moved aside is given back" with scenarios {
+  with_pending_delivery(() => {
+    write("out/recovered 1", samples.picture("earlier"))
+    write("out/{names_in("out")[0]}/spare", samples.picture("mine"))
+    deliver_all()
+    expect delivered() == updated + ["recovered 1: earlier", "recovered 2: mine"]
+  })
+}
+
+test "two tidy folders can deliver at the same time" with scenarios {
+  set_time_limit(120s)
+  with_pending_delivery(() => {
+    for name in ["etna", "hekla-blue", "hekla"] { write("in2/{name}.png", samples.picture(name)) }
+    commands = [once, "in2 tidy2 --once --deliver out"]
+    expect run_command("in2 tidy2 --once").exit_code == 0
+    simulate(() => { _ = tasks.map_index(2, at => run_command(commands[at])) })
+    for command in commands { expect run_command(command).exit_code == 0 }
+    expect delivered() == [
+      "compare/hekla/blue.png: hekla-blue",
+      "compare/hekla/main.png: hekla",
+      "etna.png: two",
+      "fuji.jpg: J",
+      "hekla.png: hekla",
+    ]
+  })
+}
