@@ -5,7 +5,7 @@ import json { Json }
 import ./catalog { Catalog }
 import ./deliverables { Awaited }
 import ./layout { Links }
-import ./outbox { Outbox }
+import ./outbox { Outbox, Readings }
 import ./pictures { Hash }
 import ./plan { Receipt, Step }
 import ./sender { Sender }
@@ -58,9 +58,14 @@ fn deliver(folders: Folders, source: Tidy, known: Catalog, links: Links, edit ou
 
   wanted = deliverables.files(links)
   paths = Set.of(wanted.keys() + saved.by_path.keys())
-  found = out.survey(paths)
+  readings = load_readings(source)
+  found = out.survey(paths, readings)
   for _, cause in found.failures { outcome.note_failure(cause) }
-  out.sync(found.files.keys())  // A run that was killed may have left their names unsynced.
+
+  // A run that was killed may have left a new file's name unsynced.
+  out.sync(found.files.keys().filter(path => {
+    not readings.by_path.has(path) or readings.by_path.get(path) != found.readings.by_path.get(path)
+  }))
 
   var steps = Map<Text, Step>(), planned = Receipts {}
   for path in paths {
@@ -86,6 +91,7 @@ fn deliver(folders: Folders, source: Tidy, known: Catalog, links: Links, edit ou
 
   remove_files(out, steps, edit receipts, edit outcome)
   save(out, planned, receipts)
+  if found.readings != readings { source.save_readings(json.encode(found.readings)) }
 }
 
 // Returns the paths that were written. New names go first, since a renamed video's old name may be
@@ -165,4 +171,10 @@ fn save(out: Outbox, earlier: Receipts, receipts: Receipts) {
     earlier.by_path.keys().filter(path => receipts.by_path.get(path) != earlier.by_path[path])
   )
   out.save_receipts(json.encode(receipts))
+}
+
+// The readings only save time, so damaged ones are as good as none.
+fn load_readings(source: Tidy) -> Readings {
+  contents = source.read_readings() else return Readings {}
+  json.decode_saved<Readings>(contents) catch _ { Readings {} }
 }

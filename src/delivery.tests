@@ -1,4 +1,5 @@
 // These run the real main with --deliver, on a simulated machine.
+import system { FileTime }
 import server/scenarios { CommandResult, becomes_true, run_command, start_command, wait }
 import ./studio { delete, delivered, export, move, names_in, set_mode, shown, write }
 import ./samples
@@ -352,5 +353,18 @@ test "a subfolder that can't be read or written doesn't hold up the rest" with s
     deliver_all()
     expect delivered()
       == ["compare/volcano/blue.png: A", "compare/volcano/main.jpg: J", "volcano.jpg: J"]
+  })
+}
+
+test "an edit is noticed even if it keeps the file's size and date" with scenarios {
+  with_exports([("volcano-final.png", "A")], () => {
+    date = FileTime.from_seconds(1_000_000_000)
+    studio.set_date("out/volcano.png", date)
+    wait(each(0s, 1m))
+    deliver_all()
+    if each(false, true) { write("tidy/.realfinal/readings.json", "junk") }
+    put("volcano.png", "Y")
+    studio.set_date("out/volcano.png", date)
+    deliver_around(["volcano.png"])
   })
 }

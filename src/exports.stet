@@ -23,7 +23,7 @@ pub data Stamp {
 pub Stamp is Json
 pub type Stamps = Map<Text, Stamp>
 
-fn Stamp.of(file: unix.Metadata) -> Stamp {
+pub fn Stamp.of(file: unix.Metadata) -> Stamp {
   Stamp { inode: file.inode, size: file.size, modified: file.modified, changed: file.changed }
 }
 

@@ -1,8 +1,11 @@
 // The delivery folder on disk. Other people work in it too, and at any moment.
 import codec
+import file_details
 import file_trees
 import io
+import json { Json }
 import sha256
+import ./exports { Stamp }
 import ./names
 import ./pictures { Hash, Whole }
 import ./sender { Sender }
@@ -45,16 +48,27 @@ pub fn Outbox.save_receipts(self, contents: [u8]) {
 
 pub fn Outbox.name_of(self, path: Str) -> Text { @folder.name_of(path) }
 
+// What the files held when they were last read, so that a look needn't read every picture again.
+// No file is destroyed on their word alone.
+pub data Readings { by_path: Map<Text, Reading> = Map() }
+pub data Reading { stamp: Stamp, hash: Hash }
+
+pub Readings is Json { is_saved = true }
+
+// Two edits can give a file the same times if they're this close, as on FAT.
+const longest_tick = 2s
+
 pub data Found {
-  files: Map<Text, Hash> = Map(),  // the ordinary files that could be read
-  unreadable: Set<Text> = Set(),   // those that may not be
+  readings: Readings = Readings {},  // to pass to the next survey
+  files: Map<Text, Hash> = Map(),    // the ordinary files that could be read
+  unreadable: Set<Text> = Set(),     // those that may not be
   folders: Set<Text> = Set(),
   others: Set<Text> = Set(),
   failures: Map<Text, Text> = Map(),  // why nothing is known of a file, or of what's in a folder
 }
 
 // Finds out what has each of these paths, and the paths above them. Nothing else is opened.
-pub fn Outbox.survey(self, paths: Set<Text>) -> Found {
+pub fn Outbox.survey(self, paths: Set<Text>, earlier: Readings) -> Found {
   above = folders_above_all(paths.keys())
   var found = Found {}
   entries = @folder.walk(enter: below => above.has(below), on_failure: (below, e) => {
@@ -66,18 +80,32 @@ pub fn Outbox.survey(self, paths: Set<Text>) -> Found {
     if entry.stat.kind == :folder {
       found.folders.add(path)
     } else if entry.stat.kind == :file and paths.has(path) {
-      hash = @hash_at(path) catch e {
+      @identify(path, earlier, edit found) catch e {
         if e.reason != :missing { found.failures[path] = e.unquoted() }
-        continue
       }
-
-      if hash is some(held) { found.files[path] = held } else { found.unreadable.add(path) }
     } else {
       found.others.add(path)
     }
   }
 
   found
+}
+
+fn Outbox.identify(self, path: Str, earlier: Readings, edit found: Found) {
+  now = Clock.now()
+  stamp = Stamp.of(file_details.metadata_in(@folder, path) else return)
+  hash = match earlier.by_path.get(path) {
+    some(reading) if reading.stamp == stamp => copy reading.hash
+    else => @hash_at(path) else {
+      found.unreadable.add(path)
+      return
+    }
+  }
+
+  found.files[path] = hash
+  if stamp.changed.moment() + longest_tick < now {
+    found.readings.by_path[path] = Reading { stamp, hash }
+  }
 }
 
 // Returns the path of whatever has this file's place, or that of a folder above it.

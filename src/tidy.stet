@@ -14,6 +14,7 @@ pub const private_folder = ".realfinal"
 const copies = ".realfinal/copies"
 pub const state_file = ".realfinal/state.json"
 const token_file = ".realfinal/token"
+const readings_file = ".realfinal/readings.json"
 
 // Where a link waits, beside its place, just before it's put there or removed.
 const spare_name = ".realfinal-link"
@@ -68,6 +69,14 @@ pub fn Tidy.check_pins_readable(self) {
 pub fn Tidy.save_state(self, contents: [u8]) {
   @folder.sync(copies)  // A run that was killed may have left a copy's name unsynced.
   @folder.save(state_file, contents)
+}
+
+pub fn Tidy.read_readings(self) -> List<u8>? {
+  @folder.read(readings_file) catch io.Error { reason: :missing, .. } { return none }
+}
+
+pub fn Tidy.save_readings(self, contents: [u8]) {
+  @folder.save(readings_file, contents, durable: false)
 }
 
 // Lists the pictures that there are copies of, and makes their folder if it's missing.
