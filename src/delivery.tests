@@ -368,3 +368,38 @@ test "an edit is noticed even if it keeps the file's size and date" with scenari
     deliver_around(["volcano.png"])
   })
 }
+
+test "a name that the disk refuses holds up nothing else, and is forgotten" with scenarios {
+  with_exports([("volcano-final.png", "A")], () => {
+    long = "x".repeat(255)
+    move("tidy/volcano", "tidy/{long}")
+    export("glacier.png", "B")
+    fail_to_deliver()
+    expect delivered() == ["glacier.png: B", "volcano.png: A"]
+    move("tidy/{long}", "tidy/compare")
+    deliver_all()
+    expect delivered() == ["compare.png: A", "glacier.png: B"]
+  })
+}
+
+test "a forged receipt can't lead out of the folder" with scenarios {
+  with_exports([("volcano.png", "A")], () => {
+    receipts = "out/{names_in("out")[0]}/receipts.json"
+    write(receipts, (scenarios.read_file(receipts) else "").replace("volcano", "../in/volcano"))
+    deliver_all()
+    expect names_in("in") == ["volcano.png"]
+  })
+}
+
+test "on a disk that ignores case, a change of case doesn't remove the file" with scenarios {
+  with_exports([("volcano-final.png", "A")], () => {
+    move("tidy/volcano", "tidy/Volcano")
+    expect run_command("in tidy --once").exit_code == 0
+    scenarios.main_host().edit_disk(disk => { disk.ignores_case = true })
+    deliver_around(["Volcano.png"])
+    expect delivered() == ["volcano.png: A"]
+    delete("out/volcano.png")
+    deliver_all()
+    expect delivered() == ["Volcano.png: A"]
+  })
+}

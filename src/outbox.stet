@@ -121,7 +121,7 @@ pub fn Found.is_unknown(self, path: Str) -> Bool {
   @failures.has(path) or folders_above(path).any(above => @failures.has(above))
 }
 
-// Returns none unless what's there is an ordinary file that may be read.
+// Returns none unless what's there is an ordinary file that may be read, and isn't being cut short.
 fn Outbox.hash_at(self, path: Str) -> Hash? {
   file = @folder.open(path) catch e {
     if e.reason is :link | :is_folder | :not_file | :denied { return none }
@@ -129,7 +129,7 @@ fn Outbox.hash_at(self, path: Str) -> Hash? {
   }
 
   var hash = sha256.Sha256()
-  file.read_with(chunk => hash.add(chunk))
+  file.read_with(chunk => hash.add(chunk)) catch io.Error { reason: :busy, .. } { return none }
   codec.hex(hash.digest())
 }
 

@@ -238,9 +238,10 @@ pub fn Tidy.remove_video_if_empty(self, video: Str) {
   }
 }
 
-// Someone may have put a link of their own in place of a folder above `path`.
+// Someone may have put a link of their own in place of a folder above `path`, or given one a name
+// that this disk refuses.
 pub fn is_folder(top: io.Folder, path: Str) -> Bool {
-  stat = top.stat(path) catch io.Error { reason: :link, .. } { return false }
+  stat = top.stat(path) catch io.Error { reason: :link | :invalid, .. } { return false }
   stat?.kind == :folder
 }
 
