@@ -1,5 +1,6 @@
 // Which files the delivery folder should have.
 import ./catalog { Catalog }
+import ./decisions
 import ./layout { Links, Spot }
 import ./pictures { Hash, Id }
 
@@ -9,6 +10,26 @@ pub type Files = Map<Text, Id>
 const compare_folder = "compare"
 
 pub fn files(links: Links) -> Files {
+  // Each current link has a file that's named after its video.
+  claim every link, picture in links {
+    if Spot.of(link) is some(spot) and spot.role == :current {
+      result.has("{spot.video}.{pictures.extension(picture)}")
+    }
+  }
+
+  // Each file has the picture of the link that it's named after. A pinned video has none to
+  // compare.
+  claim every path, picture in result {
+    any link, shown in links {
+      shown == picture and Spot.of(link) is some(spot) and match spot.role {
+        :current => path == "{spot.video}.{pictures.extension(picture)}"
+        :alternative => not is_pinned(links, spot.video)
+          and path == "compare/{spot.video}/{spot.name}.{pictures.extension(picture)}"
+        :pin | :revision => false
+      }
+    }
+  }
+
   compared = undecided_videos(links)
   var all = Files()
   for link, picture in links {
@@ -23,12 +44,22 @@ pub fn files(links: Links) -> Files {
   all
 }
 
+spec fn is_pinned(links: Links, video: Str) -> Bool {
+  any link, _ in links { decisions.is_pin_link(link, video) }
+}
+
 // Returns the videos that have two or more alternatives, and no pin.
 fn undecided_videos(links: Links) -> Set<Text> {
-  var with_one = Set<Text>(), with_two = Set<Text>(), pinned = Set<Text>()
+  claim every video in result { not is_pinned(links, video) }
+
+  pinned = Set.of(links.filter_map((link, _) => {
+    spot = try Spot.of(link)
+    if spot.role == :pin { copy spot.video } else { none }
+  }))
+
+  var with_one = Set<Text>(), with_two = Set<Text>()
   for link, _ in links {
     spot = Spot.of(link) else continue
-    if spot.role == :pin { pinned.add(spot.video) }
     if spot.role != :alternative { continue }
     if with_one.has(spot.video) { with_two.add(spot.video) } else { with_one.add(spot.video) }
   }

@@ -50,6 +50,9 @@ pub fn run(folders: Folders, source: Tidy, known: Catalog, links: Links) -> Outc
 }
 
 fn deliver(folders: Folders, source: Tidy, known: Catalog, links: Links, edit outcome: Outcome) {
+  // No file is delivered until the receipts are saved, and none after one has been removed.
+  claim before Outbox.put(_, _, _, _) { save returned _ and Outbox.remove never called }
+
   // The folder is opened afresh each time, and its path may lead somewhere else by now.
   if folders.is_outbox_nested() { return outcome.note_failure(nesting_rule) }
   out = Outbox.open(folders.outbox, Sender.of(source, folders.tidy))

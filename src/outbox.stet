@@ -159,6 +159,10 @@ fn Outbox.prepare_parent(self, path: Str) {
 
 // Unlike a rename, a swap can be undone if someone has just saved over the file.
 fn Outbox.swap_in(self, path: Str, replaced: Hash) -> Bool {
+  claim before io.Folder.remove(_, aside, _) {
+    last Outbox.holds(_, aside, [replaced]) returned true
+  }
+
   if not @holds(path, [replaced]) { return false }
   spare = @spare()
   if not @folder.swap(spare, path, durable: false) {
@@ -174,6 +178,10 @@ fn Outbox.swap_in(self, path: Str, replaced: Hash) -> Bool {
 // Returns false, and leaves what's there, unless that's nothing or a file that holds `delivered`.
 // The file is moved aside first, since someone could save over it just before it's removed.
 pub fn Outbox.remove(self, path: Str, delivered: Hash) -> Bool {
+  claim before io.Folder.remove(_, aside, _) {
+    last Outbox.holds(_, aside, [delivered]) returned true
+  }
+
   if not @has(path) { return true }
   if not @holds(path, [delivered]) { return false }
   @folder.rename_new(path, @spare(), durable: false)
