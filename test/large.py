@@ -10,9 +10,9 @@ sample = (Path(__file__).parent / "samples/small.png").read_bytes()
 names = ["final", "final-blue", "final-blue-copy", "final2", "REAL final3"]
 
 
-def tidy_up(what):
+def tidy_up(what, *options):
     start = time.monotonic()
-    command = [os.environ["PROGRAM"], "in", "tidy", "--once", "--settle", "10ms"]
+    command = [os.environ["PROGRAM"], "in", "tidy", "--once", "--settle", "10ms", *options]
     lines = subprocess.run(command, check=True, capture_output=True).stdout.splitlines()
     assert len(lines) == videos
     print(f"{what}: {time.monotonic() - start:.2f} s")
@@ -24,6 +24,14 @@ def expect(link, name):
         assert shown == sample + f"{video} {name}".encode(), (video, link)
 
 
+def deliver(files_each):
+    tidy_up("  then delivered", "--deliver", "out")
+    assert len(list(Path("out").rglob("*.png"))) == files_each * videos
+    for video in range(videos):
+        current = Path(f"tidy/ep-{video}/CURRENT.png").read_bytes()
+        assert Path(f"out/ep-{video}.png").read_bytes() == current, video
+
+
 os.mkdir("in")
 for name in names:
     time.sleep(0.05)
@@ -33,18 +41,22 @@ for name in names:
 tidy_up("first run")
 expect("CURRENT", "REAL final3")
 expect("blue", "final-blue-copy")
+deliver(3)
 tidy_up("nothing new")
+deliver(3)
 
 for video in range(videos):
     os.rename(f"tidy/ep-{video}/blue.png", f"tidy/ep-{video}/pinned/blue.png")
     os.remove(f"in/ep{video} REAL final3.png")
 tidy_up("every video pinned")
 expect("CURRENT", "final-blue-copy")
+deliver(1)
 
 for video in range(videos):
     os.remove(f"tidy/ep-{video}/pinned/blue.png")
 tidy_up("every pin released")
 expect("CURRENT", "final2")
+deliver(3)
 
 for video in range(videos):
     os.rename(f"tidy/ep-{video}/blue.png", f"tidy/ep-{video}/CURRENT.png")
@@ -56,3 +68,4 @@ os.remove("tidy/.realfinal/state.json")
 tidy_up("records lost")
 expect("CURRENT", "final-blue-copy")
 expect("blue", "final-blue")
+deliver(1)
