@@ -1,10 +1,8 @@
 # Notes
 
 ## Open questions
-- **Should an old name go while someone's file is in its successor's way?** Today volcano.png stays
-  until volcano.jpg can be delivered, and each run warns of volcano.jpg.
-- **Whose is a file that two tidy folders deliver with the same name and bytes?** Today it counts as
-  delivered by both, so either may replace or remove it.
+- **Should `--keep` spare a copy that's the last of its picture,** because its export was overwritten
+  with half a picture? Today it goes like any older copy, so that revision's link can't come back.
 
 ## Rules that must always hold
 1. A link never shows me a half-written picture.
@@ -23,6 +21,8 @@
     if the program is killed.
 11. A file in the delivery folder that the program didn't deliver, or that someone has changed, is never
     overwritten or removed.
+12. After a run with `--keep N`, no alternative has more than N links in revisions/.
+13. Trimming never changes or removes an export.
 
 ## Other rules
 - While nothing is pinned, the newest export in any of a video's alternatives is current.
@@ -46,7 +46,8 @@
 - A new picture that's found in several files with the same date is placed by the one that got it
   first. If that one was overwritten, copied and then renamed between two looks, the copy places it.
 - While the clock is set back to before the latest revision, new pictures rank as they arrive.
-- A file that's overwritten with half a picture stands for its last whole one until it's deleted.
+- A file that's overwritten with half a picture stands for its last whole one until it's deleted, or
+  `--keep` gives up that one's copy.
 - A link's extension follows its picture's format, so CURRENT.png can become CURRENT.jpg.
 - Once "volcano" is known, "volcano face" is its alternative, and "volcano part 2" another video.
 - A last number of one digit, or a last date, marks a revision. One of two to four digits, as in
@@ -111,3 +112,11 @@
   the disk refuses, and a picture whose copy in the tidy folder is gone or was edited.
 - A picture is delivered even if something of the artist's is in the way of its link.
 - The delivery folder itself may be a link. An empty folder in it stays, unless it held a delivered file.
+- An old delivered name waits, with a warning, until its successor can be delivered. So volcano.png
+  stays while someone's file is in the way of volcano.jpg.
+- With `--keep`, a pinned picture that's older than the N newest has its copy and its link in pinned/,
+  but none in revisions/.
+- A trimmed revision is copied from its export again in the look that needs it, as after a deletion or
+  a correction, or when a link to it that was put aside is moved into pinned/.
+- If no export can give that picture back, it keeps its number but gets no link, and the next newest
+  takes its place. An export that can't be read gets a warning, and is tried at each look (exit code 0).
