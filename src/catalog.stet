@@ -138,6 +138,19 @@ pub fn Catalog.survivors(self) -> List<Revision> {
   @revisions.values().filter(revision => held.has(revision.picture))
 }
 
+// One alternative's surviving pictures, oldest first.
+pub type History = List<Id>
+
+pub fn Catalog.histories(self) -> List<History> {
+  @survivors().group_by(revision => revision.place).map((_, revisions) => oldest_first(revisions))
+}
+
+fn oldest_first(revisions: [Revision]) -> History {
+  revisions
+    .sorted_by(revision => (revision.made, revision.arrival))
+    .map(revision => copy revision.picture)
+}
+
 pub fn newest(revisions: [Revision]) -> Revision {
   require not revisions.is_empty()
   claim revisions.has(result) and every other in revisions { is_no_newer(other, result) }

@@ -1,5 +1,5 @@
 // Which links the tidy folder should have, and what a link's position in it means.
-import ./catalog { Catalog, Place, Revision }
+import ./catalog { Catalog, History, Place, Revision }
 import ./names
 import ./pictures { Id }
 
@@ -69,7 +69,8 @@ fn alternative_spot(place: Place) -> Spot {
   Spot { video: place.video, role: :alternative, name: place.alternative }
 }
 
-pub fn links(known: Catalog) -> Links {
+// `histories` number the revisions, and may have more pictures than survive in `known`.
+pub fn links(known: Catalog, histories: [History]) -> Links {
   // Each video with a choice has a current link, each alternative with a surviving picture has a
   // link, and each pin has one.
   claim every video, _ in known.choices() {
@@ -102,8 +103,17 @@ pub fn links(known: Catalog) -> Links {
   }
 
   var all = chosen_spots(known.choices(), known)
-  add_alternatives(edit all, known.survivors(), known.export_paths())
+  add_alternatives(edit all, known.survivors(), known.export_paths(), numbers_in(histories))
   with_paths(all)
+}
+
+fn numbers_in(histories: [History]) -> Map<Id, Int> {
+  var numbers = Map<Id, Int>()
+  for history in histories {
+    for at, picture in history { numbers[picture] = at + 1 }
+  }
+
+  numbers
 }
 
 fn chosen_spots(choices: Map<Text, Id>, known: Catalog) -> Map<Spot, Id> {
@@ -171,7 +181,12 @@ spec fn is_at(revision: Revision, spot: Spot) -> Bool {
   revision.place.video == spot.video and revision.place.alternative == spot.name
 }
 
-fn add_alternatives(edit all: Map<Spot, Id>, survivors: [Revision], exports: Map<Id, Text>) {
+fn add_alternatives(
+  edit all: Map<Spot, Id>,
+  survivors: [Revision],
+  exports: Map<Id, Text>,
+  numbers: Map<Id, Int>,
+) {
   claim every spot, _ in old all { all.has(spot) }
   claim every revision in survivors { all.has(alternative_spot(revision.place)) }
   claim every spot, picture in all {
@@ -182,21 +197,27 @@ fn add_alternatives(edit all: Map<Spot, Id>, survivors: [Revision], exports: Map
 
   for place, revisions in survivors.group_by(revision => revision.place) {
     all[alternative_spot(place)] = catalog.newest(revisions).picture
-    add_revisions(edit all, revisions, exports)
+    add_revisions(edit all, revisions, exports, numbers)
   }
 }
 
-// `revisions` are those of one alternative, and `exports` has a path for each.
-fn add_revisions(edit all: Map<Spot, Id>, revisions: [Revision], exports: Map<Id, Text>) {
+// `revisions` are those of one alternative, and each has a path in `exports` and one of the
+// `numbers`.
+fn add_revisions(
+  edit all: Map<Spot, Id>,
+  revisions: [Revision],
+  exports: Map<Id, Text>,
+  numbers: Map<Id, Int>,
+) {
   claim every spot, _ in old all { all.has(spot) }
   claim every spot, picture in all {
     (old all).get(spot) == picture
       or (spot.role == :revision and is_in_video(revisions, spot.video, picture))
   }
 
-  for at, revision in revisions.sorted_by(revision => (revision.made, revision.arrival)) {
+  for revision in revisions {
     (place, picture) = (revision.place, revision.picture)
-    title = "{place.alternative} {at + 1} - {names.stem(exports[picture])}"
+    title = "{place.alternative} {numbers[picture]} - {names.stem(exports[picture])}"
     all[Spot { video: place.video, role: :revision, name: title.first_bytes(max_stem_bytes) }] =
       picture
   }

@@ -1,12 +1,14 @@
 import ./grouping { Families }
 
+fn links_of(families: Families) -> Links { links(families.catalog, families.catalog.histories()) }
+
 test "a video has a current link, one for each alternative, and its revisions" {
   var families = Families()
   families.add("volcano final.png", "a.png", Moment.from_seconds(1))
   families.add("volcano final2.jpeg", "b.jpg", Moment.from_seconds(2))
   families.add("volcano blue.png", "c.png", Moment.from_seconds(3))
   families.add("volcano final copy.png", "a.png", Moment.from_seconds(4))
-  expect links(families.catalog) == Map.of_pairs([
+  expect links_of(families) == Map.of_pairs([
     ("volcano/CURRENT.png", "c.png"),
     ("volcano/main.jpg", "b.jpg"),
     ("volcano/blue.png", "c.png"),
@@ -17,14 +19,14 @@ test "a video has a current link, one for each alternative, and its revisions" {
 
   families.catalog.pin("volcano", "a.png")
   families.remove(Set.of(families.catalog.files.keys()))
-  expect links(families.catalog)
+  expect links_of(families)
     == Map.of_pairs([("volcano/CURRENT.png", "a.png"), ("volcano/pinned/main.png", "a.png")])
 }
 
 test "the longest file names give links that Linux accepts" {
   var families = Families()
   families.add("{"é".repeat(127)}/{"ü".repeat(125)}.webp", "a.webp", Moment.epoch())
-  for path, _ in links(families.catalog) { expect path.split('/').all(name => name.size <= 255) }
+  for path, _ in links_of(families) { expect path.split('/').all(name => name.size <= 255) }
 }
 
 test "a link's position gives its role" {
@@ -42,7 +44,7 @@ test "any export's name gives links that are read back as they were meant" (path
   }
 
   expect has_sound_names(families.catalog)
-  for link, _ in links(families.catalog) {
+  for link, _ in links_of(families) {
     expect link.split('/').all(name => 0 < name.size <= 255 and not name.starts_with("."))
   }
 }

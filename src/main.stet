@@ -1,4 +1,4 @@
-// realfinal EXPORTS TIDY [--once] [--settle DURATION] [--deliver FOLDER]
+// realfinal EXPORTS TIDY [--once] [--settle DURATION] [--deliver FOLDER] [--keep N]
 import cli
 import file_details
 import io
@@ -8,6 +8,7 @@ import ./news
 import ./outbox { Outbox }
 import ./refresh { Report }
 import ./tidy { Tidy }
+import ./trimming { Keep }
 import ./watcher
 
 // Nothing is removed but an empty folder, what's among the copies, and a link that was just found
@@ -59,10 +60,15 @@ data Options {
   once: Bool,           // bring TIDY up to date and exit
   settle: Settle = 1s,  // how long an export has to stay unchanged
   deliver: cli.File?,   // also keep ordinary files in FOLDER, to share
+  keep: Keep?,          // keep only the N newest revisions of each alternative
 }
 
 Options is cli.Cli {
-  exports as "EXPORTS", tidy as "TIDY", settle as "--settle DURATION", deliver as "--deliver FOLDER"
+  exports as "EXPORTS",
+  tidy as "TIDY",
+  settle as "--settle DURATION",
+  deliver as "--deliver FOLDER",
+  keep as "--keep N"
 }
 
 type Settle = Duration where it > 0s
@@ -93,12 +99,12 @@ fn run(options: Options) -> u8 {
   }
 
   if options.once {
-    report = refresh.run(source, folder, deliver, () => news.warn_of_lost_records())
+    report = refresh.run(source, folder, deliver, options.keep, () => news.warn_of_lost_records())
     news.tell(Report {}, report)
     if report.is_unsettled { news.warn("some exports were still changing") }
     if report.has_delivery_failed { return 1 }
   } else {
-    watcher.run(source, folder, exports_path, tidy_path, deliver)
+    watcher.run(source, folder, exports_path, tidy_path, deliver, options.keep)
   }
 
   0

@@ -10,6 +10,7 @@ import ./layout { Links, Spot }
 import ./moves { Ledger }
 import ./pictures { Id }
 import ./tidy { Contents, Tidy }
+import ./trimming { Keep }
 
 data State {
   families: Families = Families(),
@@ -30,7 +31,13 @@ pub data Report {
 
 // If the records are missing, `on_lost_records` is called before new ones are saved, so that a
 // refresh which is cut short can't hide the loss.
-pub fn run(source: Source, folder: Tidy, deliver: Folders?, on_lost_records: fn()) -> Report {
+pub fn run(
+  source: Source,
+  folder: Tidy,
+  deliver: Folders?,
+  keep: Keep?,
+  on_lost_records: fn(),
+) -> Report {
   claim never uses Tidy.arrange except [publish]
 
   saved = load(folder) else start_afresh(folder, on_lost_records)
@@ -51,7 +58,9 @@ pub fn run(source: Source, folder: Tidy, deliver: Folders?, on_lost_records: fn(
   }
 
   known = copy state.families.catalog
-  links = layout.links(known)
+  histories = known.histories()
+  shown = trimming.trim(known, histories, keep)
+  links = layout.links(shown, histories)
   var wanted = copy links
   blocked = wanted.keys().filter(path => found.blocks(path))
   for path in blocked { wanted.swap_remove(path) }

@@ -119,6 +119,12 @@ pub fn pinned_in(video: Str) -> List<Text> {
   names_in("tidy/{video}/pinned").map(name => shown("{video}/pinned/{name}") else "nothing")
 }
 
+// Returns each link in a video's revisions/, with what it shows.
+pub fn revisions_of(video: Str) -> List<Text> {
+  folder = "{video}/revisions"
+  names_in("tidy/{folder}").map(name => "{name}: {shown("{folder}/{name}") else "nothing"}")
+}
+
 fn here() -> io.Folder { io.Folder.open_to_edit(".") }
 
 // Returns what each file below `folder` holds, and where each link leads, hidden ones included.

@@ -11,6 +11,7 @@ import ./exports { Source }
 import ./news
 import ./refresh { Report }
 import ./tidy { Tidy }
+import ./trimming { Keep }
 
 // Linux reports nothing that another machine does on a network disk.
 const idle_interval = 30s
@@ -24,14 +25,21 @@ const lost_folder = "a watched folder was moved or removed"
 pub data CannotWatch { reason: Text }
 
 // Runs until the program is stopped. A refresh is safe to kill, so signals need no handler.
-pub fn run(source: Source, folder: Tidy, exports_path: Path, tidy_path: Path, deliver: Folders?) {
+pub fn run(
+  source: Source,
+  folder: Tidy,
+  exports_path: Path,
+  tidy_path: Path,
+  deliver: Folders?,
+  keep: Keep?,
+) {
   var export_watch = Lookout { tree: file_watch.watch_tree(exports_path, []) }
   var link_watch = Lookout { tree: file_watch.watch_tree(tidy_path, [tidy.private_folder]) }
   (exports_folder, tidy_folder) = (file_details.metadata_of(source.folder), folder.metadata())
   var told = Report {}, has_told_of_loss = false
   while tasks.sleep(burst_time) is :woke {
     var patience = idle_interval
-    report = refresh_once(source, folder, deliver, edit has_told_of_loss) catch io.Error(e) {
+    report = refresh_once(source, folder, deliver, keep, edit has_told_of_loss) catch io.Error(e) {
       patience = retry_interval
       Report { ..told, problems: ["{e.unquoted()}, so trying again"] }
     }
@@ -63,9 +71,10 @@ fn refresh_once(
   source: Source,
   folder: Tidy,
   deliver: Folders?,
+  keep: Keep?,
   edit has_told_of_loss: Bool,
 ) -> Report {
-  report = refresh.run(source, folder, deliver, () => {
+  report = refresh.run(source, folder, deliver, keep, () => {
     if not has_told_of_loss { news.warn_of_lost_records() }
     has_told_of_loss = true
   })
