@@ -238,6 +238,18 @@ fn Source.read(self, path: Str, stamp: Stamp) -> (List<u8>, Moment?) {
   (contents, birth_of(file))
 }
 
+// Returns the picture that's now in the file that was `seen` at `path`, even if it has been renamed
+// or is open for writing. So that's only good for getting back a picture whose id is known.
+pub fn Source.read_again(self, path: Str, seen: Stamp) -> Whole? {
+  contents = @folder.read(path) catch io.Error { reason: :missing, .. } {
+    renamed =
+      @list(Stamps()).stamps.entry_list().first_where(file => file.value.inode == seen.inode)?.key
+    @folder.read(renamed else fail @folder.error(path, :missing))
+  }
+
+  Whole.of(contents)
+}
+
 // Tells whether a file that can't be read is the one that was `seen` with its inode number.
 fn Source.is_same_file(self, path: Str, stamp: Stamp, seen: Stamp) -> Bool {
   born = birth_of(@folder.open(path)) catch _ {

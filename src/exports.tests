@@ -112,3 +112,16 @@ test "a file in another format is refused without being read whole" {
   expect first.found.is_empty() and first.problems.size == 1
   expect source.read("layers.tif", first.stamps["layers.tif"]).0.size == pictures.signature_size
 }
+
+test "a picture can be read again from a file that's renamed and open" {
+  Fs.write_file("in/final.png", picture("a"))
+  seen = look().stamps["final.png"]
+  source = Source { folder: io.Folder.open_to_read("in"), settle: 1s }
+  io.rename("in/final.png", "in/final2.png")
+  writer = io.open_to_write("in/final2.png")
+  expect source.read_again("final.png", seen)?.contents == picture("a")
+  writer.resize(20)
+  expect source.read_again("final.png", seen) is none
+  io.remove("in/final2.png")
+  expect source.read_again("final.png", seen) fails io.Error { reason: :missing, .. }
+}

@@ -9,6 +9,7 @@ import ./grouping { Families, Rename }
 import ./layout { Links, Spot }
 import ./moves { Ledger }
 import ./pictures { Id }
+import ./stock { Stock }
 import ./tidy { Contents, Tidy }
 import ./trimming { Keep }
 
@@ -42,13 +43,18 @@ pub fn run(
 
   saved = load(folder) else start_afresh(folder, on_lost_records)
   var state = copy saved
-  state.doubt_files_without_copies(folder.kept())
+  linked = Set.of(state.ledger.placed.values())
+  state.doubt_files_of(linked.difference(folder.kept()))
   survey = source.survey(state.stamps, state.families.catalog, picture => folder.keep(picture))
 
   // The artist's decisions come first, so that new exports follow them.
   found = folder.settled_contents(state.ledger.placed)
   folder.clear_spares(found)
   folder.mend_links(found)
+
+  // A link that was put aside may have come back after its picture was trimmed.
+  var copies = Stock(folder.kept().union(linked), state.families.catalog, survey)
+  for _, picture in found.links { copies.supply(picture, source, folder) }
   state.follow_moves(found, folder.kept())
   state.apply(survey, Clock.now())
 
@@ -59,7 +65,8 @@ pub fn run(
 
   known = copy state.families.catalog
   histories = known.histories()
-  shown = trimming.trim(known, histories, keep)
+  for history in histories { copies.supply_newest(history, keep, source, folder) }
+  shown = trimming.trim(known, histories, keep, copies.ready)
   links = layout.links(shown, histories)
   var wanted = copy links
   blocked = wanted.keys().filter(path => found.blocks(path))
@@ -74,10 +81,12 @@ pub fn run(
     folder.remove_video_if_empty(video)
   }
 
-  folder.discard_copies_except(Set.of(known.files.values() + known.pins.values()))
+  folder.discard_copies_except(Set.of(shown.files.values() + shown.pins.values()))
   var report = Report {
-    choices: describe_choices(known),
-    problems: survey.problems + blocked.map(path => "something is in the way of the link {path}"),
+    choices: describe_choices(shown, known.export_paths()),
+    problems: survey.problems
+      + copies.problems.keys()
+      + blocked.map(path => "something is in the way of the link {path}"),
     is_unsettled: survey.is_unsettled,
   }
 
@@ -132,10 +141,10 @@ fn start_afresh(folder: Tidy, on_lost_records: fn()) -> State {
   State {}
 }
 
-// A file is read again if someone has removed its copy.
-fn State.doubt_files_without_copies(edit self, kept: Set<Id>) {
+// A file is read again if someone has removed the copy that its links lead to.
+fn State.doubt_files_of(edit self, removed: Set<Id>) {
   for path, picture in @families.catalog.files {
-    if not kept.has(picture) and edit @stamps.get(path) is some(stamp) {
+    if removed.has(picture) and edit @stamps.get(path) is some(stamp) {
       stamp.is_provisional = true
     }
   }
@@ -305,8 +314,7 @@ fn State.unrenamed_files(self, survey: Survey) -> Map<Text, Id> {
   files
 }
 
-fn describe_choices(known: Catalog) -> Map<Text, Text> {
-  paths = known.export_paths()
+fn describe_choices(known: Catalog, paths: Map<Id, Text>) -> Map<Text, Text> {
   var described = Map<Text, Text>()
   for video, picture in known.choices() {
     export = paths.get(picture) else "a picture whose export is gone"

@@ -125,6 +125,12 @@ pub fn revisions_of(video: Str) -> List<Text> {
   names_in("tidy/{folder}").map(name => "{name}: {shown("{folder}/{name}") else "nothing"}")
 }
 
+// Returns the labels of the pictures that the tidy folder has copies of, in order.
+pub fn copied() -> List<Text> {
+  folder = ".realfinal/copies"
+  names_in("tidy/{folder}").map(name => shown("{folder}/{name}") else "nothing").sorted()
+}
+
 fn here() -> io.Folder { io.Folder.open_to_edit(".") }
 
 // Returns what each file below `folder` holds, and where each link leads, hidden ones included.

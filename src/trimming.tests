@@ -1,6 +1,7 @@
 // These run the real main with --keep, on a simulated machine.
 import server/scenarios { CommandResult, run_command }
-import ./studio { export, move, names_in, pinned_in, revisions_of, shown }
+import ./samples
+import ./studio { copied, delete, export, move, names_in, pinned_in, revisions_of, shown }
 
 // Brings the tidy folder up to date, and returns what was printed.
 fn tidy_up(options: Str) -> Text {
@@ -33,6 +34,7 @@ test "only the last few revisions are kept, under their usual names" with scenar
     expect tidy_up("--keep 2") == "volcano: volcano-v5.png\n"
     expect revisions_of("volcano") == ["main 4 - volcano-v4.png: D", "main 5 - volcano-v5.png: E"]
     expect shown("volcano/CURRENT.png") == "E" and shown("volcano/main.png") == "E"
+    expect copied() == ["D", "E"]
     expect before.0.size == 5 and (studio.everything_in("in"), studio.stamps_in("in")) == before
   })
 }
@@ -42,6 +44,7 @@ test "each alternative has its own last few, and is delivered as usual" with sce
   with_exports("--keep 1 --deliver out", others + versions("CDE"), () => {
     expect revisions_of("volcano") == ["blue 1 - volcano-blue.png: A", "main 3 - volcano-v3.png: E"]
     expect revisions_of("glacier") == ["main 1 - glacier-final.png: B"]
+    expect copied() == ["A", "B", "E"]
     expect studio.delivered() == [
       "compare/volcano/blue.png: A",
       "compare/volcano/main.png: E",
@@ -58,6 +61,7 @@ test "the option isn't remembered" with scenarios {
     for (options, count) in [("--keep 1", 1), ("--keep 3", 3), ("", 4), ("--keep 1000000", 4)] {
       expect tidy_up(options) == "volcano: volcano-v4.png\n"
       expect revisions_of("volcano") == all.last_items(count)
+      expect copied().join("") == "ABCD".last_bytes(count)
       expect shown("volcano/CURRENT.png") == "D"
     }
   })
@@ -77,6 +81,7 @@ test "merged alternatives are trimmed as one" with scenarios {
     _ = tidy_up("--keep 2")
     expect revisions_of("volcano")
       == ["main 3 - volcano-blue-v2.png: C", "main 4 - volcano-v2.png: D"]
+    expect copied() == ["C", "D"]
   })
 }
 
@@ -101,7 +106,7 @@ test "the watcher trims as it goes" with scenarios {
 
     scenarios.wait(1s)
     expect revisions_of("volcano") == ["main 2 - volcano-v2.png: B", "main 3 - volcano-v3.png: C"]
-    expect process.stderr() == ""
+    expect copied() == ["B", "C"] and process.stderr() == ""
   })
 }
 
@@ -113,5 +118,72 @@ test "a pin outlasts its revision's link, and is printed as before" with scenari
     expect tidy_up("--keep 1") == "volcano: volcano-v1.png (pinned)\n"
     expect revisions_of("volcano") == ["main 3 - volcano-v3.png: C"]
     expect shown("volcano/CURRENT.png") == "A" and pinned_in("volcano") == ["A"]
+    expect copied() == ["A", "C"]
+    delete("tidy/volcano/pinned/main.png")
+    expect tidy_up("--keep 1") == "volcano: volcano-v3.png\n" and copied() == ["C"]
+  })
+}
+
+test "deleting the current file falls back to a trimmed one, in the same run" with scenarios {
+  with_exports("--keep 1 --deliver out", versions("ABC"), () => {
+    delete("in/volcano-v3.png")
+    name = each("volcano-v2.png", "volcano-final.png")
+    if name != "volcano-v2.png" { move("in/volcano-v2.png", "in/{name}") }
+    expect tidy_up("--keep 1 --deliver out") == "volcano: {name}\n"
+    expect revisions_of("volcano") == ["main 2 - {name}: B"] and copied() == ["B"]
+    expect shown("volcano/CURRENT.png") == "B" and studio.delivered() == ["volcano.png: B"]
+  })
+}
+
+test "a touched or copied export stays trimmed" with scenarios {
+  with_exports("--keep 1", versions("ABC"), () => {
+    studio.touch("in/volcano-v1.png")
+    studio.duplicate("in/volcano-v2.png", "in/volcano-v9.png", keeps_date: false)
+    expect tidy_up("--keep 1") == "volcano: volcano-v3.png\n"
+    expect revisions_of("volcano") == ["main 3 - volcano-v3.png: C"] and copied() == ["C"]
+  })
+}
+
+test "a link that was put aside pins its picture, even once that's trimmed" with scenarios {
+  with_exports("--keep 1", versions("A"), () => {
+    move("tidy/volcano/main.png", "desk/main.png")
+    export("volcano-v2.png", "B")
+    _ = tidy_up("--keep 1")
+    expect copied() == ["B"]
+    move("desk/main.png", "tidy/volcano/pinned/main.png")
+    expect tidy_up("--keep 1") == "volcano: volcano-v1.png (pinned)\n"
+    expect shown("volcano/CURRENT.png") == "A"
+  })
+}
+
+test "a trimmed revision is passed over, with a warning, while it can't be read" with scenarios {
+  with_exports("--keep 1", versions("ABC"), () => {
+    studio.set_mode("in/volcano-v2.png", 0)
+    delete("in/volcano-v3.png")
+    for _ in 0..2 {
+      result = run_command("in tidy --once --keep 1")
+      expect result.exit_code == 0 and result.stdout == "volcano: volcano-v1.png\n"
+      expect result.stderr.contains("can't copy a revision: in/volcano-v2.png")
+      expect shown("volcano/CURRENT.png") == "A"
+    }
+
+    studio.set_mode("in/volcano-v2.png", 0o644)
+    expect tidy_up("--keep 1") == "volcano: volcano-v2.png\n"
+    expect revisions_of("volcano") == ["main 2 - volcano-v2.png: B"] and copied() == ["B"]
+  })
+}
+
+test "one that's half overwritten keeps its number, and comes back with its picture"
+    with scenarios {
+  with_exports("--keep 1", versions("ABC"), () => {
+    studio.write("in/volcano-v2.png", samples.half_a_picture())
+    expect run_command("in tidy --once --keep 1").stderr.contains("isn't a whole")
+    options = each("--keep 2", "")
+    _ = tidy_up(options)
+    expect revisions_of("volcano") == ["main 1 - volcano-v1.png: A", "main 3 - volcano-v3.png: C"]
+    export(each("volcano-v2.png", "volcano-backup.png"), "B")
+    delete("in/volcano-v3.png")
+    _ = tidy_up(options)
+    expect shown("volcano/CURRENT.png") == "B" and copied() == ["A", "B"]
   })
 }
