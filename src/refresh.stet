@@ -17,6 +17,7 @@ data State {
   families: Families = Families(),
   stamps: Stamps = Stamps(),
   ledger: Ledger = Ledger {},
+  spoiled: Stamps = Stamps(),
 }
 
 State is Json { is_saved = true }
@@ -53,7 +54,7 @@ pub fn run(
   folder.mend_links(found)
 
   // A link that was put aside may have come back after its picture was trimmed.
-  var copies = Stock(folder.kept().union(linked), state.families.catalog, survey)
+  var copies = Stock(folder.kept().union(linked), state.spoiled, state.families.catalog, survey)
   for _, picture in found.links { copies.supply(picture, source, folder) }
   state.follow_moves(found, folder.kept())
   state.apply(survey, Clock.now())
@@ -66,6 +67,7 @@ pub fn run(
   known = copy state.families.catalog
   histories = known.histories()
   for history in histories { copies.supply_newest(history, keep, source, folder) }
+  state.spoiled = copies.spoiled
   shown = trimming.trim(known, histories, keep, copies.ready)
   links = layout.links(shown, histories)
   var wanted = copy links

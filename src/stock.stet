@@ -1,6 +1,6 @@
 // Copies a picture from the exports when a link needs it, and its copy was given up.
 import ./catalog { Catalog, History }
-import ./exports { Source, Stamp, Survey }
+import ./exports { Source, Stamp, Stamps, Survey }
 import ./pictures { Id }
 import ./tidy { Tidy }
 import ./trimming { Keep }
@@ -8,23 +8,29 @@ import ./trimming { Keep }
 pub type Stock {
   pub readonly ready: Set<Id>,  // the pictures that may have links
   pub readonly problems: Set<Text> = Set(),
+  pub readonly spoiled: Stamps,    // the files that were found not to give their pictures
   holders: Map<Id, List<Holder>>,  // of the other pictures
 }
 
 data Holder { path: Text, stamp: Stamp }
 
-// `known` is the catalog from before the survey.
-pub fn Stock.new(take ready: Set<Id>, known: Catalog, survey: Survey) -> Stock {
+// `spoiled` and `known` are from before the survey.
+pub fn Stock.new(
+  take ready: Set<Id>,
+  take spoiled: Stamps,
+  known: Catalog,
+  survey: Survey,
+) -> Stock {
+  spoiled.retain((path, stamp) => survey.stamps.get(path) == stamp)
   found = Map.of(survey.found, export => (export.path, export.picture))
   var holders = Map<Id, List<Holder>>()
   for path, stamp in survey.stamps {
     picture = found.get(path) else known.files.get(path) else continue
-    if not ready.has(picture) {
-      holders.get_or_insert(picture, []).push(Holder { path, stamp })
-    }
+    if ready.has(picture) or spoiled.has(path) { continue }
+    holders.get_or_insert(picture, []).push(Holder { path, stamp })
   }
 
-  Stock { ready, holders }
+  Stock { ready, spoiled, holders }
 }
 
 // Supplies the last `keep` pictures that can be had.
@@ -55,5 +61,7 @@ pub fn Stock.supply(edit self, picture: Str, source: Source, folder: Tidy) {
       @ready.add(picture)
       return
     }
+
+    @spoiled[holder.path] = holder.stamp
   }
 }
