@@ -54,8 +54,14 @@ pub fn is_export(path: Str) -> Bool {
   not names.is_hidden(path) and extensions.has(extension.lower_ascii())
 }
 
-// Reads the files that differ from their `earlier` stamps, and passes each picture to `keep`.
-pub fn Source.survey<E>(self, earlier: Stamps, known: Catalog, keep: fn(Whole) fails E) -> Survey {
+// Reads the files that differ from their `earlier` stamps, and passes each picture to `keep` with
+// its path.
+pub fn Source.survey<E>(
+  self,
+  earlier: Stamps,
+  known: Catalog,
+  keep: fn(Str, Whole) fails E,
+) -> Survey {
   claim if succeeds { is_oldest_first(result.found) }
 
   first = @list(earlier)
@@ -111,7 +117,7 @@ pub fn Source.survey<E>(self, earlier: Stamps, known: Catalog, keep: fn(Whole) f
       continue
     }
 
-    keep(picture)
+    keep(path, picture)
     taken.add(picture.id)
     filled = if born is some(birth) and not was_seen(born, before) {
       birth

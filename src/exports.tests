@@ -4,7 +4,11 @@ import ./samples { half_a_picture, picture }
 with Fs, Disk, FileInfo, FileControl = FakeDisk.new()
 
 fn look(earlier: Stamps = Stamps()) -> Survey {
-  Source { folder: io.Folder.open_to_read("in"), settle: 1s }.survey(earlier, Catalog(), _ => {})
+  Source { folder: io.Folder.open_to_read("in"), settle: 1s }.survey(
+    earlier,
+    Catalog(),
+    (_, _) => {},
+  )
 }
 
 fn Survey.paths(self) -> List<Text> { @found.map(export => export.path) }

@@ -46,7 +46,13 @@ pub fn run(
   var state = copy saved
   linked = Set.of(state.ledger.placed.values())
   state.doubt_files_of(linked.difference(folder.kept()))
-  survey = source.survey(state.stamps, state.families.catalog, picture => folder.keep(picture))
+  survey = source.survey(state.stamps, state.families.catalog, (path, picture) => {
+    // A picture that may be trimmed isn't copied until it's needed, or a first run would take as
+    // much room as ever. But a link mustn't depend on its file being read a second time.
+    has_link = linked.has(picture.id)
+      or (state.families.catalog.files.get(path) is some(earlier) and linked.has(earlier))
+    if keep is none or has_link { folder.keep(picture) }
+  })
 
   // The artist's decisions come first, so that new exports follow them.
   found = folder.settled_contents(state.ledger.placed)

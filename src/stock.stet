@@ -1,4 +1,4 @@
-// Copies a picture from the exports when a link needs it, and its copy was given up.
+// Copies a picture from the exports when a link needs it, and there's no copy of it.
 import ./catalog { Catalog, History }
 import ./exports { Source, Stamp, Stamps, Survey }
 import ./pictures { Id }
