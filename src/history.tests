@@ -23,6 +23,7 @@ fn Name.path(self) -> Text { "in/{@file}" }
 fn Name.place(self) -> Place { Place { video: @video, alternative: @alternative } }
 
 type Picture = Int
+type Keep = Int where 1 <= it <= 2
 
 // A u8 picks one of the pictures or links that there are.
 type Step =
@@ -60,6 +61,7 @@ type Model {
   // What the artist has done.
   files: Map<Name, File> = Map(),
   history: List<Picture> = [],  // oldest first
+  keep: Keep? = none,
 
   // What the program should know after the last run.
   places: Map<Picture, Place> = Map(),
@@ -68,6 +70,7 @@ type Model {
   corrected: Map<Name, Place> = Map(),
   pins: Map<Video, Picture> = Map(),
   links: List<Link> = [],
+  copies: Set<Text> = Set(),  // their labels
 
   // Since the last run.
   has_tie: Bool = false,             // two files hold an unseen picture with the same date
@@ -80,11 +83,25 @@ fn Model.survivors(self) -> List<Picture> {
   @history.filter(picture => @held.values().has(picture))
 }
 
+// Returns each alternative's newest pictures, of those that a copy or an export still has.
+fn Model.untrimmed(self) -> List<Picture> {
+  whole =
+    @survivors().filter(picture => @copies.has("{picture}") or not @holders(picture).is_empty())
+  var kept = List<Picture>()
+  for _, picture in reverse whole {
+    newer = kept.count(other => @places[other] == @places[picture])
+    if not (@keep is some(limit) and newer >= limit) { kept.push(picture) }
+  }
+
+  kept
+}
+
 fn Model.expected_links(self) -> Map<Text, Text> {
   var links = Map<Text, Text>(), counts = Map<Place, Int>()
   for picture in @survivors() {
     place = @places[picture]
     counts.increment(place)
+    if not @untrimmed().has(picture) { continue }
     links["{place.video}/CURRENT.png"] = "{picture}"
     links["{place.video}/{place.alternative}.png"] = "{picture}"
     links["{place.video}/revisions/{place.alternative} {counts[place]}"] = "{picture}"
@@ -116,13 +133,16 @@ fn link_at(path: Str) -> Link {
 fn Model.run(edit self) {
   @notice_renames()
   @notice_files()
-  expect run_command("in tidy --once").exit_code == 0
+  options = if @keep is some(limit) { "--keep {limit}" } else { "" }
+  expect run_command("in tidy --once {options}").exit_code == 0
 
   // A revision's link ends in the name of any one file that holds it.
   paths = everything_in("tidy").keys().filter(path => not path.starts_with(".realfinal/"))
   @links = paths.map(path => link_at(path))
   found = Map.of(@links, link => (copy link.path.cut_text(" - ").0, "{link.picture}"))
   expect found.size == paths.size and found == @expected_links()
+  @copies = Set.of(found.values())
+  expect studio.copied() == @copies.keys().sorted()
   (@has_tie, @disturbed, @newly_pinned, @has_correction) = (false, Set(), Set(), false)
 }
 
@@ -405,6 +425,22 @@ test "any history gives the links that the model does" (steps: Steps) with scena
 test "a long history does too" (steps: [Step; 50]) with scenarios {
   set_time_limit(120s)
   check_history(steps)
+}
+
+data Spell { keep: Keep?, steps: [Step; 4] }
+
+test "so does one in which --keep comes and goes" (spells: [Spell; 10]) with scenarios {
+  set_time_limit(120s)
+  after_history([:export(:volcano3)], start => {
+    var model = copy start
+    for spell in spells {
+      model.keep = spell.keep
+      for step in spell.steps { model.play(step) }
+      exports = (everything_in("in"), studio.stamps_in("in"))
+      model.run()
+      expect (everything_in("in"), studio.stamps_in("in")) == exports
+    }
+  })
 }
 
 test "an unseen picture is placed by its original, wherever it's copied" with scenarios {

@@ -109,6 +109,8 @@ pub fn Tidy.discard_copies_except(self, needed: Set<Id>) {
   for name in unneeded {
     if not linked.has(name) { @folder.remove("{copies}/{name}", durable: false) }
   }
+
+  @folder.sync(copies)
 }
 
 pub data Contents {

@@ -1,4 +1,5 @@
 // These run the real main with --keep, on a simulated machine.
+import sim
 import server/scenarios { CommandResult, run_command }
 import ./samples
 import ./studio { copied, delete, export, move, names_in, pinned_in, revisions_of, shown }
@@ -185,5 +186,116 @@ test "one that's half overwritten keeps its number, and comes back with its pict
     delete("in/volcano-v3.png")
     _ = tidy_up(options)
     expect shown("volcano/CURRENT.png") == "B" and copied() == ["A", "B"]
+  })
+}
+
+// Gives the next run an older picture to copy again, and a newer one to trim for.
+fn with_pending_changes(scene: fn()) {
+  blue: List<(Text, Text)> = [("volcano-blue.png", "X")]
+  with_exports("--keep 1", blue + versions("ABC"), () => {
+    delete("in/volcano-v3.png")
+    export("volcano-blue-v2.png", "Y")
+    scene()
+  })
+}
+
+fn expect_links_to_show(labels: [Str]) {
+  for link, _ in studio.links_in("tidy") { expect shown(link) is some(label) and labels.has(label) }
+}
+
+fn expect_recovery() {
+  expect tidy_up("--keep 1") == "volcano: volcano-blue-v2.png\n"
+  expect revisions_of("volcano")
+    == ["blue 2 - volcano-blue-v2.png: Y", "main 2 - volcano-v2.png: B"]
+  expect copied() == ["B", "Y"]
+}
+
+// Calls `act` before each of a run's file operations in turn. Returns false if the run ended first.
+fn interrupt_a_run(act: concurrent fn(Int)) -> Bool {
+  operation = each(1..=300)
+  (_, acted) = sim.pause_at_file_operation(
+    operation,
+    1m,
+    () => run_command("in tidy --once --keep 1"),
+    caller => {
+      act(caller)
+      true
+    },
+  )
+
+  if operation == 300 { expect acted is none }  // So no operation was left out.
+  acted is not none
+}
+
+test "trimming can be killed at any step" with scenarios {
+  set_time_limit(120s)
+  with_pending_changes(() => {
+    _ = interrupt_a_run(caller => sim.kill(caller))
+    expect_links_to_show(["B", "C", "X", "Y"])
+    expect shown("volcano/CURRENT.png") is some("C" | "Y")
+    expect_recovery()
+  })
+}
+
+test "trimming outlasts power cuts and a failing disk" with scenarios {
+  set_time_limit(120s)
+  with_pending_changes(() => {
+    for _ in 0..2 {
+      simulate(() => { _ = run_command("in tidy --once --keep 1") })
+    }
+
+    // An export that the disk fails to read is passed over, so A may stand in for B, and X for Y.
+    expect_links_to_show(["A", "B", "C", "X", "Y"])
+    expect shown("volcano/CURRENT.png") is not none
+    if shown("volcano/blue.png") != "X" { expect shown("volcano/CURRENT.png") is some("C" | "Y") }
+    expect_recovery()
+  })
+}
+
+test "a link that's pinned just as it's trimmed keeps its picture" with scenarios {
+  set_time_limit(120s)
+  with_pending_changes(() => {
+    link = "volcano/revisions/blue 1 - volcano-blue.png"
+    _ = interrupt_a_run(_ => {
+      if shown(link) is not none {
+        move("tidy/{link}", "tidy/volcano/pinned/blue.png")
+        delete("in/volcano-blue.png")
+      }
+    })
+
+    was_pinned = not names_in("in").has("volcano-blue.png")
+    _ = tidy_up("--keep 1")
+    expect shown("volcano/CURRENT.png") == if was_pinned { "X" } else { "Y" }
+  })
+}
+
+test "an export that's renamed just as it's needed is still found" with scenarios {
+  set_time_limit(120s)
+  with_pending_changes(() => {
+    if not interrupt_a_run(_ => move("in/volcano-v2.png", "in/volcano-final.png")) { return }
+
+    // A look that sees a file move leaves the deletions to the next one.
+    expect shown("volcano/main.png") is some("B" | "C")
+    _ = tidy_up("--keep 1")
+    expect shown("volcano/main.png") == "B"
+  })
+}
+
+test "a link stays whole while its file is overwritten again and again" with scenarios {
+  set_time_limit(120s)
+  with_exports("--keep 1", versions("AB"), () => {
+    export("volcano-v2.png", "C")
+    _ = interrupt_a_run(_ => studio.write("in/volcano-v2.png", samples.half_a_picture()))
+    expect shown("volcano/CURRENT.png") is some("B" | "C")
+  })
+}
+
+test "a trimmed pin outlasts the records, and even the copies" with scenarios {
+  with_exports("", versions("ABC"), () => {
+    move("tidy/volcano/revisions/main 1 - volcano-v1.png", "tidy/volcano/pinned/main.png")
+    _ = tidy_up("--keep 1")
+    delete(each("tidy/.realfinal/state.json", "tidy/.realfinal"))
+    expect run_command("in tidy --once --keep 1").stdout == "volcano: volcano-v1.png (pinned)\n"
+    expect shown("volcano/CURRENT.png") == "A" and copied() == ["A", "C"]
   })
 }
