@@ -142,13 +142,31 @@ pub fn Catalog.survivors(self) -> List<Revision> {
 pub type History = List<Id>
 
 pub fn Catalog.histories(self) -> List<History> {
-  @survivors().group_by(revision => revision.place).map((_, revisions) => oldest_first(revisions))
+  claim every history in result {
+    any revision in @survivors() { @is_history_of(revision.place, history) }
+  }
+
+  claim every revision in @survivors() {
+    any history in result { @is_history_of(revision.place, history) }
+  }
+
+  @survivors()
+    .group_by(revision => revision.place)
+    .map((_, revisions) => oldest_first(revisions).map(revision => copy revision.picture))
 }
 
-fn oldest_first(revisions: [Revision]) -> History {
-  revisions
-    .sorted_by(revision => (revision.made, revision.arrival))
-    .map(revision => copy revision.picture)
+spec fn Catalog.is_history_of(self, place: Place, history: [Id]) -> Bool {
+  history == oldest_first(@survivors().filter(revision => revision.place == place))
+    .map(revision => revision.picture)
+}
+
+fn oldest_first(revisions: [Revision]) -> List<Revision> {
+  claim is_permutation(result, revisions)
+  claim every later in 0..result.size {
+    every at in 0..later { is_no_newer(result[at], result[later]) }
+  }
+
+  revisions.sorted_by(revision => (revision.made, revision.arrival))
 }
 
 pub fn newest(revisions: [Revision]) -> Revision {
