@@ -69,3 +69,13 @@ tidy_up("records lost")
 expect("CURRENT", "final-blue-copy")
 expect("blue", "final-blue")
 deliver(1)
+
+for what, options, count in [
+    ("trimmed", ["--keep", "1"], 2),
+    ("nothing new", ["--keep", "1"], 2),
+    ("brought back", [], 3),
+]:
+    tidy_up(what, *options)
+    assert len(list(Path("tidy").glob("*/revisions/*"))) == count * videos
+    assert len(os.listdir("tidy/.realfinal/copies")) == (count + 1) * videos  # with the pin
+    expect("CURRENT", "final-blue-copy")
