@@ -109,7 +109,7 @@
 - A delivered file that can't be read, or that's open for writing when it has to change, counts as in
   the way (exit code 0), and is still the program's afterwards.
 - A file that can't be delivered doesn't hold up the others (exit code 1). That includes a name that
-  the disk refuses, and a picture whose copy in the tidy folder is gone or was edited.
+  the disk refuses, and a linked picture whose copy in the tidy folder is gone or was edited.
 - A picture is delivered even if something of the artist's is in the way of its link.
 - The delivery folder itself may be a link. An empty folder in it stays, unless it held a delivered file.
 - An old delivered name waits, with a warning, until its successor can be delivered. So volcano.png
