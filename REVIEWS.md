@@ -97,3 +97,103 @@ I saw each of these. They follow a written rule or limit, or could fairly be wan
 These limits are as the owner has already accepted them: an overwrite before the first look counts as a
 touch, a JPEG with a gap or a BMP that lacks 1,023 bytes is linked, a BMP with a black top edge is
 refused, and either of two tidy folders can remove a file that both delivered.
+
+## 2027-01-08, a second review, of 7c437da
+The code is as it was above, so I looked elsewhere. These held up:
+- About 1,500 runs with a full disk or a read error, at each call in turn, while a pin, a release, a
+  renamed folder and new exports were waiting. Then 116 kills and errors with no way to swap two names,
+  as on NFS. The next run always ended as an undisturbed one did. strace made those faults, and hid the
+  birth times in one short history, so none of this was on such a disk.
+- 600 random histories with links and folders moved to odd names, several at a time. No link was dead,
+  no revision or untouched pin was lost, deliveries matched CURRENT, and a second run changed nothing.
+- The watcher with lost events, folders that come and go, 300 nested ones, pipes, and 400 exports in a
+  row. File dates from 1601 to beyond 9999, odd paths in the receipts, and 3,000 revisions of one video.
+  A 1 GB PNG works too, though it takes 3 GB of memory.
+
+I also tried about 50 sets of everyday names, and corrections followed by renames, which is where most
+of the bugs are. I didn't try power cuts, a disk that ignores case, another user's files, or setting the
+clock back.
+
+### Bugs, worst first
+The numbers go on from the first review's, and the inputs are run in the same way. Every run exited
+with 0, and only bug 9 gave a warning.
+
+**7. Numbered videos become one if the word before the number is one such as "update" or "a".**
+- Input: Export A as "dev update 12 final.png". Export B as "dev update 13 final.png".
+- Right: two videos, as with "dev diary 12" and "dev diary 13". NOTES.md says "A number before a word
+  such as "final" is part of the title".
+- Seen: one video, dev, with B as "main 2". A is no longer delivered, and `--keep 1` drops its link.
+  The subfolders "galaxy a54" and "galaxy a55" are merged too, and so are "symphony no 5 final.png" and
+  "symphony no 9 final.png".
+- A correction doesn't last. After B's revision link is moved to a new folder, dev-update-13, the export
+  "dev update 13 final2.png" replaces A as out/dev.png, and out/dev-update-13.png stays on B.
+
+**8. Exports in subfolders that are named by a number leave their videos, and merge with each other.**
+- Input: Export A as 101/final.png and B as 102/final.png. Export C as 101/face.png. Export D as
+  102/face.png.
+- Right: the videos 101 and 102, which the first run made, each gain the alternative face, as they do
+  in folders named "ep 101" and "ep 102". README.md says "A subfolder names the video".
+- Seen: a third video, face, in which D is a revision of C. out/101.png and out/102.png stay on A and B,
+  and C is no longer delivered.
+
+**9. Copying an old export makes it the newest, if its exporter still has it open.**
+- Input: Write all of A to volcano-v1.png, and keep that open for writing. Export B as volcano-v2.png.
+  With `cp`, copy volcano-v1.png to "volcano-v1 copy.png". Close volcano-v1.png.
+- Right: CURRENT shows B, as it does if the file was closed at once. SPEC.md says "Copying or touching
+  an old export never makes it the newest revision." The exceptions in NOTES.md are for an original that
+  was never there, or that has gone.
+- Seen: CURRENT and out/volcano.png go back to A, which is "main 2". They stay there after the close,
+  and after the copy is deleted. The watcher goes back to A too. The only warning is that volcano-v1.png
+  "is still open for writing".
+
+**10. After a revision's link is moved, renaming its export splits the video.**
+- Input: Export A as volcano-v1.png and B as oops.png. Move the link in oops/revisions/ to
+  volcano/revisions/. Rename oops.png to lava.png. Export C as lava-v2.png.
+- Right: volcano shows C, as it does if the correction was to move oops/main.png over volcano/main.png.
+  README.md says "A file that's renamed to a new title stays in its family, and later exports with that
+  title join it."
+- Seen: it prints "volcano: lava.png" and "lava: lava-v2.png", and out/volcano.png stays on B.
+
+**11. Once main is renamed, exports with its new name don't join it.**
+- Input: Export A as volcano-v1.png. Rename the link main.png to red.png. Export B as volcano-red-v2.png.
+- Right: one alternative, red, which shows B, as it does if the renamed link was blue.png.
+- Seen: B starts the alternative red-red. red.png stays on A, which is delivered again as
+  out/compare/volcano/red.png. Renaming one of red's own exports to volcano-red.png also moves it to
+  red-red.
+
+**12. In a video's subfolder, a file that's named by just a date is an alternative.**
+- Input: Export A as volcano/final.png. Export B as volcano/2027-01-07.png. Export C as
+  volcano/2027-01-08.png.
+- Right: three revisions of main, as with "volcano 2027-01-07.png" and "final 2027-01-08.png" there.
+  NOTES.md says "A last number of one digit, or a last date, marks a revision."
+- Seen: three alternatives. CURRENT is right, but the outdated A and B are delivered in
+  out/compare/volcano/, and `--keep 1` trims nothing. volcano/1.png and volcano/2.png are alternatives too.
+
+### For the owner to decide
+I saw each of these. They follow a written rule or limit, or could fairly be wanted, but can hurt.
+- **Should exporting again under the right name mend a wrong one?** Export volcano's picture as
+  glacier-v2.png by mistake, delete it, and export the same bytes as volcano-v2.png. It prints "glacier:
+  volcano-v2.png", and volcano's picture is delivered as glacier.png.
+- **Should a new picture that's moved in be able to rank as old?** Export to the desktop, and copy that
+  in as volcano-v1.png. Export over the desktop's file, and move it in as volcano-v2.png. It's dated by
+  the file's birth, so CURRENT stays on v1, with no warning.
+- **Should a pin follow its exports out of untitled?** Pin final.png over final2.png, and move both into
+  the subfolder volcano. The pin stays behind as untitled.png, and volcano.png is final2.
+- **Should an episode's number count after "thumbnail", or in a show's subfolder?** "podcast thumbnail
+  ep 12.png" and "podcast thumbnail ep 13.png" are alternatives of one video, and so are "ep 12
+  final.png" and "ep 13 final.png" in podcast/. "thumbnail 100 days.png" and "thumbnail 200 days.png" are
+  revisions of days. Everything in "youtube thumbnails/" is the video youtube.
+- **Should more of what other programs add to a name be ignored?** "volcano (1) final.png",
+  volcano@4x.png and "volcano 1440p.png" each start a video, though "volcano (1).png", volcano@2x.png and
+  "volcano 1080p.png" join volcano. Dated folders, such as volcano/2027-01-07/, each start one too.
+- **Should a renamed video keep its old name once another has it?** Rename the folder ep-2 to ep-3, and
+  after a run, ep-1 to ep-2. The next ep2-v2.png is delivered as ep-3.png.
+- **Should renaming a subfolder lose a picture whose export is half overwritten?** Its copy stands in
+  until then, and is the last one. After the rename its links go, and CURRENT goes back a revision.
+- **Should one export that there's no room to copy hold up every video?** The run names the copy and not
+  the export, and exits with 1. Another video's deleted picture stays current and delivered. I tried this
+  with a limit on the size of a file.
+- **Should a link of your own in pinned/ pin, or warn?** After `ln -s ../main.png pinned/`, CURRENT moves
+  on without a word. In the other direction, a backup of a pinned video's folder, made beside it with
+  `cp -a`, becomes a second video and is delivered.
+- **Should .jfif, .jxl and .heif files get a warning, as .heic does?** They're left out without one.
