@@ -51,6 +51,11 @@ pub fn write(path: Str, contents: [u8]) {
 
 pub fn export(name: Str, label: Str) { write("in/{name}", samples.picture(label)) }
 
+// Does what an exporter does that hasn't closed its file yet.
+pub fn hold_open(path: Str) -> io.File {
+  main_host().run_function(() => here().open_to_write(path) catch e { panic("{e}") })
+}
+
 pub fn touch(path: Str) {
   on_disk(() => file_details.set_metadata(here(), path, modified: FileTime.of(Clock.now())))
 }
