@@ -1,7 +1,10 @@
 // Everyday steps after which the creator could get the wrong picture, or none. These run the real
 // main on a simulated machine.
+import io
+import sim
 import server/scenarios { run_command, start_command, wait }
-import ./studio { delivered, duplicate, export, revisions_of, shown }
+import ./samples
+import ./studio { delivered, duplicate, export, move, revisions_of, set_mode, shown }
 
 fn deliver() {
   expect run_command("in tidy --once --deliver out").exit_code == 0
@@ -40,5 +43,78 @@ test "a copy stays old while its original is still open" with scenarios {
     catch_up(is_watching)
     expect shown("volcano/CURRENT.png") == "B" and delivered() == ["volcano.png: B"]
     expect revisions_of("volcano") == ["main 1 - volcano-v1.png: A", "main 2 - volcano-v2.png: B"]
+  })
+}
+
+type Obstacle = open | denied
+
+// An export, and then a copy. Each u8 picks one of the exports so far.
+data Round { obstacle: Obstacle?, is_seen_first: Bool, copied: u8, cleared: u8? }
+
+// The pictures' labels grow, so that the longer of two is the newer.
+fn nth_label(at: Int) -> Text { "A".repeat(at + 1) }
+fn nth_path(at: Int) -> Text { "in/volcano-v{at}.png" }
+
+test "no copy outranks a newer export, whatever holds up its original" (rounds: [Round; 6])
+    with scenarios {
+  set_time_limit(120s)
+  with_exports([("volcano-v0.png", nth_label(0))], () => {
+    var obstacles: List<Obstacle?> = [none], writers = Map<Int, io.File>()
+    for round in rounds {
+      at = obstacles.size
+      studio.write(nth_path(at), samples.picture(nth_label(at)))
+      if round.obstacle == :open { writers[at] = studio.hold_open(nth_path(at)) }
+      if round.obstacle == :denied { set_mode(nth_path(at), 0) }
+      obstacles.push(round.obstacle)
+      if round.is_seen_first { deliver() }
+
+      export("volcano copy {at}.png", nth_label(at - Int(round.copied) % obstacles.size))
+      deliver()
+      newest = obstacles.find_last_where(obstacle => obstacle is none) else panic("v0 is clear")
+      expect shown("volcano/CURRENT.png") is some(label) and label >= nth_label(newest)
+
+      cleared = Int(round.cleared else continue) % obstacles.size
+      if writers.swap_remove(cleared) is some(writer) { writer.close() }
+      set_mode(nth_path(cleared), 0o644)
+      obstacles[cleared] = none
+    }
+
+    writers.clear()
+    for at in 0..obstacles.size { set_mode(nth_path(at), 0o644) }
+    deliver()
+    expect revisions_of("volcano").size == obstacles.size
+    for at in 0..obstacles.size {
+      expect revisions_of("volcano")
+        .any(line => line.starts_with("main {at + 1} ") and line.ends_with(": {nth_label(at)}"))
+    }
+  })
+}
+
+test "nor does one whose original is touched or renamed in the middle of a look" with scenarios {
+  set_time_limit(120s)
+  with_exports([], () => {
+    export("volcano-v1.png", "A")
+    export("volcano-v2.png", "BB")
+    export("volcano-v1 copy.png", "A")
+    (is_renamed, operation) = (each(false, true), each(1..=250))
+    (_, changed) = sim.pause_at_file_operation(
+      operation,
+      1m,
+      () => run_command("in tidy --once"),
+      _ => {
+        if is_renamed {
+          move("in/volcano-v1.png", "in/volcano-v0.png")
+        } else {
+          studio.touch("in/volcano-v1.png")
+        }
+
+        true
+      },
+    )
+
+    if operation == 250 { expect changed is none }  // So no operation was left out.
+    expect shown("volcano/CURRENT.png") == "BB"
+    deliver()
+    expect delivered() == ["volcano.png: BB"] and revisions_of("volcano").size == 2
   })
 }
