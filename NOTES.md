@@ -8,7 +8,8 @@
 1. A link never shows me a half-written picture.
 2. What I pinned stays the choice, and its picture is kept, until I release it, even if the records
    are lost.
-3. Copying or touching an old export never makes it the newest revision.
+3. Copying or touching an old export never makes it the newest revision, even while that export can't
+   be taken yet.
 4. If I delete the current file, its link falls back to the newest one that's left.
 5. Each video has one current link, and each of its alternatives has one link.
 6. My pins and corrections are remembered, even after a crash or a power cut.
@@ -42,7 +43,11 @@
 - A revision survives while any file holds it. One that's restored, or exported again byte for byte,
   keeps its old rank, so pin it to go back to it.
 - A picture that was never in the exports folder counts as new when it's copied in, unless the copy
-  keeps its date. So does the copy of one whose original went before the program saw it.
+  keeps its date. So does the copy of one whose original went before the program took either, or is in
+  a folder that can't be read.
+- An export that's still open counts once its whole picture is new in a closed file too.
+- A new picture waits, with a warning, if it has the size of an older export that couldn't be read yet,
+  and another picture is dated between the two. A file that can't be opened is dated by its last touch.
 - A new picture that's found in several files with the same date is placed by the one that got it
   first. If that one was overwritten, copied and then renamed between two looks, the copy places it.
 - While the clock is set back to before the latest revision, new pictures rank as they arrive.

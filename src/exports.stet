@@ -17,7 +17,7 @@ pub data Stamp {
   size: Int,
   modified: FileTime,
   changed: FileTime,
-  is_provisional: Bool = false,  // it was read before it had settled
+  is_provisional: Bool = false,  // it was read before it had settled, or while it was open
 }
 
 pub Stamp is Json
@@ -27,6 +27,11 @@ pub fn Stamp.of(file: unix.Metadata) -> Stamp {
   Stamp { inode: file.inode, size: file.size, modified: file.modified, changed: file.changed }
 }
 
+// A rename or a change of permissions leaves these alone.
+fn Stamp.looks_like(self, other: Stamp) -> Bool {
+  @size == other.size and @modified == other.modified
+}
+
 pub data Export {
   path: Text,
   picture: Id,
@@ -34,6 +39,20 @@ pub data Export {
   filled: Moment,  // when this file got the picture, which a copy can't backdate
   renamed_from: Text? = none,
 }
+
+fn Export.of(path: Str, picture: Str, stamp: Stamp, born: Moment?, before: Stamp?) -> Export {
+  filled = if born is some(birth) and not was_seen(born, before) {
+    birth
+  } else {
+    stamp.changed.moment()
+  }
+
+  Export { path, picture, made: time_made(stamp, born, before), filled }
+}
+
+// A new or changed file that can't be taken yet. `before` is the earlier stamp with its inode
+// number.
+data Delayed { path: Text, stamp: Stamp, before: Stamp? }
 
 pub data Survey {
   stamps: Stamps,            // to pass to the next survey
@@ -77,8 +96,7 @@ pub fn Source.survey<E>(
     if second.stamps.has(path) { none } else { stamp.inode }
   }))
 
-  var waiting = Set<Int>()  // those of known files that can't be read yet
-  var taken = Set<Id>()
+  var delayed = List<Delayed>(), taken = Set<Id>()
   changed = second.stamps.keys().filter(path => earlier.get(path) != second.stamps[path])
   settled_first = changed.sorted_by(path => first.stamps.get(path) != second.stamps[path])
   for path in settled_first {
@@ -95,7 +113,7 @@ pub fn Source.survey<E>(
         else => survey.problems.push(e.unquoted())
       }
 
-      if before is some(seen) and @is_same_file(path, stamp, seen) { waiting.add(stamp.inode) }
+      delayed.push(Delayed { path, stamp, before })
       continue
     }
 
@@ -119,13 +137,7 @@ pub fn Source.survey<E>(
 
     keep(path, picture)
     taken.add(picture.id)
-    filled = if born is some(birth) and not was_seen(born, before) {
-      birth
-    } else {
-      stamp.changed.moment()
-    }
-
-    var export = Export { path, picture: picture.id, made: time_made(stamp, born, before), filled }
+    var export = Export.of(path, picture.id, stamp, born, before)
     if earlier_path is some(from)
         and was_seen(born, before)
         and known.files.get(from) == picture.id
@@ -134,6 +146,32 @@ pub fn Source.survey<E>(
     }
 
     survey.found.push(export)
+  }
+
+  // A file that's renamed while its folder is listed can be missing under both names.
+  listed = Set.of(second.stamps.map((_, stamp) => stamp.inode))
+  unlisted = first.stamps.filter_map((path, stamp) => {
+    if listed.has(stamp.inode) { return none }
+    Delayed { path, stamp, before: earlier_paths.get(stamp.inode).map(from => earlier[from]) }
+  })
+
+  doubted = @find_originals(edit survey, delayed + unlisted, known)
+  survey.found.retain(export => not doubted.has(export.path))
+  for path, original in doubted {
+    survey.problems.push("{path} may be a copy of {original}, so it waits until that can be read")
+    survey.stamps.swap_remove(path)
+    if earlier.get(path) is some(seen) { survey.stamps[path] = seen }
+    stamp = second.stamps[path]
+    before = earlier_paths.get(stamp.inode).map(from => earlier[from])
+    delayed.push(Delayed { path, stamp, before })
+  }
+
+  // The inode numbers of known files that can't be taken yet.
+  var waiting = Set<Int>()
+  for file in delayed {
+    if file.before is some(seen) and @is_same_file(file.path, file.stamp, seen) {
+      waiting.add(file.stamp.inode)
+    }
   }
 
   // A file that moved again before it was read may be one of those that seem to be gone.
@@ -148,6 +186,57 @@ pub fn Source.survey<E>(
 
   sort_oldest_first(edit survey.found)
   survey
+}
+
+// A new picture may have come from a copy of a delayed file. So each of those that holds one is
+// added to the survey, to give the picture its date and its name. Returns the exports for which
+// that can't be told, each with the file that may be its original.
+fn Source.find_originals(
+  self,
+  edit survey: Survey,
+  delayed: [Delayed],
+  known: Catalog,
+) -> Map<Text, Text> {
+  fresh = survey.found.filter(export => not known.revisions.has(export.picture))
+  sizes = Set.of(fresh.map(export => survey.stamps[export.path].size))
+  ids = Set.of(fresh.map(export => copy export.picture))
+  var unreadable = List<Delayed>()
+  for file in delayed {
+    Delayed { path, stamp, before } = file
+    if not sizes.has(stamp.size) or (before is some(seen) and stamp.looks_like(seen)) { continue }
+    (contents, born) = @read_even_if_open(path, stamp) catch _ {
+      unreadable.push(file)
+      continue
+    }
+
+    if Whole.of(contents) is some(whole) and ids.has(whole.id) {
+      survey.stamps[path] = Stamp { ..stamp, is_provisional: true }
+      survey.found.push(Export.of(path, whole.id, stamp, born, before))
+    }
+  }
+
+  if unreadable.is_empty() { return Map() }
+
+  // Only sizes can be compared, so an export is let through if being a copy wouldn't alter its
+  // rank.
+  made = Map.of(delayed, file => (copy file.path, @date_of(file)))
+  by_size = unreadable.sorted_by(file => made[file.path]).group_by(file => file.stamp.size)
+  var dates = known.revisions.map((_, revision) => revision.made)
+  dates += fresh.map(export => export.made) + made.values()
+  dates.sort()
+  Map.of_pairs(fresh.filter_map(export => {
+    oldest = try by_size.get(survey.stamps[export.path].size)?.first()
+
+    // Two of the dates from the one file's to the other's are their own.
+    spanned = dates.partition_point(date => date <= export.made)
+      - dates.partition_point(date => date < made[oldest.path])
+    if spanned > 2 { (copy export.path, copy oldest.path) } else { none }
+  }))
+}
+
+fn Source.date_of(self, file: Delayed) -> Moment {
+  born = birth_of(@folder.open(file.path)) catch _ { none }
+  time_made(file.stamp, born, file.before)
 }
 
 fn sort_oldest_first(edit found: List<Export>) {
@@ -235,6 +324,10 @@ fn Source.list(self, earlier: Stamps) -> Survey {
 // program has it open for writing, and with :changed if it no longer has this stamp.
 fn Source.read(self, path: Str, stamp: Stamp) -> (List<u8>, Moment?) {
   if @folder.is_open_for_writing(path) == true { fail @folder.error(path, :busy) }
+  @read_even_if_open(path, stamp)
+}
+
+fn Source.read_even_if_open(self, path: Str, stamp: Stamp) -> (List<u8>, Moment?) {
   file = @folder.open(path)
 
   // A layered TIFF may be huge, and its first bytes are enough to refuse it.
@@ -258,10 +351,7 @@ pub fn Source.read_again(self, path: Str, seen: Stamp) -> Whole? {
 
 // Tells whether a file that can't be read is the one that was `seen` with its inode number.
 fn Source.is_same_file(self, path: Str, stamp: Stamp, seen: Stamp) -> Bool {
-  born = birth_of(@folder.open(path)) catch _ {
-    return stamp.size == seen.size and stamp.modified == seen.modified
-  }
-
+  born = birth_of(@folder.open(path)) catch _ { return stamp.looks_like(seen) }
   was_seen(born, seen)
 }
 

@@ -118,3 +118,41 @@ test "nor does one whose original is touched or renamed in the middle of a look"
     expect delivered() == ["volcano.png: BB"] and revisions_of("volcano").size == 2
   })
 }
+
+test "an open export places its picture, and may still be given another" with scenarios {
+  with_exports([("glacier-v1.png", "G")], () => {
+    export("volcano-v1.png", "A")
+    writer = studio.hold_open("in/volcano-v1.png")
+    export(each("upload.png", "glacier-v2.png"), "A")
+    deliver()
+    export("volcano-v1.png", "B")
+    deliver()
+    expect delivered() == ["glacier.png: G", "volcano.png: A"]
+    writer.close()
+    deliver()
+    expect shown("volcano/CURRENT.png") == "B"
+  })
+}
+
+test "an export that may be a copy of an unreadable one waits, with a warning" with scenarios {
+  with_exports([("volcano-v0.png", "first")], () => {
+    export("volcano-v1.png", "A")
+    set_mode("in/volcano-v1.png", 0)
+    export("volcano-v2.png", "B")
+    deliver()
+    export("volcano-v0.png", "C")
+    move("in/volcano-v0.png", "in/volcano-v3.png")
+    expect run_command("in tidy --once").stderr
+      .contains("volcano-v3.png may be a copy of volcano-v1.png")
+    expect shown("volcano/CURRENT.png") == "B"
+    set_mode("in/volcano-v1.png", 0o644)
+    deliver()
+    expect shown("volcano/CURRENT.png") == "C"
+
+    // Once its picture is known, a file that can't be read holds nothing up.
+    set_mode("in/volcano-v1.png", 0)
+    export("volcano-v4.png", "D")
+    deliver()
+    expect shown("volcano/CURRENT.png") == "D"
+  })
+}

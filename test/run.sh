@@ -67,3 +67,14 @@ rm in/final5.png
 if [ "$(stat -c %W in/final4.png)" != 0 ]; then exec 3> in/final6.png; fi
 expect_current in/final4.png
 exec 3>&-
+
+# A copy stays old while its original is still open, and afterwards.
+exec 3> in/final7.png
+{ cat "$sample"; echo open; } >&3
+expect_current in/final4.png
+export_picture in/final8.png
+expect_current in/final8.png
+cp in/final7.png "in/final7 copy.png"
+expect_current in/final8.png
+exec 3>&-
+expect_current in/final8.png
