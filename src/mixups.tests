@@ -156,3 +156,17 @@ test "an export that may be a copy of an unreadable one waits, with a warning" w
     expect shown("volcano/CURRENT.png") == "D"
   })
 }
+
+test "a video that was renamed by its folder gets the exports with its new name" with scenarios {
+  with_exports([("volcano-v1.png", "A"), ("glacier-v1.png", "B"), ("glacier-v2.png", "C")], () => {
+    move("tidy/volcano", "tidy/etna")
+    if each(true, false) { deliver() }
+    move("in/glacier-v2.png", "in/etna-v2.png")
+    deliver()
+    export("etna-v3.png", "D")
+    deliver()
+    expect delivered() == ["etna.png: D", "glacier.png: B"]
+    expect revisions_of("etna")
+      == ["main 1 - volcano-v1.png: A", "main 2 - etna-v2.png: C", "main 3 - etna-v3.png: D"]
+  })
+}
