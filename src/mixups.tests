@@ -170,3 +170,40 @@ test "a video that was renamed by its folder gets the exports with its new name"
       == ["main 1 - volcano-v1.png: A", "main 2 - etna-v2.png: C", "main 3 - etna-v3.png: D"]
   })
 }
+
+test "a video is known by its name, however it came by it" with scenarios {
+  set_time_limit(120s)
+  with_exports([("volcano-v1.png", "A"), ("glacier-v1.png", "B"), ("glacier-v2.png", "C")], () => {
+    video = each("mount-etna", "Mount Etna")
+    link = each("", "/main.png", "/CURRENT.png", "/revisions/main 1 - volcano-v1.png")
+    move("tidy/volcano{link}", "tidy/{video}{link}")
+    deliver()
+
+    (name, alternative) = each(
+      ("mount-etna-v", "main"),
+      ("MountEtna/final", "main"),
+      ("mount etna blue v", "blue"),
+      ("Mount Etna face v", "face"),
+    )
+    is_renamed = each(true, false)
+    if is_renamed { move("in/glacier-v2.png", "in/{name}2.png") }
+    export("{name}3.png", "D")
+    deliver()
+    expect shown("{video}/CURRENT.png") == "D" and shown("{video}/{alternative}.png") == "D"
+    expect shown("glacier/CURRENT.png") == if is_renamed { "B" } else { "C" }
+  })
+}
+
+test "a folder's earlier name only stays with its video if an export has used it" with scenarios {
+  with_exports([("volcano-v1.png", "A"), ("glacier-v1.png", "B")], () => {
+    move("tidy/volcano", "tidy/etna")
+    is_used = each(true, false)
+    move("in/glacier-v1.png", if is_used { "in/etna-v1.png" } else { "in/volcano-v2.png" })
+    deliver()
+    move("tidy/etna", "tidy/fuji")
+    export("etna-v2.png", "C")
+    deliver()
+    expect delivered().join(", ")
+      == if is_used { "fuji.png: C" } else { "etna.png: C, fuji.png: B" }
+  })
+}
