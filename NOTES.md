@@ -66,6 +66,8 @@
 - A rename to a known video's or another alternative's name moves the picture there. A copy only
   moves an untitled picture, into a known video. Neither moves one whose revision's link was moved
   by hand.
+- A name that I give to a video's folder is a known title, in any case or spacing, unless it already
+  leads to another video. If no export uses it, it's free again once the folder has another.
 - A rename that only changes the title keeps the corrections that were made under the old one.
 - A rename is only noticed if the file still holds the same picture. It counts as a copy while
   another file holds that picture under a name that fits its place.

@@ -15,11 +15,24 @@ pub type Families {
   pub catalog: Catalog,
   routes: Map<Text, Place> = Map(),     // where new pictures go, by the keys of their names
   corrected: Map<Text, Place> = Map(),  // the files that the artist has placed one by one
+
+  // The videos whose own names have no route, by the keys of those names.
+  unrouted: Map<Text, Text> = Map(),
 }
 
 pub Families is Json
 
 pub fn Families.new() -> Families { Families { catalog: Catalog() } }
+
+// Makes each video known by its name, which the artist may have given to its folder. That only
+// becomes a route once an export uses it, so a name that's given up again is free.
+pub fn Families.note_video_names(edit self) {
+  claim identical(@catalog, old @catalog)
+
+  videos = @catalog.revisions.map((_, revision) => copy revision.place.video) + @catalog.pins.keys()
+  @unrouted = Map.of(Set.of(videos).keys().sorted(), video => (key_of(video), copy video))
+  @unrouted.retain((key, _) => not @routes.has(key))
+}
 
 // Notes that the file at `path` holds a whole picture.
 pub fn Families.add(edit self, path: Str, picture: Id, made: Moment) {
@@ -53,7 +66,16 @@ pub fn Families.add(edit self, path: Str, picture: Id, made: Moment) {
   place = known else @corrected.get(path) else @route(name, label(name.full_title()))
   @catalog.record(path, picture, place, made)
   if known?.video != names.untitled or is_touch or @was_placed_by_hand(picture, place) { return }
-  if @named_place(name) is some(named) { @catalog.regroup(picture, named) }
+  if @named_place(name) is some(named) { @regroup_by_name(picture, named) }
+}
+
+fn Families.regroup_by_name(edit self, picture: Id, to: Place) {
+  key = key_of(to.video)
+  if @catalog.revision(picture).place.video != to.video and @look_up(key) is some(base) {
+    @routes[key] = base
+  }
+
+  @catalog.regroup(picture, to)
 }
 
 // A date marks a revision, unless it's part of a title that's already on record.
@@ -93,7 +115,7 @@ pub fn Families.note_renames(edit self, renames: [Rename], others: Map<Text, Id>
       carried[rename.to] = chosen
     } else if not copied.has(rename.picture) and name.key() != old_name.key() {
       place = @place_after_rename(copy @catalog.revision(rename.picture).place, old_name, name)
-      @catalog.regroup(rename.picture, place)
+      @regroup_by_name(rename.picture, place)
     }
   }
 
@@ -201,7 +223,7 @@ fn Families.split_at_title(self, name: Name) -> (Place?, List<Text>) {
   for size in 1..title.size {
     extra = title[size..]
     if name.is_from_folder or numbers_a_video(extra) { continue }
-    if @routes.get(words.key(title[..size])) is some(base) { return (base, extra + name.variant) }
+    if @look_up(words.key(title[..size])) is some(base) { return (base, extra + name.variant) }
   }
 
   (@routes.get(name.title_key()), name.variant)
@@ -214,7 +236,9 @@ fn Families.named_place(self, name: Name) -> Place? {
   if name.has_title() and spells(name, place.video) { place } else { none }
 }
 
-fn spells(name: Name, video: Str) -> Bool { name.key().starts_with(words.key(words.split(video))) }
+fn spells(name: Name, video: Str) -> Bool { name.key().starts_with(key_of(video)) }
+
+fn key_of(video: Str) -> Text { words.key(words.split(video)) }
 
 // Returns where a name leads from now on, which is into `video` unless its title is known.
 fn Families.route(edit self, name: Name, video: Str) -> Place {
@@ -231,19 +255,24 @@ fn Families.route(edit self, name: Name, video: Str) -> Place {
 // Looks for the name itself, and then for the longest known title that it starts with. So "volcano
 // face" is an alternative of "volcano", but "volcano part 2" is another video.
 fn Families.find(self, name: Name) -> Place? {
-  if @routes.get(name.key()) is some(place) { return place }
-  if @routes.get(name.title_key()) is some(base) { return varied(base, name.variant) }
+  if @look_up(name.key()) is some(place) { return place }
+  if @look_up(name.title_key()) is some(base) { return varied(base, name.variant) }
   if name.is_from_folder { return none }
   for size in reverse 1..=name.title.size {
     extra = name.title[size..]
     if numbers_a_video(extra) { break }
-    base = @routes.get(words.key(name.title[..size])) else continue
+    base = @look_up(words.key(name.title[..size])) else continue
     if extra.is_empty() or name.doubtful_number is none {
       return varied(base, extra + name.variant)
     }
   }
 
   none
+}
+
+fn Families.look_up(self, key: Str) -> Place? {
+  if @routes.get(key) is some(place) { return place }
+  Place { video: try @unrouted.get(key), alternative: main_alternative }
 }
 
 fn numbers_a_video(extra: [Text]) -> Bool {

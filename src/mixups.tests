@@ -198,12 +198,12 @@ test "a folder's earlier name only stays with its video if an export has used it
   with_exports([("volcano-v1.png", "A"), ("glacier-v1.png", "B")], () => {
     move("tidy/volcano", "tidy/etna")
     is_used = each(true, false)
-    move("in/glacier-v1.png", if is_used { "in/etna-v1.png" } else { "in/volcano-v2.png" })
+    if is_used { move("in/glacier-v1.png", "in/etna-v1.png") }
     deliver()
     move("tidy/etna", "tidy/fuji")
     export("etna-v2.png", "C")
     deliver()
     expect delivered().join(", ")
-      == if is_used { "fuji.png: C" } else { "etna.png: C, fuji.png: B" }
+      == if is_used { "fuji.png: C" } else { "etna.png: C, fuji.png: A, glacier.png: B" }
   })
 }

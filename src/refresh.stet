@@ -280,6 +280,7 @@ fn State.apply(edit self, survey: Survey, now: Moment) {
   // A deleted file no longer keeps its picture alive.
   claim every path in survey.gone { not @families.catalog.files.has(path) }
 
+  @families.note_video_names()
   renames = survey.found.filter_map(export => {
     Rename { picture: export.picture, from: try export.renamed_from, to: export.path }
   })
