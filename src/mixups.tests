@@ -4,7 +4,7 @@ import io
 import sim
 import server/scenarios { run_command, start_command, wait }
 import ./samples
-import ./studio { delivered, duplicate, export, move, revisions_of, set_mode, shown }
+import ./studio { delete, delivered, duplicate, export, move, revisions_of, set_mode, shown }
 
 fn deliver() {
   expect run_command("in tidy --once --deliver out").exit_code == 0
@@ -205,5 +205,76 @@ test "a folder's earlier name only stays with its video if an export has used it
     deliver()
     expect delivered().join(", ")
       == if is_used { "fuji.png: C" } else { "etna.png: C, fuji.png: A, glacier.png: B" }
+  })
+}
+
+const misnamed = [("volcano-v1.png", "A"), ("glacier-v1.png", "G"), ("glacier-v2.png", "B")]
+
+// Deletes one export of B and makes another, in either order, and with or without a run in between.
+fn export_again(wrong: Str, right: Str) {
+  is_deleted_first = each(true, false)
+  if is_deleted_first { delete("in/{wrong}") } else { export(right, "B") }
+  if each(true, false) { deliver() }
+  if is_deleted_first { export(right, "B") } else { delete("in/{wrong}") }
+  deliver()
+}
+
+test "a picture that's exported again under the right name moves there" with scenarios {
+  with_exports(misnamed, () => {
+    export_again("glacier-v2.png", "volcano-v2.png")
+    expect delivered() == ["glacier.png: G", "volcano.png: B"]
+    expect revisions_of("volcano") == ["main 1 - volcano-v1.png: A", "main 2 - volcano-v2.png: B"]
+  })
+}
+
+test "it keeps its date" with scenarios {
+  with_exports([("glacier-v1.png", "G"), ("glacier-v2.png", "B"), ("volcano-v1.png", "A")], () => {
+    export_again("glacier-v2.png", "volcano-v2.png")
+    expect delivered() == ["glacier.png: G", "volcano.png: A"]
+    expect revisions_of("volcano") == ["main 1 - volcano-v2.png: B", "main 2 - volcano-v1.png: A"]
+  })
+}
+
+test "it stays until each of its exports is named for that video" with scenarios {
+  with_exports(misnamed, () => {
+    export("etna.png", "E")
+    other = each("glacier-v2.png", "etna-v2.png", "upload.png", "final.png")
+    for name in ["volcano-v2.png", "volcano-v3.png", other] { export(name, "B") }
+    if other != "glacier-v2.png" { delete("in/glacier-v2.png") }
+    deliver()
+    expect delivered() == ["etna.png: E", "glacier.png: B", "volcano.png: A"]
+    if each(true, false) { delete("in/{other}") } else { export(other, "G") }
+    deliver()
+    expect delivered() == ["etna.png: E", "glacier.png: G", "volcano.png: B"]
+  })
+}
+
+test "it moves once that video is known" with scenarios {
+  with_exports(misnamed, () => {
+    export_again("glacier-v2.png", "etna-v1.png")
+    expect shown("glacier/CURRENT.png") == "B"
+    export("etna-v2.png", "E")
+    deliver()
+    expect shown("glacier/CURRENT.png") == "G"
+    expect revisions_of("etna") == ["main 1 - etna-v1.png: B", "main 2 - etna-v2.png: E"]
+  })
+}
+
+test "its pin stays behind" with scenarios {
+  with_exports(misnamed, () => {
+    move("tidy/glacier/main.png", "tidy/glacier/pinned/main.png")
+    export_again("glacier-v2.png", "volcano-v2.png")
+    expect delivered() == ["glacier.png: B", "volcano.png: B"]
+    expect studio.pinned_in("glacier") == ["B"] and studio.pinned_in("volcano").is_empty()
+  })
+}
+
+test "a revision that was placed by hand stays when it's exported again" with scenarios {
+  with_exports(misnamed, () => {
+    link = each("etna/main.png", "glacier/icy.png", "untitled/main.png")
+    move("tidy/glacier/revisions/main 2 - glacier-v2.png", "tidy/{link}")
+    deliver()
+    export_again("glacier-v2.png", each("volcano-v2.png", "glacier-v3.png"))
+    expect shown(link) == "B"
   })
 }
