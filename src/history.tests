@@ -68,6 +68,8 @@ type Model {
   held: Map<Name, Picture> = Map(),
   routes: Map<Place, Place> = Map.of(Name.all, name => (name.place(), name.place())),
   corrected: Map<Name, Place> = Map(),
+  placed_by_hand: Set<Picture> = Set(),
+  strays: Map<Picture, List<Place>> = Map(),  // each with the names that a correction overruled
   pins: Map<Video, Picture> = Map(),
   links: List<Link> = [],
   copies: Set<Text> = Set(),  // their labels
@@ -131,8 +133,10 @@ fn link_at(path: Str) -> Link {
 }
 
 fn Model.run(edit self) {
+  before = copy self
   @notice_renames()
   @notice_files()
+  for picture in before.places.keys() { @follow_names(picture, before) }
   options = if @keep is some(limit) { "--keep {limit}" } else { "" }
   expect run_command("in tidy --once {options}").exit_code == 0
 
@@ -186,6 +190,44 @@ fn Model.notice_files(edit self) {
   for name, edit file in @files { file = File { picture: file.picture, seen_as: name } }
   @held.retain((name, _) => @files.has(name))
   @corrected.retain((name, _) => @files.has(name))
+}
+
+// Once each of a picture's exports is named for the same other video, it goes there.
+fn Model.follow_names(edit self, picture: Picture, before: Model) {
+  (names, earlier) = (@names_of(picture), before.names_of(picture))
+  if earlier.any(name => before.corrected.get(name) == @places[picture]) {
+    @placed_by_hand.add(picture)
+  }
+
+  if @places[picture] != before.places[picture] { @placed_by_hand.swap_remove(picture) }
+  if names != earlier and not @strays.has(picture) {
+    @strays[picture] = if before.is_at_home(picture) {
+      []
+    } else {
+      earlier.map(name => name.place())
+    }
+  }
+
+  overruled = copy (@strays.get(picture) else return)
+  if names.first() is some(first)
+      and first.video != @places[picture].video
+      and not @placed_by_hand.has(picture)
+      and names.all(
+        name => name.video == first.video and @routes[name.place()].video == first.video
+      )
+      and not names.any(name => overruled.has(name.place())) {
+    @places[picture] = @routes[first.place()]
+  }
+
+  if @is_at_home(picture) { @strays.swap_remove(picture) }
+}
+
+fn Model.names_of(self, picture: Picture) -> List<Name> {
+  @held.keys().filter(name => @held[name] == picture).sorted_by(name => name.file)
+}
+
+fn Model.is_at_home(self, picture: Picture) -> Bool {
+  @names_of(picture).any(name => @routes[name.place()].video == @places[picture].video)
 }
 
 fn Model.route(self, name: Name) -> Place { @corrected.get(name) else @routes[name.place()] }
@@ -356,6 +398,7 @@ fn Model.make_alternative(edit self, link: Link, alternative: Alternative) -> Bo
   if from == to { return true }
   if not @correct(link, to) { return false }
   @places[link.picture] = to
+  @placed_by_hand.add(link.picture)
   for name, picture in @held {
     if picture == link.picture and @route(name) == from { @corrected[name] = to }
   }

@@ -410,3 +410,41 @@ test "duplicating an export and renaming the duplicate is the same as copying it
   copied.see("{name}.png", original)
   expect renamed == copied
 }
+
+fn State.lose(edit self, path: Str) {
+  @apply(Survey { stamps: Stamps(), gone: Set.of([copy path]) }, Moment.epoch())
+}
+
+fn State.place_of(self, picture: Str) -> Text {
+  place = @families.catalog.revision(picture).place
+  "{place.video}/{place.alternative}"
+}
+
+test "exporting a picture again takes it to any known video that a rename would" {
+  var state = State {}
+  originals = ["final.png", "volcano.png", "volcano-blue.png", "glacier/final.png", "reef.png"]
+  for path in originals { state.see(path, path) }
+
+  // volcano is also called lava, and reef's folder is renamed.
+  state.see("volcano9.png", "other")
+  state.see("lava.png", "other", renamed_from: "volcano9.png")
+  state.families.move_alternatives(place => {
+    if place.video == "reef" { catalog.Place { ..place, video: "Atoll" } } else { place }
+  })
+
+  wrong = each(originals)
+  title = each("volcano", "glacier", "lava", "reef", "atoll", "etna", "final")
+  right = "{title}{each("-v2", " blue", " face", " 15", "/final", "/red", " part 2")}.png"
+  if originals.has(right) { return }
+  var renamed = copy state
+  renamed.see(right, wrong, renamed_from: wrong)
+  (from, to) = (state.place_of(wrong), renamed.place_of(wrong))
+
+  is_deleted_first = each(true, false)
+  if is_deleted_first { state.lose(wrong) }
+  state.see(right, wrong)
+  if not is_deleted_first { state.lose(wrong) }
+  video = to.cut('/').0
+  is_other_known = video != from.cut('/').0 and video is "volcano" | "glacier" | "Atoll"
+  expect state.place_of(wrong) == if is_other_known { to } else { from }
+}
