@@ -24,6 +24,8 @@
     overwritten or removed.
 12. After a run with `--keep N`, no alternative has more than N links in revisions/.
 13. Trimming never changes or removes an export.
+14. A picture that I export again under the right name, deleting the wrong one, ends up in the known
+    video where a rename would have put it.
 
 ## Other rules
 - While nothing is pinned, the newest export in any of a video's alternatives is current.
@@ -63,9 +65,14 @@
 - Such a date is written 20270107, 2027-01-07, 2027_01_07 or 2027.01.07, and not with a mix of those.
 - A dated title that's on record, or such a name in a subfolder, keeps its later exports. With another
   date, or with no word such as "final" after the date, they go to the undated title.
-- A rename to a known video's or another alternative's name moves the picture there. A copy only
-  moves an untitled picture, into a known video. Neither moves one whose revision's link was moved
-  by hand.
+- A rename to a known video's or another alternative's name moves the picture there. It doesn't move
+  one whose revision's link was moved by hand, while its own export holds it.
+- While its original is there, a copy only moves an untitled picture, into a known video. No copy moves
+  one whose revision's link was moved by hand, or a later export over that revision's file.
+- A picture that's exported again only moves to another video, and not within its own. If its exports
+  name several alternatives there, the first by name decides.
+- If moving an alternative's link leaves a picture with only other videos' names, those names don't
+  take it back, even if it's copied or restored under them.
 - A name that I give to a video's folder is a known title, in any case or spacing, unless it already
   leads to another video. If no export uses it, it's free again once the folder has another.
 - A rename that only changes the title keeps the corrections that were made under the old one.

@@ -124,6 +124,17 @@ pub fn Catalog.export_paths(self) -> Map<Id, Text> {
   paths
 }
 
+// Returns the files that hold each of these pictures, in order.
+pub fn Catalog.files_of(self, pictures: [Id]) -> Map<Id, List<Text>> {
+  var paths = Map.of(pictures, picture => (copy picture, List<Text>()))
+  for path, picture in @files {
+    if edit paths.get(picture) is some(found) { found.push(path) }
+  }
+
+  for _, edit found in paths { found.sort() }
+  paths
+}
+
 // Returns the revisions that some file still holds.
 pub fn Catalog.survivors(self) -> List<Revision> {
   claim every revision in result {

@@ -15,6 +15,12 @@ pub type Families {
   pub catalog: Catalog,
   routes: Map<Text, Place> = Map(),     // where new pictures go, by the keys of their names
   corrected: Map<Text, Place> = Map(),  // the files that the artist has placed one by one
+  placed_by_hand: Set<Id> = Set(),      // such pictures, which outlast their files
+
+  // The pictures whose files have changed, and that have none left whose name leads to their video.
+  // If one had none before either, these were its files. Their names are overruled, as by a
+  // correction.
+  strays: Map<Id, List<Text>> = Map(),
 
   // The videos whose own names have no route, by the keys of those names.
   unrouted: Map<Text, Text> = Map(),
@@ -70,11 +76,11 @@ pub fn Families.add(edit self, path: Str, picture: Id, made: Moment) {
 }
 
 fn Families.regroup_by_name(edit self, picture: Id, to: Place) {
+  from = copy @catalog.revision(picture).place
+  if from == to { return }
   key = key_of(to.video)
-  if @catalog.revision(picture).place.video != to.video and @look_up(key) is some(base) {
-    @routes[key] = base
-  }
-
+  if from.video != to.video and @look_up(key) is some(base) { @routes[key] = base }
+  @placed_by_hand.swap_remove(picture)
   @catalog.regroup(picture, to)
 }
 
@@ -88,7 +94,8 @@ fn Families.read_name(self, path: Str) -> Name {
 }
 
 fn Families.was_placed_by_hand(self, picture: Str, place: Place) -> Bool {
-  @corrected.any((path, chosen) => chosen == place and @catalog.files.get(path) == picture)
+  @placed_by_hand.has(picture)
+    or @corrected.any((path, chosen) => chosen == place and @catalog.files.get(path) == picture)
 }
 
 pub data Rename { picture: Id, from: Text, to: Text }
@@ -131,6 +138,83 @@ pub fn Families.remove(edit self, paths: Set<Text>) {
   @corrected.retain((path, _) => not paths.has(path))
 }
 
+// `changed` are the pictures that are about to gain or lose a file.
+pub fn Families.note_changes(edit self, changed: [Id]) {
+  claim identical(@catalog, old @catalog)
+
+  for path, chosen in @corrected {
+    if @catalog.files.get(path) is some(picture) and @catalog.revision(picture).place == chosen {
+      @placed_by_hand.add(picture)
+    }
+  }
+
+  known = changed.filter(picture => @catalog.revisions.has(picture) and not @strays.has(picture))
+  for picture, paths in @catalog.files_of(known) {
+    @strays[picture] = if @is_at_home(picture, paths) { [] } else { paths }
+  }
+}
+
+// Once the files have changed, moves each picture whose files are all named for the same other
+// video.
+pub fn Families.follow_names(edit self) {
+  claim every id: Id {
+    @catalog.revisions.get(id)?.made == (old @catalog.revisions).get(id)?.made
+  }
+
+  claim identical(@catalog.pins, old @catalog.pins)
+    and identical(@catalog.files, old @catalog.files)
+
+  // No export's name undoes a revision's move by hand.
+  claim every id: Id {
+    if (old @placed_by_hand).has(id) {
+      @catalog.revisions.get(id)?.place == (old @catalog.revisions).get(id)?.place
+    }
+  }
+
+  for picture, paths in @catalog.files_of(@strays.keys()) {
+    invariant every id: Id {
+      if (old @placed_by_hand).has(id) {
+        @placed_by_hand.has(id)
+          and @catalog.revisions.get(id)?.place == (old @catalog.revisions).get(id)?.place
+      }
+    }
+
+    if not @placed_by_hand.has(picture) and @agreed_place(picture, paths) is some(place) {
+      @regroup_by_name(picture, place)
+    }
+
+    if @is_at_home(picture, paths) or (paths.is_empty() and @strays[picture].is_empty()) {
+      @strays.swap_remove(picture)
+    }
+  }
+}
+
+// Returns where a rename to the first of `paths` would put the picture, if a rename to any of them
+// would put it in the same other known video.
+fn Families.agreed_place(self, picture: Str, paths: [Text]) -> Place? {
+  video = @catalog.revision(picture).place.video
+  places = paths.map(path => {
+    name = @read_name(path)
+    if not name.has_title() or @is_overruled(picture, name) { return none }
+    if video == names.untitled { @find(name) } else { @named_place(name) }
+  })
+
+  [some(first), ..] = places else return none
+  if first.video != video and places.all(place => place?.video == first.video) {
+    first
+  } else {
+    none
+  }
+}
+
+fn Families.is_at_home(self, picture: Str, paths: [Text]) -> Bool {
+  paths.any(path => @find(@read_name(path))?.video == @catalog.revision(picture).place.video)
+}
+
+fn Families.is_overruled(self, picture: Str, name: Name) -> Bool {
+  @strays.get(picture) is some(paths) and paths.any(path => @read_name(path).key() == name.key())
+}
+
 // Moves whole alternatives, with their deleted revisions and their future ones. They all move at
 // once, so two of them can swap names.
 pub fn Families.move_alternatives(edit self, destination: fn(Place) -> Place) {
@@ -162,6 +246,7 @@ pub fn Families.move_revision(edit self, picture: Id, to: Place) {
   left_behind = @names_in(from.video)
   for path, held in @catalog.files {
     if held != picture { continue }
+    @placed_by_hand.add(picture)
     name = @read_name(path)
 
     // A copy whose name leads elsewhere keeps that route.

@@ -493,6 +493,18 @@ test "an unseen picture is placed by its original, wherever it's copied" with sc
   check_history([first, :duplicate(from, to, true)])
 }
 
+test "renaming a folder that has only a pin doesn't place that picture by hand" with scenarios {
+  check_history([
+    :pin_in(0, :glacier),
+    :remove(:glacier),
+    :restore(:glacier_blue, 0),
+    :run,
+    :rename_video(0, :etna),
+    :run,
+    :restore(:volcano_blue, 4),
+  ])
+}
+
 test "after any history, losing the records loses no pin" (steps: [Step; 25]) with scenarios {
   set_time_limit(120s)
   after_history(steps, model => {

@@ -134,10 +134,13 @@ test "a copy with a deleted file's inode number isn't that file renamed" with sc
     _ = tidy_up()
     freed = inode_of("in/volcano.png")
     delete("in/volcano.png")
-    export("glacier2.png", "lava")
-    expect inode_of("in/glacier2.png") == freed
+
+    // A rename would make an alternative.
+    export("volcano-blue.png", "lava")
+    expect inode_of("in/volcano-blue.png") == freed
     _ = tidy_up()
     expect shown("volcano/CURRENT.png") == "lava" and shown("glacier/CURRENT.png") == "ice"
+    expect shown("volcano/main.png") == "lava" and shown("volcano/blue.png") is none
   })
 }
 

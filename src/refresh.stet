@@ -281,6 +281,7 @@ fn State.apply(edit self, survey: Survey, now: Moment) {
   claim every path in survey.gone { not @families.catalog.files.has(path) }
 
   @families.note_video_names()
+  @families.note_changes(@changed_pictures(survey))
   renames = survey.found.filter_map(export => {
     Rename { picture: export.picture, from: try export.renamed_from, to: export.path }
   })
@@ -307,7 +308,16 @@ fn State.apply(edit self, survey: Survey, now: Moment) {
   }
 
   @families.remove(survey.gone)
+  @families.follow_names()
   @stamps = survey.stamps
+}
+
+// Returns the pictures that gain or lose a file in the survey.
+fn State.changed_pictures(self, survey: Survey) -> List<Id> {
+  files = @families.catalog.files
+  filled = survey.found.filter(export => files.get(export.path) != export.picture)
+  emptied = survey.gone.keys() + filled.map(export => copy export.path)
+  filled.map(export => copy export.picture) + emptied.filter_map(path => copy (try files.get(path)))
 }
 
 // Returns what each file holds after the survey, leaving out those that were renamed.
