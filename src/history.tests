@@ -505,6 +505,24 @@ test "renaming a folder that has only a pin doesn't place that picture by hand" 
   ])
 }
 
+test "a revision that's renamed to the CURRENT it already is goes with its alternative"
+    with scenarios {
+  check_history([
+    :export(:volcano),
+    :remove(:glacier),
+    :run,
+    :make_alternative(10, :blue),
+    :export(:volcano2),
+    :pin_in(139, :volcano),
+    :run,
+    :export(:volcano_blue),
+    :remove(:glacier_blue),
+    :run,
+    :move_over_current(130, false),
+    :move_alternative(0, Place { video: :etna, alternative: :blue }),
+  ])
+}
+
 test "after any history, losing the records loses no pin" (steps: [Step; 25]) with scenarios {
   set_time_limit(120s)
   after_history(steps, model => {
