@@ -594,6 +594,18 @@ test "a link to what CURRENT shows pins nothing there, and the pin's own is rele
   })
 }
 
+test "nor does it hold that picture back when its alternative is given away" with scenarios {
+  with_volcano(() => {
+    link = each("revisions/main 2 - volcano-final2.png", "CURRENT.png")
+    move("tidy/volcano/{link}", "tidy/volcano/CURRENT.{each("png", "jpg", "bak")}")
+    move("tidy/volcano/main.png", "tidy/glacier/main.png")
+    video = each("volcano", "etna")
+    if video != "volcano" { move("tidy/volcano", "tidy/{video}") }
+    _ = tidy_up()
+    expect shown("glacier/CURRENT.png") == "two" and shown("{video}/CURRENT.png") == "blue"
+  })
+}
+
 test "a link that's copied over CURRENT, or given no picture's extension, pins nothing"
     with scenarios {
   with_volcano(() => {
