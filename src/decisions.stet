@@ -220,17 +220,19 @@ pub fn regroup(edit families: Families, moved: [Move]) {
     families.catalog.revisions.get(id)?.made == (old families.catalog.revisions).get(id)?.made
   }
 
-  corrections = moved.filter_map(move => {
-    from = try move.from
-    if from.role == :pin or move.asks_for_pin() or move.is_carried { return none }
-    (move.picture, from, move.to)
-  })
-
   renamed = Map.of_pairs(moved.filter_map(move => {
     from = try move.from
     if from.role == :pin or move.asks_for_pin() or not move.is_carried { return none }
     (copy from.video, copy move.to.video)
   }))
+
+  corrections = moved.filter_map(move => {
+    from = try move.from
+    if from.role == :pin or move.asks_for_pin() or move.is_carried { return none }
+    own_video = renamed.get(from.video) else from.video
+    if move.to.role == :current and move.to.video == own_video { return none }
+    (move.picture, from, move.to)
+  })
 
   var alternatives = Map<Place, Place>()
   for (_, from, to) in corrections {
