@@ -278,3 +278,14 @@ test "a revision that was placed by hand stays when it's exported again" with sc
     expect shown(link) == "B"
   })
 }
+
+test "titles that begin with \"the final\" are different videos" with scenarios {
+  exported = [
+    ("the final boss.png", "A"),
+    ("The Final Countdown/v1.png", "B"),
+    ("the final boss final2.png", "C"),
+  ]
+  with_exports(exported, () => {
+    expect delivered() == ["the-final-boss.png: C", "the-final-countdown.png: B"]
+  })
+}
