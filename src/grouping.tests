@@ -158,3 +158,38 @@ test "so does one whose date has underscores or dots" {
   expect families.export("volcano_{month}08_final.png") == "volcano/main"
   expect families.export("volcano_{month}07.png") == "volcano/main"
 }
+
+// Exports two titles in each of the usual styles, and expects two videos.
+fn expect_two_videos(take families: Families, first: Str, second: Str) {
+  styles = [
+    ("TITLE final.png", "main"),
+    ("Copy of TITLE v2.png", "main"),
+    ("TITLE 2027-01-07 final.png", "main"),
+    ("TITLE blue final.png", "blue"),
+    ("TITLE/final.png", "main"),
+    ("TITLE/TITLE.png", "main"),
+    ("TITLE/old/face v2.png", "face"),
+    ("2027-01/TITLE final.png", "main"),
+    ("backup 2/TITLE/final.png", "main"),
+  ]
+  for (style, alternative) in [each(styles), each(styles)] {
+    for title in [first, second] {
+      path = style.replace("TITLE", title)
+      expect families.export(path) == "{title.replace(" ", "-")}/{alternative}"
+    }
+  }
+}
+
+test "\"the final\" begins a title in any style, even if a video is named \"the\"" {
+  var families = Families()
+  if each(false, true) { _ = families.export("the.png") }
+  expect_two_videos(families, "the final boss", each("the final countdown", "the final boss 2"))
+}
+
+test "any other \"final\" ends the title" {
+  var families = Families()
+  expect families.export("nba draft final.png") == "nba/main"
+  expect families.export("nba finals final.png") == "nba/main"
+  expect families.export("beating the final boss.png") == "beating-the/boss"
+  expect families.export("nba/the final shot.png") == "nba/the-shot"
+}
