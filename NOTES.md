@@ -65,6 +65,8 @@
 - Such a date is written 20270107, 2027-01-07, 2027_01_07 or 2027.01.07, and not with a mix of those.
 - A dated title that's on record, or such a name in a subfolder, keeps its later exports. With another
   date, or with no word such as "final" after the date, they go to the undated title.
+- A name that older records have as an alternative of "the" keeps its later exports only if I gave it
+  to another video, or renamed that folder. Otherwise they start their own video.
 - A rename to a known video's or another alternative's name moves the picture there. It doesn't move
   one whose revision's link was moved by hand, while its own export holds it.
 - While its original is there, a copy only moves an untitled picture, into a known video. No copy moves

@@ -130,7 +130,9 @@ pub fn Families.note_renames(edit self, renames: [Rename], others: Map<Text, Id>
 }
 
 fn Families.holds_in_place(self, path: Str, picture: Str) -> Bool {
-  (@corrected.get(path) else @find(@read_name(path))) == @catalog.revision(picture).place
+  name = @read_name(path)
+  (@corrected.get(path) else @find(name)) == @catalog.revision(picture).place
+    or @is_overruled(picture, name)
 }
 
 pub fn Families.remove(edit self, paths: Set<Text>) {
@@ -307,7 +309,7 @@ fn Families.split_at_title(self, name: Name) -> (Place?, List<Text>) {
   title = name.full_title()
   for size in 1..title.size {
     extra = title[size..]
-    if name.is_from_folder or numbers_a_video(extra) { continue }
+    if name.is_from_folder or belongs_to_title(extra) { continue }
     if @look_up(words.key(title[..size])) is some(base) { return (base, extra + name.variant) }
   }
 
@@ -345,7 +347,7 @@ fn Families.find(self, name: Name) -> Place? {
   if name.is_from_folder { return none }
   for size in reverse 1..=name.title.size {
     extra = name.title[size..]
-    if numbers_a_video(extra) { break }
+    if belongs_to_title(extra) { break }
     base = @look_up(words.key(name.title[..size])) else continue
     if extra.is_empty() or name.doubtful_number is none {
       return varied(base, extra + name.variant)
@@ -357,11 +359,21 @@ fn Families.find(self, name: Name) -> Place? {
 
 fn Families.look_up(self, key: Str) -> Place? {
   if @routes.get(key) is some(place) { return place }
+
+  // Older records have "the final boss" as an alternative of "the", which may have been corrected.
+  if key.strip_prefix("thefinal") is some(rest)
+      and @routes.has("the")
+      and @routes.get("the{rest}") is some(place)
+      and place.video != "the" {
+    return place
+  }
+
   Place { video: try @unrouted.get(key), alternative: main_alternative }
 }
 
-fn numbers_a_video(extra: [Text]) -> Bool {
-  extra.any(word => words.kind(word) is :number | :series)
+// The only marker in a title is that of "the final".
+fn belongs_to_title(extra: [Text]) -> Bool {
+  extra.any(word => words.kind(word) is :number | :series | :marker)
 }
 
 fn varied(base: Place, variant: [Text]) -> Place {

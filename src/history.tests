@@ -159,7 +159,13 @@ fn Model.renamed_from(self, name: Name) -> Name? {
 fn Model.kept_in_place_by(self, name: Name) -> Picture? {
   was_vacated = @files.keys().any(other => @renamed_from(other) == name)
   picture = try (@files[name].picture else if was_vacated { none } else { @held.get(name) })
-  if @renamed_from(name) is none and @places.get(picture) == @route(name) { picture } else { none }
+  fits = @places.get(picture) == @route(name) or @overruled(picture).has(name.place())
+  if @renamed_from(name) is none and fits { picture } else { none }
+}
+
+fn Model.overruled(self, picture: Picture) -> List<Place> {
+  if @strays.get(picture) is some(names) { return names }
+  if @is_at_home(picture) { [] } else { @names_of(picture).map(name => name.place()) }
 }
 
 fn Model.notice_renames(edit self) {
@@ -200,14 +206,7 @@ fn Model.follow_names(edit self, picture: Picture, before: Model) {
   }
 
   if @places[picture] != before.places[picture] { @placed_by_hand.swap_remove(picture) }
-  if names != earlier and not @strays.has(picture) {
-    @strays[picture] = if before.is_at_home(picture) {
-      []
-    } else {
-      earlier.map(name => name.place())
-    }
-  }
-
+  if names != earlier { @strays[picture] = before.overruled(picture) }
   overruled = copy (@strays.get(picture) else return)
   if names.first() is some(first)
       and first.video != @places[picture].video

@@ -47,7 +47,7 @@ pub fn parse(path: Str, keeps_dates: Bool = false) -> Name {
 
   // A folder such as 2027-01 only names a video if the file doesn't.
   if not title.is_empty() and (file.title.is_empty() or not title.all(word => is_number(word))) {
-    extra = file.title.filter(word => not title.has(word))
+    extra = file.title.filter(word => not title.has(word) and word != "final")
     return Name { title, variant: extra + variant, is_from_folder: true }
   }
 
@@ -97,7 +97,8 @@ fn title_start(all: [Text]) -> Int {
 }
 
 fn title_end(all: [Text]) -> Int {
-  var end = all.find_where(word => words.kind(word) is :marker | :option) else all.size
+  var end = if all is ["the", "final", ..] { 2 } else { 0 }
+  while end < all.size and words.kind(all[end]) is not :marker | :option { end += 1 }
   while all[..end].find_last_where(word => not is_number(word)) is some(last) {
     if words.kind(all[last]) is not :filler | :look or follows(all, last, :series) { break }
     end = last

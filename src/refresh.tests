@@ -448,3 +448,54 @@ test "exporting a picture again takes it to any known video that a rename would"
   is_other_known = video != from.cut('/').0 and video is "volcano" | "glacier" | "Atoll"
   expect state.place_of(wrong) == if is_other_known { to } else { from }
 }
+
+// The program wrote these when it read "the final boss", 101/face and "dev update 12" in other
+// ways.
+const older_records: [u8] = embed "../test/samples/older-records.json"
+
+test "no picture in older records moves because its name is now read differently" {
+  older = json.decode_saved<State>(older_records)
+  var state = copy older
+  for title in ["the final boss", "the final countdown", "dev update 12", "101/face"] {
+    state.see("{title} v2.png", title)
+  }
+
+  path = each(older.families.catalog.files.keys())
+  (picture, other) = (older.families.catalog.files[path], path.replace(".png", " copy.png"))
+  match each("touch", "restore", "rename", "copy") {
+    "touch" => state.see(path, picture)
+    "restore" => {
+      state.lose(path)
+      state.see(each(path, other), picture)
+    }
+    "rename" => state.see(other, picture, renamed_from: path)
+    else => {
+      state.see(other, picture)
+      state.see("space.png", picture, renamed_from: other)
+      state.lose("space.png")
+    }
+  }
+
+  for id, revision in older.families.catalog.revisions {
+    expect state.families.catalog.revision(id) == revision
+  }
+
+  expect state.families.catalog.pins == older.families.catalog.pins
+}
+
+test "the corrections in older records still count" {
+  var state = json.decode_saved<State>(older_records)
+  state.see("the final frontier v2.png", "frontier")
+  state.see("the final boss v2.png", "boss")
+  expect state.place_of("frontier") == "space/main"
+    and state.place_of("boss") == "the-final-boss/main"
+
+  state.see("etna-v2.png", "B.png", renamed_from: "the final countdown.png")
+  expect state.place_of("B.png") == "etna/main"
+
+  // Of these two, only the first was placed by hand.
+  for path in ["oops.png", "101/face.png"] { state.lose(path) }
+  state.see("space-v2.png", "I.png")
+  state.see("space-v3.png", "E.png")
+  expect state.place_of("I.png") == "etna/main" and state.place_of("E.png") == "space/main"
+}
