@@ -289,3 +289,18 @@ test "titles that begin with \"the final\" are different videos" with scenarios 
     expect delivered() == ["the-final-boss.png: C", "the-final-countdown.png: B"]
   })
 }
+
+test "exports stay in a numbered subfolder's video" with scenarios {
+  exported = [
+    ("101/final.png", "A"),
+    ("102/final.png", "B"),
+    ("101/face.png", "C"),
+    ("102/face.png", "D"),
+  ]
+  with_exports(exported, () => {
+    expect studio.names_in("tidy") == [".realfinal", "101", "102"]
+    expect revisions_of("101") == ["face 1 - face.png: C", "main 1 - final.png: A"]
+    expect revisions_of("102") == ["face 1 - face.png: D", "main 1 - final.png: B"]
+    expect delivered().has("101.png: C") and delivered().has("102.png: D")
+  })
+}
