@@ -193,3 +193,26 @@ test "any other \"final\" ends the title" {
   expect families.export("beating the final boss.png") == "beating-the/boss"
   expect families.export("nba/the final shot.png") == "nba/the-shot"
 }
+
+test "a numbered subfolder's video gets all its exports, unless the number is a year" {
+  for number in 0..=2200 {
+    for folder in ["{number}", number.zero_pad(2), number.zero_pad(3)] {
+      var families = Families()
+      _ = families.export("face.png")
+      is_year = 1900 <= number <= 2099
+      may_be_month = 1 <= number <= 12 and folder.size <= 2
+      expect families.export("{folder}/smile.png")
+        == if is_year or may_be_month { "smile/main" } else { "{folder}/smile" }
+      expect families.export("{folder}/final.png") == "{folder}/main"
+      expect families.export("{folder}/face.png")
+        == if is_year { "face/main" } else { "{folder}/face" }
+    }
+  }
+}
+
+test "a subfolder with a year leaves the title to the file, even once it's a video" {
+  folder = each("2027", "2027-01", "2027/01", "01-2027", "202701", "20270125", "1999/12/31")
+  var families = Families()
+  if each(false, true) { _ = families.export("{folder}/final.png") }
+  expect families.export("{folder}/reef.png") == "reef/main"
+}
