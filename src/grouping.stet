@@ -86,12 +86,14 @@ fn Families.regroup_by_name(edit self, picture: Id, to: Place) {
 
 // A date marks a revision, unless it's part of a title that's already on record.
 fn Families.read_name(self, path: Str) -> Name {
-  dated = names.parse(path, keeps_dates: true)
+  dated = names.parse(path, name => @is_known(name), keeps_dates: true)
 
   // In a subfolder, the date isn't in the title but among the words after it.
   key = if dated.is_from_folder { dated.key() } else { dated.title_key() }
-  if @routes.has(key) { dated } else { names.parse(path) }
+  if @routes.has(key) { dated } else { names.parse(path, name => @is_known(name)) }
 }
+
+fn Families.is_known(self, name: Name) -> Bool { @find(name) is not none }
 
 fn Families.was_placed_by_hand(self, picture: Str, place: Place) -> Bool {
   @placed_by_hand.has(picture)

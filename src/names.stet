@@ -31,9 +31,10 @@ pub fn is_hidden(path: Str) -> Bool { file_name(path).starts_with(".") }
 // Returns the file's name without its extension.
 pub fn stem(path: Str) -> Str { file_name(path).cut_last('.').0 }
 
-// `path` is relative to the exports folder. With `keeps_dates`, a date before a word such as
-// "final" is part of the title, as any other number there is.
-pub fn parse(path: Str, keeps_dates: Bool = false) -> Name {
+// `path` is relative to the exports folder, and `is_known` tells whether a name leads to a video.
+// With `keeps_dates`, a date before a word such as "final" is part of the title, as any other
+// number there is.
+pub fn parse(path: Str, is_known: fn(Name) -> Bool, keeps_dates: Bool = false) -> Name {
   var title = List<Text>(), variant = List<Text>()
   steps = path.split('/').list()
   for folder in steps[..steps.size - 1] {
@@ -45,15 +46,29 @@ pub fn parse(path: Str, keeps_dates: Bool = false) -> Name {
   file = split(stem(path), keeps_dates)
   variant += file.variant.filter(word => not variant.has(word))
 
-  // A folder such as 2027-01 only names a video if the file doesn't.
-  if not title.is_empty() and (file.title.is_empty() or not title.all(word => is_number(word))) {
+  if not title.is_empty() {
     extra = file.title.filter(word => not title.has(word) and word != "final")
-    return Name { title, variant: extra + variant, is_from_folder: true }
+    name = Name { title, variant: extra + variant, is_from_folder: true }
+    if file.title.is_empty() or not is_date_folder(name, is_known) { return name }
   }
 
   if file.title.is_empty() { return Name { title: [untitled], variant } }
   Name { title: file.title, doubtful_number: doubtful_number(file.counter), variant }
 }
+
+// A folder such as 2027-01 only names a video if the file doesn't. 01 may be a month or an episode.
+fn is_date_folder(name: Name, is_known: fn(Name) -> Bool) -> Bool {
+  if not name.title.all(word => is_number(word)) { return false }
+  name.title.any(word => has_year(word))
+    or (name.title.any(word => is_month(word)) and not is_known(name))
+}
+
+// As 2027, 202701 and 20270107 do.
+fn has_year(word: Str) -> Bool {
+  word.size is 4 | 6 | 8 and word.first_bytes(4).to_u64() is some(1900..=2099)
+}
+
+fn is_month(word: Str) -> Bool { word.size <= 2 and word.to_u64() is some(1..=12) }
 
 // One digit counts revisions, and so does a date, with or without its dashes.
 fn doubtful_number(counter: [Text]) -> Text? {

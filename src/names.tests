@@ -1,5 +1,7 @@
+fn parse_new(path: Str) -> Name { parse(path, _ => false) }
+
 fn reading(path: Str) -> Text {
-  name = parse(path)
+  name = parse_new(path)
   "{name.full_title().join(" ")}|{name.variant.join(" ")}"
 }
 
@@ -44,7 +46,7 @@ test "a title keeps its own colors, numbers and adjectives" {
   expect reading("day one.png") == "day one|"
   expect reading("rocky 2 final3.png") == "rocky 2|"
   expect reading("042.png") == "042|"
-  expect parse("iphone 15.png") == Name { title: ["iphone"], doubtful_number: "15" }
+  expect parse_new("iphone 15.png") == Name { title: ["iphone"], doubtful_number: "15" }
 }
 
 test "a date means the same before a revision word as at the end" {
@@ -63,8 +65,8 @@ test "a date means the same before a revision word as at the end" {
   dated = "{start}{gap}{date}"
   (marker, variant) = (each("final", "v2", "FINAL final3", "draft copy"), each("", " red"))
   for ending in ["{gap}{marker}{variant}", "{variant}{gap}{marker}"] {
-    expect parse("{dated}{ending}.png") == parse("{dated}{variant}.png")
-    expect parse("{dated}{ending}/final.png") == parse("{dated}{variant}/final.png")
+    expect parse_new("{dated}{ending}.png") == parse_new("{dated}{variant}.png")
+    expect parse_new("{dated}{ending}/final.png") == parse_new("{dated}{variant}/final.png")
   }
 }
 
@@ -102,7 +104,7 @@ test "a folder names the video, unless it only sorts files" {
 }
 
 test "any path gives a title, in words that are safe in a file name" (path: Text) {
-  name = parse(path)
+  name = parse_new(path)
   expect not name.title.is_empty()
   for word in name.full_title() + name.variant {
     expect not word.is_empty() and not word.has('/') and not word.has('.')
