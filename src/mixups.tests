@@ -304,3 +304,48 @@ test "exports stay in a numbered subfolder's video" with scenarios {
     expect delivered().has("101.png: C") and delivered().has("102.png: D")
   })
 }
+
+test "numbered videos stay apart after a word such as update, a or no" with scenarios {
+  exported = [
+    ("dev update 12 final.png", "A"),
+    ("dev update 13 final.png", "B"),
+    ("dev update 13 final2.png", "C"),
+    ("dev update 12.png", "D"),
+    ("galaxy a54/final.png", "E"),
+    ("galaxy a55/final.png", "F"),
+    ("symphony no 5 final.png", "G"),
+    ("symphony no 9 final.png", "H"),
+  ]
+  with_exports(exported, () => {
+    expect delivered() == [
+      "dev-update-12.png: D",
+      "dev-update-13.png: C",
+      "galaxy-a-54.png: E",
+      "galaxy-a-55.png: F",
+      "symphony-no-5.png: G",
+      "symphony-no-9.png: H",
+    ]
+  })
+}
+
+test "such a number starts no video after a known title, or in a folder that sorts files"
+    with scenarios {
+  exported = [
+    ("volcano.png", "A"),
+    ("volcano blue 2 final.png", "B"),
+    ("volcano fix 2 final.png", "C"),
+    ("backup 2/glacier.png", "D"),
+    ("2027/desert.png", "E"),
+    ("2027-01/reef.png", "F"),
+    ("2027/01/canyon.png", "G"),
+  ]
+  with_exports(exported, () => {
+    expect revisions_of("volcano") == [
+      "blue 1 - volcano blue 2 final.png: B",
+      "main 1 - volcano.png: A",
+      "main 2 - volcano fix 2 final.png: C",
+    ]
+    expect studio.names_in("tidy")
+      == [".realfinal", "canyon", "desert", "glacier", "reef", "volcano"]
+  })
+}
