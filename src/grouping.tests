@@ -216,3 +216,53 @@ test "a subfolder with a year leaves the title to the file, even once it's a vid
   if each(false, true) { _ = families.export("{folder}/final.png") }
   expect families.export("{folder}/reef.png") == "reef/main"
 }
+
+fn each_listed_word() -> Text { each(words.fillers.keys() + words.looks.keys()) }
+
+test "a number is part of the title after any listed word, wherever it is after \"diary\"" {
+  word = each_listed_word()
+  endings = [" final", "", " copy", " blue", " v2 face", " 20270107 final", "/final", "/blue"]
+  for start in ["dev ", "", "dev/", "2027-01/dev ", "rocky 2 "] {
+    for number in ["5", "12", "2027", "1 2", "20270107"] {
+      for ending in endings {
+        var plain = Families(), listed = Families()
+        expected = plain.export("{start}diary {number}{ending}.png")
+        place = listed.export("{start}{word} {number}{ending}.png")
+        if expected.cut('/').0.contains("diary-") {
+          expect place == expected.replace("diary", word)
+        } else {
+          expect place.cut('/').0 is "dev" | "untitled" | "rocky" | "rocky-2"
+        }
+      }
+    }
+  }
+}
+
+test "two such titles stay apart in any style" {
+  (first, second) =
+    each(("dev update 12", "dev update 13"), ("galaxy a 54", "galaxy a 55"), ("op no 5", "op no 9"))
+  expect_two_videos(Families(), first, second)
+}
+
+test "a video that's known without the word and its number keeps the export" {
+  word = each_listed_word()
+  for title in ["volcano", "dev update 12", "galaxy a54", ""] {
+    var families = Families()
+    _ = families.export("{title} final.png")
+    expected = families.export("{title} final {word}.png")
+    for ending in [" 2 final", " 12", " 2/final", "/{word} 2/final"] {
+      expect families.export("{title} {word}{ending}.png".replace(" {word}/", "/")) == expected
+    }
+  }
+}
+
+test "a numbered video keeps its exports once its shorter title is known too" {
+  var families = Families()
+  for path in ["dev update 12 final.png", "a54/final.png", "dev.png", "final.png"] {
+    _ = families.export(path)
+  }
+
+  ending = each(" final2", "", " 20270107 final", " fix 2 final", "/final")
+  expect families.export("dev update 12{ending}.png") == "dev-update-12/main"
+  expect families.export("a54/face.png") == "a-54/face"
+}

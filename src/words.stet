@@ -17,13 +17,13 @@ const markers = set_of(
     + "export exports exported thumb thumbs thumbnail thumbnails finals drafts"
 )
 
-const fillers = set_of(
+pub const fillers = set_of(
   "new newer newest latest last old older current real really actual "
     + "actually for use this one ok done approved sent fix fixed edit edited update updated "
     + "revised again backup bak archive png jpg jpeg webp"
 )
 
-const looks = set_of(
+pub const looks = set_of(
   "red orange yellow green blue purple pink black white gray grey gold teal cyan brown "
     + "dark light bright warm cool no with without text notext logo arrow closeup a b c d"
 )
