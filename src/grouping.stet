@@ -86,11 +86,13 @@ fn Families.regroup_by_name(edit self, picture: Id, to: Place) {
 
 // A date marks a revision, unless it's part of a title that's already on record.
 fn Families.read_name(self, path: Str) -> Name {
+  usual = names.parse(path, name => @is_known(name))
   dated = names.parse(path, name => @is_known(name), keeps_dates: true)
+  if usual.title.size > dated.title.size and @is_known(usual) { return usual }
 
   // In a subfolder, the date isn't in the title but among the words after it.
   key = if dated.is_from_folder { dated.key() } else { dated.title_key() }
-  if @routes.has(key) { dated } else { names.parse(path, name => @is_known(name)) }
+  if @routes.has(key) { dated } else { usual }
 }
 
 fn Families.is_known(self, name: Name) -> Bool { @find(name) is not none }

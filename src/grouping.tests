@@ -250,8 +250,8 @@ test "a video that's known without the word and its number keeps the export" {
     var families = Families()
     _ = families.export("{title} final.png")
     expected = families.export("{title} final {word}.png")
-    for ending in [" 2 final", " 12", " 2/final", "/{word} 2/final"] {
-      expect families.export("{title} {word}{ending}.png".replace(" {word}/", "/")) == expected
+    for ending in [" {word} 2 final", " {word} 12", " {word} 2/final", "/{word} 2/final"] {
+      expect families.export("{title}{ending}.png") == expected
     }
   }
 }

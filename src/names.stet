@@ -35,25 +35,56 @@ pub fn stem(path: Str) -> Str { file_name(path).cut_last('.').0 }
 // With `keeps_dates`, a date before a word such as "final" is part of the title, as any other
 // number there is.
 pub fn parse(path: Str, is_known: fn(Name) -> Bool, keeps_dates: Bool = false) -> Name {
-  var title = List<Text>(), variant = List<Text>()
   steps = path.split('/').list()
-  for folder in steps[..steps.size - 1] {
-    parts = split(folder, keeps_dates)
-    title += parts.title + parts.counter
-    variant += parts.variant
-  }
-
+  folders = steps[..steps.size - 1].map(folder => split(folder, keeps_dates))
   file = split(stem(path), keeps_dates)
-  variant += file.variant.filter(word => not variant.has(word))
 
-  if not title.is_empty() {
-    extra = file.title.filter(word => not title.has(word) and word != "final")
-    name = Name { title, variant: extra + variant, is_from_folder: true }
-    if file.title.is_empty() or not is_date_folder(name, is_known) { return name }
+  // A folder such as "backup 2" only sorts files if a title follows it, unless it's the only one of
+  // the two that's known.
+  var sorting = copy folders, is_titled_below = file.has_title()
+  for at in reverse 0..folders.size {
+    if folders[at].has_title() {
+      is_titled_below = true
+    } else if is_titled_below {
+      sorting[at].longer.clear()
+    }
   }
 
-  if file.title.is_empty() { return Name { title: [untitled], variant } }
-  Name { title: file.title, doubtful_number: doubtful_number(file.counter), variant }
+  var all = readings(sorting, file, is_known)
+  if sorting != folders {
+    all += readings(folders, file, is_known)
+      .filter(name => not name.title.any(word => has_year(word)))
+  }
+
+  if all.size == 1 { all[0] } else { all.first_where(name => is_known(name)) else all[0] }
+}
+
+// Returns each way to read a path, longest title first.
+fn readings(folders: [Splits], file: Splits, is_known: fn(Name) -> Bool) -> List<Name> {
+  var aboves: List<Parts> = [Parts {}]
+  for folder in folders {
+    aboves = folder.longer.map(parts => aboves[0].with_folder(parts))
+      + aboves.map(above => above.with_folder(folder.shortest))
+  }
+
+  owns = file.longer.filter(parts => parts.has_numbered_title()) + [file.shortest]
+  aboves.flat_map(above => owns.map(own => {
+    if not above.title.is_empty() {
+      name = in_folder(above, file)
+      if own.title.is_empty() or not is_date_folder(name, is_known) { return name }
+    }
+
+    variant = above.variant_with(own)
+    if own.title.is_empty() { return Name { title: [untitled], variant } }
+    Name { title: own.title, doubtful_number: doubtful_number(own.counter), variant }
+  }))
+}
+
+// The file's words name an alternative, apart from those that repeat the folder's.
+fn in_folder(above: Parts, file: Splits) -> Name {
+  own = file.longer.first_where(parts => parts.repeats(above.title)) else file.shortest
+  extra = own.title.filter(word => not above.title.has(word) and word != "final")
+  Name { title: above.title, variant: extra + above.variant_with(own), is_from_folder: true }
 }
 
 // A folder such as 2027-01 only names a video if the file doesn't. 01 may be a month or an episode.
@@ -76,12 +107,47 @@ fn doubtful_number(counter: [Text]) -> Text? {
 }
 
 // "volcano 2 blue copy" has the title volcano, the counter 2 and the variant blue.
-data Parts { title: List<Text>, counter: List<Text>, variant: List<Text> }
+data Parts { title: List<Text> = [], counter: List<Text> = [], variant: List<Text> = [] }
 
-fn split(name: Str, keeps_dates: Bool) -> Parts {
+// A folder has no revisions, so its counter is part of the title.
+fn Parts.with_folder(self, folder: Parts) -> Parts {
+  Parts { title: @title + folder.title + folder.counter, variant: @variant + folder.variant }
+}
+
+fn Parts.variant_with(self, file: Parts) -> List<Text> {
+  @variant + file.variant.filter(word => not @variant.has(word))
+}
+
+fn Parts.ends_in_number(self) -> Bool { @title.last() is some(word) and is_number(word) }
+
+fn Parts.has_numbered_title(self) -> Bool {
+  @ends_in_number() or doubtful_number(@counter) is not none
+}
+
+fn Parts.repeats(self, title: [Text]) -> Bool {
+  numbered = if @ends_in_number() { copy @title } else { @title + @counter.first_items(1) }
+  numbered.all(word => title.has(word))
+}
+
+// "dev update 12" may be a revision of dev, or have a longer title. The longest comes first.
+data Splits { longer: List<Parts>, shortest: Parts }
+
+fn Splits.has_title(self) -> Bool { not @shortest.title.is_empty() }
+
+fn split(name: Str, keeps_dates: Bool) -> Splits {
   all = words.split(name)
   rest = all[title_start(all)..]
-  end = title_end(rest)
+  var end = title_limit(rest), longer = List<Parts>()
+  while rest[..end].find_last_where(word => not is_number(word)) is some(last) {
+    if words.kind(rest[last]) is not :filler | :look or follows(rest, last, :series) { break }
+    if last + 1 < end { longer.push(split_at(end, rest, name, keeps_dates)) }
+    end = last
+  }
+
+  Splits { longer, shortest: split_at(end, rest, name, keeps_dates) }
+}
+
+fn split_at(end: Int, rest: [Text], name: Str, keeps_dates: Bool) -> Parts {
   tail = rest[end..]
 
   // In "rocky 2 final" another word marks the revision, so the number is part of the title.
@@ -111,14 +177,10 @@ fn title_start(all: [Text]) -> Int {
   start
 }
 
-fn title_end(all: [Text]) -> Int {
+// Returns where a word such as "final" or "alt" ends the title.
+fn title_limit(all: [Text]) -> Int {
   var end = if all is ["the", "final", ..] { 2 } else { 0 }
   while end < all.size and words.kind(all[end]) is not :marker | :option { end += 1 }
-  while all[..end].find_last_where(word => not is_number(word)) is some(last) {
-    if words.kind(all[last]) is not :filler | :look or follows(all, last, :series) { break }
-    end = last
-  }
-
   end
 }
 
