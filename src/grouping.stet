@@ -95,7 +95,16 @@ fn Families.read_name(self, path: Str) -> Name {
   if @routes.has(key) { dated } else { usual }
 }
 
-fn Families.is_known(self, name: Name) -> Bool { @find(name) is not none }
+fn Families.is_known(self, name: Name) -> Bool {
+  // The alternative "volcano blue" doesn't make "volcano blue 12" a known title.
+  if name.title.last() is some(word)
+      and words.kind(word) == :look
+      and name.doubtful_number is not none {
+    return @look_up(name.title_key()) is not none
+  }
+
+  @find(name) is not none
+}
 
 fn Families.was_placed_by_hand(self, picture: Str, place: Place) -> Bool {
   @placed_by_hand.has(picture)

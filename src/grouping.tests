@@ -266,3 +266,11 @@ test "a numbered video keeps its exports once its shorter title is known too" {
   expect families.export("dev update 12{ending}.png") == "dev-update-12/main"
   expect families.export("a54/face.png") == "a-54/face"
 }
+
+test "a known alternative isn't taken for a title when a number follows it" {
+  var families = Families()
+  for path in ["volcano blue.png", "volcano blue dark.png"] { _ = families.export(path) }
+  navy = Place { video: "volcano", alternative: "navy" }
+  families.move_alternatives(place => if place.alternative == "blue-dark" { navy } else { place })
+  expect families.export("volcano blue 12 dark.png") == "volcano/navy"
+}
