@@ -1,8 +1,9 @@
 # Notes
 
 ## Open questions
-- **Should `--keep` spare a copy that's the last of its picture,** because its export was overwritten
-  with half a picture? Today it goes like any older copy, so that revision's link can't come back.
+- **Should a picture move if it was exported again under the right name before this version?** Older
+  records can't tell that from a revision that I placed by hand and whose own export has gone. So today
+  it stays, even if it's exported under that name once more, until I move its link.
 
 ## Rules that must always hold
 1. A link never shows me a half-written picture.
@@ -26,8 +27,11 @@
 13. Trimming never changes or removes an export.
 14. A picture that I export again under the right name, deleting the wrong one, ends up in the known
     video where a rename would have put it.
+15. Older records still open, with my pins and corrections, and a new way of reading names moves no
+    picture that's on record.
 
 ## Other rules
+README.md's known bugs are exceptions to these.
 - While nothing is pinned, the newest export in any of a video's alternatives is current.
 - A pin outlives its file's deletion or overwriting, so links lead to copies and not to the exports.
 - A file that changed before the program first saw it counts as touched, so it's dated by its birth.
@@ -54,21 +58,23 @@
   first. If that one was overwritten, copied and then renamed between two looks, the copy places it.
 - While the clock is set back to before the latest revision, new pictures rank as they arrive.
 - A file that's overwritten with half a picture stands for its last whole one until it's deleted, or
-  `--keep` gives up that one's copy.
+  `--keep` gives up that one's copy. It does that even if it's the last copy, so pin it to keep it.
 - A link's extension follows its picture's format, so CURRENT.png can become CURRENT.jpg.
 - Once "volcano" is known, "volcano face" is its alternative, and "volcano part 2" another video.
 - A last number of one digit, or a last date, marks a revision. One of two to four digits, as in
-  "iphone 15", is part of the title unless the title is known without it.
-- A number before a word such as "final" is part of the title, unless it's a date that the calendar
-  has and that would mark a revision at the end. So "rocky 2 20270107 final" is a revision of rocky-2,
-  and "vlog 2027-01-07 final" is its own video.
+  "iphone 15", is part of the title unless the title is known without it. After an episode's number, or
+  as a file's whole name in a subfolder, neither marks a revision (bugs 3 and 12).
+- A number between a title and a word such as "final" is part of the title, unless it's a date that the
+  calendar has and that would mark a revision at the end. So "rocky 2 20270107 final" is a revision of
+  rocky-2, and "vlog 2027-01-07 final" is its own video.
 - Such a date is written 20270107, 2027-01-07, 2027_01_07 or 2027.01.07, and not with a mix of those.
 - A dated title that's on record, or such a name in a subfolder, keeps its later exports. With another
   date, or with no word such as "final" after the date, they go to the undated title.
 - A name that older records have as an alternative of "the" keeps its later exports only if I gave it
   to another video, or renamed that folder. Otherwise they start their own video.
 - A rename to a known video's or another alternative's name moves the picture there. It doesn't move
-  one whose revision's link was moved by hand, while its own export holds it.
+  one whose revision's link was moved by hand, while its own export holds it. A new name that I gave to
+  main doesn't count as an alternative's (bug 11).
 - While its original is there, a copy only moves an untitled picture, into a known video. No copy moves
   one whose revision's link was moved by hand, or a later export over that revision's file.
 - A picture that's exported again only moves to another video, and not within its own. If its exports
@@ -77,9 +83,10 @@
   take it back, even if it's copied or restored under them.
 - A name that I give to a video's folder is a known title, in any case or spacing, unless it already
   leads to another video. If no export uses it, it's free again once the folder has another.
-- A rename that only changes the title keeps the corrections that were made under the old one.
+- A rename that only changes the title keeps the corrections that were made under the old one, but
+  may split the video (bugs 2 and 10).
 - A rename is only noticed if the file still holds the same picture. It counts as a copy while
-  another file holds that picture under a name that fits its place.
+  another file holds that picture under a name that fits its place, unless that's a hard link (bug 4).
 - A file that's renamed while it's open or unreadable keeps its link until it can be read. On a disk
   with no birth times, a deletion may be mistaken for that while a new export is open.
 - Later exports over a file follow its revision's link, if that was moved by hand. A video that loses
