@@ -30,6 +30,10 @@ pub Families is Json
 
 pub fn Families.new() -> Families { Families { catalog: Catalog() } }
 
+pub fn Families.is_consistent(self) -> Bool {
+  @catalog.is_consistent() and @strays.all((picture, _) => @catalog.revisions.has(picture))
+}
+
 // Makes each video known by its name, which the artist may have given to its folder. That only
 // becomes a route once an export uses it, so a name that's given up again is free.
 pub fn Families.note_video_names(edit self) {

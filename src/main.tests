@@ -203,6 +203,7 @@ test "a damaged state file stops the program, and nothing is changed" with scena
     damaged = each(
       "oops",
       `{"families":{"catalog":{"pins":{"volcano":"a.png"}}}}`,
+      `{"families":{"catalog":{},"strays":{"a.png":[]}}}`,
       saved.replace(`"blue"`, `"CURRENT"`),
       saved.replace(`"volcano"`, `"a/b"`),
     )

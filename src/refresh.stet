@@ -126,7 +126,7 @@ fn publish(folder: Tidy, take state: State, found: Contents, wanted: Links) {
 fn load(folder: Tidy) -> State? {
   contents = try folder.read_state()
   state = json.decode_saved<State>(contents) catch e { fail DamagedState { cause: "{e}" } }
-  if not state.families.catalog.is_consistent() {
+  if not state.families.is_consistent() {
     fail DamagedState { cause: "it names a picture that it has no record of" }
   }
 
