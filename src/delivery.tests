@@ -146,6 +146,30 @@ test "pinning takes the alternatives away, and releasing brings them back" with 
   })
 }
 
+test "of two links that arrive in pinned/ at once, the last by name wins" with scenarios {
+  with_exports(
+    [("volcano-red.png", "A"), ("volcano-blue.png", "B"), ("volcano-v1.png", "C")],
+    () => {
+      for link in ["red.png", "blue.png"] {
+        move("tidy/volcano/{link}", "tidy/volcano/pinned/{link}")
+      }
+
+      deliver_all()
+      expect names_in("tidy/volcano/pinned") == ["red.png"] and delivered() == ["volcano.png: A"]
+    },
+  )
+}
+
+test "a symbolic link to a picture or a folder isn't an export" with scenarios {
+  with_exports([("volcano-v1.png", "A")], () => {
+    write("elsewhere/final.png", samples.picture("B"))
+    studio.make_link("in/volcano-v2.png", "../elsewhere/final.png")
+    studio.make_link("in/glacier", "../elsewhere")
+    deliver_all()
+    expect delivered() == ["volcano.png: A"]
+  })
+}
+
 test "a file's name follows its format and its video's folder" with scenarios {
   with_exports([("volcano-final.png", "A")], () => {
     write("in/volcano-final2.jpg", samples.jpeg)
@@ -186,6 +210,17 @@ test "the creator's files and edits are left alone" with scenarios {
     delete("out/glacier.png")
     deliver_all()
     expect delivered() == ["glacier.png: B", "mine.png: Y", "notes.txt: notes", "volcano.png: C"]
+  })
+}
+
+test "a file that was found edited stays the creator's once the edit is undone" with scenarios {
+  with_exports([("volcano-v1.png", "A")], () => {
+    put("volcano.png", "X")
+    deliver_around(["volcano.png"])
+    put("volcano.png", "A")
+    export("volcano-v2.png", "B")
+    deliver_around(["volcano.png"])
+    expect shown("volcano/CURRENT.png") == "B" and delivered() == ["volcano.png: A"]
   })
 }
 

@@ -222,6 +222,31 @@ test "missing and nested folders are refused" with scenarios {
   })
 }
 
+test "--settle needs a time above zero, or nothing is made" with scenarios {
+  with_exports([], () => {
+    export("volcano-v1.png", "A")
+    before = names_in("")
+    settle = each("0s", "5", "soon")
+    expect run_command("in tidy --once --deliver out --settle {settle}").exit_code == 2
+    expect names_in("") == before
+  })
+}
+
+test "an export that changes while it settles is left for the next run" with scenarios {
+  with_exports([("volcano-v1.png", "A")], () => {
+    export("volcano-v2.png", "B")
+    process = start_command("in tidy --once --settle 4s")
+    wait(2s)
+    export("volcano-v2.png", "C")
+    expect process.wait_for_exit(1m) == 0
+    expect process.stderr() == "realfinal: some exports were still changing\n"
+    expect shown("volcano/CURRENT.png") == "A"
+    _ = tidy_up()
+    expect studio.revisions_of("volcano")
+      == ["main 1 - volcano-v1.png: A", "main 2 - volcano-v2.png: C"]
+  })
+}
+
 fn pin_blue() {
   move("tidy/volcano/blue.png", "tidy/volcano/pinned/blue.png")
   expect tidy_up() == "volcano: volcano-final-blue-copy.png (pinned)\n"
@@ -658,6 +683,18 @@ test "the watcher follows exports and links as they change" with scenarios {
       "volcano: volcano/final3.png",
       "volcano: volcano-final2.png",
     ]
+  })
+}
+
+test "the watcher says when a video has no exports left" with scenarios {
+  with_exports([], () => {
+    export("volcano-v1.png", "A")
+    process = start_command("in tidy")
+    expect becomes_true(5s, () => process.stdout() == "volcano: volcano-v1.png\n")
+    delete("in/volcano-v1.png")
+    wait(5s)
+    expect process.stdout().lines() == ["volcano: volcano-v1.png", "volcano: no exports left"]
+    expect names_in("tidy") == [".realfinal"]
   })
 }
 

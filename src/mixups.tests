@@ -208,6 +208,18 @@ test "a folder's earlier name only stays with its video if an export has used it
   })
 }
 
+test "a name stays with its video, even if it's given to another's folder" with scenarios {
+  with_exports([("volcano-v1.png", "A"), ("glacier-v1.png", "B")], () => {
+    move("tidy/glacier", "tidy/ice")
+    deliver()
+    move("tidy/volcano", "tidy/glacier")
+    deliver()
+    export("glacier-v2.png", "C")
+    deliver()
+    expect delivered() == ["glacier.png: A", "ice.png: C"]
+  })
+}
+
 const misnamed = [("volcano-v1.png", "A"), ("glacier-v1.png", "G"), ("glacier-v2.png", "B")]
 
 // Deletes one export of B and makes another, in either order, and with or without a run in between.
@@ -246,6 +258,24 @@ test "it stays until each of its exports is named for that video" with scenarios
     if each(true, false) { delete("in/{other}") } else { export(other, "G") }
     deliver()
     expect delivered() == ["etna.png: E", "glacier.png: G", "volcano.png: B"]
+  })
+}
+
+test "if they name several alternatives there, the first by name decides" with scenarios {
+  with_exports(misnamed, () => {
+    for name in ["volcano-red.png", "volcano-blue.png"] {
+      export(name, "B")
+      deliver()
+    }
+
+    delete("in/glacier-v2.png")
+    deliver()
+    expect delivered() == [
+      "compare/volcano/blue.png: B",
+      "compare/volcano/main.png: A",
+      "glacier.png: G",
+      "volcano.png: B",
+    ]
   })
 }
 
@@ -325,6 +355,18 @@ test "numbered videos stay apart after a word such as update, a or no" with scen
       "symphony-no-5.png: G",
       "symphony-no-9.png: H",
     ]
+  })
+}
+
+test "a numbered video that's split off by hand gets just its own later exports" with scenarios {
+  with_exports([("dev.png", "A"), ("dev update 14 final.png", "B")], () => {
+    link = "main 2 - dev update 14 final.png"
+    move("tidy/dev/revisions/{link}", "tidy/dev-update-14/{link}")
+    deliver()
+    export("dev update 14 final2.png", "C")
+    export("dev update 15 final.png", "D")
+    deliver()
+    expect delivered() == ["dev-update-14.png: C", "dev.png: D"]
   })
 }
 
