@@ -1,6 +1,7 @@
 // Decides which video and alternative a picture belongs to, and remembers what it has learned.
 import json { Json }
 import ./catalog { Catalog, Place }
+import ./exports { Export, Survey }
 import ./names { Name }
 import ./pictures { Id }
 import ./words
@@ -34,9 +35,107 @@ pub fn Families.is_consistent(self) -> Bool {
   @catalog.is_consistent() and @strays.all((picture, _) => @catalog.revisions.has(picture))
 }
 
+// Takes in all that has changed among the exports.
+pub fn Families.follow_exports(edit self, survey: Survey, now: Moment) {
+  proved require exports.is_oldest_first(survey.found)
+
+  // Nothing that happens among the exports changes a pin, or the age of a known picture.
+  claim identical(@catalog.pins, old @catalog.pins)
+  claim every id: Id {
+    if (old @catalog.revisions).has(id) {
+      @catalog.revisions.get(id)?.made == (old @catalog.revisions).get(id)?.made
+    }
+  }
+
+  // A new picture is as old as the oldest file that holds it, so a copy doesn't make it younger.
+  claim if (every _, revision in old @catalog.revisions { revision.made <= now }) {
+    every export in survey.found {
+      (old @catalog.revisions).has(export.picture)
+        or (@catalog.revisions.get(export.picture) is some(added) and added.made <= export.made)
+    }
+  }
+
+  // A deleted file no longer keeps its picture alive.
+  claim every path in survey.gone { not @catalog.files.has(path) }
+
+  // The artist may just have given a video its name, which these exports can already use.
+  @note_video_names()
+
+  // These go by the files as they were, so they come before any is added or removed.
+  @note_changes(@changed_pictures(survey))
+  renames = survey.found.filter_map(export => {
+    Rename { picture: export.picture, from: try export.renamed_from, to: export.path }
+  })
+
+  if not renames.is_empty() { @note_renames(renames, @unrenamed_files(survey)) }
+
+  @add_all(survey.found, now)
+  @remove(survey.gone)
+
+  // This goes by the files that are left, and by the videos that the new ones have started.
+  @follow_names()
+}
+
+// Returns the pictures that gain or lose a file in the survey.
+fn Families.changed_pictures(self, survey: Survey) -> List<Id> {
+  files = @catalog.files
+  filled = survey.found.filter(export => files.get(export.path) != export.picture)
+  emptied = survey.gone.keys() + filled.map(export => copy export.path)
+  filled.map(export => copy export.picture) + emptied.filter_map(path => copy (try files.get(path)))
+}
+
+// Returns what each file holds after the survey, leaving out those that were renamed.
+fn Families.unrenamed_files(self, survey: Survey) -> Map<Text, Id> {
+  vacated = survey.gone.union(Set.of(survey.found.filter_map(export => export.renamed_from)))
+  var files = copy @catalog.files
+  files.retain((path, _) => not vacated.has(path))
+  for export in survey.found {
+    files.swap_remove(export.path)
+    if export.renamed_from is none { files[export.path] = export.picture }
+  }
+
+  files
+}
+
+fn Families.add_all(edit self, found: [Export], now: Moment) {
+  proved require exports.is_oldest_first(found)
+  claim identical(@catalog.pins, old @catalog.pins)
+  claim every id: Id {
+    if (old @catalog.revisions).has(id) {
+      @catalog.revisions.get(id)?.made == (old @catalog.revisions).get(id)?.made
+    }
+  }
+
+  claim if (every _, revision in old @catalog.revisions { revision.made <= now }) {
+    every export in found {
+      (old @catalog.revisions).has(export.picture)
+        or (@catalog.revisions.get(export.picture) is some(added) and added.made <= export.made)
+    }
+  }
+
+  // While the clock is set back to before the latest revision, new pictures rank as they arrive.
+  latest = @catalog.revisions.map((_, revision) => revision.made).max()
+  spec before = @catalog.revisions
+  spec is_on_time = every _, revision in old @catalog.revisions { revision.made <= now }
+
+  for at, export in found {
+    invariant every i in 0..at { @catalog.revisions.has(found[i].picture) }
+    invariant if is_on_time {
+      every id, revision in @catalog.revisions {
+        before.has(id) or every i in 0..found.size {
+          (i < at and found[i].picture != id) or revision.made <= found[i].made
+        }
+      }
+    }
+
+    made = if latest is some(time) and now < time { max(time, export.made) } else { export.made }
+    @add(export.path, export.picture, made)
+  }
+}
+
 // Makes each video known by its name, which the artist may have given to its folder. That only
 // becomes a route once an export uses it, so a name that's given up again is free.
-pub fn Families.note_video_names(edit self) {
+fn Families.note_video_names(edit self) {
   claim identical(@catalog, old @catalog)
 
   videos = @catalog.revisions.map((_, revision) => copy revision.place.video) + @catalog.pins.keys()
@@ -45,7 +144,7 @@ pub fn Families.note_video_names(edit self) {
 }
 
 // Notes that the file at `path` holds a whole picture.
-pub fn Families.add(edit self, path: Str, picture: Id, made: Moment) {
+fn Families.add(edit self, path: Str, picture: Id, made: Moment) {
   // Copying or touching an export makes no picture newer or older, and no export changes a pin.
   claim every id: Id {
     if (old @catalog.revisions).has(id) {
@@ -115,11 +214,11 @@ fn Families.was_placed_by_hand(self, picture: Str, place: Place) -> Bool {
     or @corrected.any((path, chosen) => chosen == place and @catalog.files.get(path) == picture)
 }
 
-pub data Rename { picture: Id, from: Text, to: Text }
+data Rename { picture: Id, from: Text, to: Text }
 
 // The caller adds the new paths and removes the old ones. The renames all count at once, since one
 // file may have taken the name that another gave up. `others` are the files that weren't renamed.
-pub fn Families.note_renames(edit self, renames: [Rename], others: Map<Text, Id>) {
+fn Families.note_renames(edit self, renames: [Rename], others: Map<Text, Id>) {
   claim every id: Id {
     @catalog.revisions.get(id)?.made == (old @catalog.revisions).get(id)?.made
   }
@@ -152,13 +251,13 @@ fn Families.holds_in_place(self, path: Str, picture: Str) -> Bool {
     or @is_overruled(picture, name)
 }
 
-pub fn Families.remove(edit self, paths: Set<Text>) {
+fn Families.remove(edit self, paths: Set<Text>) {
   @catalog.forget_files(paths)
   @corrected.retain((path, _) => not paths.has(path))
 }
 
 // `changed` are the pictures that are about to gain or lose a file.
-pub fn Families.note_changes(edit self, changed: [Id]) {
+fn Families.note_changes(edit self, changed: [Id]) {
   claim identical(@catalog, old @catalog)
 
   for path, chosen in @corrected {
@@ -175,7 +274,7 @@ pub fn Families.note_changes(edit self, changed: [Id]) {
 
 // Once the files have changed, moves each picture whose files are all named for the same other
 // video.
-pub fn Families.follow_names(edit self) {
+fn Families.follow_names(edit self) {
   claim every id: Id {
     @catalog.revisions.get(id)?.made == (old @catalog.revisions).get(id)?.made
   }

@@ -5,7 +5,7 @@ import ./catalog { Catalog }
 import ./decisions
 import ./delivery { Folders }
 import ./exports { Source, Stamps, Survey }
-import ./grouping { Families, Rename }
+import ./grouping { Families }
 import ./layout { Links, Spot }
 import ./moves { Ledger }
 import ./pictures { Id }
@@ -260,77 +260,8 @@ fn State.follow_moves(edit self, found: Contents, kept: Set<Id>) {
 fn State.apply(edit self, survey: Survey, now: Moment) {
   proved require exports.is_oldest_first(survey.found)
 
-  // Nothing that happens among the exports changes a pin, or the age of a known picture.
-  claim identical(@families.catalog.pins, old @families.catalog.pins)
-  claim every id: Id {
-    if (old @families.catalog.revisions).has(id) {
-      @families.catalog.revisions.get(id)?.made == (old @families.catalog.revisions).get(id)?.made
-    }
-  }
-
-  // A new picture is as old as the oldest file that holds it, so a copy doesn't make it younger.
-  claim if (every _, revision in old @families.catalog.revisions { revision.made <= now }) {
-    every export in survey.found {
-      (old @families.catalog.revisions).has(export.picture)
-        or (@families.catalog.revisions.get(export.picture) is some(added)
-          and added.made <= export.made)
-    }
-  }
-
-  // A deleted file no longer keeps its picture alive.
-  claim every path in survey.gone { not @families.catalog.files.has(path) }
-
-  @families.note_video_names()
-  @families.note_changes(@changed_pictures(survey))
-  renames = survey.found.filter_map(export => {
-    Rename { picture: export.picture, from: try export.renamed_from, to: export.path }
-  })
-
-  if not renames.is_empty() { @families.note_renames(renames, @unrenamed_files(survey)) }
-
-  // While the clock is set back to before the latest revision, new pictures rank as they arrive.
-  latest = @families.catalog.revisions.map((_, revision) => revision.made).max()
-  spec before = @families.catalog.revisions
-  spec is_on_time = every _, revision in old @families.catalog.revisions { revision.made <= now }
-
-  for at, export in survey.found {
-    invariant every i in 0..at { @families.catalog.revisions.has(survey.found[i].picture) }
-    invariant if is_on_time {
-      every id, revision in @families.catalog.revisions {
-        before.has(id) or every i in 0..survey.found.size {
-          (i < at and survey.found[i].picture != id) or revision.made <= survey.found[i].made
-        }
-      }
-    }
-
-    made = if latest is some(time) and now < time { max(time, export.made) } else { export.made }
-    @families.add(export.path, export.picture, made)
-  }
-
-  @families.remove(survey.gone)
-  @families.follow_names()
+  @families.follow_exports(survey, now)
   @stamps = survey.stamps
-}
-
-// Returns the pictures that gain or lose a file in the survey.
-fn State.changed_pictures(self, survey: Survey) -> List<Id> {
-  files = @families.catalog.files
-  filled = survey.found.filter(export => files.get(export.path) != export.picture)
-  emptied = survey.gone.keys() + filled.map(export => copy export.path)
-  filled.map(export => copy export.picture) + emptied.filter_map(path => copy (try files.get(path)))
-}
-
-// Returns what each file holds after the survey, leaving out those that were renamed.
-fn State.unrenamed_files(self, survey: Survey) -> Map<Text, Id> {
-  vacated = survey.gone.union(Set.of(survey.found.filter_map(export => export.renamed_from)))
-  var files = copy @families.catalog.files
-  files.retain((path, _) => not vacated.has(path))
-  for export in survey.found {
-    files.swap_remove(export.path)
-    if export.renamed_from is none { files[export.path] = export.picture }
-  }
-
-  files
 }
 
 fn describe_choices(known: Catalog, paths: Map<Id, Text>) -> Map<Text, Text> {

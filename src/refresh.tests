@@ -374,26 +374,13 @@ test "a new export is the newest even after the clock was set back" {
   var state = State {}
   for (path, second) in [("final.png", 5000), ("final2.png", 1000), ("final3.png", 1001)] {
     now = Moment.from_seconds(second)
-    state.apply(
-      Survey {
-        stamps: Stamps(),
-        found: [exports.Export { path, picture: path, made: now, filled: now }],
-      },
-      now,
-    )
+    state.apply(samples.survey_of(path, path, now), now)
     expect state.families.catalog.choices().get("untitled") == path
   }
 }
 
 fn State.see(edit self, path: Str, picture: Str, renamed_from: Text? = none) {
-  now = Moment.epoch()
-  var survey = Survey {
-    stamps: Stamps(),
-    found: [exports.Export { path, picture, made: now, filled: now, renamed_from }],
-  }
-
-  if renamed_from is some(from) { survey.gone.add(from) }
-  @apply(survey, now)
+  @apply(samples.survey_of(path, picture, Moment.epoch(), renamed_from), Moment.epoch())
 }
 
 test "duplicating an export and renaming the duplicate is the same as copying it" {

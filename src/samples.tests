@@ -1,3 +1,5 @@
+import ./exports { Export, Stamps, Survey }
+
 const png: [u8] = embed "../test/samples/small.png"
 
 // A whole PNG, with a label after its end that tells it from the others.
@@ -17,4 +19,12 @@ const webp: [u8] = embed "../test/samples/small.webp"
 
 pub fn without_end_marker(extension: Str) -> List<u8> {
   if extension == "bmp" { bmp } else { webp }
+}
+
+// The survey of a folder in which just this file is new, changed or renamed.
+pub fn survey_of(path: Str, id: Str, made: Moment, renamed_from: Text? = none) -> Survey {
+  export = Export { path, picture: id, made, filled: made, renamed_from }
+  var survey = Survey { stamps: Stamps(), found: [export] }
+  if renamed_from is some(from) { survey.gone.add(from) }
+  survey
 }
