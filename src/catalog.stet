@@ -114,6 +114,13 @@ pub fn Catalog.release(edit self, video: Str) {
   @pins.swap_remove(video)
 }
 
+// Returns each video that has a pin or a revision, even a deleted one.
+pub fn Catalog.videos(self) -> List<Text> {
+  var videos = Set.of(@pins.keys())
+  for _, revision in @revisions { videos.add(revision.place.video) }
+  videos.keys()
+}
+
 // Returns the first file that was seen with each surviving picture.
 pub fn Catalog.export_paths(self) -> Map<Id, Text> {
   var paths = Map<Id, Text>()

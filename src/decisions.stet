@@ -4,6 +4,7 @@ import ./grouping { Families }
 import ./layout { Links, Spot }
 import ./moves { Move }
 import ./pictures { Id }
+import ./routes
 import ./tidy { Contents }
 
 // `placed` are the links that were there before the artist's changes.
@@ -154,10 +155,10 @@ pub fn restore_pins(edit known: Catalog, found: Links, kept: Set<Id>) {
 
     // Of two links, the one that CURRENT agrees with is the old pin, which the other replaces.
     if known.pins.has(spot.video) and current.has((spot.video, picture)) { continue }
-    name = if spot.name == layout.current_name { grouping.main_alternative } else { spot.name[..] }
+    name = if spot.name == layout.current_name { routes.main_alternative } else { spot.name[..] }
     known.restore_pin(picture, Place {
       video: spot.video,
-      alternative: name.first_bytes(grouping.max_label_bytes),
+      alternative: name.first_bytes(routes.max_label_bytes),
     })
   }
 }
@@ -301,7 +302,7 @@ spec fn corrects(move: Move, picture: Str, video: Str) -> Bool {
 
 // Returns where a video's main alternative is, since one of the moves may have renamed it.
 fn main_place(video: Str, moved: [Move]) -> Place {
-  from = Spot { video, role: :alternative, name: grouping.main_alternative }
+  from = Spot { video, role: :alternative, name: routes.main_alternative }
   renamed = moved.first_where(move => move.from == from and move.to.video == video)
   destination(from, renamed?.to else from, from.name)
 }
@@ -310,5 +311,5 @@ fn main_place(video: Str, moved: [Move]) -> Place {
 fn destination(from: Spot, to: Spot, alternative: Str) -> Place {
   is_named = to.role == :alternative and (from.video == to.video or from.name != to.name)
   name = if is_named { to.name[..] } else { alternative }
-  Place { video: to.video, alternative: name.first_bytes(grouping.max_label_bytes) }
+  Place { video: to.video, alternative: name.first_bytes(routes.max_label_bytes) }
 }

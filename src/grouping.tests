@@ -1,3 +1,5 @@
+import ./words
+
 // Adds a new picture, whose id is its first path, and returns where it went.
 fn Families.export(edit self, path: Str) -> Text {
   @add(path, path, Moment.epoch())

@@ -220,6 +220,19 @@ test "a name stays with its video, even if it's given to another's folder" with 
   })
 }
 
+test "a folder's name is still known when the next run reads the moved links" with scenarios {
+  with_exports([("dev.png", "A"), ("dev update 14 final.png", "B"), ("volcano.png", "V")], () => {
+    move("tidy/volcano", "tidy/dev-update-14")
+    deliver()
+
+    // The file's name now leads to another video than B's, so later exports over it go there.
+    move("tidy/dev/revisions/main 2 - dev update 14 final.png", "tidy/etna/main.png")
+    export("dev update 14 final.png", "C")
+    deliver()
+    expect delivered() == ["dev-update-14.png: C", "dev.png: A"]
+  })
+}
+
 const misnamed = [("volcano-v1.png", "A"), ("glacier-v1.png", "G"), ("glacier-v2.png", "B")]
 
 // Deletes one export of B and makes another, in either order, and with or without a run in between.

@@ -125,7 +125,7 @@ fn publish(folder: Tidy, take state: State, found: Contents, wanted: Links) {
 
 fn load(folder: Tidy) -> State? {
   contents = try folder.read_state()
-  state = json.decode_saved<State>(contents) catch e { fail DamagedState { cause: "{e}" } }
+  var state = json.decode_saved<State>(contents) catch e { fail DamagedState { cause: "{e}" } }
   if not state.families.is_consistent() {
     fail DamagedState { cause: "it names a picture that it has no record of" }
   }
@@ -134,6 +134,7 @@ fn load(folder: Tidy) -> State? {
     fail DamagedState { cause: "it has a name that no link can have" }
   }
 
+  state.families.note_video_names()
   state
 }
 

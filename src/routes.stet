@@ -1,0 +1,195 @@
+// Knows which video and alternative each name leads to, and learns more names from renames.
+import ./catalog { Place }
+import ./names { Name }
+import ./words
+
+// The alternative of an export whose name doesn't give one.
+pub const main_alternative = "main"
+
+// Linux allows 255 bytes in a name, and a link's name needs room for a number and an extension.
+pub const max_label_bytes = 200
+
+pub type Routes {
+  places: Map<Text, Place> = Map(),  // where new pictures go, by the keys of their names
+
+  // The videos whose own names have no route, by the keys of those names. These aren't saved.
+  unrouted: Map<Text, Text> = Map(),
+}
+
+pub Routes is StandIn {
+  fn stand_in(self) -> Map<Text, Place> { @places }
+  fn from_stand_in(take places: Map<Text, Place>) -> Routes? { Routes { places } }
+}
+
+pub fn Routes.new() -> Routes { Routes {} }
+
+// Makes just these videos known by their names, which the artist may have given to their folders.
+// Such a name only becomes a route once an export uses it, so one that's given up again is free.
+pub fn Routes.note_videos(edit self, videos: [Text]) {
+  @unrouted = Map.of(videos.sorted(), video => (key_of(video), copy video))
+  @unrouted.retain((key, _) => not @places.has(key))
+}
+
+// Makes a video's own name a route, since an export has used it.
+pub fn Routes.use_name_of(edit self, video: Str) {
+  key = key_of(video)
+  if @look_up(key) is some(base) { @places[key] = base }
+}
+
+// A date marks a revision, unless it's part of a title that's already on record.
+pub fn Routes.read_name(self, path: Str) -> Name {
+  usual = names.parse(path, name => @is_known(name))
+  dated = names.parse(path, name => @is_known(name), keeps_dates: true)
+  if usual.title.size > dated.title.size and @is_known(usual) { return usual }
+
+  // In a subfolder, the date isn't in the title but among the words after it.
+  key = if dated.is_from_folder { dated.key() } else { dated.title_key() }
+  if @places.has(key) { dated } else { usual }
+}
+
+fn Routes.is_known(self, name: Name) -> Bool {
+  // The alternative "volcano blue" doesn't make "volcano blue 12" a known title.
+  if name.title.last() is some(word)
+      and words.kind(word) == :look
+      and name.doubtful_number is not none {
+    return @look_up(name.title_key()) is not none
+  }
+
+  @find(name) is not none
+}
+
+// Looks for the name itself, and then for the longest known title that it starts with. So "volcano
+// face" is an alternative of "volcano", but "volcano part 2" is another video.
+pub fn Routes.find(self, name: Name) -> Place? {
+  if @look_up(name.key()) is some(place) { return place }
+  if @look_up(name.title_key()) is some(base) { return varied(base, name.variant) }
+  if name.is_from_folder { return none }
+  for size in reverse 1..=name.title.size {
+    extra = name.title[size..]
+    if belongs_to_title(extra) { break }
+    base = @look_up(words.key(name.title[..size])) else continue
+    if extra.is_empty() or name.doubtful_number is none {
+      return varied(base, extra + name.variant)
+    }
+  }
+
+  none
+}
+
+// Finds a place only if the name spells out its video. A learned name such as "upload" mustn't take
+// a picture out of its family, since any video's export may be given that name.
+pub fn Routes.named_place(self, name: Name) -> Place? {
+  place = try @find(name)
+  if name.has_title() and spells(name, place.video) { place } else { none }
+}
+
+// Finds a place only if this very name has a route.
+pub fn Routes.get(self, name: Name) -> Place? { @places.get(name.key()) }
+
+fn Routes.look_up(self, key: Str) -> Place? {
+  if @places.get(key) is some(place) { return place }
+
+  // Older records have "the final boss" as an alternative of "the", which may have been corrected.
+  if key.strip_prefix("thefinal") is some(rest)
+      and @places.has("the")
+      and @places.get("the{rest}") is some(place)
+      and place.video != "the" {
+    return place
+  }
+
+  Place { video: try @unrouted.get(key), alternative: main_alternative }
+}
+
+// Returns where a name leads from now on, which is a new video unless its title is known.
+pub fn Routes.route(edit self, name: Name) -> Place { @route_into(name, label(name.full_title())) }
+
+// Returns where a name leads from now on, which is into `video` unless its title is known.
+fn Routes.route_into(edit self, name: Name, video: Str) -> Place {
+  bare = Name { ..name, variant: [] }
+  base = @find(bare) else Place { video, alternative: main_alternative }
+  place = @find(name) else varied(base, name.variant)
+  @places[bare.key()] = base
+  @places[name.key()] = place
+  place
+}
+
+// Returns where a picture goes from `before` when its file is renamed, and learns the new name.
+pub fn Routes.place_after_rename(edit self, before: Place, old_name: Name, name: Name) -> Place {
+  if before.video == names.untitled { return @route(name) }
+  if @learn_title(before, old_name, name) { return before }
+  if @find(name) is some(found) {
+    return if found.video == before.video { found } else { @named_place(name) else before }
+  }
+
+  if not name.has_title() { return before }
+
+  // A name that nobody has used becomes another name for this family.
+  if name.variant.is_empty() or name.is_from_folder { @places[name.key()] = before }
+  if name.is_from_folder { before } else { @route_into(name, before.video) }
+}
+
+// Returns true if a rename only gave a file another title. Its new name then leads to `place`,
+// where its picture is, so that the artist's corrections carry over.
+fn Routes.learn_title(edit self, place: Place, old_name: Name, name: Name) -> Bool {
+  if not name.has_title() or @places.has(name.key()) { return false }
+  if @named_place(name) is some(named) and named.video != place.video { return false }
+  (old_base, old_variant) = @split_at_title(old_name)
+  (base, variant) = @split_at_title(name)
+  if variant != old_variant { return false }
+
+  if base is none {
+    // The file may have been named after the video that its alternative was given to.
+    @places[name.title_key()] = match old_base {
+      some(kept) if kept.video == place.video or not spells(name, place.video) => kept
+      else => Place { video: place.video, alternative: main_alternative }
+    }
+  }
+
+  @places[name.key()] = place
+  true
+}
+
+// Returns where the shortest known title in a name leads, and the words after it.
+fn Routes.split_at_title(self, name: Name) -> (Place?, List<Text>) {
+  title = name.full_title()
+  for size in 1..title.size {
+    extra = title[size..]
+    if name.is_from_folder or belongs_to_title(extra) { continue }
+    if @look_up(words.key(title[..size])) is some(base) { return (base, extra + name.variant) }
+  }
+
+  (@places.get(name.title_key()), name.variant)
+}
+
+pub fn Routes.move_all(edit self, destination: fn(Place) -> Place) {
+  for _, edit place in @places { place = destination(place) }
+}
+
+// Makes a name and its title follow a picture that was moved, unless one of the names that are
+// `left_behind` has the same.
+pub fn Routes.move_name(edit self, name: Name, from: Place, to: Place, left_behind: [Name]) {
+  if left_behind.any(other => other.key() == name.key()) { return }
+  if @places.get(name.key()) == from { @places[name.key()] = to }
+  if left_behind.any(other => other.title_key() == name.title_key()) { return }
+  if edit @places.get(name.title_key()) is some(base) and base.video == from.video {
+    base.video = to.video
+  }
+}
+
+fn spells(name: Name, video: Str) -> Bool { name.key().starts_with(key_of(video)) }
+
+fn key_of(video: Str) -> Text { words.key(words.split(video)) }
+
+// The only marker in a title is that of "the final".
+fn belongs_to_title(extra: [Text]) -> Bool {
+  extra.any(word => words.kind(word) is :number | :series | :marker)
+}
+
+fn varied(base: Place, variant: [Text]) -> Place {
+  if variant.is_empty() { return base }
+  var parts = copy variant
+  if base.alternative != main_alternative { parts.insert(0, base.alternative) }
+  Place { video: base.video, alternative: label(parts) }
+}
+
+fn label(parts: [Text]) -> Text { parts.join("-").first_bytes(max_label_bytes) }
