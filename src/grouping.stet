@@ -9,8 +9,12 @@ import ./routes { Routes }
 pub type Families {
   pub catalog: Catalog,
   routes: Routes = Routes(),
-  corrected: Map<Text, Place> = Map(),  // the files that the artist has placed one by one
-  placed_by_hand: Set<Id> = Set(),      // such pictures, which outlast their files
+
+  // The pictures that the artist has placed one by one. No copy's name moves these.
+  placed_by_hand: Set<Id> = Set(),
+
+  // Where a later export over each of their files goes, whatever the file's name says.
+  file_routes: Map<Text, Place> = Map(),
 
   // The pictures whose files have changed, and that have none left whose name leads to their video.
   // If one had none before either, these were its files. Their names are overruled, as by a
@@ -18,7 +22,10 @@ pub type Families {
   strays: Map<Id, List<Text>> = Map(),
 }
 
-pub Families is Json { removed = ["unrouted"] }
+pub Families is Json {
+  file_routes as "corrected"
+  removed = ["unrouted"]
+}
 
 pub fn Families.new() -> Families { Families { catalog: Catalog() } }
 
@@ -53,6 +60,7 @@ pub fn Families.follow_exports(edit self, survey: Survey, now: Moment) {
   @note_video_names()
 
   // These go by the files as they were, so they come before any is added or removed.
+  @adopt_routed_pictures()
   @note_changes(@changed_pictures(survey))
   renames = survey.found.filter_map(export => {
     Rename { picture: export.picture, from: try export.renamed_from, to: export.path }
@@ -144,7 +152,7 @@ fn Families.add(edit self, path: Str, picture: Id, made: Moment) {
 
   // A touch moves no picture, and a copy moves none that the artist has placed by hand.
   claim every id, revision in old @catalog.revisions {
-    if id != picture or (old @catalog.files).get(path) == id or any file, chosen in @corrected {
+    if id != picture or (old @catalog.files).get(path) == id or any file, chosen in @file_routes {
       chosen == revision.place and @catalog.files.get(file) == id
     } {
       @catalog.revisions.get(id)?.place == revision.place
@@ -160,12 +168,20 @@ fn Families.add(edit self, path: Str, picture: Id, made: Moment) {
   is_touch = @catalog.files.get(path) == picture
 
   // A copy teaches nothing about its name, since it may be the template for another video.
-  place = known else @corrected.get(path) else @routes.route(name)
+  place = known else @file_routes.get(path) else @routes.route(name)
   @catalog.record(path, picture, place, made)
-  if known?.video != names.untitled or is_touch or @was_placed_by_hand(picture, place) { return }
-  if @routes.named_place(name) is some(named) { @regroup_by_name(picture, named) }
+
+  // But it gives an untitled picture its video, unless a file's route holds it there.
+  if known?.video != names.untitled or is_touch or @is_routed_to(picture, place) { return }
+  if @routes.named_place(name) is some(named) { @follow_copy(picture, named) }
 }
 
+// Moves a picture to where a copy's name leads, unless the artist has placed it.
+fn Families.follow_copy(edit self, picture: Id, to: Place) {
+  if not @placed_by_hand.has(picture) { @regroup_by_name(picture, to) }
+}
+
+// A picture that a name has moved is no longer where the artist placed it.
 fn Families.regroup_by_name(edit self, picture: Id, to: Place) {
   from = copy @catalog.revision(picture).place
   if from == to { return }
@@ -174,9 +190,21 @@ fn Families.regroup_by_name(edit self, picture: Id, to: Place) {
   @catalog.regroup(picture, to)
 }
 
-fn Families.was_placed_by_hand(self, picture: Str, place: Place) -> Bool {
-  @placed_by_hand.has(picture)
-    or @corrected.any((path, chosen) => chosen == place and @catalog.files.get(path) == picture)
+// A picture that was saved over a routed file counts as placed by hand from the next look on, so
+// that it stays once the file has gone. In older records, the routes are the only sign of that.
+fn Families.adopt_routed_pictures(edit self) {
+  claim identical(@catalog, old @catalog)
+
+  for path, route in @file_routes {
+    if @catalog.files.get(path) is some(picture) and @catalog.revision(picture).place == route {
+      @placed_by_hand.add(picture)
+    }
+  }
+}
+
+// Returns true if one of the picture's files has a route to this place.
+fn Families.is_routed_to(self, picture: Str, place: Place) -> Bool {
+  @file_routes.any((path, route) => route == place and @catalog.files.get(path) == picture)
 }
 
 data Rename { picture: Id, from: Text, to: Text }
@@ -199,7 +227,7 @@ fn Families.note_renames(edit self, renames: [Rename], others: Map<Text, Id>) {
   var carried = Map<Text, Place>()
   for rename in renames {
     (old_name, name) = (@routes.read_name(rename.from), @routes.read_name(rename.to))
-    if @corrected.swap_remove(rename.from) is some(chosen) {
+    if @file_routes.swap_remove(rename.from) is some(chosen) {
       carried[rename.to] = chosen
     } else if not copied.has(rename.picture) and name.key() != old_name.key() {
       before = @catalog.revision(rename.picture).place
@@ -208,29 +236,23 @@ fn Families.note_renames(edit self, renames: [Rename], others: Map<Text, Id>) {
     }
   }
 
-  for path, place in carried { @corrected[path] = place }
+  for path, place in carried { @file_routes[path] = place }
 }
 
 fn Families.holds_in_place(self, path: Str, picture: Str) -> Bool {
   name = @routes.read_name(path)
-  (@corrected.get(path) else @routes.find(name)) == @catalog.revision(picture).place
+  (@file_routes.get(path) else @routes.find(name)) == @catalog.revision(picture).place
     or @is_overruled(picture, name)
 }
 
 fn Families.remove(edit self, paths: Set<Text>) {
   @catalog.forget_files(paths)
-  @corrected.retain((path, _) => not paths.has(path))
+  @file_routes.retain((path, _) => not paths.has(path))
 }
 
 // `changed` are the pictures that are about to gain or lose a file.
 fn Families.note_changes(edit self, changed: [Id]) {
   claim identical(@catalog, old @catalog)
-
-  for path, chosen in @corrected {
-    if @catalog.files.get(path) is some(picture) and @catalog.revision(picture).place == chosen {
-      @placed_by_hand.add(picture)
-    }
-  }
 
   known = changed.filter(picture => @catalog.revisions.has(picture) and not @strays.has(picture))
   for picture, paths in @catalog.files_of(known) {
@@ -263,10 +285,7 @@ fn Families.follow_names(edit self) {
       }
     }
 
-    if not @placed_by_hand.has(picture) and @agreed_place(picture, paths) is some(place) {
-      @regroup_by_name(picture, place)
-    }
-
+    if @agreed_place(picture, paths) is some(place) { @follow_copy(picture, place) }
     if @is_at_home(picture, paths) or (paths.is_empty() and @strays[picture].is_empty()) {
       @strays.swap_remove(picture)
     }
@@ -315,7 +334,7 @@ pub fn Families.move_alternatives(edit self, destination: fn(Place) -> Place) {
 
   @catalog.regroup_all(destination)
   @routes.move_all(destination)
-  for _, edit place in @corrected { place = destination(place) }
+  for _, edit place in @file_routes { place = destination(place) }
 }
 
 // Moves one picture. Later exports over its file follow it. So do those with names like its file's,
@@ -337,8 +356,8 @@ pub fn Families.move_revision(edit self, picture: Id, to: Place) {
     name = @routes.read_name(path)
 
     // A copy whose name leads elsewhere keeps that route.
-    if (@corrected.get(path) else @routes.get(name)) != from { continue }
-    @corrected[path] = to
+    if (@file_routes.get(path) else @routes.get(name)) != from { continue }
+    @file_routes[path] = to
     @routes.move_name(name, from, to, left_behind)
   }
 }

@@ -322,6 +322,20 @@ test "a revision that was placed by hand stays when it's exported again" with sc
   })
 }
 
+test "a picture that's copied over that revision's file stays too, from the next look on"
+    with scenarios {
+  with_exports(misnamed, () => {
+    move("tidy/glacier/revisions/main 2 - glacier-v2.png", "tidy/volcano/revisions/b.png")
+    deliver()
+    export("glacier-v2.png", "A")
+    has_looked = each(true, false)
+    if has_looked { deliver() }
+    delete("in/volcano-v1.png")
+    deliver()
+    expect shown("volcano/CURRENT.png") == if has_looked { "A" } else { none }
+  })
+}
+
 test "titles that begin with \"the final\" are different videos" with scenarios {
   exported = [
     ("the final boss.png", "A"),
