@@ -17,14 +17,31 @@ pub type Families {
   file_routes: Map<Text, Place> = Map(),
 
   // The pictures whose files have changed, and that have none left whose name leads to their video.
-  // If one had none before either, these were its files. Their names are overruled, as by a
-  // correction.
-  strays: Map<Id, List<Text>> = Map(),
+  strays: Map<Id, Stray> = Map(),
 }
 
 pub Families is Json {
   file_routes as "corrected"
   removed = ["unrouted"]
+}
+
+type Stray =
+  | free  // it may follow any name
+  // It had these files before the change, and none led to its video then either. So a correction
+  // has overruled their names.
+  | overruling(List<Text>)
+
+Stray is StandIn {
+  fn stand_in(self) -> List<Text> {
+    match self {
+      :free => []
+      :overruling(paths) => paths
+    }
+  }
+
+  fn from_stand_in(take paths: List<Text>) -> Stray? {
+    if paths.is_empty() { Stray.free } else { Stray.overruling(paths) }
+  }
 }
 
 pub fn Families.new() -> Families { Families { catalog: Catalog() } }
@@ -61,7 +78,7 @@ pub fn Families.follow_exports(edit self, survey: Survey, now: Moment) {
 
   // These go by the files as they were, so they come before any is added or removed.
   @adopt_routed_pictures()
-  @note_changes(@changed_pictures(survey))
+  @note_strays(@changed_pictures(survey))
   renames = survey.found.filter_map(export => {
     Rename { picture: export.picture, from: try export.renamed_from, to: export.path }
   })
@@ -250,13 +267,15 @@ fn Families.remove(edit self, paths: Set<Text>) {
   @file_routes.retain((path, _) => not paths.has(path))
 }
 
-// `changed` are the pictures that are about to gain or lose a file.
-fn Families.note_changes(edit self, changed: [Id]) {
+// `changed` are the pictures that are about to gain or lose a file. Each counts as a stray until
+// `follow_names` finds it at home.
+fn Families.note_strays(edit self, changed: [Id]) {
   claim identical(@catalog, old @catalog)
 
   known = changed.filter(picture => @catalog.revisions.has(picture) and not @strays.has(picture))
   for picture, paths in @catalog.files_of(known) {
-    @strays[picture] = if @is_at_home(picture, paths) { [] } else { paths }
+    is_free = paths.is_empty() or @is_at_home(picture, paths)
+    @strays[picture] = if is_free { :free } else { :overruling(paths) }
   }
 }
 
@@ -286,7 +305,7 @@ fn Families.follow_names(edit self) {
     }
 
     if @agreed_place(picture, paths) is some(place) { @follow_copy(picture, place) }
-    if @is_at_home(picture, paths) or (paths.is_empty() and @strays[picture].is_empty()) {
+    if @is_at_home(picture, paths) or (paths.is_empty() and @strays[picture] is :free) {
       @strays.swap_remove(picture)
     }
   }
@@ -317,7 +336,7 @@ fn Families.is_at_home(self, picture: Str, paths: [Text]) -> Bool {
 }
 
 fn Families.is_overruled(self, picture: Str, name: Name) -> Bool {
-  @strays.get(picture) is some(paths)
+  @strays.get(picture) is some(:overruling(paths))
     and paths.any(path => @routes.read_name(path).key() == name.key())
 }
 

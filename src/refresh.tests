@@ -486,3 +486,15 @@ test "the corrections in older records still count" {
   state.see("space-v3.png", "E.png")
   expect state.place_of("I.png") == "etna/main" and state.place_of("E.png") == "space/main"
 }
+
+test "a stray's overruled names are read from the records, and saved again as they were" {
+  overruled = each(`[]`, `["space-v1.png"]`)
+  strays = `"strays":{"E.png":` + overruled + `}`
+  fields = strays + `,"unrouted":{"space":"space"},"corrected"`
+  var state = json.decode_saved<State>(older_records.replace(`"corrected"`, fields))
+  expect json.encode(state).contains(strays)
+
+  state.see("space-v3.png", "E.png")
+  state.lose("101/face.png")
+  expect state.place_of("E.png") == if overruled == `[]` { "space/main" } else { "face/main" }
+}
