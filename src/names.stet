@@ -203,6 +203,9 @@ fn date_start(numbers: [Text], name: Str) -> Int? {
   if ["-", "_", "."].any(gap => name.contains(parts.join(gap))) { numbers.size - 3 } else { none }
 }
 
+// However it's written, a date has eight digits.
+pub fn may_have_date(path: Str) -> Bool { path.bytes.count(byte => byte.is_digit()) >= 8 }
+
 fn variant_in(tail: [Text]) -> List<Text> {
   var variant = List<Text>()
   for at, word in tail {

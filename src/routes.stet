@@ -1,6 +1,7 @@
 // Knows which video and alternative each name leads to, and learns more names from renames.
 import ./catalog { Place }
 import ./names { Name }
+import ./older_names
 import ./words
 
 // The alternative of an export whose name doesn't give one.
@@ -36,15 +37,9 @@ pub fn Routes.use_name_of(edit self, video: Str) {
   if @look_up(key) is some(base) { @places[key] = base }
 }
 
-// A date marks a revision, unless it's part of a title that's already on record.
 pub fn Routes.read_name(self, path: Str) -> Name {
   usual = names.parse(path, name => @is_known(name))
-  dated = names.parse(path, name => @is_known(name), keeps_dates: true)
-  if usual.title.size > dated.title.size and @is_known(usual) { return usual }
-
-  // In a subfolder, the date isn't in the title but among the words after it.
-  key = if dated.is_from_folder { dated.key() } else { dated.title_key() }
-  if @places.has(key) { dated } else { usual }
+  older_names.dated_name(path, usual, @places, name => @is_known(name)) else usual
 }
 
 fn Routes.is_known(self, name: Name) -> Bool {
@@ -88,16 +83,8 @@ pub fn Routes.get(self, name: Name) -> Place? { @places.get(name.key()) }
 
 fn Routes.look_up(self, key: Str) -> Place? {
   if @places.get(key) is some(place) { return place }
-
-  // Older records have "the final boss" as an alternative of "the", which may have been corrected.
-  if key.strip_prefix("thefinal") is some(rest)
-      and @places.has("the")
-      and @places.get("the{rest}") is some(place)
-      and place.video != "the" {
-    return place
-  }
-
-  Place { video: try @unrouted.get(key), alternative: main_alternative }
+  older_names.corrected_place(key, @places)
+    else Place { video: try @unrouted.get(key), alternative: main_alternative }
 }
 
 // Returns where a name leads from now on, which is a new video unless its title is known.
