@@ -1,5 +1,7 @@
 // Finds out what has changed in the exports folder. It goes by what's there and not by events, so
 // it works the same after the watcher was off.
+part surveying
+
 import file_details
 import io
 import json { Json }
@@ -40,20 +42,6 @@ pub data Export {
   renamed_from: Text? = none,
 }
 
-fn Export.of(path: Str, picture: Str, stamp: Stamp, born: Moment?, before: Stamp?) -> Export {
-  filled = if born is some(birth) and not was_seen(born, before) {
-    birth
-  } else {
-    stamp.changed.moment()
-  }
-
-  Export { path, picture, made: time_made(stamp, born, before), filled }
-}
-
-// A new or changed file that can't be taken yet. `before` is the earlier stamp with its inode
-// number.
-data Delayed { path: Text, stamp: Stamp, before: Stamp? }
-
 pub data Survey {
   stamps: Stamps,            // to pass to the next survey
   found: List<Export> = [],  // the whole pictures in new or changed files, oldest first
@@ -71,172 +59,6 @@ const extensions = ["png", "jpg", "jpeg", "gif", "webp", "bmp", "tif", "tiff", "
 pub fn is_export(path: Str) -> Bool {
   (_, some(extension)) = path.cut_last('.') else return false
   not names.is_hidden(path) and extensions.has(extension.lower_ascii())
-}
-
-// Reads the files that differ from their `earlier` stamps, and passes each picture to `keep` with
-// its path.
-pub fn Source.survey<E>(
-  self,
-  earlier: Stamps,
-  known: Catalog,
-  keep: fn(Str, Whole) fails E,
-) -> Survey {
-  claim if succeeds { is_oldest_first(result.found) }
-
-  first = @list(earlier)
-  if first.stamps == earlier { return first }
-  if tasks.sleep(@settle) is not :woke { fail @folder.error("", :canceled) }
-  second = @list(earlier)
-
-  var survey = Survey { stamps: earlier, problems: second.problems }, is_moving = false
-  earlier_paths = Map.of_pairs(earlier.map((path, stamp) => (stamp.inode, path)))
-
-  // The inode numbers of known files that may have a new name, under which they haven't been read.
-  var unread = Set.of(first.stamps.filter_map((path, stamp) => {
-    if second.stamps.has(path) { none } else { stamp.inode }
-  }))
-
-  var delayed = List<Delayed>(), taken = Set<Id>()
-  changed = second.stamps.keys().filter(path => earlier.get(path) != second.stamps[path])
-  settled_first = changed.sorted_by(path => first.stamps.get(path) != second.stamps[path])
-  for path in settled_first {
-    stamp = second.stamps[path]
-    is_settled = first.stamps.get(path) == stamp
-    if not is_settled { survey.is_unsettled = true }
-    earlier_path = earlier_paths.get(stamp.inode)
-    before = earlier_path.map(from => earlier[from])
-    (contents, born) = @read(path, stamp) catch e {
-      match e.reason {
-        :missing => (is_moving, survey.is_unsettled) = (true, true)
-        :changed => survey.is_unsettled = true
-        :busy => survey.problems.push("{path} is still open for writing")
-        else => survey.problems.push(e.unquoted())
-      }
-
-      delayed.push(Delayed { path, stamp, before })
-      continue
-    }
-
-    is_unfilled = pictures.looks_unfilled(contents)
-    whole = Whole.of(contents)
-
-    // A known picture needn't settle, or a rename would look like a deletion for a while. Nor need
-    // one that was just taken from another file, or it could get the date of a copy.
-    is_known = whole is some(seen) and (known.revisions.has(seen.id) or taken.has(seen.id))
-    if not is_settled and not is_known {
-      if was_seen(born, before) { unread.add(stamp.inode) }
-      continue
-    }
-
-    survey.stamps[path] = Stamp { ..stamp, is_provisional: not is_settled }
-    unread.swap_remove(stamp.inode)
-    picture = whole else {
-      survey.problems.push(refusal(path, is_unfilled))
-      continue
-    }
-
-    keep(path, picture)
-    taken.add(picture.id)
-    var export = Export.of(path, picture.id, stamp, born, before)
-    if earlier_path is some(from)
-        and was_seen(born, before)
-        and known.files.get(from) == picture.id
-        and second.stamps.get(from)?.inode != stamp.inode {
-      export.renamed_from = from
-    }
-
-    survey.found.push(export)
-  }
-
-  // A file that's renamed while its folder is listed can be missing under both names.
-  listed = Set.of(second.stamps.map((_, stamp) => stamp.inode))
-  unlisted = first.stamps.filter_map((path, stamp) => {
-    if listed.has(stamp.inode) { return none }
-    Delayed { path, stamp, before: earlier_paths.get(stamp.inode).map(from => earlier[from]) }
-  })
-
-  doubted = @find_originals(edit survey, delayed + unlisted, known)
-  survey.found.retain(export => not doubted.has(export.path))
-  for path, original in doubted {
-    survey.problems.push("{path} may be a copy of {original}, so it waits until that can be read")
-    survey.stamps.swap_remove(path)
-    if earlier.get(path) is some(seen) { survey.stamps[path] = seen }
-    stamp = second.stamps[path]
-    before = earlier_paths.get(stamp.inode).map(from => earlier[from])
-    delayed.push(Delayed { path, stamp, before })
-  }
-
-  // The inode numbers of known files that can't be taken yet.
-  var waiting = Set<Int>()
-  for file in delayed {
-    if file.before is some(seen) and @is_same_file(file.path, file.stamp, seen) {
-      waiting.add(file.stamp.inode)
-    }
-  }
-
-  // A file that moved again before it was read may be one of those that seem to be gone.
-  if not is_moving {
-    for path, stamp in earlier {
-      if second.stamps.has(path) or waiting.has(stamp.inode) { continue }
-      if unread.has(stamp.inode) { survey.is_unsettled = true } else { survey.gone.add(path) }
-    }
-
-    survey.stamps.retain((path, _) => not survey.gone.has(path))
-  }
-
-  sort_oldest_first(edit survey.found)
-  survey
-}
-
-// A new picture may have come from a copy of a delayed file. So each of those that holds one is
-// added to the survey, to give the picture its date and its name. Returns the exports for which
-// that can't be told, each with the file that may be its original.
-fn Source.find_originals(
-  self,
-  edit survey: Survey,
-  delayed: [Delayed],
-  known: Catalog,
-) -> Map<Text, Text> {
-  fresh = survey.found.filter(export => not known.revisions.has(export.picture))
-  sizes = Set.of(fresh.map(export => survey.stamps[export.path].size))
-  ids = Set.of(fresh.map(export => copy export.picture))
-  var unreadable = List<Delayed>()
-  for file in delayed {
-    Delayed { path, stamp, before } = file
-    if not sizes.has(stamp.size) or (before is some(seen) and stamp.looks_like(seen)) { continue }
-    (contents, born) = @read_even_if_open(path, stamp) catch _ {
-      unreadable.push(file)
-      continue
-    }
-
-    if Whole.of(contents) is some(whole) and ids.has(whole.id) {
-      survey.stamps[path] = Stamp { ..stamp, is_provisional: true }
-      survey.found.push(Export.of(path, whole.id, stamp, born, before))
-    }
-  }
-
-  if unreadable.is_empty() { return Map() }
-
-  // Only sizes can be compared, so an export is let through if being a copy wouldn't alter its
-  // rank.
-  made = Map.of(delayed, file => (copy file.path, @date_of(file)))
-  by_size = unreadable.sorted_by(file => made[file.path]).group_by(file => file.stamp.size)
-  var dates = known.revisions.map((_, revision) => revision.made)
-  dates += fresh.map(export => export.made) + made.values()
-  dates.sort()
-  Map.of_pairs(fresh.filter_map(export => {
-    oldest = try by_size.get(survey.stamps[export.path].size)?.first()
-
-    // Two of the dates from the one file's to the other's are their own.
-    spanned = dates.partition_point(date => date <= export.made)
-      - dates.partition_point(date => date < made[oldest.path])
-    if spanned > 2 { (copy export.path, copy oldest.path) } else { none }
-  }))
-}
-
-fn Source.date_of(self, file: Delayed) -> Moment {
-  born = birth_of(@folder.open(file.path)) catch _ { none }
-  time_made(file.stamp, born, file.before)
 }
 
 fn sort_oldest_first(edit found: List<Export>) {
@@ -258,14 +80,6 @@ fn sort_oldest_first(edit found: List<Export>) {
 pub spec fn is_oldest_first(found: [Export]) -> Bool {
   every later in 0..found.size {
     every at in 0..later { found[at].made <= found[later].made }
-  }
-}
-
-fn refusal(path: Str, is_unfilled: Bool) -> Text {
-  if is_unfilled {
-    "{path} ends in blank bytes, so it may be unfinished (if it's done, export it as a PNG)"
-  } else {
-    "{path} isn't a whole PNG, JPEG, GIF, WebP or BMP picture"
   }
 }
 
@@ -301,9 +115,11 @@ fn numbers_in(path: Str) -> List<u64> {
   words.split(names.stem(path)).filter_map(word => word.to_u64())
 }
 
+data Listing { stamps: Stamps = Stamps(), problems: List<Text> = [] }
+
 // Files in a subfolder that can't be read keep their earlier stamps, since they may still be there.
-fn Source.list(self, earlier: Stamps) -> Survey {
-  var listing = Survey { stamps: Stamps() }
+fn Source.list(self, earlier: Stamps) -> Listing {
+  var listing = Listing {}
   entries = @folder.walk(enter: below => not names.is_hidden(below), on_failure: (below, e) => {
     listing.problems.push(e.unquoted())
     for path, stamp in earlier {
@@ -347,12 +163,6 @@ pub fn Source.read_again(self, path: Str, seen: Stamp) -> Whole? {
   }
 
   Whole.of(contents)
-}
-
-// Tells whether a file that can't be read is the one that was `seen` with its inode number.
-fn Source.is_same_file(self, path: Str, stamp: Stamp, seen: Stamp) -> Bool {
-  born = birth_of(@folder.open(path)) catch _ { return stamp.looks_like(seen) }
-  was_seen(born, seen)
 }
 
 fn birth_of(file: io.File) -> Moment? {
