@@ -1,8 +1,8 @@
 // Everyday steps after which the creator could get the wrong picture, or none. These run the real
 // main on a simulated machine.
 import io
-import sim
 import server/scenarios { run_command, start_command, wait }
+import ./runs { interrupt_each_step }
 import ./samples
 import ./studio { delete, delivered, duplicate, export, move, revisions_of, set_mode, shown }
 
@@ -96,23 +96,15 @@ test "nor does one whose original is touched or renamed in the middle of a look"
     export("volcano-v1.png", "A")
     export("volcano-v2.png", "BB")
     export("volcano-v1 copy.png", "A")
-    (is_renamed, operation) = (each(false, true), each(1..=250))
-    (_, changed) = sim.pause_at_file_operation(
-      operation,
-      1m,
-      () => run_command("in tidy --once"),
-      _ => {
-        if is_renamed {
-          move("in/volcano-v1.png", "in/volcano-v0.png")
-        } else {
-          studio.touch("in/volcano-v1.png")
-        }
+    is_renamed = each(false, true)
+    _ = interrupt_each_step("in tidy --once", _ => {
+      if is_renamed {
+        move("in/volcano-v1.png", "in/volcano-v0.png")
+      } else {
+        studio.touch("in/volcano-v1.png")
+      }
+    })
 
-        true
-      },
-    )
-
-    if operation == 250 { expect changed is none }  // So no operation was left out.
     expect shown("volcano/CURRENT.png") == "BB"
     deliver()
     expect delivered() == ["volcano.png: BB"] and revisions_of("volcano").size == 2

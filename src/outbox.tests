@@ -3,6 +3,7 @@ import sim
 import tasks
 import server/scenarios { run_command }
 import ./main
+import ./runs { interrupt_each_step }
 import ./samples
 import ./studio { delete, delivered, everything_in, export, move, names_in, write }
 
@@ -58,28 +59,16 @@ fn expect_recovery() {
   expect everything_in("out").size == 3  // Only the receipts are hidden.
 }
 
-// Calls `act` before each of a run's file operations in turn. Returns none if the run ended first.
-fn interrupt_a_run(act: concurrent fn(Int)) -> Int? {
-  operation = each(1..=400)
-  (result, acted) = sim.pause_at_file_operation(
-    operation,
-    1m,
-    () => run_command(once),
-    caller => {
-      act(caller)
-      true
-    },
-  )
-
-  if operation == 400 { expect acted is none }  // So no operation was left out.
-  acted.map(_ => result.exit_code)
+// Returns the run's exit code, or none if the run ended first.
+fn interrupt_delivery(act: concurrent fn(Int)) -> Int? {
+  interrupt_each_step(once, act, steps: 400)?.exit_code
 }
 
 test "wherever it's killed, each video has a whole picture, and nothing is left over"
     with scenarios {
   set_time_limit(120s)
   with_pending_delivery(() => {
-    _ = interrupt_a_run(caller => sim.kill(caller)) else return
+    _ = interrupt_delivery(caller => sim.kill(caller)) else return
     expect_a_whole_picture_for_each_video()
     expect_recovery()
   })
@@ -102,7 +91,7 @@ test "a file or a link that arrives in the middle of a delivery stays there" wit
   set_time_limit(120s)
   with_pending_delivery(() => {
     (path, kind) = (each("etna.png", "fuji.png", "fuji.jpg"), each("file", "link"))
-    exit_code = interrupt_a_run(_ => {
+    exit_code = interrupt_delivery(_ => {
       if kind == "file" { return write("out/{path}", samples.picture(kind)) }
       delete("out/{path}")
       studio.make_link("out/{path}", "../in/etna-final.png")
@@ -119,7 +108,7 @@ test "what's deleted in the middle of a delivery is delivered again" with scenar
   set_time_limit(120s)
   with_pending_delivery(() => {
     path = each("out", "out/etna.png", "out/compare")
-    _ = interrupt_a_run(_ => delete(path)) else return
+    _ = interrupt_delivery(_ => delete(path)) else return
     deliver_all()
     expect delivered() == updated
   })

@@ -2,6 +2,7 @@
 import sim
 import server/scenarios { check_all_or_nothing, run_command }
 import ./main
+import ./runs { interrupt_each_step }
 import ./samples { half_a_picture }
 import ./studio { delete, export, move, names_in, pinned_in, shown, write }
 
@@ -101,22 +102,14 @@ test "a link that's moved in the middle of a refresh still counts" with scenario
   set_time_limit(120s)
   with_pending_export(() => {
     to = each("pinned/main.png", "plain.png")
-    operation = each(1..=250)
-    (_, moved) = sim.pause_at_file_operation(
-      operation,
-      1m,
-      () => run_command(once),
-      _ => {
-        label = shown("untitled/main.png")
-        move("tidy/untitled/main.png", "tidy/untitled/{to}")
-        label
-      },
-    )
+    moved = interrupt_each_step(once, _ => {
+      label = shown("untitled/main.png")
+      move("tidy/untitled/main.png", "tidy/untitled/{to}")
+      label
+    }) else return
 
-    if operation == 250 { expect moved is none }  // So no operation was left out.
-    seen = moved else return
     tidy_up()
-    expect shown("untitled/{to}") == if to == "plain.png" { "two" } else { seen }
+    expect shown("untitled/{to}") == if to == "plain.png" { "two" } else { moved.seen }
     expect shown("untitled/CURRENT.png") == shown("untitled/{to}")
   })
 }
@@ -128,24 +121,14 @@ test "a pin stays if its video's folder is deleted or renamed during a refresh" 
     tidy_up()
     export("final-red.png", "red")
     video = each("untitled", "glacier")
-    operation = each(1..=250)
-    (_, changed) = sim.pause_at_file_operation(
-      operation,
-      1m,
-      () => run_command(once),
-      _ => {
-        if video == "untitled" {
-          delete("tidy/untitled")
-        } else {
-          move("tidy/untitled", "tidy/{video}")
-        }
+    _ = interrupt_each_step(once, _ => {
+      if video == "untitled" {
+        delete("tidy/untitled")
+      } else {
+        move("tidy/untitled", "tidy/{video}")
+      }
+    }) else return
 
-        true
-      },
-    )
-
-    if operation == 250 { expect changed is none }  // So no operation was left out.
-    if changed is none { return }
     tidy_up()
     expect shown("{video}/CURRENT.png") == "one" and shown("{video}/red.png") == "red"
     expect names_in("tidy") == [".realfinal", video]
@@ -156,25 +139,18 @@ test "an export that's overwritten or renamed in the middle of a refresh is whol
   set_time_limit(120s)
   with_pending_export(() => {
     is_renamed = each(false, true)
-    operation = each(1..=250)
-    (_, changed) = sim.pause_at_file_operation(
-      operation,
-      1m,
-      () => run_command(once),
-      _ => {
-        if is_renamed {
-          move("in/final.png", "in/final2.png")
-        } else {
-          write("in/final.png", half_a_picture())
-        }
+    meanwhile = interrupt_each_step(once, _ => {
+      if is_renamed {
+        move("in/final.png", "in/final2.png")
+      } else {
+        write("in/final.png", half_a_picture())
+      }
 
-        shown("untitled/main.png")
-      },
-    )
+      shown("untitled/main.png")
+    }) else return
 
-    if operation == 250 { expect changed is none }  // So no operation was left out.
-    meanwhile = changed else return
-    expect meanwhile is some("one" | "two") and shown("untitled/main.png") is some("one" | "two")
+    expect meanwhile.seen is some("one" | "two")
+      and shown("untitled/main.png") is some("one" | "two")
     was_taken = shown("untitled/main.png") == "two"
     tidy_up()
     expect shown("untitled/main.png") == if is_renamed or was_taken { "two" } else { "one" }
@@ -334,20 +310,13 @@ test "a link that's moved over CURRENT in the middle of a refresh is pinned" wit
   set_time_limit(120s)
   with_pending_export(() => {
     link = "untitled/{each("main", "blue")}.png"
-    operation = each(1..=250)
-    (_, moved) = sim.pause_at_file_operation(
-      operation,
-      1m,
-      () => run_command(once),
-      _ => {
-        labels = (shown(link), shown("untitled/CURRENT.png"))
-        move("tidy/{link}", "tidy/untitled/CURRENT.png")
-        labels
-      },
-    )
+    moved = interrupt_each_step(once, _ => {
+      labels = (shown(link), shown("untitled/CURRENT.png"))
+      move("tidy/{link}", "tidy/untitled/CURRENT.png")
+      labels
+    }) else return
 
-    if operation == 250 { expect moved is none }  // So no operation was left out.
-    (chosen, replaced) = moved else return
+    (chosen, replaced) = moved.seen
     tidy_up()
     expect pinned_in("untitled").first() == if chosen == replaced { none } else { chosen }
     expect shown("untitled/CURRENT.png") == if chosen == replaced { "two" } else { chosen }
@@ -355,20 +324,7 @@ test "a link that's moved over CURRENT in the middle of a refresh is pinned" wit
 }
 
 // Kills it before each of its file operations in turn, and lastly lets it finish.
-fn kill_a_run() {
-  operation = each(1..=250)
-  (_, killed) = sim.pause_at_file_operation(
-    operation,
-    1m,
-    () => run_command(once),
-    caller => {
-      sim.kill(caller)
-      true
-    },
-  )
-
-  if operation == 250 { expect killed is none }  // So no operation was left out.
-}
+fn kill_a_run() { _ = interrupt_each_step(once, caller => sim.kill(caller)) }
 
 test "a new export is the newest even after the clock was set back" {
   var state = State {}

@@ -2,6 +2,7 @@
 import sim
 import server/scenarios { main_host, run_command }
 import ./main
+import ./runs { interrupt_each_step }
 import ./studio { delete, everything_in, export, make_link, move, names_in, shown, write }
 
 const once = "in tidy --once"
@@ -121,18 +122,7 @@ fn interrupt_refresh(interrupt: concurrent fn(Int), check: fn()) {
   with_links(() => {
     export("etna-final2.png", "two")
     delete("in/etna-blue.png")
-    operation = each(1..=250)
-    (_, interrupted) = sim.pause_at_file_operation(
-      operation,
-      1m,
-      () => run_command(once),
-      caller => {
-        interrupt(caller)
-        true
-      },
-    )
-    if operation == 250 { expect interrupted is none }  // So no operation was left out.
-    if interrupted is none { return }
+    _ = interrupt_each_step(once, interrupt) else return
     tidy_up()
     check()
   })

@@ -1,6 +1,7 @@
 // These run the real main with --keep, on a simulated machine.
 import sim
 import server/scenarios { CommandResult, run_command }
+import ./runs { interrupt_each_step }
 import ./samples
 import ./studio { copied, delete, export, move, names_in, pinned_in, revisions_of, shown }
 
@@ -210,27 +211,15 @@ fn expect_recovery() {
   expect copied() == ["B", "Y"]
 }
 
-// Calls `act` before each of a run's file operations in turn. Returns false if the run ended first.
-fn interrupt_a_run(act: concurrent fn(Int)) -> Bool {
-  operation = each(1..=300)
-  (_, acted) = sim.pause_at_file_operation(
-    operation,
-    1m,
-    () => run_command("in tidy --once --keep 1"),
-    caller => {
-      act(caller)
-      true
-    },
-  )
-
-  if operation == 300 { expect acted is none }  // So no operation was left out.
-  acted is not none
+// Returns false if the run ended first.
+fn interrupt_trimming(act: concurrent fn(Int)) -> Bool {
+  interrupt_each_step("in tidy --once --keep 1", act, steps: 300) is not none
 }
 
 test "trimming can be killed at any step" with scenarios {
   set_time_limit(120s)
   with_pending_changes(() => {
-    _ = interrupt_a_run(caller => sim.kill(caller))
+    _ = interrupt_trimming(caller => sim.kill(caller))
     expect_links_to_show(["B", "C", "X", "Y"])
     expect shown("volcano/CURRENT.png") is some("C" | "Y")
     expect_recovery()
@@ -256,7 +245,7 @@ test "a link that's pinned just as it's trimmed keeps its picture" with scenario
   set_time_limit(120s)
   with_pending_changes(() => {
     link = "volcano/revisions/blue 1 - volcano-blue.png"
-    _ = interrupt_a_run(_ => {
+    _ = interrupt_trimming(_ => {
       if shown(link) is not none {
         move("tidy/{link}", "tidy/volcano/pinned/blue.png")
         delete("in/volcano-blue.png")
@@ -272,7 +261,7 @@ test "a link that's pinned just as it's trimmed keeps its picture" with scenario
 test "an export that's renamed just as it's needed is still found" with scenarios {
   set_time_limit(120s)
   with_pending_changes(() => {
-    if not interrupt_a_run(_ => move("in/volcano-v2.png", "in/volcano-final.png")) { return }
+    if not interrupt_trimming(_ => move("in/volcano-v2.png", "in/volcano-final.png")) { return }
 
     // A look that sees a file move leaves the deletions to the next one.
     expect shown("volcano/main.png") is some("B" | "C")
@@ -285,7 +274,7 @@ test "a link stays whole while its file is overwritten again and again" with sce
   set_time_limit(120s)
   with_exports("--keep 1", versions("AB"), () => {
     export("volcano-v2.png", "C")
-    _ = interrupt_a_run(_ => studio.write("in/volcano-v2.png", samples.half_a_picture()))
+    _ = interrupt_trimming(_ => studio.write("in/volcano-v2.png", samples.half_a_picture()))
     expect shown("volcano/CURRENT.png") is some("B" | "C")
   })
 }
