@@ -2,6 +2,7 @@
 // decisions is made in two tidy folders, and only "watched" is refreshed after the first.
 import server/scenarios { run_command }
 import ./main
+import ./runs { tidy_up_allowing_warnings }
 import ./studio { delete, export, links_in, move }
 
 table Decision | from: Str                                      | to: Str? {
@@ -43,12 +44,10 @@ fn Decision.repeats_current(self, folder: Str) -> Bool {
   @to == current and links.get(@from) == links.get(current)
 }
 
-fn tidy_up(folder: Str) { expect run_command("in {folder} --once").exit_code == 0 }
-
 const folders = ["watched", "unwatched"]
 
 fn expect_same_links() {
-  for folder in folders { tidy_up(folder) }
+  for folder in folders { tidy_up_allowing_warnings(folder: folder) }
   expect links_in("unwatched") == links_in("watched")
 }
 
@@ -62,14 +61,14 @@ test "two decisions mean the same with or without a run between them" with scena
     }
 
     for folder in folders {
-      tidy_up(folder)
+      tidy_up_allowing_warnings(folder: folder)
       move("{folder}/volcano/{pinned}.png", "{folder}/volcano/pinned/{pinned}.png")
-      tidy_up(folder)
+      tidy_up_allowing_warnings(folder: folder)
       first.make(folder)
     }
 
     // The first decision may have given the second one's link another name or another picture.
-    tidy_up("watched")
+    tidy_up_allowing_warnings(folder: "watched")
     links = links_in("watched")
     if not links.any((path, _) => path.starts_with(second.from)) { return }
     if links.get(second.from) != links_in("unwatched").get(second.from) { return }

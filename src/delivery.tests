@@ -1,15 +1,11 @@
 // These run the real main with --deliver, on a simulated machine.
 import system { FileTime }
 import server/scenarios { CommandResult, becomes_true, run_command, start_command, wait }
+import ./runs { deliver_quietly }
 import ./studio { delete, delivered, export, move, names_in, set_mode, shown, write }
 import ./samples
 
 const once = "in tidy --once --deliver out"
-
-fn deliver_all() {
-  result = run_command(once)
-  expect result.exit_code == 0 and result.stderr == ""
-}
 
 fn deliver_around(obstacles: [Str]) {
   result = run_command(once)
@@ -30,7 +26,7 @@ fn with_exports(exported: [(Str, Str)], scene: fn()) {
   scenarios.run(studio.main_with_birth_times, autostart: false, () => {
     for (name, label) in exported {
       export(name, label)
-      deliver_all()
+      deliver_quietly()
     }
 
     scene()
@@ -109,19 +105,19 @@ test "the files follow exports and deletions, and are otherwise untouched" with 
     expect delivered() == ["glacier.png: B", "volcano.png: C"]
     before = studio.stamps_in("out")
     studio.touch("in/volcano-final.png")
-    deliver_all()
+    deliver_quietly()
     studio.duplicate("in/volcano-final.png", "in/volcano-final3.png", keeps_date: false)
-    deliver_all()
+    deliver_quietly()
     expect studio.stamps_in("out") == before
 
     delete("in/volcano-final2.png")
-    deliver_all()
+    deliver_quietly()
     expect delivered() == ["glacier.png: B", "volcano.png: A"]
     delete("in/glacier-final.png")
-    deliver_all()
+    deliver_quietly()
     expect delivered() == ["volcano.png: A"]
     for name in names_in("in") { delete("in/{name}") }
-    deliver_all()
+    deliver_quietly()
     expect delivered().is_empty()
   })
 }
@@ -131,16 +127,16 @@ test "pinning takes the alternatives away, and releasing brings them back" with 
     expect delivered()
       == ["compare/volcano/blue.png: A", "compare/volcano/main.png: B", "volcano.png: B"]
     move("tidy/volcano/blue.png", "tidy/volcano/pinned/blue.png")
-    deliver_all()
+    deliver_quietly()
     expect delivered() == ["volcano.png: A"]
 
     before = studio.stamps_in("out")
     export("volcano-final2.png", "C")
-    deliver_all()
+    deliver_quietly()
     expect studio.stamps_in("out") == before
 
     delete("tidy/volcano/pinned/blue.png")
-    deliver_all()
+    deliver_quietly()
     expect delivered()
       == ["compare/volcano/blue.png: A", "compare/volcano/main.png: C", "volcano.png: C"]
   })
@@ -154,7 +150,7 @@ test "of two links that arrive in pinned/ at once, the last by name wins" with s
         move("tidy/volcano/{link}", "tidy/volcano/pinned/{link}")
       }
 
-      deliver_all()
+      deliver_quietly()
       expect names_in("tidy/volcano/pinned") == ["red.png"] and delivered() == ["volcano.png: A"]
     },
   )
@@ -165,7 +161,7 @@ test "a symbolic link to a picture or a folder isn't an export" with scenarios {
     write("elsewhere/final.png", samples.picture("B"))
     studio.make_link("in/volcano-v2.png", "../elsewhere/final.png")
     studio.make_link("in/glacier", "../elsewhere")
-    deliver_all()
+    deliver_quietly()
     expect delivered() == ["volcano.png: A"]
   })
 }
@@ -173,17 +169,17 @@ test "a symbolic link to a picture or a folder isn't an export" with scenarios {
 test "a file's name follows its format and its video's folder" with scenarios {
   with_exports([("volcano-final.png", "A")], () => {
     write("in/volcano-final2.jpg", samples.jpeg)
-    deliver_all()
+    deliver_quietly()
     expect delivered() == ["volcano.jpg: J"]
 
     before = studio.stamps_in("out")
     move("tidy/volcano/main.jpg", "tidy/volcano/pinned/main.jpg")
     for name in names_in("in") { delete("in/{name}") }
-    deliver_all()
+    deliver_quietly()
     expect studio.stamps_in("out") == before
 
     move("tidy/volcano", "tidy/lava")
-    deliver_all()
+    deliver_quietly()
     expect delivered() == ["lava.jpg: J"]
   })
 }
@@ -208,7 +204,7 @@ test "the creator's files and edits are left alone" with scenarios {
 
     move("out/volcano.png", "out/mine.png")
     delete("out/glacier.png")
-    deliver_all()
+    deliver_quietly()
     expect delivered() == ["glacier.png: B", "mine.png: Y", "notes.txt: notes", "volcano.png: C"]
   })
 }
@@ -232,7 +228,7 @@ test "a file with the right name and bytes counts as delivered, and an old one d
     export("glacier.png", "C")
     deliver_around(["volcano.png"])
     for name in names_in("in") { delete("in/{name}") }
-    deliver_all()
+    deliver_quietly()
     expect delivered() == ["volcano.png: A"]
   })
 }
@@ -281,7 +277,7 @@ test "a file that can't be read is left until it can be" with scenarios {
     for name in ["glacier.png", "volcano.png"] { set_mode("out/{name}", 0) }
     deliver_around(["glacier.png", "volcano.png"])
     for name in ["glacier.png", "volcano.png"] { set_mode("out/{name}", 0o444) }
-    deliver_all()
+    deliver_quietly()
     expect delivered() == ["volcano.png: C"]
   })
 }
@@ -294,7 +290,7 @@ test "files are replaced and removed on a disk that can't swap, such as NFS" wit
       disk.supports_links = each(true, false)
     })
 
-    deliver_all()
+    deliver_quietly()
     expect delivered() == ["volcano.png: C"]
   })
 }
@@ -305,7 +301,7 @@ test "links aren't followed, and another tidy folder's files stay" with scenario
     delete("elsewhere/1")
     studio.make_link("out/compare", "../elsewhere")
     export("volcano-blue.png", "A")
-    deliver_all()
+    deliver_quietly()
     export("volcano-final.png", "B")
     write("in2/glacier-final.png", samples.picture("C"))
     for _ in 0..2 {
@@ -372,7 +368,7 @@ test "an old name stays until its successor has arrived, and other old names don
     }
 
     delete("out/{successor}")
-    deliver_all()
+    deliver_quietly()
     expect delivered() == ["{successor}: {label}"]
   })
 }
@@ -385,7 +381,7 @@ test "a subfolder that can't be read or written doesn't hold up the rest" with s
     set_mode("out/compare/volcano", 0o755)
     expect delivered()
       == ["compare/volcano/blue.png: A", "compare/volcano/main.png: B", "volcano.jpg: J"]
-    deliver_all()
+    deliver_quietly()
     expect delivered()
       == ["compare/volcano/blue.png: A", "compare/volcano/main.jpg: J", "volcano.jpg: J"]
   })
@@ -396,7 +392,7 @@ test "an edit is noticed even if it keeps the file's size and date" with scenari
     date = FileTime.from_seconds(1_000_000_000)
     studio.set_date("out/volcano.png", date)
     wait(each(0s, 1m))
-    deliver_all()
+    deliver_quietly()
     if each(false, true) { write("tidy/.realfinal/readings.json", "junk") }
     put("volcano.png", "Y")
     studio.set_date("out/volcano.png", date)
@@ -412,7 +408,7 @@ test "a name that the disk refuses holds up nothing else, and is forgotten" with
     fail_to_deliver()
     expect delivered() == ["glacier.png: B", "volcano.png: A"]
     move("tidy/{long}", "tidy/compare")
-    deliver_all()
+    deliver_quietly()
     expect delivered() == ["compare.png: A", "glacier.png: B"]
   })
 }
@@ -421,7 +417,7 @@ test "a forged receipt can't lead out of the folder" with scenarios {
   with_exports([("volcano.png", "A")], () => {
     receipts = "out/{names_in("out")[0]}/receipts.json"
     write(receipts, (scenarios.read_file(receipts) else "").replace("volcano", "../in/volcano"))
-    deliver_all()
+    deliver_quietly()
     expect names_in("in") == ["volcano.png"]
   })
 }
@@ -434,7 +430,7 @@ test "on a disk that ignores case, a change of case doesn't remove the file" wit
     deliver_around(["Volcano.png"])
     expect delivered() == ["volcano.png: A"]
     delete("out/volcano.png")
-    deliver_all()
+    deliver_quietly()
     expect delivered() == ["Volcano.png: A"]
   })
 }

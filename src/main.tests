@@ -3,16 +3,10 @@ import server/scenarios {
   CommandResult, becomes_true, consistently, read_file, run_command, set_disk_fault, start_command,
   wait,
 }
+import ./runs { tidy_up_quietly }
 import ./samples { half_a_picture }
 import ./studio {
   delete, export, inode_of, main_with_birth_times, move, names_in, pinned_in, shown, touch, write,
-}
-
-// Brings the tidy folder up to date, and returns what was printed.
-fn tidy_up() -> Text {
-  result = run_command("in tidy --once")
-  expect result.exit_code == 0 and result.stderr == ""
-  result.stdout
 }
 
 fn with_volcano(scene: fn()) {
@@ -20,7 +14,7 @@ fn with_volcano(scene: fn()) {
     export("volcano-final.png", "one")
     export("volcano-final-blue-copy.png", "blue")
     export("volcano-final2.png", "two")
-    expect tidy_up() == "volcano: volcano-final2.png\n"
+    expect tidy_up_quietly() == "volcano: volcano-final2.png\n"
     scene()
   })
 }
@@ -42,7 +36,7 @@ test "a link keeps the last whole picture of a file that's half overwritten" wit
     expect run_command("in tidy --once").stderr.contains("volcano-final2.png isn't a whole")
     expect shown("volcano/CURRENT.png") == "two"
     export("volcano-final2.png", "three")
-    _ = tidy_up()
+    _ = tidy_up_quietly()
     expect shown("volcano/CURRENT.png") == "three"
   })
 }
@@ -51,14 +45,14 @@ test "a BMP or WebP becomes current only once its reserved room is filled" with 
   with_volcano(() => {
     extension = each("bmp", "webp")
     name = "volcano-final3.{extension}"
-    whole = samples.without_end_marker(extension)
+    whole = samples.whole_bmp_or_webp(extension)
     var reserved = copy whole
     for at in whole.size * 3 / 4..whole.size { reserved[at] = 0 }
     write("in/{name}", reserved)
     expect run_command("in tidy --once").stderr.contains("{name} ends in blank bytes")
     expect shown("volcano/CURRENT.png") == "two"
     write("in/{name}", whole)
-    expect tidy_up() == "volcano: {name}\n"
+    expect tidy_up_quietly() == "volcano: {name}\n"
   })
 }
 
@@ -67,9 +61,9 @@ test "a copied, rewritten or restored export stays old" with scenarios {
     export("volcano-final.png", "one")
     export("volcano-final9.png", "one")
     delete("in/volcano-final-blue-copy.png")
-    expect tidy_up() == "volcano: volcano-final2.png\n"
+    expect tidy_up_quietly() == "volcano: volcano-final2.png\n"
     export("restored.png", "blue")
-    expect tidy_up() == "volcano: volcano-final2.png\n"
+    expect tidy_up_quietly() == "volcano: volcano-final2.png\n"
     expect shown("volcano/blue.png") == "blue"
   })
 }
@@ -78,14 +72,14 @@ test "a touched export stays old, even with a deleted file's inode number" with 
   scenarios.run(main_with_birth_times, autostart: false, () => {
     export("volcano-final.png", "one")
     export("volcano-final2.png", "two")
-    _ = tidy_up()
+    _ = tidy_up_quietly()
     freed = inode_of("in/volcano-final.png")
     delete("in/volcano-final.png")
     export("volcano-final3.png", "three")
     expect inode_of("in/volcano-final3.png") == freed
     export("volcano-final4.png", "four")
     touch("in/volcano-final3.png")
-    expect tidy_up() == "volcano: volcano-final4.png\n"
+    expect tidy_up_quietly() == "volcano: volcano-final4.png\n"
   })
 }
 
@@ -105,10 +99,10 @@ test "a copy stays old even if its original is touched before either has settled
 test "a copy that keeps its date doesn't take a new picture from its video" with scenarios {
   scenarios.run(main_with_birth_times, autostart: false, () => {
     export("volcano-final2.png", "two")
-    _ = tidy_up()
+    _ = tidy_up_quietly()
     export("volcano-final2.png", "three")
     studio.duplicate("in/volcano-final2.png", "in/upload.png", keeps_date: true)
-    expect tidy_up() == "volcano: volcano-final2.png\n"
+    expect tidy_up_quietly() == "volcano: volcano-final2.png\n"
   })
 }
 
@@ -131,14 +125,14 @@ test "a copy with a deleted file's inode number isn't that file renamed" with sc
   scenarios.run(main_with_birth_times, autostart: false, () => {
     export("volcano.png", "lava")
     export("glacier.png", "ice")
-    _ = tidy_up()
+    _ = tidy_up_quietly()
     freed = inode_of("in/volcano.png")
     delete("in/volcano.png")
 
     // A rename would make an alternative.
     export("volcano-blue.png", "lava")
     expect inode_of("in/volcano-blue.png") == freed
-    _ = tidy_up()
+    _ = tidy_up_quietly()
     expect shown("volcano/CURRENT.png") == "lava" and shown("glacier/CURRENT.png") == "ice"
     expect shown("volcano/main.png") == "lava" and shown("volcano/blue.png") is none
   })
@@ -147,10 +141,10 @@ test "a copy with a deleted file's inode number isn't that file renamed" with sc
 test "deleting falls back, until nothing of the video is left" with scenarios {
   with_volcano(() => {
     delete("in/volcano-final2.png")
-    _ = tidy_up()
+    _ = tidy_up_quietly()
     expect shown("volcano/main.png") == "one" and shown("volcano/CURRENT.png") == "blue"
     for name in names_in("in") { delete("in/{name}") }
-    expect tidy_up() == ""
+    expect tidy_up_quietly() == ""
     expect names_in("tidy") == [".realfinal"] and names_in("tidy/.realfinal/copies").is_empty()
   })
 }
@@ -159,18 +153,18 @@ test "a renamed export brings its new name into the family" with scenarios {
   with_volcano(() => {
     move("in/volcano-final2.png", "in/lava.png")
     export("lava2.png", "three")
-    expect tidy_up() == "volcano: lava2.png\n"
+    expect tidy_up_quietly() == "volcano: lava2.png\n"
   })
 }
 
 test "a duplicate that's renamed for another video leaves its original alone" with scenarios {
   with_volcano(() => {
     export("volcano-final2 copy.png", "two")
-    _ = tidy_up()
+    _ = tidy_up_quietly()
     move("in/volcano-final2 copy.png", "in/glacier.png")
-    _ = tidy_up()
+    _ = tidy_up_quietly()
     export("glacier.png", "ice")
-    _ = tidy_up()
+    _ = tidy_up_quietly()
     expect shown("volcano/CURRENT.png") == "two" and shown("glacier/CURRENT.png") == "ice"
   })
 }
@@ -184,7 +178,7 @@ test "a file that's saved over a link is left alone" with scenarios {
       == "realfinal: something is in the way of the link volcano/main.png\n"
     expect shown("volcano/CURRENT.png") == "three"
     for name in names_in("in") { delete("in/{name}") }
-    _ = tidy_up()
+    _ = tidy_up_quietly()
     expect read_file("tidy/volcano/main.png") == "mine"
   })
 }
@@ -192,7 +186,7 @@ test "a file that's saved over a link is left alone" with scenarios {
 test "lost links and copies are made again" with scenarios {
   with_volcano(() => {
     delete(each("tidy/volcano/CURRENT.png", "tidy/volcano", "tidy/.realfinal/copies"))
-    _ = tidy_up()
+    _ = tidy_up_quietly()
     expect shown("volcano/CURRENT.png") == "two"
   })
 }
@@ -241,7 +235,7 @@ test "an export that changes while it settles is left for the next run" with sce
     expect process.wait_for_exit(1m) == 0
     expect process.stderr() == "realfinal: some exports were still changing\n"
     expect shown("volcano/CURRENT.png") == "A"
-    _ = tidy_up()
+    _ = tidy_up_quietly()
     expect studio.revisions_of("volcano")
       == ["main 1 - volcano-v1.png: A", "main 2 - volcano-v2.png: C"]
   })
@@ -249,7 +243,7 @@ test "an export that changes while it settles is left for the next run" with sce
 
 fn pin_blue() {
   move("tidy/volcano/blue.png", "tidy/volcano/pinned/blue.png")
-  expect tidy_up() == "volcano: volcano-final-blue-copy.png (pinned)\n"
+  expect tidy_up_quietly() == "volcano: volcano-final-blue-copy.png (pinned)\n"
   expect shown("volcano/pinned/blue.png") == "blue"
 }
 
@@ -258,11 +252,11 @@ test "a pin outlasts new exports, an overwrite and a deletion" with scenarios {
     pin_blue()
     expect shown("volcano/blue.png") == "blue"
     export("volcano-final-blue-copy.png", "bluer")
-    _ = tidy_up()
+    _ = tidy_up_quietly()
     expect shown("volcano/CURRENT.png") == "blue" and shown("volcano/blue.png") == "bluer"
     for name in names_in("in") { delete("in/{name}") }
     delete("tidy/volcano")
-    expect tidy_up() == "volcano: a picture whose export is gone (pinned)\n"
+    expect tidy_up_quietly() == "volcano: a picture whose export is gone (pinned)\n"
     expect shown("volcano/CURRENT.png") == "blue" and shown("volcano/pinned/blue.png") == "blue"
   })
 }
@@ -279,7 +273,7 @@ test "taking the link out of pinned releases it" with scenarios {
       )
     }
 
-    expect tidy_up() == "volcano: volcano-final2.png\n"
+    expect tidy_up_quietly() == "volcano: volcano-final2.png\n"
     expect shown("volcano/blue.png") == "blue" and names_in("tidy/volcano/pinned").is_empty()
   })
 }
@@ -288,7 +282,7 @@ test "a new pin replaces the old one, and may be an old revision" with scenarios
   with_volcano(() => {
     pin_blue()
     move("tidy/volcano/revisions/main 1 - volcano-final.png", "tidy/volcano/pinned/a.png")
-    expect tidy_up() == "volcano: volcano-final.png (pinned)\n"
+    expect tidy_up_quietly() == "volcano: volcano-final.png (pinned)\n"
     expect names_in("tidy/volcano/pinned") == ["main.png"]
   })
 }
@@ -308,7 +302,7 @@ test "an alternative that's moved to another video takes its later exports along
   with_volcano(() => {
     move("tidy/volcano/blue.png", "tidy/glacier/icy.png")
     export("volcano-blue2.png", "bluer")
-    expect tidy_up() == "volcano: volcano-final2.png\nglacier: volcano-blue2.png\n"
+    expect tidy_up_quietly() == "volcano: volcano-final2.png\nglacier: volcano-blue2.png\n"
     expect shown("glacier/icy.png") == "bluer" and shown("volcano/blue.png") is none
   })
 }
@@ -316,10 +310,10 @@ test "an alternative that's moved to another video takes its later exports along
 test "an alternative can be merged into the main one" with scenarios {
   with_volcano(() => {
     move("tidy/volcano/blue.png", each("tidy/volcano/main.png", "tidy/volcano/revisions/blue.png"))
-    _ = tidy_up()
+    _ = tidy_up_quietly()
     expect shown("volcano/main.png") == "two" and shown("volcano/blue.png") is none
     export("volcano-blue2.png", "bluer")
-    _ = tidy_up()
+    _ = tidy_up_quietly()
     expect shown("volcano/main.png") == "bluer"
   })
 }
@@ -329,7 +323,7 @@ test "a correction counts if a pin was released since the last run" with scenari
     pin_blue()
     delete("tidy/volcano/pinned/blue.png")
     move("tidy/volcano/blue.png", "tidy/volcano/revisions/blue.png")
-    expect tidy_up() == "volcano: volcano-final2.png\n"
+    expect tidy_up_quietly() == "volcano: volcano-final2.png\n"
     expect shown("volcano/blue.png") is none
   })
 }
@@ -338,7 +332,7 @@ test "a revision can be split off and an alternative merged between two runs" wi
   with_volcano(() => {
     move("tidy/volcano/revisions/main 2 - volcano-final2.png", "tidy/volcano/dark.png")
     move("tidy/volcano/blue.png", "tidy/volcano/main.png")
-    _ = tidy_up()
+    _ = tidy_up_quietly()
     expect names_in("tidy/volcano/revisions") == [
       "dark 1 - volcano-final2.png",
       "main 1 - volcano-final.png",
@@ -352,7 +346,7 @@ test "two alternatives can swap names" with scenarios {
     move("tidy/volcano/blue.png", "tidy/volcano/x.png")
     move("tidy/volcano/main.png", "tidy/volcano/blue.png")
     move("tidy/volcano/x.png", "tidy/volcano/main.png")
-    _ = tidy_up()
+    _ = tidy_up_quietly()
     expect shown("volcano/main.png") == "blue" and shown("volcano/blue.png") == "two"
   })
 }
@@ -360,13 +354,13 @@ test "two alternatives can swap names" with scenarios {
 test "a corrected file keeps its place when it's renamed and overwritten" with scenarios {
   with_volcano(() => {
     move("tidy/volcano/revisions/main 2 - volcano-final2.png", "tidy/volcano/dark.png")
-    _ = tidy_up()
+    _ = tidy_up_quietly()
     expect shown("volcano/main.png") == "one" and shown("volcano/dark.png") == "two"
     move("in/volcano-final2.png", "in/volcano-red.png")
-    _ = tidy_up()
+    _ = tidy_up_quietly()
     export("volcano-red.png", "darker")
     export("volcano-final3.png", "three")
-    _ = tidy_up()
+    _ = tidy_up_quietly()
     expect shown("volcano/main.png") == "three" and shown("volcano/dark.png") == "darker"
   })
 }
@@ -374,9 +368,9 @@ test "a corrected file keeps its place when it's renamed and overwritten" with s
 test "a revision that was given to untitled stays there when it's touched" with scenarios {
   with_volcano(() => {
     move("tidy/volcano/revisions/main 2 - volcano-final2.png", "tidy/untitled/main.png")
-    _ = tidy_up()
+    _ = tidy_up_quietly()
     touch("in/volcano-final2.png")
-    _ = tidy_up()
+    _ = tidy_up_quietly()
     expect shown("untitled/main.png") == "two" and shown("volcano/main.png") == "one"
   })
 }
@@ -384,9 +378,9 @@ test "a revision that was given to untitled stays there when it's touched" with 
 test "a correction outlasts giving the exports a new title" with scenarios {
   with_volcano(() => {
     move("tidy/volcano/blue.png", "tidy/volcano/icy.png")
-    _ = tidy_up()
+    _ = tidy_up_quietly()
     for name in names_in("in") { move("in/{name}", "in/{name.replace("volcano", "lava")}") }
-    _ = tidy_up()
+    _ = tidy_up_quietly()
     expect shown("volcano/icy.png") == "blue" and shown("volcano/blue.png") is none
   })
 }
@@ -394,14 +388,14 @@ test "a correction outlasts giving the exports a new title" with scenarios {
 test "a correction stays with its file when two files swap names" with scenarios {
   with_volcano(() => {
     move("tidy/volcano/revisions/main 1 - volcano-final.png", "tidy/volcano/dark.png")
-    _ = tidy_up()
+    _ = tidy_up_quietly()
     move("in/volcano-final.png", "in/spare.png")
     move("in/volcano-final2.png", "in/volcano-final.png")
     move("in/spare.png", "in/volcano-final2.png")
-    _ = tidy_up()
+    _ = tidy_up_quietly()
     export("volcano-final2.png", "darker")
     export("volcano-final.png", "three")
-    _ = tidy_up()
+    _ = tidy_up_quietly()
     expect shown("volcano/dark.png") == "darker" and shown("volcano/main.png") == "three"
   })
 }
@@ -409,10 +403,10 @@ test "a correction stays with its file when two files swap names" with scenarios
 test "a name that a rename taught wrongly can be taken back" with scenarios {
   with_volcano(() => {
     move("in/volcano-final2.png", "in/glacier-red.png")
-    _ = tidy_up()
+    _ = tidy_up_quietly()
     move("tidy/volcano/CURRENT.png", "tidy/glacier/CURRENT.png")
     export("glacier.png", "ice")
-    _ = tidy_up()
+    _ = tidy_up_quietly()
     expect shown("glacier/red.png") == "two" and shown("glacier/main.png") == "ice"
     expect shown("volcano/main.png") == "one"
   })
@@ -422,9 +416,9 @@ test "a renamed folder keeps its pin, and gets the video's new alternatives" wit
   with_volcano(() => {
     pin_blue()
     move("tidy/volcano", "tidy/Etna Erupts")
-    _ = tidy_up()
+    _ = tidy_up_quietly()
     export("volcano-red.png", "red")
-    expect tidy_up() == "Etna Erupts: volcano-final-blue-copy.png (pinned)\n"
+    expect tidy_up_quietly() == "Etna Erupts: volcano-final-blue-copy.png (pinned)\n"
     expect names_in("tidy") == [".realfinal", "Etna Erupts"]
     expect shown("Etna Erupts/red.png") == "red"
   })
@@ -435,7 +429,7 @@ test "a new pin replaces the old one even if the folder is renamed as well" with
     pin_blue()
     move("tidy/volcano/main.png", "tidy/volcano/pinned/best.png")
     move("tidy/volcano", "tidy/etna")
-    expect tidy_up() == "etna: volcano-final2.png (pinned)\n"
+    expect tidy_up_quietly() == "etna: volcano-final2.png (pinned)\n"
   })
 }
 
@@ -445,7 +439,7 @@ test "a release or a correction counts even if the folder is renamed as well" wi
     delete("tidy/volcano/pinned/blue.png")
     move("tidy/volcano/blue.png", "tidy/glacier/blue.png")
     move("tidy/volcano", "tidy/etna")
-    _ = tidy_up()
+    _ = tidy_up_quietly()
     expect names_in("tidy") == [".realfinal", "etna", "glacier"]
     expect shown("glacier/blue.png") == "blue" and shown("etna/CURRENT.png") == "two"
   })
@@ -455,9 +449,9 @@ test "renaming a video doesn't take its pinned picture away from another video" 
   with_volcano(() => {
     pin_blue()
     move("tidy/volcano/blue.png", "tidy/glacier/blue.png")
-    _ = tidy_up()
+    _ = tidy_up_quietly()
     move("tidy/volcano", "tidy/etna")
-    _ = tidy_up()
+    _ = tidy_up_quietly()
     expect shown("etna/CURRENT.png") == "blue" and shown("etna/blue.png") is none
     expect shown("glacier/CURRENT.png") == "blue" and shown("glacier/blue.png") == "blue"
   })
@@ -467,7 +461,7 @@ test "links that are moved where they mean nothing are put back" with scenarios 
   with_volcano(() => {
     pin_blue()
     move("tidy/volcano", "tidy/archive/volcano")
-    expect tidy_up() == "volcano: volcano-final-blue-copy.png (pinned)\n"
+    expect tidy_up_quietly() == "volcano: volcano-final-blue-copy.png (pinned)\n"
     expect shown("volcano/main.png") == "two"
   })
 }
@@ -477,7 +471,7 @@ test "a link that's where a folder has to go makes way for it" with scenarios {
     delete("tidy/volcano/revisions")
     move("tidy/volcano/blue.png", each("tidy/glacier", "tidy/volcano/revisions"))
     export("glacier.png", "ice")
-    _ = tidy_up()
+    _ = tidy_up_quietly()
     expect shown("glacier/CURRENT.png") == "ice"
     expect shown("volcano/revisions/main 1 - volcano-final.png") == "one"
   })
@@ -497,7 +491,7 @@ fn with_exports(exported: [(Str, Str)], scene: fn()) {
   scenarios.run(main_with_birth_times, autostart: false, () => {
     for (name, label) in exported {
       export(name, label)
-      _ = tidy_up()
+      _ = tidy_up_quietly()
     }
 
     scene()
@@ -507,9 +501,9 @@ fn with_exports(exported: [(Str, Str)], scene: fn()) {
 test "a pin whose export is gone outlasts damaged and deleted records" with scenarios {
   with_exports([("volcano-final.png", "A")], () => {
     move("tidy/volcano/main.png", "tidy/volcano/pinned/main.png")
-    _ = tidy_up()
+    _ = tidy_up_quietly()
     export("volcano-final.png", "B")
-    _ = tidy_up()
+    _ = tidy_up_quietly()
     write(records, "junk")
     before = studio.everything_in("tidy")
     result = run_command("in tidy --once")
@@ -519,9 +513,9 @@ test "a pin whose export is gone outlasts damaged and deleted records" with scen
     lose_records()
     expect shown("volcano/CURRENT.png") == "A" and pinned_in("volcano") == ["A"]
     expect shown("volcano/main.png") == "B"
-    _ = tidy_up()
+    _ = tidy_up_quietly()
     delete("tidy/volcano/pinned/main.png")
-    _ = tidy_up()
+    _ = tidy_up_quietly()
     expect shown("volcano/CURRENT.png") == "B"
   })
 }
@@ -529,9 +523,9 @@ test "a pin whose export is gone outlasts damaged and deleted records" with scen
 test "a pin stays in its renamed folder when the records are lost" with scenarios {
   with_exports([("volcano-final.png", "A"), ("volcano-final2.png", "B")], () => {
     move("tidy/volcano/revisions/main 1 - volcano-final.png", "tidy/volcano/pinned/a.png")
-    _ = tidy_up()
+    _ = tidy_up_quietly()
     move("tidy/volcano", "tidy/lava")
-    if each(true, false) { _ = tidy_up() }
+    if each(true, false) { _ = tidy_up_quietly() }
     delete(records)
     expect run_command("in tidy --once").exit_code == 0
     expect shown("lava/CURRENT.png") == "A" and pinned_in("lava") == ["A"]
@@ -554,7 +548,7 @@ test "a vlog's date and a sequel's number are part of the title" with scenarios 
   with_exports([], () => {
     for title in ["vlog 2027-01-07", "vlog 2027-01-08", "rocky 2", "rocky 3"] {
       export("{title} final.png", title)
-      _ = tidy_up()
+      _ = tidy_up_quietly()
     }
 
     expect names_in("tidy")
@@ -566,19 +560,19 @@ test "moving a link over CURRENT pins it" with scenarios {
   with_exports([("volcano-blue.png", "A"), ("volcano-final.png", "B")], () => {
     current = "tidy/volcano/CURRENT.{each("png", "jpg", "JPEG")}"
     move("tidy/volcano/blue.png", current)
-    _ = tidy_up()
+    _ = tidy_up_quietly()
     export("volcano-final2.png", "C")
-    _ = tidy_up()
+    _ = tidy_up_quietly()
     for link in ["CURRENT", "blue", "pinned/blue"] { expect shown("volcano/{link}.png") == "A" }
     expect shown("volcano/main.png") == "C"
 
     move("tidy/volcano/revisions/main 1 - volcano-final.png", current)
-    _ = tidy_up()
+    _ = tidy_up_quietly()
     expect shown("volcano/CURRENT.png") == "B" and shown("volcano/pinned/main.png") == "B"
     expect pinned_in("volcano") == ["B"] and shown("volcano/main.png") == "C"
 
     delete("tidy/volcano/pinned/main.png")
-    _ = tidy_up()
+    _ = tidy_up_quietly()
     expect shown("volcano/CURRENT.png") == "C"
     expect names_in("tidy/volcano")
       == ["CURRENT.png", "blue.png", "main.png", "pinned", "revisions"]
@@ -590,7 +584,7 @@ test "a link that arrives in pinned/ wins over one that's moved over CURRENT" wi
   with_exports(exported, () => {
     move("tidy/volcano/blue.png", "tidy/volcano/CURRENT.png")
     move("tidy/volcano/red.png", "tidy/volcano/pinned/red.png")
-    _ = tidy_up()
+    _ = tidy_up_quietly()
     expect shown("volcano/CURRENT.png") == "B" and shown("volcano/pinned/red.png") == "B"
     expect pinned_in("volcano") == ["B"] and shown("volcano/blue.png") == "A"
   })
@@ -600,7 +594,7 @@ test "moving a link over another video's CURRENT is a correction" with scenarios
   exported = [("volcano-blue.png", "A"), ("volcano-final.png", "B"), ("glacier-final.png", "C")]
   with_exports(exported, () => {
     move("tidy/volcano/blue.png", "tidy/glacier/CURRENT.png")
-    _ = tidy_up()
+    _ = tidy_up_quietly()
     expect shown("glacier/blue.png") == "A" and shown("glacier/CURRENT.png") == "C"
     expect shown("volcano/blue.png") is none
     expect pinned_in("volcano").is_empty() and pinned_in("glacier").is_empty()
@@ -616,7 +610,7 @@ test "a link to what CURRENT shows pins nothing there, and the pin's own is rele
     move("tidy/volcano/{link}", "tidy/volcano/CURRENT.{each("png", "jpg")}")
     video = each("volcano", "etna")
     if video != "volcano" { move("tidy/volcano", "tidy/{video}") }
-    expect tidy_up() == "{video}: volcano-final2.png\n"
+    expect tidy_up_quietly() == "{video}: volcano-final2.png\n"
   })
 }
 
@@ -627,7 +621,7 @@ test "nor does it hold that picture back when its alternative is given away" wit
     move("tidy/volcano/main.png", "tidy/glacier/main.png")
     video = each("volcano", "etna")
     if video != "volcano" { move("tidy/volcano", "tidy/{video}") }
-    _ = tidy_up()
+    _ = tidy_up_quietly()
     expect shown("glacier/CURRENT.png") == "two" and shown("{video}/CURRENT.png") == "blue"
   })
 }
@@ -642,7 +636,7 @@ test "a link that's copied over CURRENT, or given no picture's extension, pins n
       move("tidy/volcano/blue.png", "tidy/volcano/{each("CURRENT", "CURRENT.bak")}")
     }
 
-    expect tidy_up() == "volcano: volcano-final2.png\n"
+    expect tidy_up_quietly() == "volcano: volcano-final2.png\n"
   })
 }
 
@@ -650,10 +644,10 @@ test "a move over CURRENT counts even if another video's CURRENT to that picture
     with scenarios {
   with_volcano(() => {
     move("tidy/volcano/blue.png", "tidy/glacier/pinned/blue.png")
-    _ = tidy_up()
+    _ = tidy_up_quietly()
     delete("tidy/glacier")
     move("tidy/volcano/blue.png", "tidy/volcano/CURRENT.png")
-    _ = tidy_up()
+    _ = tidy_up_quietly()
     expect pinned_in("volcano") == ["blue"] and pinned_in("glacier") == ["blue"]
   })
 }

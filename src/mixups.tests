@@ -2,20 +2,16 @@
 // main on a simulated machine.
 import io
 import server/scenarios { run_command, start_command, wait }
-import ./runs { interrupt_each_step }
+import ./runs { deliver_allowing_warnings, interrupt_each_step }
 import ./samples
 import ./studio { delete, delivered, duplicate, export, move, revisions_of, set_mode, shown }
-
-fn deliver() {
-  expect run_command("in tidy --once --deliver out").exit_code == 0
-}
 
 // Delivers after each export.
 fn with_exports(exported: [(Str, Str)], scene: fn()) {
   scenarios.run(studio.main_with_birth_times, autostart: false, () => {
     for (name, label) in exported {
       export(name, label)
-      deliver()
+      deliver_allowing_warnings()
     }
 
     scene()
@@ -23,7 +19,7 @@ fn with_exports(exported: [(Str, Str)], scene: fn()) {
 }
 
 fn catch_up(is_watching: Bool) {
-  if is_watching { wait(5s) } else { deliver() }
+  if is_watching { wait(5s) } else { deliver_allowing_warnings() }
 }
 
 test "a copy stays old while its original is still open" with scenarios {
@@ -66,10 +62,10 @@ test "no copy outranks a newer export, whatever holds up its original" (rounds: 
       if round.obstacle == :open { writers[at] = studio.hold_open(nth_path(at)) }
       if round.obstacle == :denied { set_mode(nth_path(at), 0) }
       obstacles.push(round.obstacle)
-      if round.is_seen_first { deliver() }
+      if round.is_seen_first { deliver_allowing_warnings() }
 
       export("volcano copy {at}.png", nth_label(at - Int(round.copied) % obstacles.size))
-      deliver()
+      deliver_allowing_warnings()
       newest = obstacles.find_last_where(obstacle => obstacle is none) else panic("v0 is clear")
       expect shown("volcano/CURRENT.png") is some(label) and label >= nth_label(newest)
 
@@ -81,7 +77,7 @@ test "no copy outranks a newer export, whatever holds up its original" (rounds: 
 
     writers.clear()
     for at in 0..obstacles.size { set_mode(nth_path(at), 0o644) }
-    deliver()
+    deliver_allowing_warnings()
     expect revisions_of("volcano").size == obstacles.size
     for at in 0..obstacles.size {
       expect revisions_of("volcano")
@@ -106,7 +102,7 @@ test "nor does one whose original is touched or renamed in the middle of a look"
     })
 
     expect shown("volcano/CURRENT.png") == "BB"
-    deliver()
+    deliver_allowing_warnings()
     expect delivered() == ["volcano.png: BB"] and revisions_of("volcano").size == 2
   })
 }
@@ -116,12 +112,12 @@ test "an open export places its picture, and may still be given another" with sc
     export("volcano-v1.png", "A")
     writer = studio.hold_open("in/volcano-v1.png")
     export(each("upload.png", "glacier-v2.png"), "A")
-    deliver()
+    deliver_allowing_warnings()
     export("volcano-v1.png", "B")
-    deliver()
+    deliver_allowing_warnings()
     expect delivered() == ["glacier.png: G", "volcano.png: A"]
     writer.close()
-    deliver()
+    deliver_allowing_warnings()
     expect shown("volcano/CURRENT.png") == "B"
   })
 }
@@ -131,20 +127,20 @@ test "an export that may be a copy of an unreadable one waits, with a warning" w
     export("volcano-v1.png", "A")
     set_mode("in/volcano-v1.png", 0)
     export("volcano-v2.png", "B")
-    deliver()
+    deliver_allowing_warnings()
     export("volcano-v0.png", "C")
     move("in/volcano-v0.png", "in/volcano-v3.png")
     expect run_command("in tidy --once").stderr
       .contains("volcano-v3.png may be a copy of volcano-v1.png")
     expect shown("volcano/CURRENT.png") == "B"
     set_mode("in/volcano-v1.png", 0o644)
-    deliver()
+    deliver_allowing_warnings()
     expect shown("volcano/CURRENT.png") == "C"
 
     // Once its picture is known, a file that can't be read holds nothing up.
     set_mode("in/volcano-v1.png", 0)
     export("volcano-v4.png", "D")
-    deliver()
+    deliver_allowing_warnings()
     expect shown("volcano/CURRENT.png") == "D"
   })
 }
@@ -152,11 +148,11 @@ test "an export that may be a copy of an unreadable one waits, with a warning" w
 test "a video that was renamed by its folder gets the exports with its new name" with scenarios {
   with_exports([("volcano-v1.png", "A"), ("glacier-v1.png", "B"), ("glacier-v2.png", "C")], () => {
     move("tidy/volcano", "tidy/etna")
-    if each(true, false) { deliver() }
+    if each(true, false) { deliver_allowing_warnings() }
     move("in/glacier-v2.png", "in/etna-v2.png")
-    deliver()
+    deliver_allowing_warnings()
     export("etna-v3.png", "D")
-    deliver()
+    deliver_allowing_warnings()
     expect delivered() == ["etna.png: D", "glacier.png: B"]
     expect revisions_of("etna")
       == ["main 1 - volcano-v1.png: A", "main 2 - etna-v2.png: C", "main 3 - etna-v3.png: D"]
@@ -169,7 +165,7 @@ test "a video is known by its name, however it came by it" with scenarios {
     video = each("mount-etna", "Mount Etna")
     link = each("", "/main.png", "/CURRENT.png", "/revisions/main 1 - volcano-v1.png")
     move("tidy/volcano{link}", "tidy/{video}{link}")
-    deliver()
+    deliver_allowing_warnings()
 
     (name, alternative) = each(
       ("mount-etna-v", "main"),
@@ -180,7 +176,7 @@ test "a video is known by its name, however it came by it" with scenarios {
     is_renamed = each(true, false)
     if is_renamed { move("in/glacier-v2.png", "in/{name}2.png") }
     export("{name}3.png", "D")
-    deliver()
+    deliver_allowing_warnings()
     expect shown("{video}/CURRENT.png") == "D" and shown("{video}/{alternative}.png") == "D"
     expect shown("glacier/CURRENT.png") == if is_renamed { "B" } else { "C" }
   })
@@ -191,10 +187,10 @@ test "a folder's earlier name only stays with its video if an export has used it
     move("tidy/volcano", "tidy/etna")
     is_used = each(true, false)
     if is_used { move("in/glacier-v1.png", "in/etna-v1.png") }
-    deliver()
+    deliver_allowing_warnings()
     move("tidy/etna", "tidy/fuji")
     export("etna-v2.png", "C")
-    deliver()
+    deliver_allowing_warnings()
     expect delivered().join(", ")
       == if is_used { "fuji.png: C" } else { "etna.png: C, fuji.png: A, glacier.png: B" }
   })
@@ -203,11 +199,11 @@ test "a folder's earlier name only stays with its video if an export has used it
 test "a name stays with its video, even if it's given to another's folder" with scenarios {
   with_exports([("volcano-v1.png", "A"), ("glacier-v1.png", "B")], () => {
     move("tidy/glacier", "tidy/ice")
-    deliver()
+    deliver_allowing_warnings()
     move("tidy/volcano", "tidy/glacier")
-    deliver()
+    deliver_allowing_warnings()
     export("glacier-v2.png", "C")
-    deliver()
+    deliver_allowing_warnings()
     expect delivered() == ["glacier.png: A", "ice.png: C"]
   })
 }
@@ -215,12 +211,12 @@ test "a name stays with its video, even if it's given to another's folder" with 
 test "a folder's name is still known when the next run reads the moved links" with scenarios {
   with_exports([("dev.png", "A"), ("dev update 14 final.png", "B"), ("volcano.png", "V")], () => {
     move("tidy/volcano", "tidy/dev-update-14")
-    deliver()
+    deliver_allowing_warnings()
 
     // The file's name now leads to another video than B's, so later exports over it go there.
     move("tidy/dev/revisions/main 2 - dev update 14 final.png", "tidy/etna/main.png")
     export("dev update 14 final.png", "C")
-    deliver()
+    deliver_allowing_warnings()
     expect delivered() == ["dev-update-14.png: C", "dev.png: A"]
   })
 }
@@ -231,9 +227,9 @@ const misnamed = [("volcano-v1.png", "A"), ("glacier-v1.png", "G"), ("glacier-v2
 fn export_again(wrong: Str, right: Str) {
   is_deleted_first = each(true, false)
   if is_deleted_first { delete("in/{wrong}") } else { export(right, "B") }
-  if each(true, false) { deliver() }
+  if each(true, false) { deliver_allowing_warnings() }
   if is_deleted_first { export(right, "B") } else { delete("in/{wrong}") }
-  deliver()
+  deliver_allowing_warnings()
 }
 
 test "a picture that's exported again under the right name moves there" with scenarios {
@@ -258,10 +254,10 @@ test "it stays until each of its exports is named for that video" with scenarios
     other = each("glacier-v2.png", "etna-v2.png", "upload.png", "final.png")
     for name in ["volcano-v2.png", "volcano-v3.png", other] { export(name, "B") }
     if other != "glacier-v2.png" { delete("in/glacier-v2.png") }
-    deliver()
+    deliver_allowing_warnings()
     expect delivered() == ["etna.png: E", "glacier.png: B", "volcano.png: A"]
     if each(true, false) { delete("in/{other}") } else { export(other, "G") }
-    deliver()
+    deliver_allowing_warnings()
     expect delivered() == ["etna.png: E", "glacier.png: G", "volcano.png: B"]
   })
 }
@@ -270,11 +266,11 @@ test "if they name several alternatives there, the first by name decides" with s
   with_exports(misnamed, () => {
     for name in ["volcano-red.png", "volcano-blue.png"] {
       export(name, "B")
-      deliver()
+      deliver_allowing_warnings()
     }
 
     delete("in/glacier-v2.png")
-    deliver()
+    deliver_allowing_warnings()
     expect delivered() == [
       "compare/volcano/blue.png: B",
       "compare/volcano/main.png: A",
@@ -289,7 +285,7 @@ test "it moves once that video is known" with scenarios {
     export_again("glacier-v2.png", "etna-v1.png")
     expect shown("glacier/CURRENT.png") == "B"
     export("etna-v2.png", "E")
-    deliver()
+    deliver_allowing_warnings()
     expect shown("glacier/CURRENT.png") == "G"
     expect revisions_of("etna") == ["main 1 - etna-v1.png: B", "main 2 - etna-v2.png: E"]
   })
@@ -308,7 +304,7 @@ test "a revision that was placed by hand stays when it's exported again" with sc
   with_exports(misnamed, () => {
     link = each("etna/main.png", "glacier/icy.png", "untitled/main.png")
     move("tidy/glacier/revisions/main 2 - glacier-v2.png", "tidy/{link}")
-    deliver()
+    deliver_allowing_warnings()
     export_again("glacier-v2.png", each("volcano-v2.png", "glacier-v3.png"))
     expect shown(link) == "B"
   })
@@ -318,12 +314,12 @@ test "a picture that's copied over that revision's file stays too, from the next
     with scenarios {
   with_exports(misnamed, () => {
     move("tidy/glacier/revisions/main 2 - glacier-v2.png", "tidy/volcano/revisions/b.png")
-    deliver()
+    deliver_allowing_warnings()
     export("glacier-v2.png", "A")
     has_looked = each(true, false)
-    if has_looked { deliver() }
+    if has_looked { deliver_allowing_warnings() }
     delete("in/volcano-v1.png")
-    deliver()
+    deliver_allowing_warnings()
     expect shown("volcano/CURRENT.png") == if has_looked { "A" } else { none }
   })
 }
@@ -381,10 +377,10 @@ test "a numbered video that's split off by hand gets just its own later exports"
   with_exports([("dev.png", "A"), ("dev update 14 final.png", "B")], () => {
     link = "main 2 - dev update 14 final.png"
     move("tidy/dev/revisions/{link}", "tidy/dev-update-14/{link}")
-    deliver()
+    deliver_allowing_warnings()
     export("dev update 14 final2.png", "C")
     export("dev update 15 final.png", "D")
-    deliver()
+    deliver_allowing_warnings()
     expect delivered() == ["dev-update-14.png: C", "dev.png: D"]
   })
 }

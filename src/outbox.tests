@@ -3,16 +3,11 @@ import sim
 import tasks
 import server/scenarios { run_command }
 import ./main
-import ./runs { interrupt_each_step }
+import ./runs { deliver_quietly, interrupt_each_step }
 import ./samples
 import ./studio { delete, delivered, everything_in, export, move, names_in, write }
 
 const once = "in tidy --once --deliver out"
-
-fn deliver_all() {
-  result = run_command(once)
-  expect result.exit_code == 0 and result.stderr == ""
-}
 
 const outdated: List<Text> = [
   "compare/etna/blue.png: blue",
@@ -29,7 +24,7 @@ fn with_pending_delivery(scene: fn()) {
     export("etna-blue.png", "blue")
     export("etna-final.png", "one")
     export("fuji.png", "snow")
-    deliver_all()
+    deliver_quietly()
     delete("in/etna-blue.png")
     export("etna-final2.png", "two")
     write("in/fuji2.jpg", samples.jpeg)
@@ -47,12 +42,12 @@ fn expect_a_whole_picture_for_each_video() {
 // If the exports have changed again, only the receipts can show what an unfinished run delivered.
 fn expect_recovery() {
   if each(false, true) {
-    deliver_all()
+    deliver_quietly()
     expect delivered() == updated
   } else {
     export("etna-final3.png", "three")
     delete("in/fuji2.jpg")
-    deliver_all()
+    deliver_quietly()
     expect delivered() == ["etna.png: three", "fuji.png: snow"]
   }
 
@@ -99,7 +94,7 @@ test "a file or a link that arrives in the middle of a delivery stays there" wit
 
     expect exit_code == 0 and delivered().has("{path}: {kind}")
     for name in names_in("in") { delete("in/{name}") }
-    deliver_all()
+    deliver_quietly()
     expect delivered() == ["{path}: {kind}"]
   })
 }
@@ -109,7 +104,7 @@ test "what's deleted in the middle of a delivery is delivered again" with scenar
   with_pending_delivery(() => {
     path = each("out", "out/etna.png", "out/compare")
     _ = interrupt_delivery(_ => delete(path)) else return
-    deliver_all()
+    deliver_quietly()
     expect delivered() == updated
   })
 }
@@ -118,7 +113,7 @@ test "a file that a killed run had moved aside is given back" with scenarios {
   with_pending_delivery(() => {
     write("out/recovered 1", samples.picture("earlier"))
     write("out/{names_in("out")[0]}/spare", samples.picture("mine"))
-    deliver_all()
+    deliver_quietly()
     expect delivered() == updated + ["recovered 1: earlier", "recovered 2: mine"]
   })
 }

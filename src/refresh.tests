@@ -2,13 +2,11 @@
 import sim
 import server/scenarios { check_all_or_nothing, run_command }
 import ./main
-import ./runs { interrupt_each_step }
+import ./runs { interrupt_each_step, tidy_up_allowing_warnings }
 import ./samples { half_a_picture }
 import ./studio { delete, export, move, names_in, pinned_in, shown, write }
 
 const once = "in tidy --once"
-
-fn tidy_up() { expect run_command(once).exit_code == 0 }
 
 table File  | path: Str             | alternative: Str {
   first     | "final.png"           | "main"
@@ -61,7 +59,7 @@ test "the links match a model of the spec" (steps: List<Step>) with scenarios {
     var model = Model {}
     for step in steps {
       model.play(step)
-      tidy_up()
+      tidy_up_allowing_warnings()
       expect shown("untitled/CURRENT.png") == (model.pinned else model.newest(["main", "blue"]))
       expect shown("untitled/main.png") == model.newest(["main"])
       expect shown("untitled/blue.png") == model.newest(["blue"])
@@ -73,7 +71,7 @@ fn with_pending_export(scene: fn()) {
   scenarios.run(main.main, autostart: false, () => {
     export("final.png", "one")
     export("final-blue.png", "blue")
-    tidy_up()
+    tidy_up_allowing_warnings()
     export("final.png", "two")
     scene()
   })
@@ -83,7 +81,7 @@ test "decisions survive kills, power cuts and a failing disk" with scenarios {
   set_time_limit(120s)
   with_pending_export(() => {
     move("tidy/untitled/main.png", "tidy/untitled/pinned/best.png")
-    if each(false, true) { tidy_up() }
+    if each(false, true) { tidy_up_allowing_warnings() }
     move("tidy/untitled/blue.png", "tidy/untitled/icy.png")
     move("tidy/untitled", "tidy/glacier")
     export("final-blue2.png", "bluer")
@@ -91,7 +89,7 @@ test "decisions survive kills, power cuts and a failing disk" with scenarios {
     expect shown("glacier/CURRENT.png") is some("blue" | "one")
     simulate(() => { _ = run_command(once) })
 
-    tidy_up()
+    tidy_up_allowing_warnings()
     expect shown("glacier/CURRENT.png") == "one" and shown("glacier/pinned/main.png") == "one"
     expect shown("glacier/main.png") == "two" and shown("glacier/icy.png") == "bluer"
     expect names_in("tidy") == [".realfinal", "glacier"]
@@ -108,7 +106,7 @@ test "a link that's moved in the middle of a refresh still counts" with scenario
       label
     }) else return
 
-    tidy_up()
+    tidy_up_allowing_warnings()
     expect shown("untitled/{to}") == if to == "plain.png" { "two" } else { moved.seen }
     expect shown("untitled/CURRENT.png") == shown("untitled/{to}")
   })
@@ -118,7 +116,7 @@ test "a pin stays if its video's folder is deleted or renamed during a refresh" 
   set_time_limit(120s)
   with_pending_export(() => {
     move("tidy/untitled/main.png", "tidy/untitled/pinned/main.png")
-    tidy_up()
+    tidy_up_allowing_warnings()
     export("final-red.png", "red")
     video = each("untitled", "glacier")
     _ = interrupt_each_step(once, _ => {
@@ -129,7 +127,7 @@ test "a pin stays if its video's folder is deleted or renamed during a refresh" 
       }
     }) else return
 
-    tidy_up()
+    tidy_up_allowing_warnings()
     expect shown("{video}/CURRENT.png") == "one" and shown("{video}/red.png") == "red"
     expect names_in("tidy") == [".realfinal", video]
   })
@@ -152,7 +150,7 @@ test "an export that's overwritten or renamed in the middle of a refresh is whol
     expect meanwhile.seen is some("one" | "two")
       and shown("untitled/main.png") is some("one" | "two")
     was_taken = shown("untitled/main.png") == "two"
-    tidy_up()
+    tidy_up_allowing_warnings()
     expect shown("untitled/main.png") == if is_renamed or was_taken { "two" } else { "one" }
   })
 }
@@ -163,7 +161,7 @@ const records = "tidy/{tidy.state_file}"
 fn with_lost_records(scene: fn()) {
   with_pending_export(() => {
     move("tidy/untitled/main.png", "tidy/untitled/pinned/main.png")
-    tidy_up()
+    tidy_up_allowing_warnings()
     delete(records)
     scene()
   })
@@ -177,7 +175,7 @@ test "a pin outlasts kills, power cuts and a failing disk after the records are 
     simulate(() => { _ = run_command(once) })
     expect shown("untitled/CURRENT.png") == "one"
     if each(false, true) { delete(records) }
-    tidy_up()
+    tidy_up_allowing_warnings()
     expect shown("untitled/CURRENT.png") == "one" and pinned_in("untitled") == ["one"]
   })
 }
@@ -186,12 +184,12 @@ test "a pin is restored under any name, and its picture stays old if it comes ba
   with_lost_records(() => {
     name = each("main.png", "CURRENT.png", "best", "x".repeat(255))
     move("tidy/untitled/pinned/main.png", "tidy/My Video/pinned/{name}")
-    tidy_up()
+    tidy_up_allowing_warnings()
     expect shown("My Video/CURRENT.png") == "one" and pinned_in("My Video") == ["one"]
     move("tidy/untitled/blue.png", "tidy/My Video/blue.png")
     delete("tidy/My Video/pinned")
     export("final9.png", "one")
-    tidy_up()
+    tidy_up_allowing_warnings()
     expect shown("My Video/CURRENT.png") == "blue"
   })
 }
@@ -199,7 +197,7 @@ test "a pin is restored under any name, and its picture stays old if it comes ba
 test "a pin that's made while the records are lost replaces the old one" with scenarios {
   with_lost_records(() => {
     move("tidy/untitled/blue.png", "tidy/untitled/pinned/{each("a", "z")}.png")
-    tidy_up()
+    tidy_up_allowing_warnings()
     expect shown("untitled/CURRENT.png") == "blue" and pinned_in("untitled") == ["blue"]
   })
 }
@@ -210,7 +208,7 @@ test "a link that leads to no picture's copy isn't restored as a pin" with scena
     write("tidy/.realfinal/copies/notes", "mine")
     studio.make_link("tidy/untitled/pinned/notes.png", "../../.realfinal/copies/notes")
     expect run_command(once).stderr.contains("were missing")
-    tidy_up()
+    tidy_up_allowing_warnings()
     expect shown("untitled/CURRENT.png") == "two" and pinned_in("untitled").is_empty()
   })
 }
@@ -226,7 +224,7 @@ test "the records aren't made afresh while a pin can't be read" with scenarios {
     studio.set_mode(folder, 0)
     expect run_command(once).exit_code == 1
     studio.set_mode(folder, 0o755)
-    tidy_up()
+    tidy_up_allowing_warnings()
     expect shown("untitled/CURRENT.png") == "one"
   })
 }
@@ -263,7 +261,7 @@ test "the program's own change to CURRENT is no pin, wherever it's killed" with 
     kill_a_run()
     video = each("untitled", "glacier")
     if video != "untitled" { move("tidy/untitled", "tidy/{video}") }
-    tidy_up()
+    tidy_up_allowing_warnings()
     expect shown("{video}/CURRENT.png") == expected and pinned_in(video).is_empty()
   })
 }
@@ -276,7 +274,7 @@ test "nor is it one after kills, power cuts and a failing disk" with scenarios {
       simulate(() => { _ = run_command(once) })
     }
 
-    tidy_up()
+    tidy_up_allowing_warnings()
     expect shown("untitled/CURRENT.png") == expected and pinned_in("untitled").is_empty()
   })
 }
@@ -289,8 +287,8 @@ fn change_the_choice() -> Text {
     move("tidy/untitled/blue.png", "tidy/untitled/pinned/blue.png")
   }
 
-  if reason == "format" { write("in/final.png", samples.without_end_marker("bmp")) }
-  tidy_up()
+  if reason == "format" { write("in/final.png", samples.whole_bmp_or_webp("bmp")) }
+  tidy_up_allowing_warnings()
   delete(if reason == "release" { "tidy/untitled/pinned/blue.png" } else { "in/final.png" })
   if reason == "release" { "two" } else { "blue" }
 }
@@ -300,7 +298,7 @@ test "a move over CURRENT outlasts kills, power cuts and a failing disk" with sc
   with_pending_export(() => {
     move("tidy/untitled/revisions/main 1 - final.png", "tidy/untitled/CURRENT.{each("png", "jpg")}")
     simulate(() => { _ = run_command(once) })
-    tidy_up()
+    tidy_up_allowing_warnings()
     expect shown("untitled/CURRENT.png") == "one" and pinned_in("untitled") == ["one"]
     expect shown("untitled/main.png") == "two"
   })
@@ -317,7 +315,7 @@ test "a link that's moved over CURRENT in the middle of a refresh is pinned" wit
     }) else return
 
     (chosen, replaced) = moved.seen
-    tidy_up()
+    tidy_up_allowing_warnings()
     expect pinned_in("untitled").first() == if chosen == replaced { none } else { chosen }
     expect shown("untitled/CURRENT.png") == if chosen == replaced { "two" } else { chosen }
   })

@@ -2,6 +2,21 @@
 import sim
 import server/scenarios { run_command }
 
+// Brings the tidy folder up to date with no warning, and returns what was printed.
+pub fn tidy_up_quietly(options: Str = "") -> Text {
+  result = run_command("in tidy --once {options}")
+  expect result.exit_code == 0 and result.stderr == ""
+  result.stdout
+}
+
+pub fn tidy_up_allowing_warnings(options: Str = "", folder: Str = "tidy") {
+  expect run_command("in {folder} --once {options}").exit_code == 0
+}
+
+pub fn deliver_quietly() { _ = tidy_up_quietly("--deliver out") }
+
+pub fn deliver_allowing_warnings() { tidy_up_allowing_warnings("--deliver out") }
+
 // `seen` is what the interrupting function returned.
 pub data Interruption<T> { seen: T, exit_code: Int }
 

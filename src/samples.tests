@@ -17,7 +17,8 @@ pub fn label_of(contents: [u8]) -> Text {
 const bmp: [u8] = embed "../test/samples/small.bmp"
 const webp: [u8] = embed "../test/samples/small.webp"
 
-pub fn without_end_marker(extension: Str) -> List<u8> {
+// These two formats have no end marker to show that a picture is whole.
+pub fn whole_bmp_or_webp(extension: Str) -> List<u8> {
   if extension == "bmp" { bmp } else { webp }
 }
 

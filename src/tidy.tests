@@ -2,18 +2,16 @@
 import sim
 import server/scenarios { main_host, run_command }
 import ./main
-import ./runs { interrupt_each_step }
+import ./runs { interrupt_each_step, tidy_up_allowing_warnings }
 import ./studio { delete, everything_in, export, make_link, move, names_in, shown, write }
 
 const once = "in tidy --once"
-
-fn tidy_up() { expect run_command(once).exit_code == 0 }
 
 fn with_links(scene: fn()) {
   scenarios.run(main.main, autostart: false, () => {
     export("etna-final.png", "one")
     export("etna-blue.png", "blue")
-    tidy_up()
+    tidy_up_allowing_warnings()
     scene()
   })
 }
@@ -49,7 +47,7 @@ test "the artist's files, links and folders are left alone wherever they are" wi
   set_time_limit(120s)
   with_links(() => {
     move("tidy/etna/main.png", "tidy/etna/pinned/main.png")
-    tidy_up()
+    tidy_up_allowing_warnings()
     place = each(places)
     own = put_own(each(Kind.all), place)
     for stage in 0..4 {
@@ -62,7 +60,7 @@ test "the artist's files, links and folders are left alone wherever they are" wi
         else => for name in names_in("in") { delete("in/{name}") }
       }
 
-      tidy_up()
+      tidy_up_allowing_warnings()
       expect everything_in("tidy").get(own) == "mine"
     }
   })
@@ -73,7 +71,7 @@ test "a folder that can't be read, such as lost+found, doesn't hold the links up
     write("tidy/lost+found/1", "")
     studio.set_mode("tidy/lost+found", 0)
     export("etna-final2.png", "two")
-    tidy_up()
+    tidy_up_allowing_warnings()
     expect shown("etna/CURRENT.png") == "two"
   })
 }
@@ -83,7 +81,7 @@ test "another tidy folder inside this one keeps its links and its pins" with sce
     expect run_command("in tidy/client --once").exit_code == 0
     move("tidy/client/etna/main.png", "tidy/client/etna/pinned/main.png")
     for _ in 0..2 {
-      tidy_up()
+      tidy_up_allowing_warnings()
       expect run_command("in tidy/client --once").stdout == "etna: etna-final.png (pinned)\n"
     }
   })
@@ -97,7 +95,7 @@ test "such folders are left alone wherever they are" with scenarios {
     before = everything_in(folder)
     if not is_readable { studio.set_mode(folder, 0) }
     for name in ["etna-red.png", "fuji.png", "etna-final2.png"] { export(name, name) }
-    tidy_up()
+    tidy_up_allowing_warnings()
     studio.set_mode(folder, 0o755)
     expect everything_in(folder) == before and shown("etna/CURRENT.png") == "etna-final2.png"
   })
@@ -106,12 +104,12 @@ test "such folders are left alone wherever they are" with scenarios {
 test "a pin isn't released while its link can't be read" with scenarios {
   with_links(() => {
     move("tidy/etna/main.png", "tidy/etna/pinned/main.png")
-    tidy_up()
+    tidy_up_allowing_warnings()
     folder = each("tidy/etna", "tidy/etna/pinned")
     studio.set_mode(folder, 0)
     expect run_command(once).exit_code == 1
     studio.set_mode(folder, 0o755)
-    tidy_up()
+    tidy_up_allowing_warnings()
     expect shown("etna/CURRENT.png") == "one"
   })
 }
@@ -123,7 +121,7 @@ fn interrupt_refresh(interrupt: concurrent fn(Int), check: fn()) {
     export("etna-final2.png", "two")
     delete("in/etna-blue.png")
     _ = interrupt_each_step(once, interrupt) else return
-    tidy_up()
+    tidy_up_allowing_warnings()
     check()
   })
 }
@@ -134,7 +132,7 @@ test "nothing of a killed run's own is left behind" with scenarios {
     caller => sim.kill(caller),
     () => {
       for name in names_in("in") { delete("in/{name}") }
-      tidy_up()
+      tidy_up_allowing_warnings()
       expect everything_in("tidy").keys() == [".realfinal/state.json"]
     },
   )
@@ -154,7 +152,7 @@ test "a file that a killed run had moved aside is given back" with scenarios {
     write("tidy/etna/recovered 1", "earlier")
     own = put_own(each(Kind.all), "etna/{spare_name}")
     export("etna-final2.png", "two")
-    tidy_up()
+    tidy_up_allowing_warnings()
     expect everything_in("tidy").get(own.replace(spare_name, "recovered 2")) == "mine"
     expect everything_in("tidy").get("etna/recovered 1") == "earlier"
     expect shown("etna/CURRENT.png") == "two"
@@ -170,7 +168,7 @@ test "links are replaced and removed on a disk that can't swap, such as NFS" wit
 
     export("etna-final2.png", "two")
     delete("in/etna-blue.png")
-    tidy_up()
+    tidy_up_allowing_warnings()
     expect shown("etna/CURRENT.png") == "two"
     expect names_in("tidy/etna") == ["CURRENT.png", "main.png", "pinned", "revisions"]
   })

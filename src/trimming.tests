@@ -1,23 +1,16 @@
 // These run the real main with --keep, on a simulated machine.
 import sim
 import server/scenarios { CommandResult, run_command }
-import ./runs { interrupt_each_step }
+import ./runs { interrupt_each_step, tidy_up_quietly }
 import ./samples
 import ./studio { copied, delete, export, move, names_in, pinned_in, revisions_of, shown }
-
-// Brings the tidy folder up to date, and returns what was printed.
-fn tidy_up(options: Str) -> Text {
-  result = run_command("in tidy --once {options}")
-  expect result.exit_code == 0 and result.stderr == ""
-  result.stdout
-}
 
 // Runs with these options after each export.
 fn with_exports(options: Str, exported: [(Text, Text)], scene: fn()) {
   scenarios.run(studio.main_with_birth_times, autostart: false, () => {
     for (name, label) in exported {
       export(name, label)
-      _ = tidy_up(options)
+      _ = tidy_up_quietly(options)
     }
 
     scene()
@@ -33,7 +26,7 @@ test "only the last few revisions are kept, under their usual names" with scenar
   with_exports("--keep 2", versions("ABCD"), () => {
     export("volcano-v5.png", "E")
     before = (studio.everything_in("in"), studio.stamps_in("in"))
-    expect tidy_up("--keep 2") == "volcano: volcano-v5.png\n"
+    expect tidy_up_quietly("--keep 2") == "volcano: volcano-v5.png\n"
     expect revisions_of("volcano") == ["main 4 - volcano-v4.png: D", "main 5 - volcano-v5.png: E"]
     expect shown("volcano/CURRENT.png") == "E" and shown("volcano/main.png") == "E"
     expect copied() == ["D", "E"]
@@ -61,7 +54,7 @@ test "the option isn't remembered" with scenarios {
     all = revisions_of("volcano")
     expect all.size == 4
     for (options, count) in [("--keep 1", 1), ("--keep 3", 3), ("", 4), ("--keep 1000000", 4)] {
-      expect tidy_up(options) == "volcano: volcano-v4.png\n"
+      expect tidy_up_quietly(options) == "volcano: volcano-v4.png\n"
       expect revisions_of("volcano") == all.last_items(count)
       expect copied().join("") == "ABCD".last_bytes(count)
       expect shown("volcano/CURRENT.png") == "D"
@@ -80,7 +73,7 @@ test "merged alternatives are trimmed as one" with scenarios {
   with_exports("--keep 2", exported, () => {
     expect revisions_of("volcano").size == 4
     move("tidy/volcano/blue.png", "tidy/volcano/main.png")
-    _ = tidy_up("--keep 2")
+    _ = tidy_up_quietly("--keep 2")
     expect revisions_of("volcano")
       == ["main 3 - volcano-blue-v2.png: C", "main 4 - volcano-v2.png: D"]
     expect copied() == ["C", "D"]
@@ -117,12 +110,12 @@ test "a pin outlasts its revision's link, and is printed as before" with scenari
     move("tidy/volcano/main.png", "tidy/volcano/pinned/main.png")
     export("volcano-v2.png", "B")
     export("volcano-v3.png", "C")
-    expect tidy_up("--keep 1") == "volcano: volcano-v1.png (pinned)\n"
+    expect tidy_up_quietly("--keep 1") == "volcano: volcano-v1.png (pinned)\n"
     expect revisions_of("volcano") == ["main 3 - volcano-v3.png: C"]
     expect shown("volcano/CURRENT.png") == "A" and pinned_in("volcano") == ["A"]
     expect copied() == ["A", "C"]
     delete("tidy/volcano/pinned/main.png")
-    expect tidy_up("--keep 1") == "volcano: volcano-v3.png\n" and copied() == ["C"]
+    expect tidy_up_quietly("--keep 1") == "volcano: volcano-v3.png\n" and copied() == ["C"]
   })
 }
 
@@ -131,7 +124,7 @@ test "deleting the current file falls back to a trimmed one, in the same run" wi
     delete("in/volcano-v3.png")
     name = each("volcano-v2.png", "volcano-final.png")
     if name != "volcano-v2.png" { move("in/volcano-v2.png", "in/{name}") }
-    expect tidy_up("--keep 1 --deliver out") == "volcano: {name}\n"
+    expect tidy_up_quietly("--keep 1 --deliver out") == "volcano: {name}\n"
     expect revisions_of("volcano") == ["main 2 - {name}: B"] and copied() == ["B"]
     expect shown("volcano/CURRENT.png") == "B" and studio.delivered() == ["volcano.png: B"]
   })
@@ -141,7 +134,7 @@ test "a touched or copied export stays trimmed" with scenarios {
   with_exports("--keep 1", versions("ABC"), () => {
     studio.touch("in/volcano-v1.png")
     studio.duplicate("in/volcano-v2.png", "in/volcano-v9.png", keeps_date: false)
-    expect tidy_up("--keep 1") == "volcano: volcano-v3.png\n"
+    expect tidy_up_quietly("--keep 1") == "volcano: volcano-v3.png\n"
     expect revisions_of("volcano") == ["main 3 - volcano-v3.png: C"] and copied() == ["C"]
   })
 }
@@ -150,10 +143,10 @@ test "a link that was put aside pins its picture, even once that's trimmed" with
   with_exports("--keep 1", versions("A"), () => {
     move("tidy/volcano/main.png", "desk/main.png")
     export("volcano-v2.png", "B")
-    _ = tidy_up("--keep 1")
+    _ = tidy_up_quietly("--keep 1")
     expect copied() == ["B"]
     move("desk/main.png", "tidy/volcano/pinned/main.png")
-    expect tidy_up("--keep 1") == "volcano: volcano-v1.png (pinned)\n"
+    expect tidy_up_quietly("--keep 1") == "volcano: volcano-v1.png (pinned)\n"
     expect shown("volcano/CURRENT.png") == "A"
   })
 }
@@ -170,7 +163,7 @@ test "a trimmed revision is passed over, with a warning, while it can't be read"
     }
 
     studio.set_mode("in/volcano-v2.png", 0o644)
-    expect tidy_up("--keep 1") == "volcano: volcano-v2.png\n"
+    expect tidy_up_quietly("--keep 1") == "volcano: volcano-v2.png\n"
     expect revisions_of("volcano") == ["main 2 - volcano-v2.png: B"] and copied() == ["B"]
   })
 }
@@ -181,11 +174,11 @@ test "one that's half overwritten keeps its number, and comes back with its pict
     studio.write("in/volcano-v2.png", samples.half_a_picture())
     expect run_command("in tidy --once --keep 1").stderr.contains("isn't a whole")
     options = each("--keep 2", "")
-    _ = tidy_up(options)
+    _ = tidy_up_quietly(options)
     expect revisions_of("volcano") == ["main 1 - volcano-v1.png: A", "main 3 - volcano-v3.png: C"]
     export(each("volcano-v2.png", "volcano-backup.png"), "B")
     delete("in/volcano-v3.png")
-    _ = tidy_up(options)
+    _ = tidy_up_quietly(options)
     expect shown("volcano/CURRENT.png") == "B" and copied() == ["A", "B"]
   })
 }
@@ -205,7 +198,7 @@ fn expect_links_to_show(labels: [Str]) {
 }
 
 fn expect_recovery() {
-  expect tidy_up("--keep 1") == "volcano: volcano-blue-v2.png\n"
+  expect tidy_up_quietly("--keep 1") == "volcano: volcano-blue-v2.png\n"
   expect revisions_of("volcano")
     == ["blue 2 - volcano-blue-v2.png: Y", "main 2 - volcano-v2.png: B"]
   expect copied() == ["B", "Y"]
@@ -253,7 +246,7 @@ test "a link that's pinned just as it's trimmed keeps its picture" with scenario
     })
 
     was_pinned = not names_in("in").has("volcano-blue.png")
-    _ = tidy_up("--keep 1")
+    _ = tidy_up_quietly("--keep 1")
     expect shown("volcano/CURRENT.png") == if was_pinned { "X" } else { "Y" }
   })
 }
@@ -265,7 +258,7 @@ test "an export that's renamed just as it's needed is still found" with scenario
 
     // A look that sees a file move leaves the deletions to the next one.
     expect shown("volcano/main.png") is some("B" | "C")
-    _ = tidy_up("--keep 1")
+    _ = tidy_up_quietly("--keep 1")
     expect shown("volcano/main.png") == "B"
   })
 }
@@ -282,7 +275,7 @@ test "a link stays whole while its file is overwritten again and again" with sce
 test "a trimmed pin outlasts the records, and even the copies" with scenarios {
   with_exports("", versions("ABC"), () => {
     move("tidy/volcano/revisions/main 1 - volcano-v1.png", "tidy/volcano/pinned/main.png")
-    _ = tidy_up("--keep 1")
+    _ = tidy_up_quietly("--keep 1")
     delete(each("tidy/.realfinal/state.json", "tidy/.realfinal"))
     expect run_command("in tidy --once --keep 1").stdout == "volcano: volcano-v1.png (pinned)\n"
     expect shown("volcano/CURRENT.png") == "A" and copied() == ["A", "C"]
