@@ -1,8 +1,7 @@
 // Moving links has to mean the same whether or not the program runs in between. So each pair of
 // decisions is made in two tidy folders, and only "watched" is refreshed after the first.
 import server/scenarios { run_command }
-import ./main
-import ./runs { tidy_up_allowing_warnings }
+import ./runs { tidy_up_allowing_warnings, without_birth_times }
 import ./studio { delete, export, links_in, move }
 
 table Decision | from: Str                                      | to: Str? {
@@ -55,7 +54,7 @@ test "two decisions mean the same with or without a run between them" with scena
   set_time_limit(120s)
   (first, second, pinned) = (each(Decision.all), each(Decision.all), each("main", "blue"))
   if first.from == second.from or covers_up(second, first) { return }
-  scenarios.run(main.main, autostart: false, () => {
+  without_birth_times(() => {
     for name in ["volcano1", "volcano-blue1", "volcano2", "volcano-blue2", "glacier"] {
       export("{name}.png", name)
     }

@@ -1,7 +1,7 @@
 // These run the real main with --deliver, on a simulated machine.
 import system { FileTime }
 import server/scenarios { CommandResult, becomes_true, run_command, start_command, wait }
-import ./runs { deliver_quietly }
+import ./runs { deliver_quietly, export_each, with_birth_times }
 import ./studio { delete, delivered, export, move, names_in, set_mode, shown, write }
 import ./samples
 
@@ -21,20 +21,8 @@ fn fail_to_deliver() {
   expect result.exit_code == 1 and result.stderr.contains("can't deliver")
 }
 
-// Delivers after each export.
-fn with_exports(exported: [(Str, Str)], scene: fn()) {
-  scenarios.run(studio.main_with_birth_times, autostart: false, () => {
-    for (name, label) in exported {
-      export(name, label)
-      deliver_quietly()
-    }
-
-    scene()
-  })
-}
-
 test "each video gets a file, in a folder that may be new and on another disk" with scenarios {
-  with_exports([], () => {
+  with_birth_times(() => {
     for name in ["volcano-blue", "volcano", "glacier"] { export("{name}.png", name) }
     folder = each("out", "shared/for you", "/tmp/out")
     expect run_command("in tidy --once --deliver '{folder}'")
@@ -49,7 +37,7 @@ test "each video gets a file, in a folder that may be new and on another disk" w
 }
 
 test "nested folders are refused, and nothing is made" with scenarios {
-  with_exports([], () => {
+  with_birth_times(() => {
     export("volcano-final.png", "A")
     studio.make_link("links/in", "../in")
     before = names_in("")
@@ -61,7 +49,7 @@ test "nested folders are refused, and nothing is made" with scenarios {
 }
 
 test "the links are made even if the folder can't be made, read or written" with scenarios {
-  with_exports([], () => {
+  with_birth_times(() => {
     export("volcano-final.png", "A")
     if each(true, false) {
       scenarios.write_file("out", "a file")
@@ -76,7 +64,8 @@ test "the links are made even if the folder can't be made, read or written" with
 }
 
 test "a copy that was tampered with isn't delivered, and the rest are" with scenarios {
-  with_exports([("volcano.png", "A"), ("glacier.png", "B")], () => {
+  with_birth_times(() => {
+    export_each([("volcano.png", "A"), ("glacier.png", "B")], deliver_quietly)
     kept = studio.links_in("tidy")["volcano/CURRENT.png"].replace("..", "tidy")
     set_mode(kept, 0o644)
     write(kept, samples.half_a_picture())
@@ -87,7 +76,8 @@ test "a copy that was tampered with isn't delivered, and the rest are" with scen
 }
 
 test "the watcher delivers again what's deleted" with scenarios {
-  with_exports([("volcano-final.png", "A")], () => {
+  with_birth_times(() => {
+    export_each([("volcano-final.png", "A")], deliver_quietly)
     process = start_command("in tidy --deliver out")
     wait(5s)
     if each(true, false) { delete(each("out/volcano.png", "out")) } else { move("out", "old/out") }
@@ -101,7 +91,8 @@ test "the watcher delivers again what's deleted" with scenarios {
 
 test "the files follow exports and deletions, and are otherwise untouched" with scenarios {
   exported = [("volcano-final.png", "A"), ("glacier-final.png", "B"), ("volcano-final2.png", "C")]
-  with_exports(exported, () => {
+  with_birth_times(() => {
+    export_each(exported, deliver_quietly)
     expect delivered() == ["glacier.png: B", "volcano.png: C"]
     before = studio.stamps_in("out")
     studio.touch("in/volcano-final.png")
@@ -123,7 +114,8 @@ test "the files follow exports and deletions, and are otherwise untouched" with 
 }
 
 test "pinning takes the alternatives away, and releasing brings them back" with scenarios {
-  with_exports([("volcano-blue.png", "A"), ("volcano-final.png", "B")], () => {
+  with_birth_times(() => {
+    export_each([("volcano-blue.png", "A"), ("volcano-final.png", "B")], deliver_quietly)
     expect delivered()
       == ["compare/volcano/blue.png: A", "compare/volcano/main.png: B", "volcano.png: B"]
     move("tidy/volcano/blue.png", "tidy/volcano/pinned/blue.png")
@@ -143,21 +135,21 @@ test "pinning takes the alternatives away, and releasing brings them back" with 
 }
 
 test "of two links that arrive in pinned/ at once, the last by name wins" with scenarios {
-  with_exports(
-    [("volcano-red.png", "A"), ("volcano-blue.png", "B"), ("volcano-v1.png", "C")],
-    () => {
-      for link in ["red.png", "blue.png"] {
-        move("tidy/volcano/{link}", "tidy/volcano/pinned/{link}")
-      }
+  exported = [("volcano-red.png", "A"), ("volcano-blue.png", "B"), ("volcano-v1.png", "C")]
+  with_birth_times(() => {
+    export_each(exported, deliver_quietly)
+    for link in ["red.png", "blue.png"] {
+      move("tidy/volcano/{link}", "tidy/volcano/pinned/{link}")
+    }
 
-      deliver_quietly()
-      expect names_in("tidy/volcano/pinned") == ["red.png"] and delivered() == ["volcano.png: A"]
-    },
-  )
+    deliver_quietly()
+    expect names_in("tidy/volcano/pinned") == ["red.png"] and delivered() == ["volcano.png: A"]
+  })
 }
 
 test "a symbolic link to a picture or a folder isn't an export" with scenarios {
-  with_exports([("volcano-v1.png", "A")], () => {
+  with_birth_times(() => {
+    export_each([("volcano-v1.png", "A")], deliver_quietly)
     write("elsewhere/final.png", samples.picture("B"))
     studio.make_link("in/volcano-v2.png", "../elsewhere/final.png")
     studio.make_link("in/glacier", "../elsewhere")
@@ -167,7 +159,8 @@ test "a symbolic link to a picture or a folder isn't an export" with scenarios {
 }
 
 test "a file's name follows its format and its video's folder" with scenarios {
-  with_exports([("volcano-final.png", "A")], () => {
+  with_birth_times(() => {
+    export_each([("volcano-final.png", "A")], deliver_quietly)
     write("in/volcano-final2.jpg", samples.jpeg)
     deliver_quietly()
     expect delivered() == ["volcano.jpg: J"]
@@ -187,7 +180,7 @@ test "a file's name follows its format and its video's folder" with scenarios {
 fn put(path: Str, label: Str) { write("out/{path}", samples.picture(label)) }
 
 test "the creator's files and edits are left alone" with scenarios {
-  with_exports([], () => {
+  with_birth_times(() => {
     put("glacier.png", "X")
     put("notes.txt", "notes")
     export("volcano-final.png", "A")
@@ -210,7 +203,8 @@ test "the creator's files and edits are left alone" with scenarios {
 }
 
 test "a file that was found edited stays the creator's once the edit is undone" with scenarios {
-  with_exports([("volcano-v1.png", "A")], () => {
+  with_birth_times(() => {
+    export_each([("volcano-v1.png", "A")], deliver_quietly)
     put("volcano.png", "X")
     deliver_around(["volcano.png"])
     put("volcano.png", "A")
@@ -222,7 +216,8 @@ test "a file that was found edited stays the creator's once the edit is undone" 
 
 test "a file with the right name and bytes counts as delivered, and an old one doesn't"
     with scenarios {
-  with_exports([("volcano-final.png", "A"), ("volcano-final2.png", "B")], () => {
+  with_birth_times(() => {
+    export_each([("volcano-final.png", "A"), ("volcano-final2.png", "B")], deliver_quietly)
     put("volcano.png", "A")
     put("glacier.png", "C")
     export("glacier.png", "C")
@@ -234,19 +229,18 @@ test "a file with the right name and bytes counts as delivered, and an old one d
 }
 
 // Runs without the option have left both delivered files outdated.
-fn with_outdated_files(scene: fn()) {
-  with_exports([("volcano-final.png", "A"), ("glacier-final.png", "B")], () => {
-    before = studio.stamps_in("out")
-    export("volcano-final2.png", "C")
-    delete("in/glacier-final.png")
-    expect run_command("in tidy --once").exit_code == 0
-    expect studio.stamps_in("out") == before
-    scene()
-  })
+fn leave_outdated_files() {
+  export_each([("volcano-final.png", "A"), ("glacier-final.png", "B")], deliver_quietly)
+  before = studio.stamps_in("out")
+  export("volcano-final2.png", "C")
+  delete("in/glacier-final.png")
+  expect run_command("in tidy --once").exit_code == 0
+  expect studio.stamps_in("out") == before
 }
 
 test "the delivered files are known after the records are lost" with scenarios {
-  with_outdated_files(() => {
+  with_birth_times(() => {
+    leave_outdated_files()
     delete(each("tidy/.realfinal/state.json", "tidy/.realfinal"))
     result = run_command(once)
     expect result.exit_code == 0
@@ -256,7 +250,8 @@ test "the delivered files are known after the records are lost" with scenarios {
 }
 
 test "they're known after the tidy folder and the delivery folder are moved" with scenarios {
-  with_outdated_files(() => {
+  with_birth_times(() => {
+    leave_outdated_files()
     for folder in ["tidy", "out"] { move(folder, "new/{folder}") }
     expect run_command("in new/tidy --once --deliver new/out").stderr == ""
     expect delivered("new/out") == ["volcano.png: C"] and names_in("new/out").size == 2
@@ -264,7 +259,8 @@ test "they're known after the tidy folder and the delivery folder are moved" wit
 }
 
 test "with damaged receipts, the run warns and destroys nothing" with scenarios {
-  with_outdated_files(() => {
+  with_birth_times(() => {
+    leave_outdated_files()
     write("out/{names_in("out")[0]}/receipts.json", "junk")
     expect run_command(once).stderr.contains("receipts.json was damaged")
     deliver_around(["volcano.png"])
@@ -273,7 +269,8 @@ test "with damaged receipts, the run warns and destroys nothing" with scenarios 
 }
 
 test "a file that can't be read is left until it can be" with scenarios {
-  with_outdated_files(() => {
+  with_birth_times(() => {
+    leave_outdated_files()
     for name in ["glacier.png", "volcano.png"] { set_mode("out/{name}", 0) }
     deliver_around(["glacier.png", "volcano.png"])
     for name in ["glacier.png", "volcano.png"] { set_mode("out/{name}", 0o444) }
@@ -283,7 +280,8 @@ test "a file that can't be read is left until it can be" with scenarios {
 }
 
 test "files are replaced and removed on a disk that can't swap, such as NFS" with scenarios {
-  with_outdated_files(() => {
+  with_birth_times(() => {
+    leave_outdated_files()
     scenarios.main_host().edit_disk(disk => {
       disk.supports_swaps = false
       disk.supports_new_renames = false
@@ -296,7 +294,7 @@ test "files are replaced and removed on a disk that can't swap, such as NFS" wit
 }
 
 test "links aren't followed, and another tidy folder's files stay" with scenarios {
-  with_exports([], () => {
+  with_birth_times(() => {
     write("elsewhere/1", "")
     delete("elsewhere/1")
     studio.make_link("out/compare", "../elsewhere")
@@ -315,7 +313,8 @@ test "links aren't followed, and another tidy folder's files stay" with scenario
 }
 
 test "a tidy folder with another's token or its old path doesn't take its files" with scenarios {
-  with_exports([("volcano-final.png", "A")], () => {
+  with_birth_times(() => {
+    export_each([("volcano-final.png", "A")], deliver_quietly)
     write("in2/glacier-final.png", samples.picture("C"))
     other = each("tidy", "copy")
     studio.duplicate("tidy/.realfinal/token", "copy/.realfinal/token", keeps_date: true)
@@ -326,7 +325,8 @@ test "a tidy folder with another's token or its old path doesn't take its files"
 }
 
 test "the watcher catches up once it may write again" with scenarios {
-  with_exports([("volcano-final.png", "A")], () => {
+  with_birth_times(() => {
+    export_each([("volcano-final.png", "A")], deliver_quietly)
     set_mode("out", 0o555)
     export("volcano-final2.png", "B")
     fail_to_deliver()
@@ -349,14 +349,16 @@ test "dates with underscores or dots mark revisions too" with scenarios {
     ("volcano 2027.01.10 final.png", "C"),
     ("vlog_2027_01_07_final.png", "D"),
   ]
-  with_exports(exported, () => {
+  with_birth_times(() => {
+    export_each(exported, deliver_quietly)
     expect names_in("tidy") == [".realfinal", "vlog-2027-01-07", "volcano"]
     expect delivered() == ["vlog-2027-01-07.png: D", "volcano.png: C"]
   })
 }
 
 test "an old name stays until its successor has arrived, and other old names don't" with scenarios {
-  with_exports([("volcano-final.png", "A"), ("glacier.png", "B")], () => {
+  with_birth_times(() => {
+    export_each([("volcano-final.png", "A"), ("glacier.png", "B")], deliver_quietly)
     (successor, label) = each(("volcano.jpg", "J"), ("lava.jpg", "J"), ("lava.png", "A"))
     if label == "J" { write("in/volcano-final2.jpg", samples.jpeg) }
     if successor.starts_with("lava") { move("tidy/volcano", "tidy/lava") }
@@ -374,7 +376,8 @@ test "an old name stays until its successor has arrived, and other old names don
 }
 
 test "a subfolder that can't be read or written doesn't hold up the rest" with scenarios {
-  with_exports([("volcano-blue.png", "A"), ("volcano-final.png", "B")], () => {
+  with_birth_times(() => {
+    export_each([("volcano-blue.png", "A"), ("volcano-final.png", "B")], deliver_quietly)
     write("in/volcano-final2.jpg", samples.jpeg)
     set_mode("out/compare/volcano", each(0, 0o555))
     fail_to_deliver()
@@ -388,7 +391,8 @@ test "a subfolder that can't be read or written doesn't hold up the rest" with s
 }
 
 test "an edit is noticed even if it keeps the file's size and date" with scenarios {
-  with_exports([("volcano-final.png", "A")], () => {
+  with_birth_times(() => {
+    export_each([("volcano-final.png", "A")], deliver_quietly)
     date = FileTime.from_seconds(1_000_000_000)
     studio.set_date("out/volcano.png", date)
     wait(each(0s, 1m))
@@ -401,7 +405,8 @@ test "an edit is noticed even if it keeps the file's size and date" with scenari
 }
 
 test "a name that the disk refuses holds up nothing else, and is forgotten" with scenarios {
-  with_exports([("volcano-final.png", "A")], () => {
+  with_birth_times(() => {
+    export_each([("volcano-final.png", "A")], deliver_quietly)
     long = "x".repeat(255)
     move("tidy/volcano", "tidy/{long}")
     export("glacier.png", "B")
@@ -414,7 +419,8 @@ test "a name that the disk refuses holds up nothing else, and is forgotten" with
 }
 
 test "a forged receipt can't lead out of the folder" with scenarios {
-  with_exports([("volcano.png", "A")], () => {
+  with_birth_times(() => {
+    export_each([("volcano.png", "A")], deliver_quietly)
     receipts = "out/{names_in("out")[0]}/receipts.json"
     write(receipts, (scenarios.read_file(receipts) else "").replace("volcano", "../in/volcano"))
     deliver_quietly()
@@ -423,7 +429,8 @@ test "a forged receipt can't lead out of the folder" with scenarios {
 }
 
 test "on a disk that ignores case, a change of case doesn't remove the file" with scenarios {
-  with_exports([("volcano-final.png", "A")], () => {
+  with_birth_times(() => {
+    export_each([("volcano-final.png", "A")], deliver_quietly)
     move("tidy/volcano", "tidy/Volcano")
     expect run_command("in tidy --once").exit_code == 0
     scenarios.main_host().edit_disk(disk => { disk.ignores_case = true })

@@ -3,6 +3,7 @@
 // program's code.
 import system { FileTime }
 import server/scenarios { run_command }
+import ./runs { with_birth_times }
 import ./samples { half_a_picture }
 import ./studio { delete, duplicate, everything_in, move, shown, write }
 
@@ -445,7 +446,7 @@ fn check_history(steps: [Step]) {
 }
 
 fn after_history(steps: [Step], scene: fn(Model)) {
-  scenarios.run(studio.main_with_birth_times, autostart: false, () => {
+  with_birth_times(() => {
     var model = Model {}
     for name in Name.all {
       if name != :volcano3 { model.play(:export(name)) }

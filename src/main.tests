@@ -3,24 +3,20 @@ import server/scenarios {
   CommandResult, becomes_true, consistently, read_file, run_command, set_disk_fault, start_command,
   wait,
 }
-import ./runs { tidy_up_quietly }
+import ./runs { export_each, tidy_up_quietly, with_birth_times, without_birth_times }
 import ./samples { half_a_picture }
-import ./studio {
-  delete, export, inode_of, main_with_birth_times, move, names_in, pinned_in, shown, touch, write,
-}
+import ./studio { delete, export, inode_of, move, names_in, pinned_in, shown, touch, write }
 
-fn with_volcano(scene: fn()) {
-  scenarios.run(main, autostart: false, () => {
-    export("volcano-final.png", "one")
-    export("volcano-final-blue-copy.png", "blue")
-    export("volcano-final2.png", "two")
-    expect tidy_up_quietly() == "volcano: volcano-final2.png\n"
-    scene()
-  })
+fn start_volcano() {
+  export("volcano-final.png", "one")
+  export("volcano-final-blue-copy.png", "blue")
+  export("volcano-final2.png", "two")
+  expect tidy_up_quietly() == "volcano: volcano-final2.png\n"
 }
 
 test "each alternative gets a link, and so does the current choice" with scenarios {
-  with_volcano(() => {
+  without_birth_times(() => {
+    start_volcano()
     expect names_in("tidy/volcano")
       == ["CURRENT.png", "blue.png", "main.png", "pinned", "revisions"]
     expect shown("volcano/CURRENT.png") == "two"
@@ -31,7 +27,8 @@ test "each alternative gets a link, and so does the current choice" with scenari
 }
 
 test "a link keeps the last whole picture of a file that's half overwritten" with scenarios {
-  with_volcano(() => {
+  without_birth_times(() => {
+    start_volcano()
     write("in/volcano-final2.png", half_a_picture())
     expect run_command("in tidy --once").stderr.contains("volcano-final2.png isn't a whole")
     expect shown("volcano/CURRENT.png") == "two"
@@ -42,7 +39,8 @@ test "a link keeps the last whole picture of a file that's half overwritten" wit
 }
 
 test "a BMP or WebP becomes current only once its reserved room is filled" with scenarios {
-  with_volcano(() => {
+  without_birth_times(() => {
+    start_volcano()
     extension = each("bmp", "webp")
     name = "volcano-final3.{extension}"
     whole = samples.whole_bmp_or_webp(extension)
@@ -57,7 +55,8 @@ test "a BMP or WebP becomes current only once its reserved room is filled" with 
 }
 
 test "a copied, rewritten or restored export stays old" with scenarios {
-  with_volcano(() => {
+  without_birth_times(() => {
+    start_volcano()
     export("volcano-final.png", "one")
     export("volcano-final9.png", "one")
     delete("in/volcano-final-blue-copy.png")
@@ -69,7 +68,7 @@ test "a copied, rewritten or restored export stays old" with scenarios {
 }
 
 test "a touched export stays old, even with a deleted file's inode number" with scenarios {
-  scenarios.run(main_with_birth_times, autostart: false, () => {
+  with_birth_times(() => {
     export("volcano-final.png", "one")
     export("volcano-final2.png", "two")
     _ = tidy_up_quietly()
@@ -84,7 +83,7 @@ test "a touched export stays old, even with a deleted file's inode number" with 
 }
 
 test "a copy stays old even if its original is touched before either has settled" with scenarios {
-  scenarios.run(main_with_birth_times, autostart: false, () => {
+  with_birth_times(() => {
     export("volcano-final.png", "one")
     export("volcano-final2.png", "two")
     export("volcano-final copy.png", "one")
@@ -97,7 +96,7 @@ test "a copy stays old even if its original is touched before either has settled
 }
 
 test "a copy that keeps its date doesn't take a new picture from its video" with scenarios {
-  scenarios.run(main_with_birth_times, autostart: false, () => {
+  with_birth_times(() => {
     export("volcano-final2.png", "two")
     _ = tidy_up_quietly()
     export("volcano-final2.png", "three")
@@ -107,7 +106,7 @@ test "a copy that keeps its date doesn't take a new picture from its video" with
 }
 
 test "an export over an old file is the newest, even if it's renamed at once" with scenarios {
-  scenarios.run(main_with_birth_times, autostart: false, () => {
+  with_birth_times(() => {
     export("volcano-final.png", "one")
     export("volcano-final2.png", "two")
     _ = start_command("in tidy")
@@ -122,7 +121,7 @@ test "an export over an old file is the newest, even if it's renamed at once" wi
 }
 
 test "a copy with a deleted file's inode number isn't that file renamed" with scenarios {
-  scenarios.run(main_with_birth_times, autostart: false, () => {
+  with_birth_times(() => {
     export("volcano.png", "lava")
     export("glacier.png", "ice")
     _ = tidy_up_quietly()
@@ -139,7 +138,8 @@ test "a copy with a deleted file's inode number isn't that file renamed" with sc
 }
 
 test "deleting falls back, until nothing of the video is left" with scenarios {
-  with_volcano(() => {
+  without_birth_times(() => {
+    start_volcano()
     delete("in/volcano-final2.png")
     _ = tidy_up_quietly()
     expect shown("volcano/main.png") == "one" and shown("volcano/CURRENT.png") == "blue"
@@ -150,7 +150,8 @@ test "deleting falls back, until nothing of the video is left" with scenarios {
 }
 
 test "a renamed export brings its new name into the family" with scenarios {
-  with_volcano(() => {
+  without_birth_times(() => {
+    start_volcano()
     move("in/volcano-final2.png", "in/lava.png")
     export("lava2.png", "three")
     expect tidy_up_quietly() == "volcano: lava2.png\n"
@@ -158,7 +159,8 @@ test "a renamed export brings its new name into the family" with scenarios {
 }
 
 test "a duplicate that's renamed for another video leaves its original alone" with scenarios {
-  with_volcano(() => {
+  without_birth_times(() => {
+    start_volcano()
     export("volcano-final2 copy.png", "two")
     _ = tidy_up_quietly()
     move("in/volcano-final2 copy.png", "in/glacier.png")
@@ -170,7 +172,8 @@ test "a duplicate that's renamed for another video leaves its original alone" wi
 }
 
 test "a file that's saved over a link is left alone" with scenarios {
-  with_volcano(() => {
+  without_birth_times(() => {
+    start_volcano()
     delete("tidy/volcano/main.png")
     write("tidy/volcano/main.png", "mine")
     export("volcano-final3.png", "three")
@@ -184,7 +187,8 @@ test "a file that's saved over a link is left alone" with scenarios {
 }
 
 test "lost links and copies are made again" with scenarios {
-  with_volcano(() => {
+  without_birth_times(() => {
+    start_volcano()
     delete(each("tidy/volcano/CURRENT.png", "tidy/volcano", "tidy/.realfinal/copies"))
     _ = tidy_up_quietly()
     expect shown("volcano/CURRENT.png") == "two"
@@ -192,7 +196,8 @@ test "lost links and copies are made again" with scenarios {
 }
 
 test "a damaged state file stops the program, and nothing is changed" with scenarios {
-  with_volcano(() => {
+  without_birth_times(() => {
+    start_volcano()
     saved = read_file("tidy/.realfinal/state.json") else ""
     damaged = each(
       "oops",
@@ -209,7 +214,8 @@ test "a damaged state file stops the program, and nothing is changed" with scena
 }
 
 test "missing and nested folders are refused" with scenarios {
-  with_volcano(() => {
+  without_birth_times(() => {
+    start_volcano()
     expect run_command("x tidy")
       == CommandResult { exit_code: 1, stderr: "realfinal: x: no such file or folder\n" }
     expect run_command(each("in in", "in in/tidy", "tidy/volcano tidy")).exit_code == 2
@@ -217,7 +223,7 @@ test "missing and nested folders are refused" with scenarios {
 }
 
 test "--settle needs a time above zero, or nothing is made" with scenarios {
-  with_exports([], () => {
+  with_birth_times(() => {
     export("volcano-v1.png", "A")
     before = names_in("")
     settle = each("0s", "5", "soon")
@@ -227,7 +233,8 @@ test "--settle needs a time above zero, or nothing is made" with scenarios {
 }
 
 test "an export that changes while it settles is left for the next run" with scenarios {
-  with_exports([("volcano-v1.png", "A")], () => {
+  with_birth_times(() => {
+    export_each([("volcano-v1.png", "A")], () => tidy_up_quietly())
     export("volcano-v2.png", "B")
     process = start_command("in tidy --once --settle 4s")
     wait(2s)
@@ -248,7 +255,8 @@ fn pin_blue() {
 }
 
 test "a pin outlasts new exports, an overwrite and a deletion" with scenarios {
-  with_volcano(() => {
+  without_birth_times(() => {
+    start_volcano()
     pin_blue()
     expect shown("volcano/blue.png") == "blue"
     export("volcano-final-blue-copy.png", "bluer")
@@ -262,7 +270,8 @@ test "a pin outlasts new exports, an overwrite and a deletion" with scenarios {
 }
 
 test "taking the link out of pinned releases it" with scenarios {
-  with_volcano(() => {
+  without_birth_times(() => {
+    start_volcano()
     pin_blue()
     match each(0..3) {
       0 => delete("tidy/volcano/pinned/blue.png")
@@ -279,7 +288,8 @@ test "taking the link out of pinned releases it" with scenarios {
 }
 
 test "a new pin replaces the old one, and may be an old revision" with scenarios {
-  with_volcano(() => {
+  without_birth_times(() => {
+    start_volcano()
     pin_blue()
     move("tidy/volcano/revisions/main 1 - volcano-final.png", "tidy/volcano/pinned/a.png")
     expect tidy_up_quietly() == "volcano: volcano-final.png (pinned)\n"
@@ -288,7 +298,8 @@ test "a new pin replaces the old one, and may be an old revision" with scenarios
 }
 
 test "saving a file over the pin's link doesn't release it" with scenarios {
-  with_volcano(() => {
+  without_birth_times(() => {
+    start_volcano()
     pin_blue()
     delete("tidy/volcano/pinned/blue.png")
     write("tidy/volcano/pinned/blue.png", "mine")
@@ -299,7 +310,8 @@ test "saving a file over the pin's link doesn't release it" with scenarios {
 }
 
 test "an alternative that's moved to another video takes its later exports along" with scenarios {
-  with_volcano(() => {
+  without_birth_times(() => {
+    start_volcano()
     move("tidy/volcano/blue.png", "tidy/glacier/icy.png")
     export("volcano-blue2.png", "bluer")
     expect tidy_up_quietly() == "volcano: volcano-final2.png\nglacier: volcano-blue2.png\n"
@@ -308,7 +320,8 @@ test "an alternative that's moved to another video takes its later exports along
 }
 
 test "an alternative can be merged into the main one" with scenarios {
-  with_volcano(() => {
+  without_birth_times(() => {
+    start_volcano()
     move("tidy/volcano/blue.png", each("tidy/volcano/main.png", "tidy/volcano/revisions/blue.png"))
     _ = tidy_up_quietly()
     expect shown("volcano/main.png") == "two" and shown("volcano/blue.png") is none
@@ -319,7 +332,8 @@ test "an alternative can be merged into the main one" with scenarios {
 }
 
 test "a correction counts if a pin was released since the last run" with scenarios {
-  with_volcano(() => {
+  without_birth_times(() => {
+    start_volcano()
     pin_blue()
     delete("tidy/volcano/pinned/blue.png")
     move("tidy/volcano/blue.png", "tidy/volcano/revisions/blue.png")
@@ -329,7 +343,8 @@ test "a correction counts if a pin was released since the last run" with scenari
 }
 
 test "a revision can be split off and an alternative merged between two runs" with scenarios {
-  with_volcano(() => {
+  without_birth_times(() => {
+    start_volcano()
     move("tidy/volcano/revisions/main 2 - volcano-final2.png", "tidy/volcano/dark.png")
     move("tidy/volcano/blue.png", "tidy/volcano/main.png")
     _ = tidy_up_quietly()
@@ -342,7 +357,8 @@ test "a revision can be split off and an alternative merged between two runs" wi
 }
 
 test "two alternatives can swap names" with scenarios {
-  with_volcano(() => {
+  without_birth_times(() => {
+    start_volcano()
     move("tidy/volcano/blue.png", "tidy/volcano/x.png")
     move("tidy/volcano/main.png", "tidy/volcano/blue.png")
     move("tidy/volcano/x.png", "tidy/volcano/main.png")
@@ -352,7 +368,8 @@ test "two alternatives can swap names" with scenarios {
 }
 
 test "a corrected file keeps its place when it's renamed and overwritten" with scenarios {
-  with_volcano(() => {
+  without_birth_times(() => {
+    start_volcano()
     move("tidy/volcano/revisions/main 2 - volcano-final2.png", "tidy/volcano/dark.png")
     _ = tidy_up_quietly()
     expect shown("volcano/main.png") == "one" and shown("volcano/dark.png") == "two"
@@ -366,7 +383,8 @@ test "a corrected file keeps its place when it's renamed and overwritten" with s
 }
 
 test "a revision that was given to untitled stays there when it's touched" with scenarios {
-  with_volcano(() => {
+  without_birth_times(() => {
+    start_volcano()
     move("tidy/volcano/revisions/main 2 - volcano-final2.png", "tidy/untitled/main.png")
     _ = tidy_up_quietly()
     touch("in/volcano-final2.png")
@@ -376,7 +394,8 @@ test "a revision that was given to untitled stays there when it's touched" with 
 }
 
 test "a correction outlasts giving the exports a new title" with scenarios {
-  with_volcano(() => {
+  without_birth_times(() => {
+    start_volcano()
     move("tidy/volcano/blue.png", "tidy/volcano/icy.png")
     _ = tidy_up_quietly()
     for name in names_in("in") { move("in/{name}", "in/{name.replace("volcano", "lava")}") }
@@ -386,7 +405,8 @@ test "a correction outlasts giving the exports a new title" with scenarios {
 }
 
 test "a correction stays with its file when two files swap names" with scenarios {
-  with_volcano(() => {
+  without_birth_times(() => {
+    start_volcano()
     move("tidy/volcano/revisions/main 1 - volcano-final.png", "tidy/volcano/dark.png")
     _ = tidy_up_quietly()
     move("in/volcano-final.png", "in/spare.png")
@@ -401,7 +421,8 @@ test "a correction stays with its file when two files swap names" with scenarios
 }
 
 test "a name that a rename taught wrongly can be taken back" with scenarios {
-  with_volcano(() => {
+  without_birth_times(() => {
+    start_volcano()
     move("in/volcano-final2.png", "in/glacier-red.png")
     _ = tidy_up_quietly()
     move("tidy/volcano/CURRENT.png", "tidy/glacier/CURRENT.png")
@@ -413,7 +434,8 @@ test "a name that a rename taught wrongly can be taken back" with scenarios {
 }
 
 test "a renamed folder keeps its pin, and gets the video's new alternatives" with scenarios {
-  with_volcano(() => {
+  without_birth_times(() => {
+    start_volcano()
     pin_blue()
     move("tidy/volcano", "tidy/Etna Erupts")
     _ = tidy_up_quietly()
@@ -425,7 +447,8 @@ test "a renamed folder keeps its pin, and gets the video's new alternatives" wit
 }
 
 test "a new pin replaces the old one even if the folder is renamed as well" with scenarios {
-  with_volcano(() => {
+  without_birth_times(() => {
+    start_volcano()
     pin_blue()
     move("tidy/volcano/main.png", "tidy/volcano/pinned/best.png")
     move("tidy/volcano", "tidy/etna")
@@ -434,7 +457,8 @@ test "a new pin replaces the old one even if the folder is renamed as well" with
 }
 
 test "a release or a correction counts even if the folder is renamed as well" with scenarios {
-  with_volcano(() => {
+  without_birth_times(() => {
+    start_volcano()
     pin_blue()
     delete("tidy/volcano/pinned/blue.png")
     move("tidy/volcano/blue.png", "tidy/glacier/blue.png")
@@ -446,7 +470,8 @@ test "a release or a correction counts even if the folder is renamed as well" wi
 }
 
 test "renaming a video doesn't take its pinned picture away from another video" with scenarios {
-  with_volcano(() => {
+  without_birth_times(() => {
+    start_volcano()
     pin_blue()
     move("tidy/volcano/blue.png", "tidy/glacier/blue.png")
     _ = tidy_up_quietly()
@@ -458,7 +483,8 @@ test "renaming a video doesn't take its pinned picture away from another video" 
 }
 
 test "links that are moved where they mean nothing are put back" with scenarios {
-  with_volcano(() => {
+  without_birth_times(() => {
+    start_volcano()
     pin_blue()
     move("tidy/volcano", "tidy/archive/volcano")
     expect tidy_up_quietly() == "volcano: volcano-final-blue-copy.png (pinned)\n"
@@ -467,7 +493,8 @@ test "links that are moved where they mean nothing are put back" with scenarios 
 }
 
 test "a link that's where a folder has to go makes way for it" with scenarios {
-  with_volcano(() => {
+  without_birth_times(() => {
+    start_volcano()
     delete("tidy/volcano/revisions")
     move("tidy/volcano/blue.png", each("tidy/glacier", "tidy/volcano/revisions"))
     export("glacier.png", "ice")
@@ -486,20 +513,9 @@ fn lose_records() {
   expect result.exit_code == 0 and result.stderr.contains("the records were missing")
 }
 
-// Runs after each export.
-fn with_exports(exported: [(Str, Str)], scene: fn()) {
-  scenarios.run(main_with_birth_times, autostart: false, () => {
-    for (name, label) in exported {
-      export(name, label)
-      _ = tidy_up_quietly()
-    }
-
-    scene()
-  })
-}
-
 test "a pin whose export is gone outlasts damaged and deleted records" with scenarios {
-  with_exports([("volcano-final.png", "A")], () => {
+  with_birth_times(() => {
+    export_each([("volcano-final.png", "A")], () => tidy_up_quietly())
     move("tidy/volcano/main.png", "tidy/volcano/pinned/main.png")
     _ = tidy_up_quietly()
     export("volcano-final.png", "B")
@@ -521,7 +537,8 @@ test "a pin whose export is gone outlasts damaged and deleted records" with scen
 }
 
 test "a pin stays in its renamed folder when the records are lost" with scenarios {
-  with_exports([("volcano-final.png", "A"), ("volcano-final2.png", "B")], () => {
+  with_birth_times(() => {
+    export_each([("volcano-final.png", "A"), ("volcano-final2.png", "B")], () => tidy_up_quietly())
     move("tidy/volcano/revisions/main 1 - volcano-final.png", "tidy/volcano/pinned/a.png")
     _ = tidy_up_quietly()
     move("tidy/volcano", "tidy/lava")
@@ -538,14 +555,15 @@ test "a dated export is a revision of its video" with scenarios {
     ("volcano_20270107_final.png", "B"),
     ("volcano 2027-01-08 v2 blue.png", "C"),
   ]
-  with_exports(exported, () => {
+  with_birth_times(() => {
+    export_each(exported, () => tidy_up_quietly())
     expect names_in("tidy") == [".realfinal", "volcano"] and shown("volcano/main.png") == "B"
     expect shown("volcano/blue.png") == "C" and shown("volcano/CURRENT.png") == "C"
   })
 }
 
 test "a vlog's date and a sequel's number are part of the title" with scenarios {
-  with_exports([], () => {
+  with_birth_times(() => {
     for title in ["vlog 2027-01-07", "vlog 2027-01-08", "rocky 2", "rocky 3"] {
       export("{title} final.png", title)
       _ = tidy_up_quietly()
@@ -557,7 +575,8 @@ test "a vlog's date and a sequel's number are part of the title" with scenarios 
 }
 
 test "moving a link over CURRENT pins it" with scenarios {
-  with_exports([("volcano-blue.png", "A"), ("volcano-final.png", "B")], () => {
+  with_birth_times(() => {
+    export_each([("volcano-blue.png", "A"), ("volcano-final.png", "B")], () => tidy_up_quietly())
     current = "tidy/volcano/CURRENT.{each("png", "jpg", "JPEG")}"
     move("tidy/volcano/blue.png", current)
     _ = tidy_up_quietly()
@@ -581,7 +600,8 @@ test "moving a link over CURRENT pins it" with scenarios {
 
 test "a link that arrives in pinned/ wins over one that's moved over CURRENT" with scenarios {
   exported = [("volcano-blue.png", "A"), ("volcano-red.png", "B"), ("volcano-final.png", "C")]
-  with_exports(exported, () => {
+  with_birth_times(() => {
+    export_each(exported, () => tidy_up_quietly())
     move("tidy/volcano/blue.png", "tidy/volcano/CURRENT.png")
     move("tidy/volcano/red.png", "tidy/volcano/pinned/red.png")
     _ = tidy_up_quietly()
@@ -592,7 +612,8 @@ test "a link that arrives in pinned/ wins over one that's moved over CURRENT" wi
 
 test "moving a link over another video's CURRENT is a correction" with scenarios {
   exported = [("volcano-blue.png", "A"), ("volcano-final.png", "B"), ("glacier-final.png", "C")]
-  with_exports(exported, () => {
+  with_birth_times(() => {
+    export_each(exported, () => tidy_up_quietly())
     move("tidy/volcano/blue.png", "tidy/glacier/CURRENT.png")
     _ = tidy_up_quietly()
     expect shown("glacier/blue.png") == "A" and shown("glacier/CURRENT.png") == "C"
@@ -603,7 +624,8 @@ test "moving a link over another video's CURRENT is a correction" with scenarios
 
 test "a link to what CURRENT shows pins nothing there, and the pin's own is released"
     with scenarios {
-  with_volcano(() => {
+  without_birth_times(() => {
+    start_volcano()
     link =
       each("main.png", "revisions/main 2 - volcano-final2.png", "CURRENT.png", "pinned/blue.png")
     if link == "pinned/blue.png" { pin_blue() }
@@ -615,7 +637,8 @@ test "a link to what CURRENT shows pins nothing there, and the pin's own is rele
 }
 
 test "nor does it hold that picture back when its alternative is given away" with scenarios {
-  with_volcano(() => {
+  without_birth_times(() => {
+    start_volcano()
     link = each("revisions/main 2 - volcano-final2.png", "CURRENT.png")
     move("tidy/volcano/{link}", "tidy/volcano/CURRENT.{each("png", "jpg", "bak")}")
     move("tidy/volcano/main.png", "tidy/glacier/main.png")
@@ -628,7 +651,8 @@ test "nor does it hold that picture back when its alternative is given away" wit
 
 test "a link that's copied over CURRENT, or given no picture's extension, pins nothing"
     with scenarios {
-  with_volcano(() => {
+  without_birth_times(() => {
+    start_volcano()
     if each(true, false) {
       delete("tidy/volcano/CURRENT.png")
       studio.make_link("tidy/volcano/CURRENT.png", studio.links_in("tidy")["volcano/blue.png"])
@@ -642,7 +666,8 @@ test "a link that's copied over CURRENT, or given no picture's extension, pins n
 
 test "a move over CURRENT counts even if another video's CURRENT to that picture goes"
     with scenarios {
-  with_volcano(() => {
+  without_birth_times(() => {
+    start_volcano()
     move("tidy/volcano/blue.png", "tidy/glacier/pinned/blue.png")
     _ = tidy_up_quietly()
     delete("tidy/glacier")
@@ -657,7 +682,8 @@ fn soon_shows(label: Str) -> Bool {
 }
 
 test "the watcher follows exports and links as they change" with scenarios {
-  with_volcano(() => {
+  without_birth_times(() => {
+    start_volcano()
     process = start_command("in tidy")
     wait(1s)
     export("volcano/final3.png", "three")
@@ -681,7 +707,7 @@ test "the watcher follows exports and links as they change" with scenarios {
 }
 
 test "the watcher says when a video has no exports left" with scenarios {
-  with_exports([], () => {
+  with_birth_times(() => {
     export("volcano-v1.png", "A")
     process = start_command("in tidy")
     expect becomes_true(5s, () => process.stdout() == "volcano: volcano-v1.png\n")
@@ -693,7 +719,8 @@ test "the watcher says when a video has no exports left" with scenarios {
 }
 
 test "a link holds still while its export is renamed again and again" with scenarios {
-  with_volcano(() => {
+  without_birth_times(() => {
+    start_volcano()
     _ = start_command("in tidy")
     for number in 2..8 {
       move("in/volcano-final{number}.png", "in/volcano-final{number + 1}.png")
@@ -703,7 +730,8 @@ test "a link holds still while its export is renamed again and again" with scena
 }
 
 test "a second run on the same tidy folder is refused" with scenarios {
-  with_volcano(() => {
+  without_birth_times(() => {
+    start_volcano()
     _ = start_command("in tidy")
     wait(1s)
     expect run_command("in tidy --once")
@@ -712,7 +740,8 @@ test "a second run on the same tidy folder is refused" with scenarios {
 }
 
 test "the watcher keeps its links through a full disk, and then catches up" with scenarios {
-  with_volcano(() => {
+  without_birth_times(() => {
+    start_volcano()
     process = start_command("in tidy")
     export("volcano-final3.png", "three")
     set_disk_fault(:full)
@@ -723,7 +752,8 @@ test "the watcher keeps its links through a full disk, and then catches up" with
 }
 
 test "the watcher stops if its exports folder is moved, and the links stay" with scenarios {
-  with_volcano(() => {
+  without_birth_times(() => {
+    start_volcano()
     process = start_command("in tidy")
     wait(1s)
     move("in", "elsewhere/in")
@@ -732,7 +762,8 @@ test "the watcher stops if its exports folder is moved, and the links stay" with
 }
 
 test "the watcher stops if its exports folder is removed and made again" with scenarios {
-  with_volcano(() => {
+  without_birth_times(() => {
+    start_volcano()
     for name in names_in("in") { delete("in/{name}") }
     process = start_command("in tidy")
     wait(5s)
@@ -743,7 +774,7 @@ test "the watcher stops if its exports folder is removed and made again" with sc
 }
 
 test "the watcher stops whenever a path no longer leads to the folder that it has" with scenarios {
-  scenarios.run(main, autostart: false, () => {
+  without_birth_times(() => {
     write("work/in/final.png", samples.picture("one"))
     write("shared/tidy/notes.txt", "")
     process = start_command("work/in shared/tidy")

@@ -2,28 +2,16 @@
 // main on a simulated machine.
 import io
 import server/scenarios { run_command, start_command, wait }
-import ./runs { deliver_allowing_warnings, interrupt_each_step }
+import ./runs { deliver_allowing_warnings, export_each, interrupt_each_step, with_birth_times }
 import ./samples
 import ./studio { delete, delivered, duplicate, export, move, revisions_of, set_mode, shown }
-
-// Delivers after each export.
-fn with_exports(exported: [(Str, Str)], scene: fn()) {
-  scenarios.run(studio.main_with_birth_times, autostart: false, () => {
-    for (name, label) in exported {
-      export(name, label)
-      deliver_allowing_warnings()
-    }
-
-    scene()
-  })
-}
 
 fn catch_up(is_watching: Bool) {
   if is_watching { wait(5s) } else { deliver_allowing_warnings() }
 }
 
 test "a copy stays old while its original is still open" with scenarios {
-  with_exports([], () => {
+  with_birth_times(() => {
     is_watching = each(false, true)
     export("volcano-v1.png", "A")
     writer = studio.hold_open("in/volcano-v1.png")
@@ -54,7 +42,8 @@ fn nth_path(at: Int) -> Text { "in/volcano-v{at}.png" }
 test "no copy outranks a newer export, whatever holds up its original" (rounds: [Round; 6])
     with scenarios {
   set_time_limit(120s)
-  with_exports([("volcano-v0.png", nth_label(0))], () => {
+  with_birth_times(() => {
+    export_each([("volcano-v0.png", nth_label(0))], deliver_allowing_warnings)
     var obstacles: List<Obstacle?> = [none], writers = Map<Int, io.File>()
     for round in rounds {
       at = obstacles.size
@@ -88,7 +77,7 @@ test "no copy outranks a newer export, whatever holds up its original" (rounds: 
 
 test "nor does one whose original is touched or renamed in the middle of a look" with scenarios {
   set_time_limit(120s)
-  with_exports([], () => {
+  with_birth_times(() => {
     export("volcano-v1.png", "A")
     export("volcano-v2.png", "BB")
     export("volcano-v1 copy.png", "A")
@@ -108,7 +97,8 @@ test "nor does one whose original is touched or renamed in the middle of a look"
 }
 
 test "an open export places its picture, and may still be given another" with scenarios {
-  with_exports([("glacier-v1.png", "G")], () => {
+  with_birth_times(() => {
+    export_each([("glacier-v1.png", "G")], deliver_allowing_warnings)
     export("volcano-v1.png", "A")
     writer = studio.hold_open("in/volcano-v1.png")
     export(each("upload.png", "glacier-v2.png"), "A")
@@ -123,7 +113,8 @@ test "an open export places its picture, and may still be given another" with sc
 }
 
 test "an export that may be a copy of an unreadable one waits, with a warning" with scenarios {
-  with_exports([("volcano-v0.png", "first")], () => {
+  with_birth_times(() => {
+    export_each([("volcano-v0.png", "first")], deliver_allowing_warnings)
     export("volcano-v1.png", "A")
     set_mode("in/volcano-v1.png", 0)
     export("volcano-v2.png", "B")
@@ -146,7 +137,9 @@ test "an export that may be a copy of an unreadable one waits, with a warning" w
 }
 
 test "a video that was renamed by its folder gets the exports with its new name" with scenarios {
-  with_exports([("volcano-v1.png", "A"), ("glacier-v1.png", "B"), ("glacier-v2.png", "C")], () => {
+  exported = [("volcano-v1.png", "A"), ("glacier-v1.png", "B"), ("glacier-v2.png", "C")]
+  with_birth_times(() => {
+    export_each(exported, deliver_allowing_warnings)
     move("tidy/volcano", "tidy/etna")
     if each(true, false) { deliver_allowing_warnings() }
     move("in/glacier-v2.png", "in/etna-v2.png")
@@ -161,7 +154,9 @@ test "a video that was renamed by its folder gets the exports with its new name"
 
 test "a video is known by its name, however it came by it" with scenarios {
   set_time_limit(120s)
-  with_exports([("volcano-v1.png", "A"), ("glacier-v1.png", "B"), ("glacier-v2.png", "C")], () => {
+  exported = [("volcano-v1.png", "A"), ("glacier-v1.png", "B"), ("glacier-v2.png", "C")]
+  with_birth_times(() => {
+    export_each(exported, deliver_allowing_warnings)
     video = each("mount-etna", "Mount Etna")
     link = each("", "/main.png", "/CURRENT.png", "/revisions/main 1 - volcano-v1.png")
     move("tidy/volcano{link}", "tidy/{video}{link}")
@@ -183,7 +178,8 @@ test "a video is known by its name, however it came by it" with scenarios {
 }
 
 test "a folder's earlier name only stays with its video if an export has used it" with scenarios {
-  with_exports([("volcano-v1.png", "A"), ("glacier-v1.png", "B")], () => {
+  with_birth_times(() => {
+    export_each([("volcano-v1.png", "A"), ("glacier-v1.png", "B")], deliver_allowing_warnings)
     move("tidy/volcano", "tidy/etna")
     is_used = each(true, false)
     if is_used { move("in/glacier-v1.png", "in/etna-v1.png") }
@@ -197,7 +193,8 @@ test "a folder's earlier name only stays with its video if an export has used it
 }
 
 test "a name stays with its video, even if it's given to another's folder" with scenarios {
-  with_exports([("volcano-v1.png", "A"), ("glacier-v1.png", "B")], () => {
+  with_birth_times(() => {
+    export_each([("volcano-v1.png", "A"), ("glacier-v1.png", "B")], deliver_allowing_warnings)
     move("tidy/glacier", "tidy/ice")
     deliver_allowing_warnings()
     move("tidy/volcano", "tidy/glacier")
@@ -209,7 +206,9 @@ test "a name stays with its video, even if it's given to another's folder" with 
 }
 
 test "a folder's name is still known when the next run reads the moved links" with scenarios {
-  with_exports([("dev.png", "A"), ("dev update 14 final.png", "B"), ("volcano.png", "V")], () => {
+  exported = [("dev.png", "A"), ("dev update 14 final.png", "B"), ("volcano.png", "V")]
+  with_birth_times(() => {
+    export_each(exported, deliver_allowing_warnings)
     move("tidy/volcano", "tidy/dev-update-14")
     deliver_allowing_warnings()
 
@@ -233,7 +232,8 @@ fn export_again(wrong: Str, right: Str) {
 }
 
 test "a picture that's exported again under the right name moves there" with scenarios {
-  with_exports(misnamed, () => {
+  with_birth_times(() => {
+    export_each(misnamed, deliver_allowing_warnings)
     export_again("glacier-v2.png", "volcano-v2.png")
     expect delivered() == ["glacier.png: G", "volcano.png: B"]
     expect revisions_of("volcano") == ["main 1 - volcano-v1.png: A", "main 2 - volcano-v2.png: B"]
@@ -241,7 +241,9 @@ test "a picture that's exported again under the right name moves there" with sce
 }
 
 test "it keeps its date" with scenarios {
-  with_exports([("glacier-v1.png", "G"), ("glacier-v2.png", "B"), ("volcano-v1.png", "A")], () => {
+  exported = [("glacier-v1.png", "G"), ("glacier-v2.png", "B"), ("volcano-v1.png", "A")]
+  with_birth_times(() => {
+    export_each(exported, deliver_allowing_warnings)
     export_again("glacier-v2.png", "volcano-v2.png")
     expect delivered() == ["glacier.png: G", "volcano.png: A"]
     expect revisions_of("volcano") == ["main 1 - volcano-v2.png: B", "main 2 - volcano-v1.png: A"]
@@ -249,7 +251,8 @@ test "it keeps its date" with scenarios {
 }
 
 test "it stays until each of its exports is named for that video" with scenarios {
-  with_exports(misnamed, () => {
+  with_birth_times(() => {
+    export_each(misnamed, deliver_allowing_warnings)
     export("etna.png", "E")
     other = each("glacier-v2.png", "etna-v2.png", "upload.png", "final.png")
     for name in ["volcano-v2.png", "volcano-v3.png", other] { export(name, "B") }
@@ -263,7 +266,8 @@ test "it stays until each of its exports is named for that video" with scenarios
 }
 
 test "if they name several alternatives there, the first by name decides" with scenarios {
-  with_exports(misnamed, () => {
+  with_birth_times(() => {
+    export_each(misnamed, deliver_allowing_warnings)
     for name in ["volcano-red.png", "volcano-blue.png"] {
       export(name, "B")
       deliver_allowing_warnings()
@@ -281,7 +285,8 @@ test "if they name several alternatives there, the first by name decides" with s
 }
 
 test "it moves once that video is known" with scenarios {
-  with_exports(misnamed, () => {
+  with_birth_times(() => {
+    export_each(misnamed, deliver_allowing_warnings)
     export_again("glacier-v2.png", "etna-v1.png")
     expect shown("glacier/CURRENT.png") == "B"
     export("etna-v2.png", "E")
@@ -292,7 +297,8 @@ test "it moves once that video is known" with scenarios {
 }
 
 test "its pin stays behind" with scenarios {
-  with_exports(misnamed, () => {
+  with_birth_times(() => {
+    export_each(misnamed, deliver_allowing_warnings)
     move("tidy/glacier/main.png", "tidy/glacier/pinned/main.png")
     export_again("glacier-v2.png", "volcano-v2.png")
     expect delivered() == ["glacier.png: B", "volcano.png: B"]
@@ -301,7 +307,8 @@ test "its pin stays behind" with scenarios {
 }
 
 test "a revision that was placed by hand stays when it's exported again" with scenarios {
-  with_exports(misnamed, () => {
+  with_birth_times(() => {
+    export_each(misnamed, deliver_allowing_warnings)
     link = each("etna/main.png", "glacier/icy.png", "untitled/main.png")
     move("tidy/glacier/revisions/main 2 - glacier-v2.png", "tidy/{link}")
     deliver_allowing_warnings()
@@ -312,7 +319,8 @@ test "a revision that was placed by hand stays when it's exported again" with sc
 
 test "a picture that's copied over that revision's file stays too, from the next look on"
     with scenarios {
-  with_exports(misnamed, () => {
+  with_birth_times(() => {
+    export_each(misnamed, deliver_allowing_warnings)
     move("tidy/glacier/revisions/main 2 - glacier-v2.png", "tidy/volcano/revisions/b.png")
     deliver_allowing_warnings()
     export("glacier-v2.png", "A")
@@ -330,7 +338,8 @@ test "titles that begin with \"the final\" are different videos" with scenarios 
     ("The Final Countdown/v1.png", "B"),
     ("the final boss final2.png", "C"),
   ]
-  with_exports(exported, () => {
+  with_birth_times(() => {
+    export_each(exported, deliver_allowing_warnings)
     expect delivered() == ["the-final-boss.png: C", "the-final-countdown.png: B"]
   })
 }
@@ -342,7 +351,8 @@ test "exports stay in a numbered subfolder's video" with scenarios {
     ("101/face.png", "C"),
     ("102/face.png", "D"),
   ]
-  with_exports(exported, () => {
+  with_birth_times(() => {
+    export_each(exported, deliver_allowing_warnings)
     expect studio.names_in("tidy") == [".realfinal", "101", "102"]
     expect revisions_of("101") == ["face 1 - face.png: C", "main 1 - final.png: A"]
     expect revisions_of("102") == ["face 1 - face.png: D", "main 1 - final.png: B"]
@@ -361,7 +371,8 @@ test "numbered videos stay apart after a word such as update, a or no" with scen
     ("symphony no 5 final.png", "G"),
     ("symphony no 9 final.png", "H"),
   ]
-  with_exports(exported, () => {
+  with_birth_times(() => {
+    export_each(exported, deliver_allowing_warnings)
     expect delivered() == [
       "dev-update-12.png: D",
       "dev-update-13.png: C",
@@ -374,7 +385,8 @@ test "numbered videos stay apart after a word such as update, a or no" with scen
 }
 
 test "a numbered video that's split off by hand gets just its own later exports" with scenarios {
-  with_exports([("dev.png", "A"), ("dev update 14 final.png", "B")], () => {
+  with_birth_times(() => {
+    export_each([("dev.png", "A"), ("dev update 14 final.png", "B")], deliver_allowing_warnings)
     link = "main 2 - dev update 14 final.png"
     move("tidy/dev/revisions/{link}", "tidy/dev-update-14/{link}")
     deliver_allowing_warnings()
@@ -396,7 +408,8 @@ test "such a number starts no video after a known title, or in a folder that sor
     ("2027-01/reef.png", "F"),
     ("2027/01/canyon.png", "G"),
   ]
-  with_exports(exported, () => {
+  with_birth_times(() => {
+    export_each(exported, deliver_allowing_warnings)
     expect revisions_of("volcano") == [
       "blue 1 - volcano blue 2 final.png: B",
       "main 1 - volcano.png: A",

@@ -2,8 +2,7 @@
 import sim
 import tasks
 import server/scenarios { run_command }
-import ./main
-import ./runs { deliver_quietly, interrupt_each_step }
+import ./runs { deliver_quietly, interrupt_each_step, without_birth_times }
 import ./samples
 import ./studio { delete, delivered, everything_in, export, move, names_in, write }
 
@@ -19,18 +18,15 @@ const outdated: List<Text> = [
 const updated: List<Text> = ["etna.png: two", "fuji.jpg: J"]
 
 // The next delivery replaces a file, gives one another name, and empties two folders.
-fn with_pending_delivery(scene: fn()) {
-  scenarios.run(main.main, autostart: false, () => {
-    export("etna-blue.png", "blue")
-    export("etna-final.png", "one")
-    export("fuji.png", "snow")
-    deliver_quietly()
-    delete("in/etna-blue.png")
-    export("etna-final2.png", "two")
-    write("in/fuji2.jpg", samples.jpeg)
-    expect run_command("in tidy --once").exit_code == 0 and delivered() == outdated
-    scene()
-  })
+fn leave_a_delivery_pending() {
+  export("etna-blue.png", "blue")
+  export("etna-final.png", "one")
+  export("fuji.png", "snow")
+  deliver_quietly()
+  delete("in/etna-blue.png")
+  export("etna-final2.png", "two")
+  write("in/fuji2.jpg", samples.jpeg)
+  expect run_command("in tidy --once").exit_code == 0 and delivered() == outdated
 }
 
 fn expect_a_whole_picture_for_each_video() {
@@ -62,7 +58,8 @@ fn interrupt_delivery(act: concurrent fn(Int)) -> Int? {
 test "wherever it's killed, each video has a whole picture, and nothing is left over"
     with scenarios {
   set_time_limit(120s)
-  with_pending_delivery(() => {
+  without_birth_times(() => {
+    leave_a_delivery_pending()
     _ = interrupt_delivery(caller => sim.kill(caller)) else return
     expect_a_whole_picture_for_each_video()
     expect_recovery()
@@ -71,7 +68,8 @@ test "wherever it's killed, each video has a whole picture, and nothing is left 
 
 test "that holds through power cuts and a failing disk too" with scenarios {
   set_time_limit(120s)
-  with_pending_delivery(() => {
+  without_birth_times(() => {
+    leave_a_delivery_pending()
     simulate(() => {
       result = run_command(once)
       if result.exit_code == 0 { expect result.stderr == "" }
@@ -84,7 +82,8 @@ test "that holds through power cuts and a failing disk too" with scenarios {
 
 test "a file or a link that arrives in the middle of a delivery stays there" with scenarios {
   set_time_limit(120s)
-  with_pending_delivery(() => {
+  without_birth_times(() => {
+    leave_a_delivery_pending()
     (path, kind) = (each("etna.png", "fuji.png", "fuji.jpg"), each("file", "link"))
     exit_code = interrupt_delivery(_ => {
       if kind == "file" { return write("out/{path}", samples.picture(kind)) }
@@ -101,7 +100,8 @@ test "a file or a link that arrives in the middle of a delivery stays there" wit
 
 test "what's deleted in the middle of a delivery is delivered again" with scenarios {
   set_time_limit(120s)
-  with_pending_delivery(() => {
+  without_birth_times(() => {
+    leave_a_delivery_pending()
     path = each("out", "out/etna.png", "out/compare")
     _ = interrupt_delivery(_ => delete(path)) else return
     deliver_quietly()
@@ -110,7 +110,8 @@ test "what's deleted in the middle of a delivery is delivered again" with scenar
 }
 
 test "a file that a killed run had moved aside is given back" with scenarios {
-  with_pending_delivery(() => {
+  without_birth_times(() => {
+    leave_a_delivery_pending()
     write("out/recovered 1", samples.picture("earlier"))
     write("out/{names_in("out")[0]}/spare", samples.picture("mine"))
     deliver_quietly()
@@ -120,7 +121,8 @@ test "a file that a killed run had moved aside is given back" with scenarios {
 
 test "two tidy folders can deliver at the same time" with scenarios {
   set_time_limit(120s)
-  with_pending_delivery(() => {
+  without_birth_times(() => {
+    leave_a_delivery_pending()
     for name in ["etna", "hekla-blue", "hekla"] { write("in2/{name}.png", samples.picture(name)) }
     commands = [once, "in2 tidy2 --once --deliver out"]
     expect run_command("in2 tidy2 --once").exit_code == 0

@@ -1,8 +1,7 @@
 // These try the rules on generated histories, through crashes, and against the artist's races.
 import sim
 import server/scenarios { check_all_or_nothing, run_command }
-import ./main
-import ./runs { interrupt_each_step, tidy_up_allowing_warnings }
+import ./runs { interrupt_each_step, tidy_up_allowing_warnings, without_birth_times }
 import ./samples { half_a_picture }
 import ./studio { delete, export, move, names_in, pinned_in, shown, write }
 
@@ -55,7 +54,8 @@ fn Model.play(edit self, step: Step) {
 
 test "the links match a model of the spec" (steps: List<Step>) with scenarios {
   set_time_limit(120s)
-  scenarios.run(main.main, autostart: false, files: [("in/notes.txt", "")], () => {
+  without_birth_times(() => {
+    write("in/notes.txt", "")
     var model = Model {}
     for step in steps {
       model.play(step)
@@ -67,19 +67,17 @@ test "the links match a model of the spec" (steps: List<Step>) with scenarios {
   })
 }
 
-fn with_pending_export(scene: fn()) {
-  scenarios.run(main.main, autostart: false, () => {
-    export("final.png", "one")
-    export("final-blue.png", "blue")
-    tidy_up_allowing_warnings()
-    export("final.png", "two")
-    scene()
-  })
+fn leave_an_export_pending() {
+  export("final.png", "one")
+  export("final-blue.png", "blue")
+  tidy_up_allowing_warnings()
+  export("final.png", "two")
 }
 
 test "decisions survive kills, power cuts and a failing disk" with scenarios {
   set_time_limit(120s)
-  with_pending_export(() => {
+  without_birth_times(() => {
+    leave_an_export_pending()
     move("tidy/untitled/main.png", "tidy/untitled/pinned/best.png")
     if each(false, true) { tidy_up_allowing_warnings() }
     move("tidy/untitled/blue.png", "tidy/untitled/icy.png")
@@ -98,7 +96,8 @@ test "decisions survive kills, power cuts and a failing disk" with scenarios {
 
 test "a link that's moved in the middle of a refresh still counts" with scenarios {
   set_time_limit(120s)
-  with_pending_export(() => {
+  without_birth_times(() => {
+    leave_an_export_pending()
     to = each("pinned/main.png", "plain.png")
     moved = interrupt_each_step(once, _ => {
       label = shown("untitled/main.png")
@@ -114,7 +113,8 @@ test "a link that's moved in the middle of a refresh still counts" with scenario
 
 test "a pin stays if its video's folder is deleted or renamed during a refresh" with scenarios {
   set_time_limit(120s)
-  with_pending_export(() => {
+  without_birth_times(() => {
+    leave_an_export_pending()
     move("tidy/untitled/main.png", "tidy/untitled/pinned/main.png")
     tidy_up_allowing_warnings()
     export("final-red.png", "red")
@@ -135,7 +135,8 @@ test "a pin stays if its video's folder is deleted or renamed during a refresh" 
 
 test "an export that's overwritten or renamed in the middle of a refresh is whole" with scenarios {
   set_time_limit(120s)
-  with_pending_export(() => {
+  without_birth_times(() => {
+    leave_an_export_pending()
     is_renamed = each(false, true)
     meanwhile = interrupt_each_step(once, _ => {
       if is_renamed {
@@ -158,19 +159,18 @@ test "an export that's overwritten or renamed in the middle of a refresh is whol
 const records = "tidy/{tidy.state_file}"
 
 // "one" is pinned, and only its copy is left.
-fn with_lost_records(scene: fn()) {
-  with_pending_export(() => {
-    move("tidy/untitled/main.png", "tidy/untitled/pinned/main.png")
-    tidy_up_allowing_warnings()
-    delete(records)
-    scene()
-  })
+fn pin_and_lose_records() {
+  leave_an_export_pending()
+  move("tidy/untitled/main.png", "tidy/untitled/pinned/main.png")
+  tidy_up_allowing_warnings()
+  delete(records)
 }
 
 test "a pin outlasts kills, power cuts and a failing disk after the records are lost"
     with scenarios {
   set_time_limit(120s)
-  with_lost_records(() => {
+  without_birth_times(() => {
+    pin_and_lose_records()
     move("tidy/untitled/pinned/main.png", "tidy/untitled/pinned/CURRENT.png")
     simulate(() => { _ = run_command(once) })
     expect shown("untitled/CURRENT.png") == "one"
@@ -181,7 +181,8 @@ test "a pin outlasts kills, power cuts and a failing disk after the records are 
 }
 
 test "a pin is restored under any name, and its picture stays old if it comes back" with scenarios {
-  with_lost_records(() => {
+  without_birth_times(() => {
+    pin_and_lose_records()
     name = each("main.png", "CURRENT.png", "best", "x".repeat(255))
     move("tidy/untitled/pinned/main.png", "tidy/My Video/pinned/{name}")
     tidy_up_allowing_warnings()
@@ -195,7 +196,8 @@ test "a pin is restored under any name, and its picture stays old if it comes ba
 }
 
 test "a pin that's made while the records are lost replaces the old one" with scenarios {
-  with_lost_records(() => {
+  without_birth_times(() => {
+    pin_and_lose_records()
     move("tidy/untitled/blue.png", "tidy/untitled/pinned/{each("a", "z")}.png")
     tidy_up_allowing_warnings()
     expect shown("untitled/CURRENT.png") == "blue" and pinned_in("untitled") == ["blue"]
@@ -203,7 +205,8 @@ test "a pin that's made while the records are lost replaces the old one" with sc
 }
 
 test "a link that leads to no picture's copy isn't restored as a pin" with scenarios {
-  with_lost_records(() => {
+  without_birth_times(() => {
+    pin_and_lose_records()
     delete("tidy/.realfinal")
     write("tidy/.realfinal/copies/notes", "mine")
     studio.make_link("tidy/untitled/pinned/notes.png", "../../.realfinal/copies/notes")
@@ -214,7 +217,8 @@ test "a link that leads to no picture's copy isn't restored as a pin" with scena
 }
 
 test "the records aren't made afresh while a pin can't be read" with scenarios {
-  with_lost_records(() => {
+  without_birth_times(() => {
+    pin_and_lose_records()
     for folder in ["tidy/lost+found", "tidy/untitled/private"] {
       write("{folder}/1", "")
       studio.set_mode(folder, 0)
@@ -230,7 +234,8 @@ test "the records aren't made afresh while a pin can't be read" with scenarios {
 }
 
 test "the watcher warns once of each loss, however often it has to try" with scenarios {
-  with_lost_records(() => {
+  without_birth_times(() => {
+    pin_and_lose_records()
     scenarios.set_disk_fault(:full)
     process = scenarios.start_command("in tidy")
     scenarios.wait(20s)
@@ -246,7 +251,8 @@ test "the watcher warns once of each loss, however often it has to try" with sce
 
 test "a first run that's killed or has no exports leaves no records to miss" with scenarios {
   set_time_limit(120s)
-  scenarios.run(main.main, autostart: false, files: [("in/notes.txt", "")], () => {
+  without_birth_times(() => {
+    write("in/notes.txt", "")
     if each(false, true) { export("final.png", "one") }
     kill_a_run()
     result = run_command(once)
@@ -256,7 +262,8 @@ test "a first run that's killed or has no exports leaves no records to miss" wit
 
 test "the program's own change to CURRENT is no pin, wherever it's killed" with scenarios {
   set_time_limit(120s)
-  with_pending_export(() => {
+  without_birth_times(() => {
+    leave_an_export_pending()
     expected = change_the_choice()
     kill_a_run()
     video = each("untitled", "glacier")
@@ -268,7 +275,8 @@ test "the program's own change to CURRENT is no pin, wherever it's killed" with 
 
 test "nor is it one after kills, power cuts and a failing disk" with scenarios {
   set_time_limit(120s)
-  with_pending_export(() => {
+  without_birth_times(() => {
+    leave_an_export_pending()
     expected = change_the_choice()
     for _ in 0..2 {
       simulate(() => { _ = run_command(once) })
@@ -295,7 +303,8 @@ fn change_the_choice() -> Text {
 
 test "a move over CURRENT outlasts kills, power cuts and a failing disk" with scenarios {
   set_time_limit(120s)
-  with_pending_export(() => {
+  without_birth_times(() => {
+    leave_an_export_pending()
     move("tidy/untitled/revisions/main 1 - final.png", "tidy/untitled/CURRENT.{each("png", "jpg")}")
     simulate(() => { _ = run_command(once) })
     tidy_up_allowing_warnings()
@@ -306,7 +315,8 @@ test "a move over CURRENT outlasts kills, power cuts and a failing disk" with sc
 
 test "a link that's moved over CURRENT in the middle of a refresh is pinned" with scenarios {
   set_time_limit(120s)
-  with_pending_export(() => {
+  without_birth_times(() => {
+    leave_an_export_pending()
     link = "untitled/{each("main", "blue")}.png"
     moved = interrupt_each_step(once, _ => {
       labels = (shown(link), shown("untitled/CURRENT.png"))

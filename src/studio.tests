@@ -2,31 +2,12 @@
 import file_details
 import io
 import system { FileTime }
-import unix { FileIdentity }
+import unix
 import server/scenarios { main_host, wait }
-import ./main
 import ./samples
 
-// The simulated disk reuses inode numbers as ext4 does, but it has no birth times. So `write` notes
-// each new file's in an attribute, and this reports it.
-data BirthTimes {}
-
-const birth_attribute = "user.born"
-
-BirthTimes is FileInfo {
-  forward stat, stat_of, open_parent, read_folder, read_names, read_link_in, disk_space
-  forward get_attribute, read_attributes, check_access, has_writer_in, real_path_of
-  forward take_cause, forget_causes, are_new_files_private
-
-  fn id_of(self, file: system.OpenFile) -> FileInfo.id_of {
-    :ok(nanos) = FileInfo.get_attribute(file, birth_attribute) else return :unsupported
-    :ok(FileIdentity { mount: 1, created: nanos.to_int() })
-  }
-}
-
-pub fn main_with_birth_times() -> u8 {
-  with FileInfo = BirthTimes {} { main.main() }
-}
+// The simulated disk has no birth times, so `write` notes each new file's in this attribute.
+pub const birth_attribute = "user.born"
 
 pub fn on_disk(act: fn() fails io.Error) {
   wait(10ms)

@@ -1,19 +1,15 @@
 // These try the rule that the artist's own files in the tidy folder are never changed or removed.
 import sim
 import server/scenarios { main_host, run_command }
-import ./main
-import ./runs { interrupt_each_step, tidy_up_allowing_warnings }
+import ./runs { interrupt_each_step, tidy_up_allowing_warnings, without_birth_times }
 import ./studio { delete, everything_in, export, make_link, move, names_in, shown, write }
 
 const once = "in tidy --once"
 
-fn with_links(scene: fn()) {
-  scenarios.run(main.main, autostart: false, () => {
-    export("etna-final.png", "one")
-    export("etna-blue.png", "blue")
-    tidy_up_allowing_warnings()
-    scene()
-  })
+fn start_etna() {
+  export("etna-final.png", "one")
+  export("etna-blue.png", "blue")
+  tidy_up_allowing_warnings()
 }
 
 // Everywhere that the program makes, replaces or removes something, now or later.
@@ -45,7 +41,8 @@ fn put_own(kind: Kind, place: Str) -> Text {
 
 test "the artist's files, links and folders are left alone wherever they are" with scenarios {
   set_time_limit(120s)
-  with_links(() => {
+  without_birth_times(() => {
+    start_etna()
     move("tidy/etna/main.png", "tidy/etna/pinned/main.png")
     tidy_up_allowing_warnings()
     place = each(places)
@@ -67,7 +64,8 @@ test "the artist's files, links and folders are left alone wherever they are" wi
 }
 
 test "a folder that can't be read, such as lost+found, doesn't hold the links up" with scenarios {
-  with_links(() => {
+  without_birth_times(() => {
+    start_etna()
     write("tidy/lost+found/1", "")
     studio.set_mode("tidy/lost+found", 0)
     export("etna-final2.png", "two")
@@ -77,7 +75,8 @@ test "a folder that can't be read, such as lost+found, doesn't hold the links up
 }
 
 test "another tidy folder inside this one keeps its links and its pins" with scenarios {
-  with_links(() => {
+  without_birth_times(() => {
+    start_etna()
     expect run_command("in tidy/client --once").exit_code == 0
     move("tidy/client/etna/main.png", "tidy/client/etna/pinned/main.png")
     for _ in 0..2 {
@@ -88,7 +87,8 @@ test "another tidy folder inside this one keeps its links and its pins" with sce
 }
 
 test "such folders are left alone wherever they are" with scenarios {
-  with_links(() => {
+  without_birth_times(() => {
+    start_etna()
     place = each("fuji", "archive/2026", "etna/red.png", "etna/old", "etna/pinned/old")
     (folder, is_readable) = ("tidy/{place}", each(true, false))
     expect run_command("in {folder} --once").exit_code == 0
@@ -102,7 +102,8 @@ test "such folders are left alone wherever they are" with scenarios {
 }
 
 test "a pin isn't released while its link can't be read" with scenarios {
-  with_links(() => {
+  without_birth_times(() => {
+    start_etna()
     move("tidy/etna/main.png", "tidy/etna/pinned/main.png")
     tidy_up_allowing_warnings()
     folder = each("tidy/etna", "tidy/etna/pinned")
@@ -117,7 +118,8 @@ test "a pin isn't released while its link can't be read" with scenarios {
 // Runs a refresh that replaces main.png and removes blue.png, and calls `interrupt` before each of
 // its file operations in turn. Then it runs another refresh, and calls `check`.
 fn interrupt_refresh(interrupt: concurrent fn(Int), check: fn()) {
-  with_links(() => {
+  without_birth_times(() => {
+    start_etna()
     export("etna-final2.png", "two")
     delete("in/etna-blue.png")
     _ = interrupt_each_step(once, interrupt) else return
@@ -148,7 +150,8 @@ test "a file that's saved over a link in the middle of a refresh stays there" wi
 }
 
 test "a file that a killed run had moved aside is given back" with scenarios {
-  with_links(() => {
+  without_birth_times(() => {
+    start_etna()
     write("tidy/etna/recovered 1", "earlier")
     own = put_own(each(Kind.all), "etna/{spare_name}")
     export("etna-final2.png", "two")
@@ -160,7 +163,8 @@ test "a file that a killed run had moved aside is given back" with scenarios {
 }
 
 test "links are replaced and removed on a disk that can't swap, such as NFS" with scenarios {
-  with_links(() => {
+  without_birth_times(() => {
+    start_etna()
     main_host().edit_disk(disk => {
       disk.supports_swaps = false
       disk.supports_new_renames = false

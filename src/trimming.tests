@@ -1,29 +1,22 @@
 // These run the real main with --keep, on a simulated machine.
 import sim
 import server/scenarios { CommandResult, run_command }
-import ./runs { interrupt_each_step, tidy_up_quietly }
+import ./runs { export_each, interrupt_each_step, tidy_up_quietly, with_birth_times }
 import ./samples
 import ./studio { copied, delete, export, move, names_in, pinned_in, revisions_of, shown }
 
-// Runs with these options after each export.
-fn with_exports(options: Str, exported: [(Text, Text)], scene: fn()) {
-  scenarios.run(studio.main_with_birth_times, autostart: false, () => {
-    for (name, label) in exported {
-      export(name, label)
-      _ = tidy_up_quietly(options)
-    }
-
-    scene()
-  })
-}
-
-// Returns volcano-v1.png with the first letter, volcano-v2.png with the second, and so on.
-fn versions(letters: Str) -> List<(Text, Text)> {
-  List.filled_by(letters.size, at => ("volcano-v{at + 1}.png", "{Char(letters[at])}"))
+// Exports volcano-v1.png with the first letter, volcano-v2.png with the second, and so on. There's
+// a quiet run with these options after each.
+fn export_versions(letters: Str, options: Str) {
+  for at, letter in letters.bytes {
+    export("volcano-v{at + 1}.png", "{Char(letter)}")
+    _ = tidy_up_quietly(options)
+  }
 }
 
 test "only the last few revisions are kept, under their usual names" with scenarios {
-  with_exports("--keep 2", versions("ABCD"), () => {
+  with_birth_times(() => {
+    export_versions("ABCD", "--keep 2")
     export("volcano-v5.png", "E")
     before = (studio.everything_in("in"), studio.stamps_in("in"))
     expect tidy_up_quietly("--keep 2") == "volcano: volcano-v5.png\n"
@@ -35,8 +28,10 @@ test "only the last few revisions are kept, under their usual names" with scenar
 }
 
 test "each alternative has its own last few, and is delivered as usual" with scenarios {
-  others: List<(Text, Text)> = [("volcano-blue.png", "A"), ("glacier-final.png", "B")]
-  with_exports("--keep 1 --deliver out", others + versions("CDE"), () => {
+  others = [("volcano-blue.png", "A"), ("glacier-final.png", "B")]
+  with_birth_times(() => {
+    export_each(others, () => tidy_up_quietly("--keep 1 --deliver out"))
+    export_versions("CDE", "--keep 1 --deliver out")
     expect revisions_of("volcano") == ["blue 1 - volcano-blue.png: A", "main 3 - volcano-v3.png: E"]
     expect revisions_of("glacier") == ["main 1 - glacier-final.png: B"]
     expect copied() == ["A", "B", "E"]
@@ -50,7 +45,8 @@ test "each alternative has its own last few, and is delivered as usual" with sce
 }
 
 test "the option isn't remembered" with scenarios {
-  with_exports("", versions("ABCD"), () => {
+  with_birth_times(() => {
+    export_versions("ABCD", "")
     all = revisions_of("volcano")
     expect all.size == 4
     for (options, count) in [("--keep 1", 1), ("--keep 3", 3), ("", 4), ("--keep 1000000", 4)] {
@@ -63,14 +59,15 @@ test "the option isn't remembered" with scenarios {
 }
 
 test "merged alternatives are trimmed as one" with scenarios {
-  exported: List<(Text, Text)> = [
+  exported = [
     ("volcano-blue.png", "A"),
     ("volcano-v1.png", "B"),
     ("volcano-blue-v2.png", "C"),
     ("volcano-v2.png", "D"),
   ]
 
-  with_exports("--keep 2", exported, () => {
+  with_birth_times(() => {
+    export_each(exported, () => tidy_up_quietly("--keep 2"))
     expect revisions_of("volcano").size == 4
     move("tidy/volcano/blue.png", "tidy/volcano/main.png")
     _ = tidy_up_quietly("--keep 2")
@@ -81,7 +78,7 @@ test "merged alternatives are trimmed as one" with scenarios {
 }
 
 test "anything but a whole number from 1 up is refused, and nothing is made" with scenarios {
-  with_exports("", [], () => {
+  with_birth_times(() => {
     export("volcano-v1.png", "A")
     before = names_in("")
     value = each("0", "-1", "1.5", "few", "", "''", "1e3", "0x10")
@@ -91,11 +88,11 @@ test "anything but a whole number from 1 up is refused, and nothing is made" wit
 }
 
 test "the watcher trims as it goes" with scenarios {
-  with_exports("", [], () => {
+  with_birth_times(() => {
     studio.write("in/notes.txt", "")
     process = scenarios.start_command("in tidy --keep 2")
-    for (name, label) in versions("ABC") {
-      export(name, label)
+    for at, label in ["A", "B", "C"] {
+      export("volcano-v{at + 1}.png", label)
       expect scenarios.becomes_true(5s, () => shown("volcano/CURRENT.png") == label)
     }
 
@@ -106,7 +103,8 @@ test "the watcher trims as it goes" with scenarios {
 }
 
 test "a pin outlasts its revision's link, and is printed as before" with scenarios {
-  with_exports("--keep 1", versions("A"), () => {
+  with_birth_times(() => {
+    export_versions("A", "--keep 1")
     move("tidy/volcano/main.png", "tidy/volcano/pinned/main.png")
     export("volcano-v2.png", "B")
     export("volcano-v3.png", "C")
@@ -120,7 +118,8 @@ test "a pin outlasts its revision's link, and is printed as before" with scenari
 }
 
 test "deleting the current file falls back to a trimmed one, in the same run" with scenarios {
-  with_exports("--keep 1 --deliver out", versions("ABC"), () => {
+  with_birth_times(() => {
+    export_versions("ABC", "--keep 1 --deliver out")
     delete("in/volcano-v3.png")
     name = each("volcano-v2.png", "volcano-final.png")
     if name != "volcano-v2.png" { move("in/volcano-v2.png", "in/{name}") }
@@ -131,7 +130,8 @@ test "deleting the current file falls back to a trimmed one, in the same run" wi
 }
 
 test "a touched or copied export stays trimmed" with scenarios {
-  with_exports("--keep 1", versions("ABC"), () => {
+  with_birth_times(() => {
+    export_versions("ABC", "--keep 1")
     studio.touch("in/volcano-v1.png")
     studio.duplicate("in/volcano-v2.png", "in/volcano-v9.png", keeps_date: false)
     expect tidy_up_quietly("--keep 1") == "volcano: volcano-v3.png\n"
@@ -140,7 +140,8 @@ test "a touched or copied export stays trimmed" with scenarios {
 }
 
 test "a link that was put aside pins its picture, even once that's trimmed" with scenarios {
-  with_exports("--keep 1", versions("A"), () => {
+  with_birth_times(() => {
+    export_versions("A", "--keep 1")
     move("tidy/volcano/main.png", "desk/main.png")
     export("volcano-v2.png", "B")
     _ = tidy_up_quietly("--keep 1")
@@ -152,7 +153,8 @@ test "a link that was put aside pins its picture, even once that's trimmed" with
 }
 
 test "a trimmed revision is passed over, with a warning, while it can't be read" with scenarios {
-  with_exports("--keep 1", versions("ABC"), () => {
+  with_birth_times(() => {
+    export_versions("ABC", "--keep 1")
     studio.set_mode("in/volcano-v2.png", 0)
     delete("in/volcano-v3.png")
     for _ in 0..2 {
@@ -170,7 +172,8 @@ test "a trimmed revision is passed over, with a warning, while it can't be read"
 
 test "one that's half overwritten keeps its number, and comes back with its picture"
     with scenarios {
-  with_exports("--keep 1", versions("ABC"), () => {
+  with_birth_times(() => {
+    export_versions("ABC", "--keep 1")
     studio.write("in/volcano-v2.png", samples.half_a_picture())
     expect run_command("in tidy --once --keep 1").stderr.contains("isn't a whole")
     options = each("--keep 2", "")
@@ -184,13 +187,12 @@ test "one that's half overwritten keeps its number, and comes back with its pict
 }
 
 // Gives the next run an older picture to copy again, and a newer one to trim for.
-fn with_pending_changes(scene: fn()) {
-  blue: List<(Text, Text)> = [("volcano-blue.png", "X")]
-  with_exports("--keep 1", blue + versions("ABC"), () => {
-    delete("in/volcano-v3.png")
-    export("volcano-blue-v2.png", "Y")
-    scene()
-  })
+fn leave_changes_pending() {
+  export("volcano-blue.png", "X")
+  _ = tidy_up_quietly("--keep 1")
+  export_versions("ABC", "--keep 1")
+  delete("in/volcano-v3.png")
+  export("volcano-blue-v2.png", "Y")
 }
 
 fn expect_links_to_show(labels: [Str]) {
@@ -211,7 +213,8 @@ fn interrupt_trimming(act: concurrent fn(Int)) -> Bool {
 
 test "trimming can be killed at any step" with scenarios {
   set_time_limit(120s)
-  with_pending_changes(() => {
+  with_birth_times(() => {
+    leave_changes_pending()
     _ = interrupt_trimming(caller => sim.kill(caller))
     expect_links_to_show(["B", "C", "X", "Y"])
     expect shown("volcano/CURRENT.png") is some("C" | "Y")
@@ -221,7 +224,8 @@ test "trimming can be killed at any step" with scenarios {
 
 test "trimming outlasts power cuts and a failing disk" with scenarios {
   set_time_limit(120s)
-  with_pending_changes(() => {
+  with_birth_times(() => {
+    leave_changes_pending()
     for _ in 0..2 {
       simulate(() => { _ = run_command("in tidy --once --keep 1") })
     }
@@ -236,7 +240,8 @@ test "trimming outlasts power cuts and a failing disk" with scenarios {
 
 test "a link that's pinned just as it's trimmed keeps its picture" with scenarios {
   set_time_limit(120s)
-  with_pending_changes(() => {
+  with_birth_times(() => {
+    leave_changes_pending()
     link = "volcano/revisions/blue 1 - volcano-blue.png"
     _ = interrupt_trimming(_ => {
       if shown(link) is not none {
@@ -253,7 +258,8 @@ test "a link that's pinned just as it's trimmed keeps its picture" with scenario
 
 test "an export that's renamed just as it's needed is still found" with scenarios {
   set_time_limit(120s)
-  with_pending_changes(() => {
+  with_birth_times(() => {
+    leave_changes_pending()
     if not interrupt_trimming(_ => move("in/volcano-v2.png", "in/volcano-final.png")) { return }
 
     // A look that sees a file move leaves the deletions to the next one.
@@ -265,7 +271,8 @@ test "an export that's renamed just as it's needed is still found" with scenario
 
 test "a link stays whole while its file is overwritten again and again" with scenarios {
   set_time_limit(120s)
-  with_exports("--keep 1", versions("AB"), () => {
+  with_birth_times(() => {
+    export_versions("AB", "--keep 1")
     export("volcano-v2.png", "C")
     _ = interrupt_trimming(_ => studio.write("in/volcano-v2.png", samples.half_a_picture()))
     expect shown("volcano/CURRENT.png") is some("B" | "C")
@@ -273,7 +280,8 @@ test "a link stays whole while its file is overwritten again and again" with sce
 }
 
 test "a trimmed pin outlasts the records, and even the copies" with scenarios {
-  with_exports("", versions("ABC"), () => {
+  with_birth_times(() => {
+    export_versions("ABC", "")
     move("tidy/volcano/revisions/main 1 - volcano-v1.png", "tidy/volcano/pinned/main.png")
     _ = tidy_up_quietly("--keep 1")
     delete(each("tidy/.realfinal/state.json", "tidy/.realfinal"))
