@@ -1,9 +1,14 @@
 // These run the real main with --deliver, on a simulated machine.
 import system { FileTime }
-import server/scenarios { CommandResult, becomes_true, run_command, start_command, wait }
+import server/scenarios {
+  CommandResult, becomes_true, main_host, read_file, run_command, start_command, wait, write_file,
+}
 import ./runs { deliver_quietly, export_each, with_birth_times }
-import ./studio { delete, delivered, export, move, names_in, set_mode, shown, write }
 import ./samples
+import ./studio {
+  delete, delivered, duplicate, export, links_in, make_link, move, names_in, set_date, set_mode,
+  shown, stamps_in, touch, write,
+}
 
 const once = "in tidy --once --deliver out"
 
@@ -39,7 +44,7 @@ test "each video gets a file, in a folder that may be new and on another disk" w
 test "nested folders are refused, and nothing is made" with scenarios {
   with_birth_times(() => {
     export("volcano-final.png", "A")
-    studio.make_link("links/in", "../in")
+    make_link("links/in", "../in")
     before = names_in("")
     folder = each("in", "in/out", "tidy", "tidy/new/out", ".", "links/in/out")
     expect run_command("in tidy {each("--once", "")} --deliver {folder}").exit_code == 2
@@ -52,7 +57,7 @@ test "the links are made even if the folder can't be made, read or written" with
   with_birth_times(() => {
     export("volcano-final.png", "A")
     if each(true, false) {
-      scenarios.write_file("out", "a file")
+      write_file("out", "a file")
     } else {
       write("out/notes.txt", "")
       set_mode("out", each(0, 0o333, 0o555))
@@ -66,7 +71,7 @@ test "the links are made even if the folder can't be made, read or written" with
 test "a copy that was tampered with isn't delivered, and the rest are" with scenarios {
   with_birth_times(() => {
     export_each([("volcano.png", "A"), ("glacier.png", "B")], deliver_quietly)
-    kept = studio.links_in("tidy")["volcano/CURRENT.png"].replace("..", "tidy")
+    kept = links_in("tidy")["volcano/CURRENT.png"].replace("..", "tidy")
     set_mode(kept, 0o644)
     write(kept, samples.half_a_picture())
     delete("out")
@@ -94,12 +99,12 @@ test "the files follow exports and deletions, and are otherwise untouched" with 
   with_birth_times(() => {
     export_each(exported, deliver_quietly)
     expect delivered() == ["glacier.png: B", "volcano.png: C"]
-    before = studio.stamps_in("out")
-    studio.touch("in/volcano-final.png")
+    before = stamps_in("out")
+    touch("in/volcano-final.png")
     deliver_quietly()
-    studio.duplicate("in/volcano-final.png", "in/volcano-final3.png", keeps_date: false)
+    duplicate("in/volcano-final.png", "in/volcano-final3.png", keeps_date: false)
     deliver_quietly()
-    expect studio.stamps_in("out") == before
+    expect stamps_in("out") == before
 
     delete("in/volcano-final2.png")
     deliver_quietly()
@@ -122,10 +127,10 @@ test "pinning takes the alternatives away, and releasing brings them back" with 
     deliver_quietly()
     expect delivered() == ["volcano.png: A"]
 
-    before = studio.stamps_in("out")
+    before = stamps_in("out")
     export("volcano-final2.png", "C")
     deliver_quietly()
-    expect studio.stamps_in("out") == before
+    expect stamps_in("out") == before
 
     delete("tidy/volcano/pinned/blue.png")
     deliver_quietly()
@@ -134,25 +139,12 @@ test "pinning takes the alternatives away, and releasing brings them back" with 
   })
 }
 
-test "of two links that arrive in pinned/ at once, the last by name wins" with scenarios {
-  exported = [("volcano-red.png", "A"), ("volcano-blue.png", "B"), ("volcano-v1.png", "C")]
-  with_birth_times(() => {
-    export_each(exported, deliver_quietly)
-    for link in ["red.png", "blue.png"] {
-      move("tidy/volcano/{link}", "tidy/volcano/pinned/{link}")
-    }
-
-    deliver_quietly()
-    expect names_in("tidy/volcano/pinned") == ["red.png"] and delivered() == ["volcano.png: A"]
-  })
-}
-
 test "a symbolic link to a picture or a folder isn't an export" with scenarios {
   with_birth_times(() => {
     export_each([("volcano-v1.png", "A")], deliver_quietly)
     write("elsewhere/final.png", samples.picture("B"))
-    studio.make_link("in/volcano-v2.png", "../elsewhere/final.png")
-    studio.make_link("in/glacier", "../elsewhere")
+    make_link("in/volcano-v2.png", "../elsewhere/final.png")
+    make_link("in/glacier", "../elsewhere")
     deliver_quietly()
     expect delivered() == ["volcano.png: A"]
   })
@@ -165,11 +157,11 @@ test "a file's name follows its format and its video's folder" with scenarios {
     deliver_quietly()
     expect delivered() == ["volcano.jpg: J"]
 
-    before = studio.stamps_in("out")
+    before = stamps_in("out")
     move("tidy/volcano/main.jpg", "tidy/volcano/pinned/main.jpg")
     for name in names_in("in") { delete("in/{name}") }
     deliver_quietly()
-    expect studio.stamps_in("out") == before
+    expect stamps_in("out") == before
 
     move("tidy/volcano", "tidy/lava")
     deliver_quietly()
@@ -231,11 +223,11 @@ test "a file with the right name and bytes counts as delivered, and an old one d
 // Runs without the option have left both delivered files outdated.
 fn leave_outdated_files() {
   export_each([("volcano-final.png", "A"), ("glacier-final.png", "B")], deliver_quietly)
-  before = studio.stamps_in("out")
+  before = stamps_in("out")
   export("volcano-final2.png", "C")
   delete("in/glacier-final.png")
   expect run_command("in tidy --once").exit_code == 0
-  expect studio.stamps_in("out") == before
+  expect stamps_in("out") == before
 }
 
 test "the delivered files are known after the records are lost" with scenarios {
@@ -282,7 +274,7 @@ test "a file that can't be read is left until it can be" with scenarios {
 test "files are replaced and removed on a disk that can't swap, such as NFS" with scenarios {
   with_birth_times(() => {
     leave_outdated_files()
-    scenarios.main_host().edit_disk(disk => {
+    main_host().edit_disk(disk => {
       disk.supports_swaps = false
       disk.supports_new_renames = false
       disk.supports_links = each(true, false)
@@ -297,7 +289,7 @@ test "links aren't followed, and another tidy folder's files stay" with scenario
   with_birth_times(() => {
     write("elsewhere/1", "")
     delete("elsewhere/1")
-    studio.make_link("out/compare", "../elsewhere")
+    make_link("out/compare", "../elsewhere")
     export("volcano-blue.png", "A")
     deliver_quietly()
     export("volcano-final.png", "B")
@@ -317,7 +309,7 @@ test "a tidy folder with another's token or its old path doesn't take its files"
     export_each([("volcano-final.png", "A")], deliver_quietly)
     write("in2/glacier-final.png", samples.picture("C"))
     other = each("tidy", "copy")
-    studio.duplicate("tidy/.realfinal/token", "copy/.realfinal/token", keeps_date: true)
+    duplicate("tidy/.realfinal/token", "copy/.realfinal/token", keeps_date: true)
     move("tidy", "old/tidy")
     expect run_command("in2 {other} --once --deliver out").stderr == ""
     expect delivered() == ["glacier.png: C", "volcano.png: A"]
@@ -332,10 +324,10 @@ test "the watcher catches up once it may write again" with scenarios {
     fail_to_deliver()
     expect shown("volcano/CURRENT.png") == "B" and delivered() == ["volcano.png: A"]
 
-    before = studio.stamps_in("out")
+    before = stamps_in("out")
     process = start_command("in tidy --deliver out")
     wait(10s)
-    expect studio.stamps_in("out") == before
+    expect stamps_in("out") == before
     set_mode("out", 0o755)
     expect becomes_true(3s, () => delivered() == ["volcano.png: B"])
     expect process.stderr().lines().size == 1
@@ -394,12 +386,12 @@ test "an edit is noticed even if it keeps the file's size and date" with scenari
   with_birth_times(() => {
     export_each([("volcano-final.png", "A")], deliver_quietly)
     date = FileTime.from_seconds(1_000_000_000)
-    studio.set_date("out/volcano.png", date)
+    set_date("out/volcano.png", date)
     wait(each(0s, 1m))
     deliver_quietly()
     if each(false, true) { write("tidy/.realfinal/readings.json", "junk") }
     put("volcano.png", "Y")
-    studio.set_date("out/volcano.png", date)
+    set_date("out/volcano.png", date)
     deliver_around(["volcano.png"])
   })
 }
@@ -422,7 +414,7 @@ test "a forged receipt can't lead out of the folder" with scenarios {
   with_birth_times(() => {
     export_each([("volcano.png", "A")], deliver_quietly)
     receipts = "out/{names_in("out")[0]}/receipts.json"
-    write(receipts, (scenarios.read_file(receipts) else "").replace("volcano", "../in/volcano"))
+    write(receipts, (read_file(receipts) else "").replace("volcano", "../in/volcano"))
     deliver_quietly()
     expect names_in("in") == ["volcano.png"]
   })
@@ -433,7 +425,7 @@ test "on a disk that ignores case, a change of case doesn't remove the file" wit
     export_each([("volcano-final.png", "A")], deliver_quietly)
     move("tidy/volcano", "tidy/Volcano")
     expect run_command("in tidy --once").exit_code == 0
-    scenarios.main_host().edit_disk(disk => { disk.ignores_case = true })
+    main_host().edit_disk(disk => { disk.ignores_case = true })
     deliver_around(["Volcano.png"])
     expect delivered() == ["volcano.png: A"]
     delete("out/volcano.png")

@@ -4,14 +4,11 @@ import server/scenarios {
   wait,
 }
 import ./runs { export_each, tidy_up_quietly, with_birth_times, without_birth_times }
-import ./samples { half_a_picture }
-import ./studio { delete, export, inode_of, move, names_in, pinned_in, shown, touch, write }
-
-fn start_volcano() {
-  export("volcano-final.png", "one")
-  export("volcano-final-blue-copy.png", "blue")
-  export("volcano-final2.png", "two")
-  expect tidy_up_quietly() == "volcano: volcano-final2.png\n"
+import ./samples
+import ./setups { start_volcano }
+import ./studio {
+  delete, duplicate, everything_in, export, inode_of, move, names_in, pinned_in, revisions_of,
+  shown, touch, write,
 }
 
 test "each alternative gets a link, and so does the current choice" with scenarios {
@@ -29,7 +26,7 @@ test "each alternative gets a link, and so does the current choice" with scenari
 test "a link keeps the last whole picture of a file that's half overwritten" with scenarios {
   without_birth_times(() => {
     start_volcano()
-    write("in/volcano-final2.png", half_a_picture())
+    write("in/volcano-final2.png", samples.half_a_picture())
     expect run_command("in tidy --once").stderr.contains("volcano-final2.png isn't a whole")
     expect shown("volcano/CURRENT.png") == "two"
     export("volcano-final2.png", "three")
@@ -100,7 +97,7 @@ test "a copy that keeps its date doesn't take a new picture from its video" with
     export("volcano-final2.png", "two")
     _ = tidy_up_quietly()
     export("volcano-final2.png", "three")
-    studio.duplicate("in/volcano-final2.png", "in/upload.png", keeps_date: true)
+    duplicate("in/volcano-final2.png", "in/upload.png", keeps_date: true)
     expect tidy_up_quietly() == "volcano: volcano-final2.png\n"
   })
 }
@@ -243,264 +240,7 @@ test "an export that changes while it settles is left for the next run" with sce
     expect process.stderr() == "realfinal: some exports were still changing\n"
     expect shown("volcano/CURRENT.png") == "A"
     _ = tidy_up_quietly()
-    expect studio.revisions_of("volcano")
-      == ["main 1 - volcano-v1.png: A", "main 2 - volcano-v2.png: C"]
-  })
-}
-
-fn pin_blue() {
-  move("tidy/volcano/blue.png", "tidy/volcano/pinned/blue.png")
-  expect tidy_up_quietly() == "volcano: volcano-final-blue-copy.png (pinned)\n"
-  expect shown("volcano/pinned/blue.png") == "blue"
-}
-
-test "a pin outlasts new exports, an overwrite and a deletion" with scenarios {
-  without_birth_times(() => {
-    start_volcano()
-    pin_blue()
-    expect shown("volcano/blue.png") == "blue"
-    export("volcano-final-blue-copy.png", "bluer")
-    _ = tidy_up_quietly()
-    expect shown("volcano/CURRENT.png") == "blue" and shown("volcano/blue.png") == "bluer"
-    for name in names_in("in") { delete("in/{name}") }
-    delete("tidy/volcano")
-    expect tidy_up_quietly() == "volcano: a picture whose export is gone (pinned)\n"
-    expect shown("volcano/CURRENT.png") == "blue" and shown("volcano/pinned/blue.png") == "blue"
-  })
-}
-
-test "taking the link out of pinned releases it" with scenarios {
-  without_birth_times(() => {
-    start_volcano()
-    pin_blue()
-    match each(0..3) {
-      0 => delete("tidy/volcano/pinned/blue.png")
-      1 => delete("tidy/volcano/pinned")
-      else => move(
-        "tidy/volcano/pinned/blue.png",
-        each("tidy/volcano/blue.png", "tidy/volcano/blue (2).png", "tidy/blue.png"),
-      )
-    }
-
-    expect tidy_up_quietly() == "volcano: volcano-final2.png\n"
-    expect shown("volcano/blue.png") == "blue" and names_in("tidy/volcano/pinned").is_empty()
-  })
-}
-
-test "a new pin replaces the old one, and may be an old revision" with scenarios {
-  without_birth_times(() => {
-    start_volcano()
-    pin_blue()
-    move("tidy/volcano/revisions/main 1 - volcano-final.png", "tidy/volcano/pinned/a.png")
-    expect tidy_up_quietly() == "volcano: volcano-final.png (pinned)\n"
-    expect names_in("tidy/volcano/pinned") == ["main.png"]
-  })
-}
-
-test "saving a file over the pin's link doesn't release it" with scenarios {
-  without_birth_times(() => {
-    start_volcano()
-    pin_blue()
-    delete("tidy/volcano/pinned/blue.png")
-    write("tidy/volcano/pinned/blue.png", "mine")
-    for _ in 0..2 {
-      expect run_command("in tidy --once").stdout.contains("(pinned)")
-    }
-  })
-}
-
-test "an alternative that's moved to another video takes its later exports along" with scenarios {
-  without_birth_times(() => {
-    start_volcano()
-    move("tidy/volcano/blue.png", "tidy/glacier/icy.png")
-    export("volcano-blue2.png", "bluer")
-    expect tidy_up_quietly() == "volcano: volcano-final2.png\nglacier: volcano-blue2.png\n"
-    expect shown("glacier/icy.png") == "bluer" and shown("volcano/blue.png") is none
-  })
-}
-
-test "an alternative can be merged into the main one" with scenarios {
-  without_birth_times(() => {
-    start_volcano()
-    move("tidy/volcano/blue.png", each("tidy/volcano/main.png", "tidy/volcano/revisions/blue.png"))
-    _ = tidy_up_quietly()
-    expect shown("volcano/main.png") == "two" and shown("volcano/blue.png") is none
-    export("volcano-blue2.png", "bluer")
-    _ = tidy_up_quietly()
-    expect shown("volcano/main.png") == "bluer"
-  })
-}
-
-test "a correction counts if a pin was released since the last run" with scenarios {
-  without_birth_times(() => {
-    start_volcano()
-    pin_blue()
-    delete("tidy/volcano/pinned/blue.png")
-    move("tidy/volcano/blue.png", "tidy/volcano/revisions/blue.png")
-    expect tidy_up_quietly() == "volcano: volcano-final2.png\n"
-    expect shown("volcano/blue.png") is none
-  })
-}
-
-test "a revision can be split off and an alternative merged between two runs" with scenarios {
-  without_birth_times(() => {
-    start_volcano()
-    move("tidy/volcano/revisions/main 2 - volcano-final2.png", "tidy/volcano/dark.png")
-    move("tidy/volcano/blue.png", "tidy/volcano/main.png")
-    _ = tidy_up_quietly()
-    expect names_in("tidy/volcano/revisions") == [
-      "dark 1 - volcano-final2.png",
-      "main 1 - volcano-final.png",
-      "main 2 - volcano-final-blue-copy.png",
-    ]
-  })
-}
-
-test "two alternatives can swap names" with scenarios {
-  without_birth_times(() => {
-    start_volcano()
-    move("tidy/volcano/blue.png", "tidy/volcano/x.png")
-    move("tidy/volcano/main.png", "tidy/volcano/blue.png")
-    move("tidy/volcano/x.png", "tidy/volcano/main.png")
-    _ = tidy_up_quietly()
-    expect shown("volcano/main.png") == "blue" and shown("volcano/blue.png") == "two"
-  })
-}
-
-test "a corrected file keeps its place when it's renamed and overwritten" with scenarios {
-  without_birth_times(() => {
-    start_volcano()
-    move("tidy/volcano/revisions/main 2 - volcano-final2.png", "tidy/volcano/dark.png")
-    _ = tidy_up_quietly()
-    expect shown("volcano/main.png") == "one" and shown("volcano/dark.png") == "two"
-    move("in/volcano-final2.png", "in/volcano-red.png")
-    _ = tidy_up_quietly()
-    export("volcano-red.png", "darker")
-    export("volcano-final3.png", "three")
-    _ = tidy_up_quietly()
-    expect shown("volcano/main.png") == "three" and shown("volcano/dark.png") == "darker"
-  })
-}
-
-test "a revision that was given to untitled stays there when it's touched" with scenarios {
-  without_birth_times(() => {
-    start_volcano()
-    move("tidy/volcano/revisions/main 2 - volcano-final2.png", "tidy/untitled/main.png")
-    _ = tidy_up_quietly()
-    touch("in/volcano-final2.png")
-    _ = tidy_up_quietly()
-    expect shown("untitled/main.png") == "two" and shown("volcano/main.png") == "one"
-  })
-}
-
-test "a correction outlasts giving the exports a new title" with scenarios {
-  without_birth_times(() => {
-    start_volcano()
-    move("tidy/volcano/blue.png", "tidy/volcano/icy.png")
-    _ = tidy_up_quietly()
-    for name in names_in("in") { move("in/{name}", "in/{name.replace("volcano", "lava")}") }
-    _ = tidy_up_quietly()
-    expect shown("volcano/icy.png") == "blue" and shown("volcano/blue.png") is none
-  })
-}
-
-test "a correction stays with its file when two files swap names" with scenarios {
-  without_birth_times(() => {
-    start_volcano()
-    move("tidy/volcano/revisions/main 1 - volcano-final.png", "tidy/volcano/dark.png")
-    _ = tidy_up_quietly()
-    move("in/volcano-final.png", "in/spare.png")
-    move("in/volcano-final2.png", "in/volcano-final.png")
-    move("in/spare.png", "in/volcano-final2.png")
-    _ = tidy_up_quietly()
-    export("volcano-final2.png", "darker")
-    export("volcano-final.png", "three")
-    _ = tidy_up_quietly()
-    expect shown("volcano/dark.png") == "darker" and shown("volcano/main.png") == "three"
-  })
-}
-
-test "a name that a rename taught wrongly can be taken back" with scenarios {
-  without_birth_times(() => {
-    start_volcano()
-    move("in/volcano-final2.png", "in/glacier-red.png")
-    _ = tidy_up_quietly()
-    move("tidy/volcano/CURRENT.png", "tidy/glacier/CURRENT.png")
-    export("glacier.png", "ice")
-    _ = tidy_up_quietly()
-    expect shown("glacier/red.png") == "two" and shown("glacier/main.png") == "ice"
-    expect shown("volcano/main.png") == "one"
-  })
-}
-
-test "a renamed folder keeps its pin, and gets the video's new alternatives" with scenarios {
-  without_birth_times(() => {
-    start_volcano()
-    pin_blue()
-    move("tidy/volcano", "tidy/Etna Erupts")
-    _ = tidy_up_quietly()
-    export("volcano-red.png", "red")
-    expect tidy_up_quietly() == "Etna Erupts: volcano-final-blue-copy.png (pinned)\n"
-    expect names_in("tidy") == [".realfinal", "Etna Erupts"]
-    expect shown("Etna Erupts/red.png") == "red"
-  })
-}
-
-test "a new pin replaces the old one even if the folder is renamed as well" with scenarios {
-  without_birth_times(() => {
-    start_volcano()
-    pin_blue()
-    move("tidy/volcano/main.png", "tidy/volcano/pinned/best.png")
-    move("tidy/volcano", "tidy/etna")
-    expect tidy_up_quietly() == "etna: volcano-final2.png (pinned)\n"
-  })
-}
-
-test "a release or a correction counts even if the folder is renamed as well" with scenarios {
-  without_birth_times(() => {
-    start_volcano()
-    pin_blue()
-    delete("tidy/volcano/pinned/blue.png")
-    move("tidy/volcano/blue.png", "tidy/glacier/blue.png")
-    move("tidy/volcano", "tidy/etna")
-    _ = tidy_up_quietly()
-    expect names_in("tidy") == [".realfinal", "etna", "glacier"]
-    expect shown("glacier/blue.png") == "blue" and shown("etna/CURRENT.png") == "two"
-  })
-}
-
-test "renaming a video doesn't take its pinned picture away from another video" with scenarios {
-  without_birth_times(() => {
-    start_volcano()
-    pin_blue()
-    move("tidy/volcano/blue.png", "tidy/glacier/blue.png")
-    _ = tidy_up_quietly()
-    move("tidy/volcano", "tidy/etna")
-    _ = tidy_up_quietly()
-    expect shown("etna/CURRENT.png") == "blue" and shown("etna/blue.png") is none
-    expect shown("glacier/CURRENT.png") == "blue" and shown("glacier/blue.png") == "blue"
-  })
-}
-
-test "links that are moved where they mean nothing are put back" with scenarios {
-  without_birth_times(() => {
-    start_volcano()
-    pin_blue()
-    move("tidy/volcano", "tidy/archive/volcano")
-    expect tidy_up_quietly() == "volcano: volcano-final-blue-copy.png (pinned)\n"
-    expect shown("volcano/main.png") == "two"
-  })
-}
-
-test "a link that's where a folder has to go makes way for it" with scenarios {
-  without_birth_times(() => {
-    start_volcano()
-    delete("tidy/volcano/revisions")
-    move("tidy/volcano/blue.png", each("tidy/glacier", "tidy/volcano/revisions"))
-    export("glacier.png", "ice")
-    _ = tidy_up_quietly()
-    expect shown("glacier/CURRENT.png") == "ice"
-    expect shown("volcano/revisions/main 1 - volcano-final.png") == "one"
+    expect revisions_of("volcano") == ["main 1 - volcano-v1.png: A", "main 2 - volcano-v2.png: C"]
   })
 }
 
@@ -521,9 +261,9 @@ test "a pin whose export is gone outlasts damaged and deleted records" with scen
     export("volcano-final.png", "B")
     _ = tidy_up_quietly()
     write(records, "junk")
-    before = studio.everything_in("tidy")
+    before = everything_in("tidy")
     result = run_command("in tidy --once")
-    expect result.exit_code == 1 and studio.everything_in("tidy") == before
+    expect result.exit_code == 1 and everything_in("tidy") == before
     expect result.stderr.contains("deleting the file keeps the pins and forgets the corrections")
 
     lose_records()
@@ -571,109 +311,6 @@ test "a vlog's date and a sequel's number are part of the title" with scenarios 
 
     expect names_in("tidy")
       == [".realfinal", "rocky-2", "rocky-3", "vlog-2027-01-07", "vlog-2027-01-08"]
-  })
-}
-
-test "moving a link over CURRENT pins it" with scenarios {
-  with_birth_times(() => {
-    export_each([("volcano-blue.png", "A"), ("volcano-final.png", "B")], () => tidy_up_quietly())
-    current = "tidy/volcano/CURRENT.{each("png", "jpg", "JPEG")}"
-    move("tidy/volcano/blue.png", current)
-    _ = tidy_up_quietly()
-    export("volcano-final2.png", "C")
-    _ = tidy_up_quietly()
-    for link in ["CURRENT", "blue", "pinned/blue"] { expect shown("volcano/{link}.png") == "A" }
-    expect shown("volcano/main.png") == "C"
-
-    move("tidy/volcano/revisions/main 1 - volcano-final.png", current)
-    _ = tidy_up_quietly()
-    expect shown("volcano/CURRENT.png") == "B" and shown("volcano/pinned/main.png") == "B"
-    expect pinned_in("volcano") == ["B"] and shown("volcano/main.png") == "C"
-
-    delete("tidy/volcano/pinned/main.png")
-    _ = tidy_up_quietly()
-    expect shown("volcano/CURRENT.png") == "C"
-    expect names_in("tidy/volcano")
-      == ["CURRENT.png", "blue.png", "main.png", "pinned", "revisions"]
-  })
-}
-
-test "a link that arrives in pinned/ wins over one that's moved over CURRENT" with scenarios {
-  exported = [("volcano-blue.png", "A"), ("volcano-red.png", "B"), ("volcano-final.png", "C")]
-  with_birth_times(() => {
-    export_each(exported, () => tidy_up_quietly())
-    move("tidy/volcano/blue.png", "tidy/volcano/CURRENT.png")
-    move("tidy/volcano/red.png", "tidy/volcano/pinned/red.png")
-    _ = tidy_up_quietly()
-    expect shown("volcano/CURRENT.png") == "B" and shown("volcano/pinned/red.png") == "B"
-    expect pinned_in("volcano") == ["B"] and shown("volcano/blue.png") == "A"
-  })
-}
-
-test "moving a link over another video's CURRENT is a correction" with scenarios {
-  exported = [("volcano-blue.png", "A"), ("volcano-final.png", "B"), ("glacier-final.png", "C")]
-  with_birth_times(() => {
-    export_each(exported, () => tidy_up_quietly())
-    move("tidy/volcano/blue.png", "tidy/glacier/CURRENT.png")
-    _ = tidy_up_quietly()
-    expect shown("glacier/blue.png") == "A" and shown("glacier/CURRENT.png") == "C"
-    expect shown("volcano/blue.png") is none
-    expect pinned_in("volcano").is_empty() and pinned_in("glacier").is_empty()
-  })
-}
-
-test "a link to what CURRENT shows pins nothing there, and the pin's own is released"
-    with scenarios {
-  without_birth_times(() => {
-    start_volcano()
-    link =
-      each("main.png", "revisions/main 2 - volcano-final2.png", "CURRENT.png", "pinned/blue.png")
-    if link == "pinned/blue.png" { pin_blue() }
-    move("tidy/volcano/{link}", "tidy/volcano/CURRENT.{each("png", "jpg")}")
-    video = each("volcano", "etna")
-    if video != "volcano" { move("tidy/volcano", "tidy/{video}") }
-    expect tidy_up_quietly() == "{video}: volcano-final2.png\n"
-  })
-}
-
-test "nor does it hold that picture back when its alternative is given away" with scenarios {
-  without_birth_times(() => {
-    start_volcano()
-    link = each("revisions/main 2 - volcano-final2.png", "CURRENT.png")
-    move("tidy/volcano/{link}", "tidy/volcano/CURRENT.{each("png", "jpg", "bak")}")
-    move("tidy/volcano/main.png", "tidy/glacier/main.png")
-    video = each("volcano", "etna")
-    if video != "volcano" { move("tidy/volcano", "tidy/{video}") }
-    _ = tidy_up_quietly()
-    expect shown("glacier/CURRENT.png") == "two" and shown("{video}/CURRENT.png") == "blue"
-  })
-}
-
-test "a link that's copied over CURRENT, or given no picture's extension, pins nothing"
-    with scenarios {
-  without_birth_times(() => {
-    start_volcano()
-    if each(true, false) {
-      delete("tidy/volcano/CURRENT.png")
-      studio.make_link("tidy/volcano/CURRENT.png", studio.links_in("tidy")["volcano/blue.png"])
-    } else {
-      move("tidy/volcano/blue.png", "tidy/volcano/{each("CURRENT", "CURRENT.bak")}")
-    }
-
-    expect tidy_up_quietly() == "volcano: volcano-final2.png\n"
-  })
-}
-
-test "a move over CURRENT counts even if another video's CURRENT to that picture goes"
-    with scenarios {
-  without_birth_times(() => {
-    start_volcano()
-    move("tidy/volcano/blue.png", "tidy/glacier/pinned/blue.png")
-    _ = tidy_up_quietly()
-    delete("tidy/glacier")
-    move("tidy/volcano/blue.png", "tidy/volcano/CURRENT.png")
-    _ = tidy_up_quietly()
-    expect pinned_in("volcano") == ["blue"] and pinned_in("glacier") == ["blue"]
   })
 }
 

@@ -4,7 +4,10 @@ import io
 import server/scenarios { run_command, start_command, wait }
 import ./runs { deliver_allowing_warnings, export_each, interrupt_each_step, with_birth_times }
 import ./samples
-import ./studio { delete, delivered, duplicate, export, move, revisions_of, set_mode, shown }
+import ./studio {
+  delete, delivered, duplicate, export, hold_open, move, names_in, pinned_in, revisions_of,
+  set_mode, shown, touch, write,
+}
 
 fn catch_up(is_watching: Bool) {
   if is_watching { wait(5s) } else { deliver_allowing_warnings() }
@@ -14,7 +17,7 @@ test "a copy stays old while its original is still open" with scenarios {
   with_birth_times(() => {
     is_watching = each(false, true)
     export("volcano-v1.png", "A")
-    writer = studio.hold_open("in/volcano-v1.png")
+    writer = hold_open("in/volcano-v1.png")
     if is_watching { _ = start_command("in tidy --deliver out") }
     catch_up(is_watching)
     export("volcano-v2.png", "B")
@@ -47,8 +50,8 @@ test "no copy outranks a newer export, whatever holds up its original" (rounds: 
     var obstacles: List<Obstacle?> = [none], writers = Map<Int, io.File>()
     for round in rounds {
       at = obstacles.size
-      studio.write(nth_path(at), samples.picture(nth_label(at)))
-      if round.obstacle == :open { writers[at] = studio.hold_open(nth_path(at)) }
+      write(nth_path(at), samples.picture(nth_label(at)))
+      if round.obstacle == :open { writers[at] = hold_open(nth_path(at)) }
       if round.obstacle == :denied { set_mode(nth_path(at), 0) }
       obstacles.push(round.obstacle)
       if round.is_seen_first { deliver_allowing_warnings() }
@@ -86,7 +89,7 @@ test "nor does one whose original is touched or renamed in the middle of a look"
       if is_renamed {
         move("in/volcano-v1.png", "in/volcano-v0.png")
       } else {
-        studio.touch("in/volcano-v1.png")
+        touch("in/volcano-v1.png")
       }
     })
 
@@ -100,7 +103,7 @@ test "an open export places its picture, and may still be given another" with sc
   with_birth_times(() => {
     export_each([("glacier-v1.png", "G")], deliver_allowing_warnings)
     export("volcano-v1.png", "A")
-    writer = studio.hold_open("in/volcano-v1.png")
+    writer = hold_open("in/volcano-v1.png")
     export(each("upload.png", "glacier-v2.png"), "A")
     deliver_allowing_warnings()
     export("volcano-v1.png", "B")
@@ -133,90 +136,6 @@ test "an export that may be a copy of an unreadable one waits, with a warning" w
     export("volcano-v4.png", "D")
     deliver_allowing_warnings()
     expect shown("volcano/CURRENT.png") == "D"
-  })
-}
-
-test "a video that was renamed by its folder gets the exports with its new name" with scenarios {
-  exported = [("volcano-v1.png", "A"), ("glacier-v1.png", "B"), ("glacier-v2.png", "C")]
-  with_birth_times(() => {
-    export_each(exported, deliver_allowing_warnings)
-    move("tidy/volcano", "tidy/etna")
-    if each(true, false) { deliver_allowing_warnings() }
-    move("in/glacier-v2.png", "in/etna-v2.png")
-    deliver_allowing_warnings()
-    export("etna-v3.png", "D")
-    deliver_allowing_warnings()
-    expect delivered() == ["etna.png: D", "glacier.png: B"]
-    expect revisions_of("etna")
-      == ["main 1 - volcano-v1.png: A", "main 2 - etna-v2.png: C", "main 3 - etna-v3.png: D"]
-  })
-}
-
-test "a video is known by its name, however it came by it" with scenarios {
-  set_time_limit(120s)
-  exported = [("volcano-v1.png", "A"), ("glacier-v1.png", "B"), ("glacier-v2.png", "C")]
-  with_birth_times(() => {
-    export_each(exported, deliver_allowing_warnings)
-    video = each("mount-etna", "Mount Etna")
-    link = each("", "/main.png", "/CURRENT.png", "/revisions/main 1 - volcano-v1.png")
-    move("tidy/volcano{link}", "tidy/{video}{link}")
-    deliver_allowing_warnings()
-
-    (name, alternative) = each(
-      ("mount-etna-v", "main"),
-      ("MountEtna/final", "main"),
-      ("mount etna blue v", "blue"),
-      ("Mount Etna face v", "face"),
-    )
-    is_renamed = each(true, false)
-    if is_renamed { move("in/glacier-v2.png", "in/{name}2.png") }
-    export("{name}3.png", "D")
-    deliver_allowing_warnings()
-    expect shown("{video}/CURRENT.png") == "D" and shown("{video}/{alternative}.png") == "D"
-    expect shown("glacier/CURRENT.png") == if is_renamed { "B" } else { "C" }
-  })
-}
-
-test "a folder's earlier name only stays with its video if an export has used it" with scenarios {
-  with_birth_times(() => {
-    export_each([("volcano-v1.png", "A"), ("glacier-v1.png", "B")], deliver_allowing_warnings)
-    move("tidy/volcano", "tidy/etna")
-    is_used = each(true, false)
-    if is_used { move("in/glacier-v1.png", "in/etna-v1.png") }
-    deliver_allowing_warnings()
-    move("tidy/etna", "tidy/fuji")
-    export("etna-v2.png", "C")
-    deliver_allowing_warnings()
-    expect delivered().join(", ")
-      == if is_used { "fuji.png: C" } else { "etna.png: C, fuji.png: A, glacier.png: B" }
-  })
-}
-
-test "a name stays with its video, even if it's given to another's folder" with scenarios {
-  with_birth_times(() => {
-    export_each([("volcano-v1.png", "A"), ("glacier-v1.png", "B")], deliver_allowing_warnings)
-    move("tidy/glacier", "tidy/ice")
-    deliver_allowing_warnings()
-    move("tidy/volcano", "tidy/glacier")
-    deliver_allowing_warnings()
-    export("glacier-v2.png", "C")
-    deliver_allowing_warnings()
-    expect delivered() == ["glacier.png: A", "ice.png: C"]
-  })
-}
-
-test "a folder's name is still known when the next run reads the moved links" with scenarios {
-  exported = [("dev.png", "A"), ("dev update 14 final.png", "B"), ("volcano.png", "V")]
-  with_birth_times(() => {
-    export_each(exported, deliver_allowing_warnings)
-    move("tidy/volcano", "tidy/dev-update-14")
-    deliver_allowing_warnings()
-
-    // The file's name now leads to another video than B's, so later exports over it go there.
-    move("tidy/dev/revisions/main 2 - dev update 14 final.png", "tidy/etna/main.png")
-    export("dev update 14 final.png", "C")
-    deliver_allowing_warnings()
-    expect delivered() == ["dev-update-14.png: C", "dev.png: A"]
   })
 }
 
@@ -302,7 +221,7 @@ test "its pin stays behind" with scenarios {
     move("tidy/glacier/main.png", "tidy/glacier/pinned/main.png")
     export_again("glacier-v2.png", "volcano-v2.png")
     expect delivered() == ["glacier.png: B", "volcano.png: B"]
-    expect studio.pinned_in("glacier") == ["B"] and studio.pinned_in("volcano").is_empty()
+    expect pinned_in("glacier") == ["B"] and pinned_in("volcano").is_empty()
   })
 }
 
@@ -353,7 +272,7 @@ test "exports stay in a numbered subfolder's video" with scenarios {
   ]
   with_birth_times(() => {
     export_each(exported, deliver_allowing_warnings)
-    expect studio.names_in("tidy") == [".realfinal", "101", "102"]
+    expect names_in("tidy") == [".realfinal", "101", "102"]
     expect revisions_of("101") == ["face 1 - face.png: C", "main 1 - final.png: A"]
     expect revisions_of("102") == ["face 1 - face.png: D", "main 1 - final.png: B"]
     expect delivered().has("101.png: C") and delivered().has("102.png: D")
@@ -415,7 +334,6 @@ test "such a number starts no video after a known title, or in a folder that sor
       "main 1 - volcano.png: A",
       "main 2 - volcano fix 2 final.png: C",
     ]
-    expect studio.names_in("tidy")
-      == [".realfinal", "canyon", "desert", "glacier", "reef", "volcano"]
+    expect names_in("tidy") == [".realfinal", "canyon", "desert", "glacier", "reef", "volcano"]
   })
 }

@@ -1,9 +1,10 @@
 // These try the rules on generated histories, through crashes, and against the artist's races.
 import sim
-import server/scenarios { check_all_or_nothing, run_command }
+import server/scenarios { run_command, set_disk_fault, start_command, wait }
 import ./runs { interrupt_each_step, tidy_up_allowing_warnings, without_birth_times }
-import ./samples { half_a_picture }
-import ./studio { delete, export, move, names_in, pinned_in, shown, write }
+import ./samples
+import ./setups { leave_an_export_pending }
+import ./studio { delete, export, make_link, move, names_in, pinned_in, set_mode, shown, write }
 
 const once = "in tidy --once"
 
@@ -39,7 +40,7 @@ fn Model.play(edit self, step: Step) {
       @files[file.path] = picture
       if not @history.any(seen => seen.0 == picture) { @history.push((picture, file.alternative)) }
     }
-    :crash(file) => write("in/{file.path}", half_a_picture())
+    :crash(file) => write("in/{file.path}", samples.half_a_picture())
     :remove(file) => {
       delete("in/{file.path}")
       @files.swap_remove(file.path)
@@ -65,13 +66,6 @@ test "the links match a model of the spec" (steps: List<Step>) with scenarios {
       expect shown("untitled/blue.png") == model.newest(["blue"])
     }
   })
-}
-
-fn leave_an_export_pending() {
-  export("final.png", "one")
-  export("final-blue.png", "blue")
-  tidy_up_allowing_warnings()
-  export("final.png", "two")
 }
 
 test "decisions survive kills, power cuts and a failing disk" with scenarios {
@@ -142,7 +136,7 @@ test "an export that's overwritten or renamed in the middle of a refresh is whol
       if is_renamed {
         move("in/final.png", "in/final2.png")
       } else {
-        write("in/final.png", half_a_picture())
+        write("in/final.png", samples.half_a_picture())
       }
 
       shown("untitled/main.png")
@@ -209,7 +203,7 @@ test "a link that leads to no picture's copy isn't restored as a pin" with scena
     pin_and_lose_records()
     delete("tidy/.realfinal")
     write("tidy/.realfinal/copies/notes", "mine")
-    studio.make_link("tidy/untitled/pinned/notes.png", "../../.realfinal/copies/notes")
+    make_link("tidy/untitled/pinned/notes.png", "../../.realfinal/copies/notes")
     expect run_command(once).stderr.contains("were missing")
     tidy_up_allowing_warnings()
     expect shown("untitled/CURRENT.png") == "two" and pinned_in("untitled").is_empty()
@@ -221,13 +215,13 @@ test "the records aren't made afresh while a pin can't be read" with scenarios {
     pin_and_lose_records()
     for folder in ["tidy/lost+found", "tidy/untitled/private"] {
       write("{folder}/1", "")
-      studio.set_mode(folder, 0)
+      set_mode(folder, 0)
     }
 
     folder = each("tidy/untitled", "tidy/untitled/pinned")
-    studio.set_mode(folder, 0)
+    set_mode(folder, 0)
     expect run_command(once).exit_code == 1
-    studio.set_mode(folder, 0o755)
+    set_mode(folder, 0o755)
     tidy_up_allowing_warnings()
     expect shown("untitled/CURRENT.png") == "one"
   })
@@ -236,12 +230,12 @@ test "the records aren't made afresh while a pin can't be read" with scenarios {
 test "the watcher warns once of each loss, however often it has to try" with scenarios {
   without_birth_times(() => {
     pin_and_lose_records()
-    scenarios.set_disk_fault(:full)
-    process = scenarios.start_command("in tidy")
-    scenarios.wait(20s)
-    scenarios.set_disk_fault(:ok)
+    set_disk_fault(:full)
+    process = start_command("in tidy")
+    wait(20s)
+    set_disk_fault(:ok)
     for losses in 1..=2 {
-      scenarios.wait(1m)
+      wait(1m)
       expect process.stderr().count("were missing") == losses
       expect shown("untitled/CURRENT.png") == "one"
       delete(records)
