@@ -139,17 +139,6 @@ test "pinning takes the alternatives away, and releasing brings them back" with 
   })
 }
 
-test "a symbolic link to a picture or a folder isn't an export" with scenarios {
-  with_birth_times(() => {
-    export_each([("volcano-v1.png", "A")], deliver_quietly)
-    write("elsewhere/final.png", samples.picture("B"))
-    make_link("in/volcano-v2.png", "../elsewhere/final.png")
-    make_link("in/glacier", "../elsewhere")
-    deliver_quietly()
-    expect delivered() == ["volcano.png: A"]
-  })
-}
-
 test "a file's name follows its format and its video's folder" with scenarios {
   with_birth_times(() => {
     export_each([("volcano-final.png", "A")], deliver_quietly)

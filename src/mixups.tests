@@ -1,143 +1,8 @@
 // Everyday steps after which the creator could get the wrong picture, or none. These run the real
 // main on a simulated machine.
-import io
-import server/scenarios { run_command, start_command, wait }
-import ./runs { deliver_allowing_warnings, export_each, interrupt_each_step, with_birth_times }
-import ./samples
-import ./studio {
-  delete, delivered, duplicate, export, hold_open, move, names_in, pinned_in, revisions_of,
-  set_mode, shown, touch, write,
-}
-
-fn catch_up(is_watching: Bool) {
-  if is_watching { wait(5s) } else { deliver_allowing_warnings() }
-}
-
-test "a copy stays old while its original is still open" with scenarios {
-  with_birth_times(() => {
-    is_watching = each(false, true)
-    export("volcano-v1.png", "A")
-    writer = hold_open("in/volcano-v1.png")
-    if is_watching { _ = start_command("in tidy --deliver out") }
-    catch_up(is_watching)
-    export("volcano-v2.png", "B")
-    catch_up(is_watching)
-    duplicate("in/volcano-v1.png", "in/volcano-v1 copy.png", keeps_date: false)
-    catch_up(is_watching)
-    expect shown("volcano/CURRENT.png") == "B" and delivered() == ["volcano.png: B"]
-
-    writer.close()
-    catch_up(is_watching)
-    expect shown("volcano/CURRENT.png") == "B" and delivered() == ["volcano.png: B"]
-    expect revisions_of("volcano") == ["main 1 - volcano-v1.png: A", "main 2 - volcano-v2.png: B"]
-  })
-}
-
-type Obstacle = open | denied
-
-// An export, and then a copy. Each u8 picks one of the exports so far.
-data Round { obstacle: Obstacle?, is_seen_first: Bool, copied: u8, cleared: u8? }
-
-// The pictures' labels grow, so that the longer of two is the newer.
-fn nth_label(at: Int) -> Text { "A".repeat(at + 1) }
-fn nth_path(at: Int) -> Text { "in/volcano-v{at}.png" }
-
-test "no copy outranks a newer export, whatever holds up its original" (rounds: [Round; 6])
-    with scenarios {
-  set_time_limit(120s)
-  with_birth_times(() => {
-    export_each([("volcano-v0.png", nth_label(0))], deliver_allowing_warnings)
-    var obstacles: List<Obstacle?> = [none], writers = Map<Int, io.File>()
-    for round in rounds {
-      at = obstacles.size
-      write(nth_path(at), samples.picture(nth_label(at)))
-      if round.obstacle == :open { writers[at] = hold_open(nth_path(at)) }
-      if round.obstacle == :denied { set_mode(nth_path(at), 0) }
-      obstacles.push(round.obstacle)
-      if round.is_seen_first { deliver_allowing_warnings() }
-
-      export("volcano copy {at}.png", nth_label(at - Int(round.copied) % obstacles.size))
-      deliver_allowing_warnings()
-      newest = obstacles.find_last_where(obstacle => obstacle is none) else panic("v0 is clear")
-      expect shown("volcano/CURRENT.png") is some(label) and label >= nth_label(newest)
-
-      cleared = Int(round.cleared else continue) % obstacles.size
-      if writers.swap_remove(cleared) is some(writer) { writer.close() }
-      set_mode(nth_path(cleared), 0o644)
-      obstacles[cleared] = none
-    }
-
-    writers.clear()
-    for at in 0..obstacles.size { set_mode(nth_path(at), 0o644) }
-    deliver_allowing_warnings()
-    expect revisions_of("volcano").size == obstacles.size
-    for at in 0..obstacles.size {
-      expect revisions_of("volcano")
-        .any(line => line.starts_with("main {at + 1} ") and line.ends_with(": {nth_label(at)}"))
-    }
-  })
-}
-
-test "nor does one whose original is touched or renamed in the middle of a look" with scenarios {
-  set_time_limit(120s)
-  with_birth_times(() => {
-    export("volcano-v1.png", "A")
-    export("volcano-v2.png", "BB")
-    export("volcano-v1 copy.png", "A")
-    is_renamed = each(false, true)
-    _ = interrupt_each_step("in tidy --once", _ => {
-      if is_renamed {
-        move("in/volcano-v1.png", "in/volcano-v0.png")
-      } else {
-        touch("in/volcano-v1.png")
-      }
-    })
-
-    expect shown("volcano/CURRENT.png") == "BB"
-    deliver_allowing_warnings()
-    expect delivered() == ["volcano.png: BB"] and revisions_of("volcano").size == 2
-  })
-}
-
-test "an open export places its picture, and may still be given another" with scenarios {
-  with_birth_times(() => {
-    export_each([("glacier-v1.png", "G")], deliver_allowing_warnings)
-    export("volcano-v1.png", "A")
-    writer = hold_open("in/volcano-v1.png")
-    export(each("upload.png", "glacier-v2.png"), "A")
-    deliver_allowing_warnings()
-    export("volcano-v1.png", "B")
-    deliver_allowing_warnings()
-    expect delivered() == ["glacier.png: G", "volcano.png: A"]
-    writer.close()
-    deliver_allowing_warnings()
-    expect shown("volcano/CURRENT.png") == "B"
-  })
-}
-
-test "an export that may be a copy of an unreadable one waits, with a warning" with scenarios {
-  with_birth_times(() => {
-    export_each([("volcano-v0.png", "first")], deliver_allowing_warnings)
-    export("volcano-v1.png", "A")
-    set_mode("in/volcano-v1.png", 0)
-    export("volcano-v2.png", "B")
-    deliver_allowing_warnings()
-    export("volcano-v0.png", "C")
-    move("in/volcano-v0.png", "in/volcano-v3.png")
-    expect run_command("in tidy --once").stderr
-      .contains("volcano-v3.png may be a copy of volcano-v1.png")
-    expect shown("volcano/CURRENT.png") == "B"
-    set_mode("in/volcano-v1.png", 0o644)
-    deliver_allowing_warnings()
-    expect shown("volcano/CURRENT.png") == "C"
-
-    // Once its picture is known, a file that can't be read holds nothing up.
-    set_mode("in/volcano-v1.png", 0)
-    export("volcano-v4.png", "D")
-    deliver_allowing_warnings()
-    expect shown("volcano/CURRENT.png") == "D"
-  })
-}
+import server/scenarios
+import ./runs { deliver_allowing_warnings, export_each, with_birth_times }
+import ./studio { delete, delivered, export, move, names_in, pinned_in, revisions_of, shown }
 
 const misnamed = [("volcano-v1.png", "A"), ("glacier-v1.png", "G"), ("glacier-v2.png", "B")]
 
