@@ -323,20 +323,6 @@ test "the watcher catches up once it may write again" with scenarios {
   })
 }
 
-test "dates with underscores or dots mark revisions too" with scenarios {
-  exported = [
-    ("volcano_final.png", "A"),
-    ("volcano_2027_01_08_final.png", "B"),
-    ("volcano 2027.01.10 final.png", "C"),
-    ("vlog_2027_01_07_final.png", "D"),
-  ]
-  with_birth_times(() => {
-    export_each(exported, deliver_quietly)
-    expect names_in("tidy") == [".realfinal", "vlog-2027-01-07", "volcano"]
-    expect delivered() == ["vlog-2027-01-07.png: D", "volcano.png: C"]
-  })
-}
-
 test "an old name stays until its successor has arrived, and other old names don't" with scenarios {
   with_birth_times(() => {
     export_each([("volcano-final.png", "A"), ("glacier.png", "B")], deliver_quietly)

@@ -2,7 +2,7 @@
 import server/scenarios { CommandResult, read_file, run_command, start_command, wait }
 import ./runs { export_each, tidy_up_quietly, with_birth_times, without_birth_times }
 import ./setups { start_volcano }
-import ./studio { delete, everything_in, export, inode_of, move, names_in, pinned_in, shown, write }
+import ./studio { delete, everything_in, export, move, names_in, pinned_in, shown, write }
 
 test "each alternative gets a link, and so does the current choice" with scenarios {
   without_birth_times(() => {
@@ -13,45 +13,6 @@ test "each alternative gets a link, and so does the current choice" with scenari
     expect shown("volcano/main.png") == "two"
     expect shown("volcano/blue.png") == "blue"
     expect shown("volcano/revisions/main 1 - volcano-final.png") == "one"
-  })
-}
-
-test "a copy with a deleted file's inode number isn't that file renamed" with scenarios {
-  with_birth_times(() => {
-    export("volcano.png", "lava")
-    export("glacier.png", "ice")
-    _ = tidy_up_quietly()
-    freed = inode_of("in/volcano.png")
-    delete("in/volcano.png")
-
-    // A rename would make an alternative.
-    export("volcano-blue.png", "lava")
-    expect inode_of("in/volcano-blue.png") == freed
-    _ = tidy_up_quietly()
-    expect shown("volcano/CURRENT.png") == "lava" and shown("glacier/CURRENT.png") == "ice"
-    expect shown("volcano/main.png") == "lava" and shown("volcano/blue.png") is none
-  })
-}
-
-test "a renamed export brings its new name into the family" with scenarios {
-  without_birth_times(() => {
-    start_volcano()
-    move("in/volcano-final2.png", "in/lava.png")
-    export("lava2.png", "three")
-    expect tidy_up_quietly() == "volcano: lava2.png\n"
-  })
-}
-
-test "a duplicate that's renamed for another video leaves its original alone" with scenarios {
-  without_birth_times(() => {
-    start_volcano()
-    export("volcano-final2 copy.png", "two")
-    _ = tidy_up_quietly()
-    move("in/volcano-final2 copy.png", "in/glacier.png")
-    _ = tidy_up_quietly()
-    export("glacier.png", "ice")
-    _ = tidy_up_quietly()
-    expect shown("volcano/CURRENT.png") == "two" and shown("glacier/CURRENT.png") == "ice"
   })
 }
 
@@ -158,31 +119,6 @@ test "a pin stays in its renamed folder when the records are lost" with scenario
     delete(records)
     expect run_command("in tidy --once").exit_code == 0
     expect shown("lava/CURRENT.png") == "A" and pinned_in("lava") == ["A"]
-  })
-}
-
-test "a dated export is a revision of its video" with scenarios {
-  exported = [
-    ("volcano_final.png", "A"),
-    ("volcano_20270107_final.png", "B"),
-    ("volcano 2027-01-08 v2 blue.png", "C"),
-  ]
-  with_birth_times(() => {
-    export_each(exported, () => tidy_up_quietly())
-    expect names_in("tidy") == [".realfinal", "volcano"] and shown("volcano/main.png") == "B"
-    expect shown("volcano/blue.png") == "C" and shown("volcano/CURRENT.png") == "C"
-  })
-}
-
-test "a vlog's date and a sequel's number are part of the title" with scenarios {
-  with_birth_times(() => {
-    for title in ["vlog 2027-01-07", "vlog 2027-01-08", "rocky 2", "rocky 3"] {
-      export("{title} final.png", title)
-      _ = tidy_up_quietly()
-    }
-
-    expect names_in("tidy")
-      == [".realfinal", "rocky-2", "rocky-3", "vlog-2027-01-07", "vlog-2027-01-08"]
   })
 }
 

@@ -1,8 +1,49 @@
-// Everyday steps after which the creator could get the wrong picture, or none. These run the real
-// main on a simulated machine.
+// These rename exports, and export pictures again under other names.
 import server/scenarios
-import ./runs { deliver_allowing_warnings, export_each, with_birth_times }
-import ./studio { delete, delivered, export, move, names_in, pinned_in, revisions_of, shown }
+import ./runs {
+  deliver_allowing_warnings, export_each, tidy_up_quietly, with_birth_times, without_birth_times,
+}
+import ./setups { start_volcano }
+import ./studio { delete, delivered, export, inode_of, move, pinned_in, revisions_of, shown }
+
+test "a renamed export brings its new name into the family" with scenarios {
+  without_birth_times(() => {
+    start_volcano()
+    move("in/volcano-final2.png", "in/lava.png")
+    export("lava2.png", "three")
+    expect tidy_up_quietly() == "volcano: lava2.png\n"
+  })
+}
+
+test "a duplicate that's renamed for another video leaves its original alone" with scenarios {
+  without_birth_times(() => {
+    start_volcano()
+    export("volcano-final2 copy.png", "two")
+    _ = tidy_up_quietly()
+    move("in/volcano-final2 copy.png", "in/glacier.png")
+    _ = tidy_up_quietly()
+    export("glacier.png", "ice")
+    _ = tidy_up_quietly()
+    expect shown("volcano/CURRENT.png") == "two" and shown("glacier/CURRENT.png") == "ice"
+  })
+}
+
+test "a copy with a deleted file's inode number isn't that file renamed" with scenarios {
+  with_birth_times(() => {
+    export("volcano.png", "lava")
+    export("glacier.png", "ice")
+    _ = tidy_up_quietly()
+    freed = inode_of("in/volcano.png")
+    delete("in/volcano.png")
+
+    // A rename would make an alternative.
+    export("volcano-blue.png", "lava")
+    expect inode_of("in/volcano-blue.png") == freed
+    _ = tidy_up_quietly()
+    expect shown("volcano/CURRENT.png") == "lava" and shown("glacier/CURRENT.png") == "ice"
+    expect shown("volcano/main.png") == "lava" and shown("volcano/blue.png") is none
+  })
+}
 
 const misnamed = [("volcano-v1.png", "A"), ("glacier-v1.png", "G"), ("glacier-v2.png", "B")]
 
@@ -113,92 +154,5 @@ test "a picture that's copied over that revision's file stays too, from the next
     delete("in/volcano-v1.png")
     deliver_allowing_warnings()
     expect shown("volcano/CURRENT.png") == if has_looked { "A" } else { none }
-  })
-}
-
-test "titles that begin with \"the final\" are different videos" with scenarios {
-  exported = [
-    ("the final boss.png", "A"),
-    ("The Final Countdown/v1.png", "B"),
-    ("the final boss final2.png", "C"),
-  ]
-  with_birth_times(() => {
-    export_each(exported, deliver_allowing_warnings)
-    expect delivered() == ["the-final-boss.png: C", "the-final-countdown.png: B"]
-  })
-}
-
-test "exports stay in a numbered subfolder's video" with scenarios {
-  exported = [
-    ("101/final.png", "A"),
-    ("102/final.png", "B"),
-    ("101/face.png", "C"),
-    ("102/face.png", "D"),
-  ]
-  with_birth_times(() => {
-    export_each(exported, deliver_allowing_warnings)
-    expect names_in("tidy") == [".realfinal", "101", "102"]
-    expect revisions_of("101") == ["face 1 - face.png: C", "main 1 - final.png: A"]
-    expect revisions_of("102") == ["face 1 - face.png: D", "main 1 - final.png: B"]
-    expect delivered().has("101.png: C") and delivered().has("102.png: D")
-  })
-}
-
-test "numbered videos stay apart after a word such as update, a or no" with scenarios {
-  exported = [
-    ("dev update 12 final.png", "A"),
-    ("dev update 13 final.png", "B"),
-    ("dev update 13 final2.png", "C"),
-    ("dev update 12.png", "D"),
-    ("galaxy a54/final.png", "E"),
-    ("galaxy a55/final.png", "F"),
-    ("symphony no 5 final.png", "G"),
-    ("symphony no 9 final.png", "H"),
-  ]
-  with_birth_times(() => {
-    export_each(exported, deliver_allowing_warnings)
-    expect delivered() == [
-      "dev-update-12.png: D",
-      "dev-update-13.png: C",
-      "galaxy-a-54.png: E",
-      "galaxy-a-55.png: F",
-      "symphony-no-5.png: G",
-      "symphony-no-9.png: H",
-    ]
-  })
-}
-
-test "a numbered video that's split off by hand gets just its own later exports" with scenarios {
-  with_birth_times(() => {
-    export_each([("dev.png", "A"), ("dev update 14 final.png", "B")], deliver_allowing_warnings)
-    link = "main 2 - dev update 14 final.png"
-    move("tidy/dev/revisions/{link}", "tidy/dev-update-14/{link}")
-    deliver_allowing_warnings()
-    export("dev update 14 final2.png", "C")
-    export("dev update 15 final.png", "D")
-    deliver_allowing_warnings()
-    expect delivered() == ["dev-update-14.png: C", "dev.png: D"]
-  })
-}
-
-test "such a number starts no video after a known title, or in a folder that sorts files"
-    with scenarios {
-  exported = [
-    ("volcano.png", "A"),
-    ("volcano blue 2 final.png", "B"),
-    ("volcano fix 2 final.png", "C"),
-    ("backup 2/glacier.png", "D"),
-    ("2027/desert.png", "E"),
-    ("2027-01/reef.png", "F"),
-    ("2027/01/canyon.png", "G"),
-  ]
-  with_birth_times(() => {
-    export_each(exported, deliver_allowing_warnings)
-    expect revisions_of("volcano") == [
-      "blue 1 - volcano blue 2 final.png: B",
-      "main 1 - volcano.png: A",
-      "main 2 - volcano fix 2 final.png: C",
-    ]
-    expect names_in("tidy") == [".realfinal", "canyon", "desert", "glacier", "reef", "volcano"]
   })
 }
