@@ -1,3 +1,6 @@
+import ./exports { Stamps }
+import ./refresh { State }
+import ./samples
 import ./words
 
 // Adds a new picture, whose id is its first path, and returns where it went.
@@ -275,4 +278,128 @@ test "a known alternative isn't taken for a title when a number follows it" {
   navy = Place { video: "volcano", alternative: "navy" }
   families.move_alternatives(place => if place.alternative == "blue-dark" { navy } else { place })
   expect families.export("volcano blue 12 dark.png") == "volcano/navy"
+}
+
+test "a new export is the newest even after the clock was set back" {
+  var families = Families()
+  for (path, second) in [("final.png", 5000), ("final2.png", 1000), ("final3.png", 1001)] {
+    now = Moment.from_seconds(second)
+    families.follow_exports(samples.survey_of(path, path, now), now)
+    expect families.catalog.choices().get("untitled") == path
+  }
+}
+
+fn Families.see(edit self, path: Str, picture: Str, renamed_from: Text? = none) {
+  @follow_exports(samples.survey_of(path, picture, Moment.epoch(), renamed_from), Moment.epoch())
+}
+
+test "duplicating an export and renaming the duplicate is the same as copying it" {
+  var copied = Families()
+  originals = ["final.png", "volcano.png", "volcano-blue.png", "glacier/final.png"]
+  for path in originals { copied.see(path, path) }
+  original = each(originals)
+  name = each("final-red", "volcano2", "volcano-red", "glacier/final2", "etna", "etna/red")
+
+  var renamed = copy copied
+  duplicate = original.replace(".png", each(" copy.png", " (2).png"))
+  renamed.see(duplicate, original)
+  renamed.see("{name}.png", original, renamed_from: duplicate)
+  copied.see("{name}.png", original)
+  expect renamed == copied
+}
+
+fn Families.lose(edit self, path: Str) {
+  @follow_exports(Survey { stamps: Stamps(), gone: Set.of([copy path]) }, Moment.epoch())
+}
+
+test "exporting a picture again takes it to any known video that a rename would" {
+  var families = Families()
+  originals = ["final.png", "volcano.png", "volcano-blue.png", "glacier/final.png", "reef.png"]
+  for path in originals { families.see(path, path) }
+
+  // volcano is also called lava, and reef's folder is renamed.
+  families.see("volcano9.png", "other")
+  families.see("lava.png", "other", renamed_from: "volcano9.png")
+  families.move_alternatives(place => {
+    if place.video == "reef" { catalog.Place { ..place, video: "Atoll" } } else { place }
+  })
+
+  wrong = each(originals)
+  title = each("volcano", "glacier", "lava", "reef", "atoll", "etna", "final")
+  right = "{title}{each("-v2", " blue", " face", " 15", "/final", "/red", " part 2")}.png"
+  if originals.has(right) { return }
+  var renamed = copy families
+  renamed.see(right, wrong, renamed_from: wrong)
+  (from, to) = (families.place_of(wrong), renamed.place_of(wrong))
+
+  is_deleted_first = each(true, false)
+  if is_deleted_first { families.lose(wrong) }
+  families.see(right, wrong)
+  if not is_deleted_first { families.lose(wrong) }
+  video = to.cut('/').0
+  is_other_known = video != from.cut('/').0 and video is "volcano" | "glacier" | "Atoll"
+  expect families.place_of(wrong) == if is_other_known { to } else { from }
+}
+
+// The program wrote these when it read "the final boss", 101/face and "dev update 12" in other
+// ways.
+const older_records: [u8] = embed "../test/samples/older-records.json"
+
+fn families_in(saved: [u8]) -> Families { json.decode_saved<State>(saved).families }
+
+test "no picture in older records moves because its name is now read differently" {
+  older = families_in(older_records)
+  var families = copy older
+  for title in ["the final boss", "the final countdown", "dev update 12", "101/face"] {
+    families.see("{title} v2.png", title)
+  }
+
+  path = each(older.catalog.files.keys())
+  (picture, other) = (older.catalog.files[path], path.replace(".png", " copy.png"))
+  match each("touch", "restore", "rename", "copy") {
+    "touch" => families.see(path, picture)
+    "restore" => {
+      families.lose(path)
+      families.see(each(path, other), picture)
+    }
+    "rename" => families.see(other, picture, renamed_from: path)
+    else => {
+      families.see(other, picture)
+      families.see("space.png", picture, renamed_from: other)
+      families.lose("space.png")
+    }
+  }
+
+  for id, revision in older.catalog.revisions { expect families.catalog.revision(id) == revision }
+
+  expect families.catalog.pins == older.catalog.pins
+}
+
+test "the corrections in older records still count" {
+  var families = families_in(older_records)
+  families.see("the final frontier v2.png", "frontier")
+  families.see("the final boss v2.png", "boss")
+  expect families.place_of("frontier") == "space/main"
+    and families.place_of("boss") == "the-final-boss/main"
+
+  families.see("etna-v2.png", "B.png", renamed_from: "the final countdown.png")
+  expect families.place_of("B.png") == "etna/main"
+
+  // Of these two, only the first was placed by hand.
+  for path in ["oops.png", "101/face.png"] { families.lose(path) }
+  families.see("space-v2.png", "I.png")
+  families.see("space-v3.png", "E.png")
+  expect families.place_of("I.png") == "etna/main" and families.place_of("E.png") == "space/main"
+}
+
+test "a stray's overruled names are read from the records, and saved again as they were" {
+  overruled = each(`[]`, `["space-v1.png"]`)
+  strays = `"strays":{"E.png":` + overruled + `}`
+  fields = strays + `,"unrouted":{"space":"space"},"corrected"`
+  var families = families_in(older_records.replace(`"corrected"`, fields))
+  expect json.encode(families).contains(strays)
+
+  families.see("space-v3.png", "E.png")
+  families.lose("101/face.png")
+  expect families.place_of("E.png") == if overruled == `[]` { "space/main" } else { "face/main" }
 }

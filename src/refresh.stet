@@ -13,14 +13,14 @@ import ./stock { Stock }
 import ./tidy { Contents, Tidy }
 import ./trimming { Keep }
 
-data State {
+pub data State {
   families: Families = Families(),
   stamps: Stamps = Stamps(),
   ledger: Ledger = Ledger {},
   spoiled: Stamps = Stamps(),
 }
 
-State is Json { is_saved = true }
+pub State is Json { is_saved = true }
 
 pub data DamagedState { cause: Text }
 

@@ -72,3 +72,8 @@ pub fn interrupt_each_step<T>(
   if step == steps { expect seen is none }  // So no operation was left out.
   Interruption { seen: try seen, exit_code: result.exit_code }
 }
+
+// Kills it before each of its file operations in turn, and lastly lets it finish.
+pub fn kill_a_run() {
+  _ = interrupt_each_step("in tidy --once", caller => sim.kill(caller))
+}

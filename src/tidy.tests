@@ -1,8 +1,11 @@
 // These try the rule that the artist's own files in the tidy folder are never changed or removed.
 import sim
-import server/scenarios { main_host, run_command }
-import ./runs { interrupt_each_step, tidy_up_allowing_warnings, without_birth_times }
-import ./studio { delete, everything_in, export, make_link, move, names_in, shown, write }
+import server/scenarios { main_host, read_file, run_command }
+import ./runs {
+  interrupt_each_step, tidy_up_allowing_warnings, tidy_up_quietly, without_birth_times,
+}
+import ./setups { start_volcano }
+import ./studio { delete, everything_in, export, make_link, move, names_in, set_mode, shown, write }
 
 const once = "in tidy --once"
 
@@ -67,7 +70,7 @@ test "a folder that can't be read, such as lost+found, doesn't hold the links up
   without_birth_times(() => {
     start_etna()
     write("tidy/lost+found/1", "")
-    studio.set_mode("tidy/lost+found", 0)
+    set_mode("tidy/lost+found", 0)
     export("etna-final2.png", "two")
     tidy_up_allowing_warnings()
     expect shown("etna/CURRENT.png") == "two"
@@ -93,10 +96,10 @@ test "such folders are left alone wherever they are" with scenarios {
     (folder, is_readable) = ("tidy/{place}", each(true, false))
     expect run_command("in {folder} --once").exit_code == 0
     before = everything_in(folder)
-    if not is_readable { studio.set_mode(folder, 0) }
+    if not is_readable { set_mode(folder, 0) }
     for name in ["etna-red.png", "fuji.png", "etna-final2.png"] { export(name, name) }
     tidy_up_allowing_warnings()
-    studio.set_mode(folder, 0o755)
+    set_mode(folder, 0o755)
     expect everything_in(folder) == before and shown("etna/CURRENT.png") == "etna-final2.png"
   })
 }
@@ -107,9 +110,9 @@ test "a pin isn't released while its link can't be read" with scenarios {
     move("tidy/etna/main.png", "tidy/etna/pinned/main.png")
     tidy_up_allowing_warnings()
     folder = each("tidy/etna", "tidy/etna/pinned")
-    studio.set_mode(folder, 0)
+    set_mode(folder, 0)
     expect run_command(once).exit_code == 1
-    studio.set_mode(folder, 0o755)
+    set_mode(folder, 0o755)
     tidy_up_allowing_warnings()
     expect shown("etna/CURRENT.png") == "one"
   })
@@ -175,5 +178,20 @@ test "links are replaced and removed on a disk that can't swap, such as NFS" wit
     tidy_up_allowing_warnings()
     expect shown("etna/CURRENT.png") == "two"
     expect names_in("tidy/etna") == ["CURRENT.png", "main.png", "pinned", "revisions"]
+  })
+}
+
+test "a file that's saved over a link is left alone" with scenarios {
+  without_birth_times(() => {
+    start_volcano()
+    delete("tidy/volcano/main.png")
+    write("tidy/volcano/main.png", "mine")
+    export("volcano-final3.png", "three")
+    expect run_command("in tidy --once").stderr
+      == "realfinal: something is in the way of the link volcano/main.png\n"
+    expect shown("volcano/CURRENT.png") == "three"
+    for name in names_in("in") { delete("in/{name}") }
+    _ = tidy_up_quietly()
+    expect read_file("tidy/volcano/main.png") == "mine"
   })
 }
