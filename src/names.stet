@@ -31,67 +31,99 @@ pub fn is_hidden(path: Str) -> Bool { file_name(path).starts_with(".") }
 // Returns the file's name without its extension.
 pub fn stem(path: Str) -> Str { file_name(path).cut_last('.').0 }
 
-// `path` is relative to the exports folder, and `is_known` tells whether a name leads to a video.
-// With `keeps_dates`, a date before a word such as "final" is part of the title, as any other
-// number there is.
-pub fn parse(path: Str, is_known: fn(Name) -> Bool, keeps_dates: Bool = false) -> Name {
-  steps = path.split('/').list()
-  folders = steps[..steps.size - 1].map(folder => split(folder, keeps_dates))
-  file = split(stem(path), keeps_dates)
+// One way to read a path. Unless it can start a video, it only counts if its name is known.
+pub data Reading { name: Name, can_start_video: Bool = true }
 
-  // A folder such as "backup 2" only sorts files if a title follows it, unless it's the only one of
-  // the two that's known.
-  var sorting = copy folders, is_titled_below = file.has_title()
+// Returns each way to read a path below the exports folder, likeliest first. At least one of them
+// can start a video. `Routes.read_name` chooses among them.
+//
+// With `dates_in_titles`, a date before a word such as "final" is part of the title, as any other
+// number there is.
+pub fn readings(path: Str, dates_in_titles: Bool = false) -> List<Reading> {
+  steps = path.split('/').list()
+  folders = steps[..steps.size - 1].map(folder => split(folder, dates_in_titles))
+  file = split(stem(path), dates_in_titles)
+  likely_folders = without_sorting_titles(folders, file)
+  var all = combine(likely_folders, file)
+  if likely_folders == folders { return all }
+
+  // Failing those, such a folder may be a known video, as a54 is. But "backup 2027" holds a year's
+  // files of any video, even if a plain final.png there has made it a video too.
+  for reading in combine(folders, file) {
+    if reading.name.title.any(word => has_year(word)) { continue }
+    all.push(Reading { ..reading, can_start_video: false })
+  }
+
+  all
+}
+
+// A folder such as "backup 2" most likely only sorts files, if a title follows it. Returns the
+// folders with no way left to read those as titles.
+fn without_sorting_titles(take folders: List<Splits>, file: Splits) -> List<Splits> {
+  var is_titled_below = file.has_title()
   for at in reverse 0..folders.size {
     if folders[at].has_title() {
       is_titled_below = true
     } else if is_titled_below {
-      sorting[at].longer.clear()
+      folders[at].longer.clear()
     }
   }
 
-  var all = readings(sorting, file, is_known)
-  if sorting != folders {
-    all += readings(folders, file, is_known)
-      .filter(name => not name.title.any(word => has_year(word)))
-  }
-
-  if all.size == 1 { all[0] } else { all.first_where(name => is_known(name)) else all[0] }
+  folders
 }
 
-// Returns each way to read a path, longest title first.
-fn readings(folders: [Splits], file: Splits, is_known: fn(Name) -> Bool) -> List<Name> {
-  var aboves: List<Parts> = [Parts {}]
-  for folder in folders {
-    aboves = folder.longer.map(parts => aboves[0].with_folder(parts))
-      + aboves.map(above => above.with_folder(folder.shortest))
+// Pairs each way to read the folders with each way to read the file, longest title first.
+fn combine(folders: [Splits], file: Splits) -> List<Reading> {
+  file_choices = file.longer.filter(parts => parts.has_numbered_title()) + [file.shortest]
+  var all = List<Reading>()
+  for folder_parts in join_folders(folders) {
+    for file_parts in file_choices {
+      match title_giver(folder_parts.title, file_parts.title) {
+        :folder => all.push(Reading { name: named_by_folder(folder_parts, file) })
+        :file => all.push(Reading { name: named_by_file(folder_parts, file_parts) })
+        :folder_if_known => {
+          all.push(Reading { name: named_by_folder(folder_parts, file), can_start_video: false })
+          all.push(Reading { name: named_by_file(folder_parts, file_parts) })
+        }
+      }
+    }
   }
 
-  owns = file.longer.filter(parts => parts.has_numbered_title()) + [file.shortest]
-  aboves.flat_map(above => owns.map(own => {
-    if not above.title.is_empty() {
-      name = in_folder(above, file)
-      if own.title.is_empty() or not is_date_folder(name, is_known) { return name }
-    }
+  all
+}
 
-    variant = above.variant_with(own)
-    if own.title.is_empty() { return Name { title: [untitled], variant } }
-    Name { title: own.title, doubtful_number: doubtful_number(own.counter), variant }
-  }))
+// Returns each way to read these nested folders as one, longest title first.
+fn join_folders(folders: [Splits]) -> List<Parts> {
+  var joined: List<Parts> = [Parts {}]
+  for folder in folders {
+    joined = folder.longer.map(parts => joined[0].with_folder(parts))
+      + joined.map(outer => outer.with_folder(folder.shortest))
+  }
+
+  joined
+}
+
+type TitleGiver = folder | file | folder_if_known
+
+// A folder such as 2027-01 only names a video if the file doesn't. 01 may be a month or an episode.
+fn title_giver(folder_title: [Text], file_title: [Text]) -> TitleGiver {
+  if folder_title.is_empty() { return :file }
+  if file_title.is_empty() or not folder_title.all(word => is_number(word)) { return :folder }
+  if folder_title.any(word => has_year(word)) { return :file }
+  if folder_title.any(word => is_month(word)) { :folder_if_known } else { :folder }
+}
+
+fn named_by_file(folder: Parts, file: Parts) -> Name {
+  variant = folder.variant_with(file)
+  if file.title.is_empty() { return Name { title: [untitled], variant } }
+  Name { title: file.title, doubtful_number: doubtful_number(file.counter), variant }
 }
 
 // The file's words name an alternative, apart from those that repeat the folder's.
-fn in_folder(above: Parts, file: Splits) -> Name {
-  own = file.longer.first_where(parts => parts.repeats(above.title)) else file.shortest
-  extra = own.title.filter(word => not above.title.has(word) and word != "final")
-  Name { title: above.title, variant: extra + above.variant_with(own), is_from_folder: true }
-}
-
-// A folder such as 2027-01 only names a video if the file doesn't. 01 may be a month or an episode.
-fn is_date_folder(name: Name, is_known: fn(Name) -> Bool) -> Bool {
-  if not name.title.all(word => is_number(word)) { return false }
-  name.title.any(word => has_year(word))
-    or (name.title.any(word => is_month(word)) and not is_known(name))
+fn named_by_folder(folder: Parts, file: Splits) -> Name {
+  parts = file.longer.first_where(longer => longer.repeats(folder.title)) else file.shortest
+  extra = parts.title.filter(word => not folder.title.has(word) and word != "final")
+  Name { title: folder.title, variant: extra + folder.variant_with(parts), is_from_folder: true }
 }
 
 // As 2027, 202701 and 20270107 do.
@@ -134,27 +166,27 @@ data Splits { longer: List<Parts>, shortest: Parts }
 
 fn Splits.has_title(self) -> Bool { not @shortest.title.is_empty() }
 
-fn split(name: Str, keeps_dates: Bool) -> Splits {
+fn split(name: Str, dates_in_titles: Bool) -> Splits {
   all = words.split(name)
   rest = all[title_start(all)..]
   var end = title_limit(rest), longer = List<Parts>()
   while rest[..end].find_last_where(word => not is_number(word)) is some(last) {
     if words.kind(rest[last]) is not :filler | :look or follows(rest, last, :series) { break }
-    if last + 1 < end { longer.push(split_at(end, rest, name, keeps_dates)) }
+    if last + 1 < end { longer.push(split_at(end, rest, name, dates_in_titles)) }
     end = last
   }
 
-  Splits { longer, shortest: split_at(end, rest, name, keeps_dates) }
+  Splits { longer, shortest: split_at(end, rest, name, dates_in_titles) }
 }
 
-fn split_at(end: Int, rest: [Text], name: Str, keeps_dates: Bool) -> Parts {
+fn split_at(end: Int, rest: [Text], name: Str, dates_in_titles: Bool) -> Parts {
   tail = rest[end..]
 
   // In "rocky 2 final" another word marks the revision, so the number is part of the title.
   is_marked = tail.any(word => words.kind(word) == :marker and word != "copy")
   numbers_at = counter_start(rest[..end])
   var counter_at = if is_marked { end } else { numbers_at }
-  while not keeps_dates and date_start(rest[numbers_at..counter_at], name) is some(at) {
+  while not dates_in_titles and date_start(rest[numbers_at..counter_at], name) is some(at) {
     counter_at = numbers_at + at
   }
 

@@ -1,4 +1,6 @@
-fn parse_new(path: Str) -> Name { parse(path, _ => false) }
+import ./routes { Routes }
+
+fn parse_new(path: Str) -> Name { Routes().read_name(path) }
 
 fn reading(path: Str) -> Text {
   name = parse_new(path)

@@ -1,7 +1,8 @@
 // Knows which video and alternative each name leads to, and learns more names from renames.
+part older_names
+
 import ./catalog { Place }
-import ./names { Name }
-import ./older_names
+import ./names { Name, Reading }
 import ./words
 
 // The alternative of an export whose name doesn't give one.
@@ -37,9 +38,19 @@ pub fn Routes.use_name_of(edit self, video: Str) {
   if @look_up(key) is some(base) { @places[key] = base }
 }
 
+// Decides how an export's path is read, which depends on the names that are known.
 pub fn Routes.read_name(self, path: Str) -> Name {
-  usual = names.parse(path, name => @is_known(name))
-  older_names.dated_name(path, usual, @places, name => @is_known(name)) else usual
+  usual = @choose(names.readings(path))
+  @older_dated_name(path, usual) else usual
+}
+
+// The first known reading wins, or else the first that can start a video.
+fn Routes.choose(self, readings: [Reading]) -> Name {
+  if readings is [only] { return only.name }
+  chosen = readings.first_where(reading => @is_known(reading.name))
+    else readings.first_where(reading => reading.can_start_video)
+    else panic("every path can start a video")
+  chosen.name
 }
 
 fn Routes.is_known(self, name: Name) -> Bool {
@@ -83,8 +94,7 @@ pub fn Routes.get(self, name: Name) -> Place? { @places.get(name.key()) }
 
 fn Routes.look_up(self, key: Str) -> Place? {
   if @places.get(key) is some(place) { return place }
-  older_names.corrected_place(key, @places)
-    else Place { video: try @unrouted.get(key), alternative: main_alternative }
+  @older_route(key) else Place { video: try @unrouted.get(key), alternative: main_alternative }
 }
 
 // Returns where a name leads from now on, which is a new video unless its title is known.
