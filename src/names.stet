@@ -24,6 +24,13 @@ pub fn Name.full_title(self) -> List<Text> {
 
 pub fn Name.has_title(self) -> Bool { @title != [untitled] }
 
+// A title's last words may turn out to name an alternative, as in "volcano face". Returns how many
+// of its words can't, since they reach up to a marker or to what numbers a video.
+pub fn shortest_title_size(title: [Text]) -> Int {
+  last = title.find_last_where(word => words.kind(word) is :marker | :number | :series)
+  (last else 0) + 1
+}
+
 pub fn file_name(path: Str) -> Str { path.cut_last('/').1 else path }
 
 pub fn is_hidden(path: Str) -> Bool { file_name(path).starts_with(".") }
@@ -119,10 +126,10 @@ fn named_by_file(folder: Parts, file: Parts) -> Name {
   Name { title: file.title, doubtful_number: doubtful_number(file.counter), variant }
 }
 
-// The file's words name an alternative, apart from those that repeat the folder's.
+// The file's words name an alternative, apart from markers and those that repeat the folder's.
 fn named_by_folder(folder: Parts, file: Splits) -> Name {
   parts = file.longer.first_where(longer => longer.repeats(folder.title)) else file.shortest
-  extra = parts.title.filter(word => not folder.title.has(word) and word != "final")
+  extra = parts.title.filter(word => not folder.title.has(word) and words.kind(word) != :marker)
   Name { title: folder.title, variant: extra + folder.variant_with(parts), is_from_folder: true }
 }
 
@@ -209,7 +216,8 @@ fn title_start(all: [Text]) -> Int {
   start
 }
 
-// Returns where a word such as "final" or "alt" ends the title.
+// Returns where a word such as "final" or "alt" ends the title. The one exception is the opening
+// of a title such as "the final boss".
 fn title_limit(all: [Text]) -> Int {
   var end = if all is ["the", "final", ..] { 2 } else { 0 }
   while end < all.size and words.kind(all[end]) is not :marker | :option { end += 1 }

@@ -70,9 +70,8 @@ pub fn Routes.find(self, name: Name) -> Place? {
   if @look_up(name.key()) is some(place) { return place }
   if @look_up(name.title_key()) is some(base) { return varied(base, name.variant) }
   if name.is_from_folder { return none }
-  for size in reverse 1..=name.title.size {
+  for size in reverse names.shortest_title_size(name.title)..=name.title.size {
     extra = name.title[size..]
-    if belongs_to_title(extra) { break }
     base = @look_up(words.key(name.title[..size])) else continue
     if extra.is_empty() or name.doubtful_number is none {
       return varied(base, extra + name.variant)
@@ -149,9 +148,9 @@ fn Routes.learn_title(edit self, place: Place, old_name: Name, name: Name) -> Bo
 // Returns where the shortest known title in a name leads, and the words after it.
 fn Routes.split_at_title(self, name: Name) -> (Place?, List<Text>) {
   title = name.full_title()
-  for size in 1..title.size {
+  shortest = if name.is_from_folder { title.size } else { names.shortest_title_size(title) }
+  for size in shortest..title.size {
     extra = title[size..]
-    if name.is_from_folder or belongs_to_title(extra) { continue }
     if @look_up(words.key(title[..size])) is some(base) { return (base, extra + name.variant) }
   }
 
@@ -176,11 +175,6 @@ pub fn Routes.move_name(edit self, name: Name, from: Place, to: Place, left_behi
 fn spells(name: Name, video: Str) -> Bool { name.key().starts_with(key_of(video)) }
 
 fn key_of(video: Str) -> Text { words.key(words.split(video)) }
-
-// The only marker in a title is that of "the final".
-fn belongs_to_title(extra: [Text]) -> Bool {
-  extra.any(word => words.kind(word) is :number | :series | :marker)
-}
 
 fn varied(base: Place, variant: [Text]) -> Place {
   if variant.is_empty() { return base }

@@ -2,7 +2,7 @@
 import unicode
 
 pub type Kind =
-  | marker  // ends the title, and says nothing about the picture: "final"
+  | marker  // ends the title, and never names an alternative: "final"
   | filler  // says nothing after a title, but may be part of one: "new"
   | look    // names an alternative after a title, but may be part of one: "blue"
   | option  // ends the title, and numbers an alternative: "alt 2"
