@@ -126,13 +126,13 @@ fn add_pins(edit pins: Map<Text, Id>, requests: [Move]) {
   for move in requests { pins[move.to.video] = move.picture }
 }
 
-// Takes the pins from the links, for when the records are lost. `kept` names the copies.
-pub fn restore_pins(edit known: Catalog, found: Links, kept: Set<Id>) {
+// Takes the pins from the links, for when the records are lost. `copied` names the copies.
+pub fn restore_pins(edit known: Catalog, found: Links, copied: Set<Id>) {
   // A link in pinned/ to a picture's copy gives its video a pin, whatever became of the export.
   claim every path, picture in found {
     if Spot.of(path) is some(spot)
         and spot.role == :pin
-        and kept.has(picture)
+        and copied.has(picture)
         and pictures.is_id(picture) {
       known.pins.has(spot.video)
     }
@@ -141,7 +141,7 @@ pub fn restore_pins(edit known: Catalog, found: Links, kept: Set<Id>) {
   // Nothing else is pinned.
   claim every video, picture in known.pins {
     (old known.pins).get(video) == picture or any path, shown in found {
-      shown == picture and kept.has(picture) and is_pin_link(path, video)
+      shown == picture and copied.has(picture) and is_pin_link(path, video)
     }
   }
 
@@ -151,7 +151,7 @@ pub fn restore_pins(edit known: Catalog, found: Links, kept: Set<Id>) {
   current = layout.current_pictures(found)
   for path, picture in found {
     spot = Spot.of(path) else continue
-    if spot.role != :pin or not kept.has(picture) or not pictures.is_id(picture) { continue }
+    if spot.role != :pin or not copied.has(picture) or not pictures.is_id(picture) { continue }
 
     // Of two links, the one that CURRENT agrees with is the old pin, which the other replaces.
     if known.pins.has(spot.video) and current.has((spot.video, picture)) { continue }

@@ -19,10 +19,13 @@ pub data Stamp {
   size: Int,
   modified: FileTime,
   changed: FileTime,
-  is_provisional: Bool = false,  // it was read before it had settled, or while it was open
+
+  // No listing matches such a stamp. The file was read before it had settled or while it was open,
+  // or else its picture's copy has been removed and has to be made again.
+  must_read_again: Bool = false,
 }
 
-pub Stamp is Json
+pub Stamp is Json { must_read_again as "is_provisional" }
 pub type Stamps = Map<Text, Stamp>
 
 pub fn Stamp.of(file: unix.Metadata) -> Stamp {

@@ -45,13 +45,13 @@ pub fn run(
   saved = load(folder) else start_afresh(folder, on_lost_records)
   var state = copy saved
   linked = Set.of(state.ledger.placed.values())
-  state.doubt_files_of(linked.difference(folder.kept()))
+  state.mark_for_reading(linked.difference(folder.list_copies()))
   survey = source.survey(state.stamps, state.families.catalog, (path, picture) => {
     // A picture that may be trimmed isn't copied until it's needed, or a first run would take as
     // much room as ever. But a link mustn't depend on its file being read a second time.
     has_link = linked.has(picture.id)
       or (state.families.catalog.files.get(path) is some(earlier) and linked.has(earlier))
-    if keep is none or has_link { folder.keep(picture) }
+    if keep is none or has_link { folder.save_copy(picture) }
   })
 
   // The artist's decisions come first, so that new exports follow them.
@@ -60,14 +60,15 @@ pub fn run(
   folder.mend_links(found)
 
   // A link that was put aside may have come back after its picture was trimmed.
-  var copies = Stock(folder.kept().union(linked), state.spoiled, state.families.catalog, survey)
+  var copies =
+    Stock(folder.list_copies().union(linked), state.spoiled, state.families.catalog, survey)
   for _, picture in found.links { copies.supply(picture, source, folder) }
-  state.follow_moves(found, folder.kept())
+  state.follow_moves(found, folder.list_copies())
   state.apply(survey, Clock.now())
 
   // With no records, the pins come last, so that their pictures are grouped and dated as exports.
   if saved == (State {}) {
-    decisions.restore_pins(edit state.families.catalog, found.links, folder.kept())
+    decisions.restore_pins(edit state.families.catalog, found.links, folder.list_copies())
   }
 
   known = copy state.families.catalog
@@ -151,15 +152,15 @@ fn start_afresh(folder: Tidy, on_lost_records: fn()) -> State {
 }
 
 // A file is read again if someone has removed the copy that its links lead to.
-fn State.doubt_files_of(edit self, removed: Set<Id>) {
+fn State.mark_for_reading(edit self, removed: Set<Id>) {
   for path, picture in @families.catalog.files {
     if removed.has(picture) and edit @stamps.get(path) is some(stamp) {
-      stamp.is_provisional = true
+      stamp.must_read_again = true
     }
   }
 }
 
-fn State.follow_moves(edit self, found: Contents, kept: Set<Id>) {
+fn State.follow_moves(edit self, found: Contents, copied: Set<Id>) {
   // A video whose folder the artist hasn't changed keeps its pin, or its lack of one.
   claim every video: Text {
     if @ledger.is_untouched(found.links, video) {
@@ -183,7 +184,7 @@ fn State.follow_moves(edit self, found: Contents, kept: Set<Id>) {
         and spot.role == :pin
         and @ledger.placed.get(path) != picture
         and @ledger.planned.get(path) != picture
-        and kept.has(picture)
+        and copied.has(picture)
         and (old @families.catalog.revisions).has(picture) {
       @families.catalog.pins.get(spot.video) is some(pinned)
         and ((layout.is_current(found.links, spot.video, pinned)
@@ -223,7 +224,7 @@ fn State.follow_moves(edit self, found: Contents, kept: Set<Id>) {
 
   // A link that was put aside and brought back may lead nowhere by now.
   moved = @ledger.moves(found.links, found.dangling).filter(move => {
-    kept.has(move.picture) and @families.catalog.revisions.has(move.picture)
+    copied.has(move.picture) and @families.catalog.revisions.has(move.picture)
   })
 
   prove every move in moved { @ledger.has_arrived(found.links, move.to, move.picture) }
@@ -231,7 +232,7 @@ fn State.follow_moves(edit self, found: Contents, kept: Set<Id>) {
     if Spot.of(path) is some(spot)
         and @ledger.placed.get(path) != picture
         and @ledger.planned.get(path) != picture
-        and kept.has(picture)
+        and copied.has(picture)
         and @families.catalog.revisions.has(picture) {
       any move in moved { move.to == spot }
     }

@@ -57,7 +57,7 @@ pub fn Stock.supply(edit self, picture: Str, source: Source, folder: Tidy) {
     }
 
     if held is some(whole) and whole.id == picture {
-      folder.keep(whole)
+      folder.save_copy(whole)
       @ready.add(picture)
       return
     }

@@ -114,7 +114,7 @@ fn Surveyor.examine<E>(edit self, file: Sighting, on_picture: fn(Str, Whole) fai
   is_known = whole is some(seen) and (@known.revisions.has(seen.id) or @taken.has(seen.id))
   if not is_settled and not is_known { return @delay(file, :unsettled(born)) }
 
-  @survey.stamps[path] = Stamp { ..stamp, is_provisional: not is_settled }
+  @survey.stamps[path] = Stamp { ..stamp, must_read_again: not is_settled }
   @examined.add(stamp.inode)
   picture = whole else return @survey.problems.push(refusal(path, is_unfilled))
   on_picture(path, picture)
@@ -193,7 +193,7 @@ fn Surveyor.add_originals(edit self, fresh: [Export]) -> List<Sighting> {
     }
 
     if Whole.of(contents) is some(whole) and ids.has(whole.id) {
-      @survey.stamps[path] = Stamp { ..stamp, is_provisional: true }
+      @survey.stamps[path] = Stamp { ..stamp, must_read_again: true }
       @survey.found.push(file.export(whole.id, born))
     }
   }

@@ -53,7 +53,8 @@ pub fn Tidy.read_state(self) -> List<u8>? {
 
 // Returns true if no run has left a copy or a link here.
 pub fn Tidy.is_new(self) -> Bool {
-  not @kept().any(name => pictures.is_id(name)) and @contents(expected: Links()).links.is_empty()
+  not @list_copies().any(name => pictures.is_id(name))
+    and @contents(expected: Links()).links.is_empty()
 }
 
 // Without the records, a pin in a folder that can't be read would be lost, and its copy with it.
@@ -80,12 +81,12 @@ pub fn Tidy.save_readings(self, contents: [u8]) {
 }
 
 // Lists the pictures that there are copies of, and makes their folder if it's missing.
-pub fn Tidy.kept(self) -> Set<Id> {
+pub fn Tidy.list_copies(self) -> Set<Id> {
   @folder.make_folders(copies)
   Set.of(@folder.list_names(copies))
 }
 
-pub fn Tidy.keep(self, picture: Whole) {
+pub fn Tidy.save_copy(self, picture: Whole) {
   path = "{copies}/{picture.id}"
   if not @folder.exists(path) { @folder.save(path, picture.contents, mode: 0o444) }
 }
@@ -99,7 +100,7 @@ pub fn Tidy.read_copy(self, picture: Str) -> Whole {
 
 pub fn Tidy.discard_copies_except(self, needed: Set<Id>) {
   // An editor that follows a link may offer to save the artist's work among the copies.
-  unneeded = @kept()
+  unneeded = @list_copies()
     .difference(needed)
     .filter(name => pictures.is_id(name) or file_trees.is_unfinished(name))
   if unneeded.is_empty() { return }
