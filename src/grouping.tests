@@ -1,7 +1,7 @@
 import ./exports { Stamps }
-import ./refresh { State }
 import ./samples
 import ./words
+import ./records
 
 // Adds a new picture, whose id is its first path, and returns where it went.
 fn Families.export(edit self, path: Str) -> Text {
@@ -345,7 +345,7 @@ test "exporting a picture again takes it to any known video that a rename would"
 // ways.
 const older_records: [u8] = embed "../test/samples/older-records.json"
 
-fn families_in(saved: [u8]) -> Families { json.decode_saved<State>(saved).families }
+fn families_in(saved: [u8]) -> Families { json.decode_saved<records.State>(saved).families }
 
 test "no picture in older records moves because its name is now read differently" {
   older = families_in(older_records)

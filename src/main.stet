@@ -10,6 +10,7 @@ import ./refresh { Report }
 import ./tidy { Tidy }
 import ./trimming { Keep }
 import ./watcher
+import ./records
 
 // Nothing is removed but an empty folder, what's among the copies, and a link that was just found
 // to be this program's own. In a delivery's private folder, so are an unfinished save, and a file
@@ -116,7 +117,7 @@ pub fn main() -> u8 {
     match failure {
       io.Error(e) => stop(1, e.unquoted())
       watcher.CannotWatch(e) => stop(1, "can't go on watching: {e.reason}")
-      refresh.DamagedState(e) => {
+      records.DamagedState(e) => {
         advice = "deleting the file keeps the pins and forgets the corrections"
         stop(1, "can't use {options.tidy.text()}/{tidy.state_file}: {e.cause} ({advice})")
       }

@@ -10,12 +10,12 @@ import ./studio {
 }
 
 const once = "in tidy --once"
-const records = "tidy/.realfinal/state.json"
+const state_file = "tidy/.realfinal/state.json"
 
 test "a damaged state file stops the program, and nothing is changed" with scenarios {
   without_birth_times(() => {
     start_volcano()
-    saved = read_file("tidy/.realfinal/state.json") else ""
+    saved = read_file(state_file) else ""
     damaged = each(
       "oops",
       `{"families":{"catalog":{"pins":{"volcano":"a.png"}}}}`,
@@ -23,16 +23,16 @@ test "a damaged state file stops the program, and nothing is changed" with scena
       saved.replace(`"blue"`, `"CURRENT"`),
       saved.replace(`"volcano"`, `"a/b"`),
     )
-    write("tidy/.realfinal/state.json", damaged)
+    write(state_file, damaged)
     result = run_command("in tidy --once")
     expect result.exit_code == 1 and result.stderr.contains("can't use tidy/.realfinal/state.json")
-    expect read_file("tidy/.realfinal/state.json") == damaged and shown("volcano/main.png") == "two"
+    expect read_file(state_file) == damaged and shown("volcano/main.png") == "two"
   })
 }
 
 // Deletes the records, and brings the tidy folder up to date.
 fn lose_records() {
-  delete(records)
+  delete(state_file)
   result = run_command("in tidy --once")
   expect result.exit_code == 0 and result.stderr.contains("the records were missing")
 }
@@ -44,7 +44,7 @@ test "a pin whose export is gone outlasts damaged and deleted records" with scen
     _ = tidy_up_quietly()
     export("volcano-final.png", "B")
     _ = tidy_up_quietly()
-    write(records, "junk")
+    write(state_file, "junk")
     before = everything_in("tidy")
     result = run_command("in tidy --once")
     expect result.exit_code == 1 and everything_in("tidy") == before
@@ -67,7 +67,7 @@ test "a pin stays in its renamed folder when the records are lost" with scenario
     _ = tidy_up_quietly()
     move("tidy/volcano", "tidy/lava")
     if each(true, false) { _ = tidy_up_quietly() }
-    delete(records)
+    delete(state_file)
     expect run_command("in tidy --once").exit_code == 0
     expect shown("lava/CURRENT.png") == "A" and pinned_in("lava") == ["A"]
   })
@@ -78,7 +78,7 @@ fn pin_and_lose_records() {
   leave_an_export_pending()
   move("tidy/untitled/main.png", "tidy/untitled/pinned/main.png")
   tidy_up_allowing_warnings()
-  delete(records)
+  delete(state_file)
 }
 
 test "a pin outlasts kills, power cuts and a failing disk after the records are lost"
@@ -89,7 +89,7 @@ test "a pin outlasts kills, power cuts and a failing disk after the records are 
     move("tidy/untitled/pinned/main.png", "tidy/untitled/pinned/CURRENT.png")
     simulate(() => { _ = run_command(once) })
     expect shown("untitled/CURRENT.png") == "one"
-    if each(false, true) { delete(records) }
+    if each(false, true) { delete(state_file) }
     tidy_up_allowing_warnings()
     expect shown("untitled/CURRENT.png") == "one" and pinned_in("untitled") == ["one"]
   })
@@ -107,6 +107,15 @@ test "a pin is restored under any name, and its picture stays old if it comes ba
     export("final9.png", "one")
     tidy_up_allowing_warnings()
     expect shown("My Video/CURRENT.png") == "blue"
+  })
+}
+
+test "blank records lose no pin either" with scenarios {
+  without_birth_times(() => {
+    pin_and_lose_records()
+    write(state_file, `{}`)
+    _ = tidy_up_quietly()
+    expect shown("untitled/CURRENT.png") == "one" and pinned_in("untitled") == ["one"]
   })
 }
 
@@ -159,7 +168,7 @@ test "the watcher warns once of each loss, however often it has to try" with sce
       wait(1m)
       expect process.stderr().count("were missing") == losses
       expect shown("untitled/CURRENT.png") == "one"
-      delete(records)
+      delete(state_file)
     }
   })
 }
