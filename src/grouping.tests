@@ -1,7 +1,7 @@
 import ./exports { Stamps }
+import ./records
 import ./samples
 import ./words
-import ./records
 
 // Adds a new picture, whose id is its first path, and returns where it went.
 fn Families.export(edit self, path: Str) -> Text {

@@ -6,11 +6,11 @@ import ./delivery { Folders }
 import ./exports { Source }
 import ./news
 import ./outbox { Outbox }
+import ./records
 import ./refresh { Report }
 import ./tidy { Tidy }
 import ./trimming { Keep }
 import ./watcher
-import ./records
 
 // Nothing is removed but an empty folder, what's among the copies, and a link that was just found
 // to be this program's own. In a delivery's private folder, so are an unfinished save, and a file
