@@ -6,6 +6,7 @@ import ./catalog { Catalog }
 import ./deliverables { Awaited }
 import ./layout { Links }
 import ./outbox { Outbox, Readings }
+import ./paths { are_nested }
 import ./pictures { Hash }
 import ./plan { Receipt, Step }
 import ./sender { Sender }
@@ -16,10 +17,6 @@ pub data Folders { exports: Path, tidy: Path, outbox: Path }
 
 pub fn Folders.is_outbox_nested(self) -> Bool {
   are_nested(@outbox, @exports) or are_nested(@outbox, @tidy)
-}
-
-pub fn are_nested(one: Path, other: Path) -> Bool {
-  io.is_within(one, other) or io.is_within(other, one)
 }
 
 pub const nesting_rule = "none of EXPORTS, TIDY and FOLDER may be inside another"

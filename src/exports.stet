@@ -9,7 +9,7 @@ import system { FileTime }
 import tasks
 import unix
 import ./catalog { Catalog }
-import ./names
+import ./paths { has_picture_extension, is_hidden, stem }
 import ./pictures { Id, Whole }
 import ./words
 
@@ -56,13 +56,7 @@ pub data Survey {
 // `settle` is how long a file has to stay unchanged before a new picture is taken from it.
 pub data Source { folder: io.Folder, settle: Duration }
 
-// The last few can't be checked, and are listed so that the artist is told why they're left out.
-const extensions = ["png", "jpg", "jpeg", "gif", "webp", "bmp", "tif", "tiff", "avif", "heic"]
-
-pub fn is_export(path: Str) -> Bool {
-  (_, some(extension)) = path.cut_last('.') else return false
-  not names.is_hidden(path) and extensions.has(extension.lower_ascii())
-}
+pub fn is_export(path: Str) -> Bool { has_picture_extension(path) and not is_hidden(path) }
 
 fn sort_oldest_first(edit found: List<Export>) {
   var first_filled = Map<Id, Moment>()
@@ -114,16 +108,14 @@ fn time_made(stamp: Stamp, born: Moment?, before: Stamp?) -> Moment {
   if born is some(birth) and not was_seen(born, before) { min(birth, written) } else { written }
 }
 
-fn numbers_in(path: Str) -> List<u64> {
-  words.split(names.stem(path)).filter_map(word => word.to_u64())
-}
+fn numbers_in(path: Str) -> List<u64> { words.split(stem(path)).filter_map(word => word.to_u64()) }
 
 data Listing { stamps: Stamps = Stamps(), problems: List<Text> = [] }
 
 // Files in a subfolder that can't be read keep their earlier stamps, since they may still be there.
 fn Source.list(self, earlier: Stamps) -> Listing {
   var listing = Listing {}
-  entries = @folder.walk(enter: below => not names.is_hidden(below), on_failure: (below, e) => {
+  entries = @folder.walk(enter: below => not is_hidden(below), on_failure: (below, e) => {
     listing.problems.push(e.unquoted())
     for path, stamp in earlier {
       if path.starts_with("{below}/") { listing.stamps[path] = stamp }

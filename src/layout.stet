@@ -1,6 +1,6 @@
 // Which links the tidy folder should have, and what a link's position in it means.
 import ./catalog { Catalog, History, Place, Revision }
-import ./names
+import ./paths { stem }
 import ./pictures { Id }
 
 // Each link's picture, by the link's path below the tidy folder.
@@ -23,7 +23,7 @@ pub fn Spot.of(path: Str) -> Spot? {
   claim never panics
 
   (video, some(inside)) = path.cut('/') else return none
-  name = names.stem(path)
+  name = stem(path)
   role: Role = match inside.cut('/') {
     (_, none) => if name == current_name { :current } else { :alternative }
     (_, some(file)) if file.has('/') => return none
@@ -217,7 +217,7 @@ fn add_revisions(
 
   for revision in revisions {
     (place, picture) = (revision.place, revision.picture)
-    title = "{place.alternative} {numbers[picture]} - {names.stem(exports[picture])}"
+    title = "{place.alternative} {numbers[picture]} - {stem(exports[picture])}"
     all[Spot { video: place.video, role: :revision, name: title.first_bytes(max_stem_bytes) }] =
       picture
   }

@@ -6,6 +6,7 @@ import ./delivery { Folders }
 import ./exports { Source }
 import ./news
 import ./outbox { Outbox }
+import ./paths { are_nested }
 import ./records
 import ./refresh { Report }
 import ./tidy { Tidy }
@@ -82,7 +83,7 @@ fn stop(exit_code: u8, message: Str) -> u8 {
 fn run(options: Options) -> u8 {
   (exports_path, tidy_path) = (options.exports.path(), options.tidy.path())
   source = Source { folder: io.Folder.open_to_read(exports_path), settle: options.settle }
-  if delivery.are_nested(tidy_path, exports_path) {
+  if are_nested(tidy_path, exports_path) {
     return stop(2, "neither EXPORTS nor TIDY may be inside the other")
   }
 

@@ -1,7 +1,7 @@
 // Works out which links the artist has moved, by comparing the tidy folder with how it was left.
 import json { Json }
-import ./exports
 import ./layout { Links, Spot }
+import ./paths { has_picture_extension }
 import ./pictures { Id }
 
 // The links that aren't news. It's saved before any link is changed, so that after a crash the
@@ -101,7 +101,7 @@ pub fn Ledger.moves(self, found: Links, dangling: Set<Text> = Set()) -> List<Mov
 }
 
 fn with_picture_extensions(take links: Links) -> Links {
-  links.retain((path, _) => exports.is_export(path))
+  links.retain((path, _) => has_picture_extension(path))
   links
 }
 

@@ -1,5 +1,6 @@
 // Reads what an export's path says about its video and its alternative.
 import time
+import ./paths { stem }
 import ./words { is_number }
 
 // The title of exports whose names don't give one, such as final2.png.
@@ -30,13 +31,6 @@ pub fn shortest_title_size(title: [Text]) -> Int {
   last = title.find_last_where(word => words.kind(word) is :marker | :number | :series)
   (last else 0) + 1
 }
-
-pub fn file_name(path: Str) -> Str { path.cut_last('/').1 else path }
-
-pub fn is_hidden(path: Str) -> Bool { file_name(path).starts_with(".") }
-
-// Returns the file's name without its extension.
-pub fn stem(path: Str) -> Str { file_name(path).cut_last('.').0 }
 
 // One way to read a path. Unless it can start a video, it only counts if its name is known.
 pub data Reading { name: Name, can_start_video: Bool = true }

@@ -6,10 +6,9 @@ import io
 import json { Json }
 import sha256
 import ./exports { Stamp }
-import ./names
+import ./paths { file_name, folders_above, folders_above_all, is_folder, recovery_path }
 import ./pictures { Hash, Whole }
 import ./sender { Sender }
-import ./tidy { folders_above, folders_above_all }
 
 // Each tidy folder that delivers here has a private folder, whose name ends in its key.
 const private_prefix = ".realfinal-delivery-"
@@ -219,12 +218,10 @@ pub fn Outbox.recover(self, own: [Hash]) {
   }
 
   if not @has(@spare()) or @discard_spare(own) { return }
-  var number = 1
-  while @has("recovered {number}") { number += 1 }
-  @folder.rename_new(@spare(), "recovered {number}")
+  @folder.rename_new(@spare(), recovery_path(@folder, private))
 }
 
-fn is_unfinished(path: Str) -> Bool { file_trees.is_unfinished(names.file_name(path)) }
+fn is_unfinished(path: Str) -> Bool { file_trees.is_unfinished(file_name(path)) }
 
 pub fn Outbox.remove_empty_folders_above(self, paths: [Text]) {
   for path in @folders_of(paths).sorted().reversed() {
@@ -240,5 +237,5 @@ pub fn Outbox.sync(self, paths: [Text]) {
 
 // Returns the folders above these paths that are still there.
 fn Outbox.folders_of(self, paths: [Text]) -> List<Text> {
-  folders_above_all(paths).keys().filter(path => tidy.is_folder(@folder, path))
+  folders_above_all(paths).keys().filter(path => is_folder(@folder, path))
 }

@@ -7,7 +7,10 @@ import system
 import tasks
 import unix
 import ./layout { Links }
-import ./names
+import ./paths {
+  beside, file_name, folders_above, folders_above_all, is_below, is_folder, is_hidden,
+  recovery_path,
+}
 import ./pictures { Id, Whole }
 
 pub const private_folder = ".realfinal"
@@ -139,7 +142,7 @@ pub fn Tidy.settled_contents(self, expected: Links) -> Contents {
 // the `expected` links is in it, which would otherwise seem to have been deleted.
 fn Tidy.contents(self, expected: Links) -> Contents {
   var closed = Set<Text>()
-  entries = @folder.walk(enter: below => not names.is_hidden(below), on_failure: (below, e) => {
+  entries = @folder.walk(enter: below => not is_hidden(below), on_failure: (below, e) => {
     if e.reason != :denied { fail e }
     closed.add(below)
   })
@@ -156,8 +159,8 @@ fn Tidy.contents(self, expected: Links) -> Contents {
   var contents = Contents { others: closed, unreadable }
   for entry in entries {
     if closed.any(folder => entry.name == folder or is_below(entry.name, folder)) { continue }
-    if names.file_name(entry.name) == spare_name { contents.spares.add(entry.name) }
-    if names.is_hidden(entry.name) { continue }
+    if file_name(entry.name) == spare_name { contents.spares.add(entry.name) }
+    if is_hidden(entry.name) { continue }
     if entry.stat.kind == :folder {
       contents.folders.add(entry.name)
     } else if entry.stat.kind == :link
@@ -241,13 +244,6 @@ pub fn Tidy.remove_video_if_empty(self, video: Str) {
   }
 }
 
-// Someone may have put a link of their own in place of a folder above `path`, or given one a name
-// that this disk refuses.
-pub fn is_folder(top: io.Folder, path: Str) -> Bool {
-  stat = top.stat(path) catch io.Error { reason: :link | :invalid, .. } { return false }
-  stat?.kind == :folder
-}
-
 // Returns none if there's no link at `path`.
 fn Tidy.target_of(self, path: Str) -> Text? {
   bytes = file_details.link_target_in(@folder, path) catch e {
@@ -311,9 +307,7 @@ fn Tidy.remove_link(self, path: Str, shown: Str) {
 // A run that was killed may have had something of the artist's aside, which gets a visible name.
 fn Tidy.clear_spare(self, spare: Str) {
   if @picture_at(spare) is not none { return @folder.remove(spare, durable: false) }
-  var number = 1
-  while @folder.exists(beside(spare, "recovered {number}")) { number += 1 }
-  @folder.rename_new(spare, beside(spare, "recovered {number}"))
+  @folder.rename_new(spare, recovery_path(@folder, spare))
 }
 
 // The artist may have moved a link, or saved over it, since the folder was read.
@@ -323,17 +317,3 @@ fn Tidy.check_unchanged(self, path: Str, shown: Str) {
 
 // Returns none unless one of this program's links is at `path`.
 fn Tidy.picture_at(self, path: Str) -> Id? { picture_in(try @target_of(path)) }
-
-fn is_below(path: Str, folder: Str) -> Bool { path.starts_with("{folder}/") }
-
-fn beside(path: Str, name: Str) -> Text { "{path.trim_suffix(names.file_name(path))}{name}" }
-
-// For a/b/c that's the top folder itself, a and a/b.
-pub fn folders_above(path: Str) -> List<Text> {
-  steps = path.split('/').list()
-  List.filled_by(steps.size, count => steps[..count].join("/"))
-}
-
-pub fn folders_above_all(paths: [Text]) -> Set<Text> {
-  Set.of(paths.flat_map(path => folders_above(path)))
-}
