@@ -167,7 +167,12 @@ fn Families.add(edit self, path: Str, picture: Id, made: Moment) {
 
   claim identical(@catalog.pins, old @catalog.pins)
 
-  // A touch moves no picture, and a copy moves none that the artist has placed by hand.
+  // A copy moves no picture that the artist has placed by hand.
+  claim every id, revision in old @catalog.revisions {
+    if (old @placed_by_hand).has(id) { @catalog.revisions.get(id)?.place == revision.place }
+  }
+
+  // Nor does it move one that a file's route holds in its place, and a touch moves none at all.
   claim every id, revision in old @catalog.revisions {
     if id != picture or (old @catalog.files).get(path) == id or any file, chosen in @file_routes {
       chosen == revision.place and @catalog.files.get(file) == id
@@ -195,6 +200,13 @@ fn Families.add(edit self, path: Str, picture: Id, made: Moment) {
 
 // Moves a picture to where a copy's name leads, unless the artist has placed it.
 fn Families.follow_copy(edit self, picture: Id, to: Place) {
+  claim every id: Id {
+    if (old @placed_by_hand).has(id) {
+      @placed_by_hand.has(id)
+        and @catalog.revisions.get(id)?.place == (old @catalog.revisions).get(id)?.place
+    }
+  }
+
   if not @placed_by_hand.has(picture) { @regroup_by_name(picture, to) }
 }
 
