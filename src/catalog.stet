@@ -115,10 +115,10 @@ pub fn Catalog.release(edit self, video: Str) {
 }
 
 // Returns each video that has a pin or a revision, even a deleted one.
-pub fn Catalog.videos(self) -> List<Text> {
+pub fn Catalog.videos(self) -> Set<Text> {
   var videos = Set.of(@pins.keys())
   for _, revision in @revisions { videos.add(revision.place.video) }
-  videos.keys()
+  videos
 }
 
 // Returns the first file that was seen with each surviving picture.

@@ -14,8 +14,9 @@ pub const max_label_bytes = 200
 pub type Routes {
   places: Map<Text, Place> = Map(),  // where new pictures go, by the keys of their names
 
-  // The videos whose own names have no route, by the keys of those names. These aren't saved.
-  unrouted: Map<Text, Text> = Map(),
+  // These aren't saved. A video's own name leads to it, unless that name has a route.
+  videos: Set<Text> = Set(),
+  videos_by_key: Map<Text, Text> = Map(),
 }
 
 pub Routes is StandIn {
@@ -27,9 +28,10 @@ pub fn Routes.new() -> Routes { Routes {} }
 
 // Makes just these videos known by their names, which the artist may have given to their folders.
 // Such a name only becomes a route once an export uses it, so one that's given up again is free.
-pub fn Routes.note_videos(edit self, videos: [Text]) {
-  @unrouted = Map.of(videos.sorted(), video => (key_of(video), copy video))
-  @unrouted.retain((key, _) => not @places.has(key))
+pub fn Routes.note_videos(edit self, take videos: Set<Text>) {
+  if videos == @videos { return }  // Working out the keys is slow.
+  @videos_by_key = Map.of(videos.keys().sorted(), video => (key_of(video), copy video))
+  @videos = videos
 }
 
 // Makes a video's own name a route, since an export has used it.
@@ -93,7 +95,7 @@ pub fn Routes.get(self, name: Name) -> Place? { @places.get(name.key()) }
 
 fn Routes.look_up(self, key: Str) -> Place? {
   if @places.get(key) is some(place) { return place }
-  @older_route(key) else Place { video: try @unrouted.get(key), alternative: main_alternative }
+  @older_route(key) else Place { video: try @videos_by_key.get(key), alternative: main_alternative }
 }
 
 // Returns where a name leads from now on, which is a new video unless its title is known.
